@@ -102,3 +102,17 @@ pub fn Room.turn_by_hand(edit self) {
 
   self = rebuilt(@place, @exits, @door + 1)
 }
+
+// When a room is removed, the ones after it move up in the list.
+pub fn Room.forget(edit self, gone: RoomId) {
+  claim every exit in @exits {
+    any was in old @exits { was.to != gone and exit.to == renumbered(was.to, gone) }
+  }
+
+  @close_exit(gone)
+  self = Room { ..self, exits: @exits.map(exit => Exit { ..exit, to: renumbered(exit.to, gone) }) }
+}
+
+pub fn renumbered(id: RoomId, gone: RoomId) -> RoomId {
+  if id > gone { id - 1 } else { id }
+}
