@@ -1,0 +1,152 @@
+// Everything that a rewind brings back, and the two things that can happen to it: a step or an
+// edit.
+import ./maze { Maze }
+import ./place { Place, pace }
+import ./room { RoomId, renumbered }
+import ./tour { Watch }
+
+// No room is made this close to another.
+pub const elbow_room = pace * 3 / 4
+
+// A woven room is joined to all those that are this close.
+const weaving_reach = pace * 5 / 4
+
+// An edit names a room by a place that's in it, so any edit makes sense in any maze.
+pub type Edit =
+  | room(Place)
+  | corridor(from: Place, to: Place)
+  | one_way(from: Place, to: Place)
+  | weave(List<Place>)
+  | erase(Place)
+  | cut(from: Place, to: Place)
+  | turn(Place)
+  | pour(into: Place, count: Size)
+  | release(Place)
+  | clear_walkers
+
+// - `footprints` has where the walkers were before each of the last few steps, newest first.
+// - `pours` has how many walkers came in each pour, which is how they get their colors.
+pub type State {
+  pub readonly maze: Maze,
+  pub readonly watch: Watch? = none,
+  pub readonly footprints: List<List<RoomId>> = [],
+  pub readonly pours: List<Int> = [],
+  pub readonly steps: Size = 0,
+  pub readonly edits: Size = 0,
+}
+  claim if @watch is some(watch) { watch.follows(@maze) }
+
+// Any walkers are left out, since they have to come by an edit.
+pub fn State.new(take maze: Maze) -> State {
+  maze.clear_walkers()
+  State { maze }
+}
+
+// The length of the lone walker's tour, once that's known.
+pub fn State.tour_length(self) -> Size? {
+  claim if result is some(length) { tour.repeats_after(@maze, length) }
+
+  @watch?.tour_length
+}
+
+pub fn State.step(edit self) {
+  claim @maze.walkers.size == old @maze.walkers.size
+
+  // Two steps are enough to draw a crowd, but a lone walker has a long tail.
+  @footprints.insert(0, @maze.walkers)
+  @footprints.truncate(if @watch is none { 2 } else { 32 })
+  if edit @watch is some(watch) { watch.step(edit @maze) } else { @maze.step() }
+  @steps += 1
+}
+
+pub fn State.apply(edit self, change: Edit) {
+  // Drawing and erasing never lose a walker, or make one.
+  claim if change is not :pour(_, _) | :release(_) | :clear_walkers {
+    @maze.walkers.size == old @maze.walkers.size
+  }
+
+  // What the watch has seen may not be true of the edited maze.
+  @watch = none
+  match change {
+    :room(place) => _ = find_or_add_room(edit @maze, place)
+    :corridor(from, to) => {
+      open_corridor(edit @maze, from, to)
+      open_corridor(edit @maze, to, from)
+    }
+    :one_way(from, to) => open_corridor(edit @maze, from, to)
+    :weave(places) => for place in places { weave(edit @maze, place) }
+    :erase(place) => @erase(place)
+    :cut(from, to) => cut_corridor(edit @maze, from, to)
+    :turn(place) => if room_at(@maze, place) is some(id) { @maze.turn_door(id) }
+    :pour(place, count) => @pour(place, count)
+    :release(place) => {
+      @clear_walkers()
+      @pour(place, 1)
+    }
+    :clear_walkers => @clear_walkers()
+  }
+
+  if @maze.walkers.size == 1 { @watch = Watch(@maze) }
+  @edits += 1
+}
+
+pub fn room_at(maze: Maze, place: Place) -> RoomId? {
+  nearest = try maze.nearest_room(place)
+  if maze.rooms[nearest].place.is_within(elbow_room, place) { nearest } else { none }
+}
+
+fn find_or_add_room(edit maze: Maze, place: Place) -> RoomId? {
+  if room_at(maze, place) is some(id) { id } else { maze.add_room(place) }
+}
+
+fn open_corridor(edit maze: Maze, from: Place, to: Place) {
+  start = find_or_add_room(edit maze, from) else return
+  end = find_or_add_room(edit maze, to) else return
+  maze.open(start, end)
+}
+
+fn cut_corridor(edit maze: Maze, from: Place, to: Place) {
+  start = room_at(maze, from) else return
+  end = room_at(maze, to) else return
+  maze.close(start, end)
+  maze.close(end, start)
+}
+
+fn weave(edit maze: Maze, place: Place) {
+  if room_at(maze, place) is not none { return }
+  added = maze.add_room(place) else return
+  for other in 0..added {
+    if maze.rooms[other].place.is_within(weaving_reach, place) { maze.join(added, other) }
+  }
+}
+
+fn State.erase(edit self, place: Place) {
+  proved require @watch is none
+  claim @watch is none and @maze.walkers.size == old @maze.walkers.size
+
+  gone = room_at(@maze, place) else return
+  @maze.remove_room(gone)
+  for edit rooms in @footprints {
+    for walker, edit at in rooms {
+      at = if at == gone { @maze.walkers[walker] } else { renumbered(at, gone) }
+    }
+  }
+}
+
+fn State.pour(edit self, place: Place, count: Size) {
+  proved require @watch is none
+
+  into = room_at(@maze, place) else return
+  before = @maze.walkers.size
+  @maze.pour(into, count)
+  poured = @maze.walkers.size - before
+  @pours.push(poured)
+  for edit rooms in @footprints { rooms.grow_by(poured, into) }
+}
+
+fn State.clear_walkers(edit self) {
+  proved require @watch is none
+
+  @maze.clear_walkers()
+  (@footprints, @pours) = ([], [])
+}
