@@ -1,0 +1,135 @@
+// Running the maze backward.
+//
+// A room doesn't know which way each of its visitors came in, so a step can't be undone from the
+// maze alone. But nothing is left to chance, so any moment can be worked out again from an earlier
+// one. A timeline keeps every edit and a few checkpoints, and can go back to its very start.
+import ./state { Edit, State }
+
+const most_checkpoints = 96
+
+data Checkpoint { time: Size, state: State }
+
+// Time counts events, each of which is an edit if `edits` has one for it, and otherwise a step.
+// `end` is the latest time that's been reached.
+//
+// `lived` has the state as it really was at each time. It's only for proofs, and takes no memory.
+pub type Timeline {
+  pub readonly present: State,
+  pub readonly time: Size = 0,
+  pub readonly end: Size = 0,
+  pub readonly lived: ProofOnly<List<State>>,
+  edits: Map<Size, Edit> = Map(),
+  checkpoints: List<Checkpoint>,
+}
+  claim @time <= @end and @lived.size == @end + 1 and identical(@present, @lived[@time])
+  claim every t in 0..@end { leads_to(@lived[t], @edits.get(t), @lived[t + 1]) }
+  claim every saved in @checkpoints {
+    saved.time <= @end and identical(saved.state, @lived[saved.time])
+  }
+
+fn after_event(take state: State, change: read Edit?) -> State {
+  if change is some(made) { state.apply(made) } else { state.step() }
+  state
+}
+
+spec fn leads_to(earlier: State, change: Edit?, later: State) -> Bool {
+  if after_event(earlier, change) returns next { identical(next, later) }
+}
+
+pub fn Timeline.new(start: State) -> Timeline {
+  claim identical(result.lived, [start])
+
+  Timeline {
+    present: start,
+    lived: proof_only([start]),
+    checkpoints: [Checkpoint { time: 0, state: start }],
+  }
+}
+
+pub fn Timeline.has_edit_at(self, time: Size) -> Bool { @edits.has(time) }
+
+// After a rewind, this goes over the same ground, edits and all.
+pub fn Timeline.advance(edit self) {
+  claim @time == old @time + 1
+  claim every t in 0..=old @end { identical(@lived[t], (old @lived)[t]) }
+
+  @present = after_event(@present, @edits.get(@time))
+  if @time == @end {
+    @end += 1
+    @lived = proof_only(@lived + [@present])
+  }
+
+  @time += 1
+}
+
+// An edit starts a new future, in place of any that was rewound.
+pub fn Timeline.apply(edit self, change: Edit) {
+  claim @time == old @time + 1 and @end == @time
+  claim every t in 0..=old @time { identical(@lived[t], (old @lived)[t]) }
+
+  now = @time
+  @checkpoints.retain(saved => saved.time <= now)
+  @edits.retain((time, _) => time < now)
+  @edits[now] = change
+  @present = after_event(@present, change)
+  @lived = proof_only(@lived[..now + 1] + [@present])
+  (@time, @end) = (now + 1, now + 1)
+}
+
+// Goes to any time that's been reached. Every door, count and walker is then as it was.
+pub fn Timeline.go_to(edit self, time: Size) {
+  require time <= @end
+  claim @time == time and identical(@present, (old @lived)[time])
+  claim identical(@lived, old @lived)
+
+  (@present, @time) = (@recall(time), time)
+}
+
+fn Timeline.recall(self, time: Size) -> State {
+  require time <= @end
+  claim identical(result, @lived[time])
+
+  saved = @checkpoint_for(time)
+  var state = copy saved.state
+  for t in saved.time..time {
+    invariant identical(state, @lived[t])
+
+    state = after_event(state, @edits.get(t))
+  }
+
+  state
+}
+
+// ## Checkpoints, which only change how long it takes to go somewhere
+
+fn Timeline.checkpoint_for(self, time: Size) -> read Checkpoint {
+  @checkpoints.last_where(saved => saved.time <= time)
+    else panic("the first checkpoint is always kept")
+}
+
+// How many events have to be played again to go to this time.
+pub fn Timeline.distance_to(self, time: Size) -> Size { time - @checkpoint_for(time).time }
+
+pub fn Timeline.save_checkpoint(edit self, time: Size) {
+  require time <= @end
+  claim @time == old @time and identical(@lived, old @lived)
+
+  if @distance_to(time) == 0 { return }
+  saved = Checkpoint { time, state: if time == @time { @present } else { @recall(time) } }
+  if @checkpoints.size == most_checkpoints {
+    _ = @checkpoints.remove(least_useful(@checkpoints, time))
+  }
+
+  @checkpoints.insert(@checkpoints.count(other => other.time < time), saved)
+}
+
+// The checkpoint that would leave the smallest gap, where a gap far from `focus` counts for less.
+fn least_useful(checkpoints: [Checkpoint], focus: Size) -> Size {
+  inner = List.filled_by(checkpoints.size - 2, k => k + 1)
+  least = inner.min_by(k => {
+    gap = checkpoints[k + 1].time - checkpoints[k - 1].time
+    gap * 1000 / ((checkpoints[k].time - focus).abs().isqrt() + 1)
+  })
+
+  least else panic("there are more than two checkpoints")
+}

@@ -1,0 +1,83 @@
+import ./place { Place, pace }
+import ./samples { row_of, tangle, Corridor, OneOfSix }
+
+type Move =
+  | run(OneOfSix)
+  | back(u8)
+  | save
+  | draw(Corridor)
+  | cut(Corridor)
+  | erase(OneOfSix)
+  | turn(OneOfSix)
+  | pour(OneOfSix, u8)
+  | release(OneOfSix)
+
+fn place(k: OneOfSix) -> Place { Place { x: Int(k) % 3 * pace, y: Int(k) / 3 * pace } }
+
+fn edit_for(move: Move) -> Edit? {
+  match move {
+    :draw(way) => :one_way(place(way.from), place(way.to))
+    :cut(way) => :cut(place(way.from), place(way.to))
+    :erase(room) => :erase(place(room))
+    :turn(room) => :turn(place(room))
+    :pour(room, count) => :pour(place(room), count)
+    :release(room) => :release(place(room))
+    else => none
+  }
+}
+
+test "a timeline agrees with a copy of every moment" (
+  corridors: List<Corridor>,
+  moves: List<Move>,
+) {
+  var timeline = Timeline(State(tangle(corridors)))
+  var album: List<State> = [timeline.present]
+  for move in moves {
+    if edit_for(move) is some(change) {
+      album.truncate(timeline.time + 1)
+      timeline.apply(change)
+      album.push(timeline.present)
+    }
+
+    match move {
+      :run(count) => for _ in 0..count {
+        timeline.advance()
+        if timeline.time == album.size { album.push(timeline.present) }
+      }
+      :back(time) => timeline.go_to(Int(time) % album.size)
+      :save => timeline.save_checkpoint(timeline.time)
+      else => {}
+    }
+
+    expect timeline.present == album[timeline.time] and timeline.end == album.size - 1
+  }
+
+  for time, state in reverse album {
+    timeline.go_to(time)
+    expect timeline.present == state
+  }
+}
+
+test "an edit after a rewind drops the edits that were rewound" {
+  var timeline = Timeline(State(row_of(3)))
+  timeline.advance()
+  timeline.apply(:pour(place(0), 7))
+  timeline.go_to(0)
+  timeline.apply(:pour(place(1), 2))
+  timeline.advance()
+  expect timeline.present.maze.walkers == [0, 2]
+}
+
+test "a long run keeps few checkpoints, well spread, and still goes back to its start" {
+  var timeline = Timeline(State(row_of(3)))
+  timeline.apply(:pour(place(0), 7))
+  for _ in 0..2000 {
+    timeline.advance()
+    timeline.save_checkpoint(timeline.time)
+  }
+
+  expect timeline.checkpoints.size == 96
+  for time in 0..2000 { expect timeline.distance_to(time) < 80 }
+  timeline.go_to(0)
+  expect timeline.present == State(row_of(3))
+}
