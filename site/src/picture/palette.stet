@@ -1,0 +1,37 @@
+// The colors of the cloth, and of the walkers.
+import math { tau }
+import shading { Rgb, Vec2, fract, srgb }
+import ../floor { angle_of }
+
+pub const night = srgb(0x0d0b1a)
+pub const ink = srgb(0x090714)
+pub const linen = srgb(0xfff3dc)
+pub const brass = srgb(0xe8c27a)
+
+// A room that has no exits has no door, and so no color.
+pub const plain_cloth = srgb(0x4a4660)
+
+const wheel: List<Rgb> = [
+  0xe9b44c, 0xd9622b, 0xa31f48, 0x4d1a5c, 0x1c2260, 0x14548c, 0x148f8a, 0x9cc5a1,
+].map(hex => srgb(u32(hex)))
+
+// A door's direction can be measured from the way out of the maze's center, which makes a
+// symmetric maze look it, or from east.
+pub table Coloring | label: Str {
+  kaleidoscope     | "From the center"
+  compass          | "By the compass"
+}
+
+// The color of a room at this point, whose door points at this angle.
+pub fn Coloring.cloth(self, at: Vec2, angle: F32) -> Rgb {
+  from = if self == :kaleidoscope { angle_of(at) } else { 0 }
+  along = fract((angle - from) / tau) * F32(wheel.size)
+  before = along.floor().to_int_clamped()
+  wheel[before % wheel.size].mix(wheel[(before + 1) % wheel.size], fract(along))
+}
+
+const dyes: List<Rgb> =
+  [0xffd166, 0xff6b9d, 0x6be4ff, 0xb6ff7a, 0xc9a0ff, 0xff9457].map(hex => srgb(u32(hex)))
+
+// Each pour has its own color, so that crowds can be seen to mix, and to unmix.
+pub fn dye(pour: Size) -> Rgb { dyes[pour % dyes.size] }

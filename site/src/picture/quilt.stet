@@ -1,0 +1,50 @@
+// Draws each room as a padded patch of cloth, with a pale wedge that points the way its door does.
+import gpu
+import graphics { RenderPass }
+import shading { Quad, Rgb, Rgba, Vec2, direction, mix, sin, smoothstep }
+import ./brush { coverage, line_coverage, seen_facing }
+import ./dials { Face }
+import ./palette
+import ./patches { Patch, Seam }
+
+pub fn draw(
+  edit pass: RenderPass,
+  pieces: gpu.Buffer<Patch>,
+  faces: gpu.Buffer<Face>,
+  pixel_size: F32,
+) {
+  pass.draw_quads(
+    pieces,
+    :alpha,
+    patch => Quad.square(patch.center, patches.reach),
+    (pixel, patch) => patch_color(
+      patch,
+      faces.items()[patch.room],
+      pixel.position_2d(),
+      pixel_size,
+    ),
+  )
+}
+
+fn patch_color(patch: Patch, face: Face, point: Vec2, pixel_size: F32) -> Rgba? {
+  seam = patch.nearest_seam(point)
+  if seam.depth < -pixel_size { return none }
+
+  ahead = seen_facing(point - patch.center, direction(face.angle))
+  wedge = coverage((ahead.y.abs() - ahead.x) * 0.7, pixel_size) * min(face.wings, 1)
+  cloth = (face.color * 0.72).mix(face.color * 1.1 + 0.015, wedge)
+  padding = mix(0.7, 1, smoothstep(0, 0.16, seam.depth))
+  sewn = with_stitches(cloth * padding * weave(point, pixel_size), seam, pixel_size)
+  (sewn * mix(0.22, 1, face.light)).with_alpha(coverage(0.008 - seam.depth, pixel_size))
+}
+
+// Fine detail fades out before it's small enough to shimmer.
+fn weave(point: Vec2, pixel_size: F32) -> F32 {
+  1 + sin(point.x * 150) * sin(point.y * 150) * 0.1 * smoothstep(0.014, 0.007, pixel_size)
+}
+
+fn with_stitches(cloth: Rgb, seam: Seam, pixel_size: F32) -> Rgb {
+  dash = smoothstep(-0.5, 0.1, sin(seam.along * 70))
+  thread = line_coverage(seam.depth - 0.055, 0.005, pixel_size) * dash
+  cloth.mix(palette.linen, thread * 0.35 * smoothstep(0.035, 0.018, pixel_size))
+}
