@@ -35,7 +35,7 @@ task play {
     }
 
     graphics.resize_to_display(canvas)
-    size = vec2(F32(canvas.width) / F32(max(canvas.height, 1)), 1) * 50
+    size = vec2(F32(canvas.width) / F32(max(canvas.height, 1)), 1) * 38
     picture.follow(state, 0.05)
     picture.draw(canvas, Camera2d { top_left: size / -2, size })
   }

@@ -1,7 +1,8 @@
 // The colors of the cloth, and of the walkers.
 import math { tau }
-import shading { Rgb, Vec2, fract, srgb }
-import ../floor { angle_of }
+import shading { Rgb, fract, srgb }
+import ../floor { angle_of, point_of }
+import ../rules/room { Room }
 
 pub const night = srgb(0x0d0b1a)
 pub const ink = srgb(0x090714)
@@ -22,10 +23,14 @@ pub table Coloring | label: Str {
   compass          | "By the compass"
 }
 
-// The color of a room at this point, whose door points at this angle.
-pub fn Coloring.cloth(self, at: Vec2, angle: F32) -> Rgb {
-  from = if self == :kaleidoscope { angle_of(at) } else { 0 }
-  along = fract((angle - from) / tau) * F32(wheel.size)
+// The color of a room whose door points at this angle.
+pub fn Coloring.cloth(self, room: Room, angle: F32) -> Rgb {
+  turned = match self {
+    :kaleidoscope => (angle - angle_of(point_of(room.place))) * F32(room.spin.sign)
+    :compass => angle
+  }
+
+  along = fract(turned / tau) * F32(wheel.size)
   before = along.floor().to_int_clamped()
   wheel[before % wheel.size].mix(wheel[(before + 1) % wheel.size], fract(along))
 }

@@ -10,7 +10,7 @@ pub const reach: F32 = 0.72
 const most_neighbors = 8
 
 // `neighbors` has the ways to the nearest rooms.
-pub data Patch { room: u32, center: Vec2, neighbors: [Vec2; most_neighbors] }
+pub data Patch { room: u32, exit_count: F32, center: Vec2, neighbors: [Vec2; most_neighbors] }
 
 pub fn cut(maze: Maze) -> List<Patch> {
   centers = maze.rooms.map(room => point_of(room.place))
@@ -21,6 +21,7 @@ pub fn cut(maze: Maze) -> List<Patch> {
 
   List.filled_by(centers.size, id => Patch {
     room: u32(id),
+    exit_count: F32(maze.rooms[id].exits.size),
     center: centers[id],
     neighbors: neighbors_among(squares, centers[id]),
   })

@@ -1,7 +1,9 @@
 // Draws each room as a padded patch of cloth, with a pale wedge that points the way its door does.
 import gpu
 import graphics { RenderPass }
-import shading { Quad, Rgb, Rgba, Vec2, direction, mix, sin, smoothstep }
+import math { tau }
+import shading { Quad, Rgb, Rgba, Vec2, direction, fract, mix, sign, sin, smoothstep }
+import ../floor { angle_of }
 import ./brush { coverage, line_coverage, seen_facing }
 import ./dials { Face }
 import ./palette
@@ -31,11 +33,18 @@ fn patch_color(patch: Patch, face: Face, point: Vec2, pixel_size: F32) -> Rgba? 
   if seam.depth < -pixel_size { return none }
 
   ahead = seen_facing(point - patch.center, direction(face.angle))
-  wedge = coverage((ahead.y.abs() - ahead.x) * 0.7, pixel_size) * min(face.wings, 1)
-  cloth = (face.color * 0.72).mix(face.color * 1.1 + 0.015, wedge)
+  wedge = coverage((ahead.y.abs() - ahead.x) * 0.7, pixel_size) * min(patch.exit_count, 1)
+  dyed = face.old_color.mix(face.color, wipe(face.wiped, ahead))
+  cloth = (dyed * 0.72).mix(dyed * 1.1 + 0.012, wedge)
   padding = mix(0.7, 1, smoothstep(0, 0.16, seam.depth))
   sewn = with_stitches(cloth * padding * weave(point, pixel_size), seam, pixel_size)
   (sewn * mix(0.22, 1, face.light)).with_alpha(coverage(0.008 - seam.depth, pixel_size))
+}
+
+// 1 where the new color has been laid. That's behind the door's pointer as it turns.
+fn wipe(wiped: F32, ahead: Vec2) -> F32 {
+  behind = fract(-angle_of(ahead + 1e-6) * sign(wiped) / tau)
+  smoothstep(0, 0.06, wiped.abs() * 1.06 - behind)
 }
 
 // Fine detail fades out before it's small enough to shimmer.

@@ -1,6 +1,6 @@
 // The rooms, the corridors between them, and the walkers.
 import ./place { Place }
-import ./room { Room, RoomId, most_rooms, notch_after, renumbered }
+import ./room { Room, RoomId, Spin, most_rooms, notch_after, renumbered }
 
 pub const most_walkers = 200_000
 
@@ -82,11 +82,11 @@ pub fn Maze.nearest_room(self, to: Place, except: RoomId? = none) -> RoomId? {
 // ## Edits
 
 // Returns none if the maze is full.
-pub fn Maze.add_room(edit self, place: Place) -> RoomId? {
+pub fn Maze.add_room(edit self, place: Place, spin: Spin = :clockwise) -> RoomId? {
   claim @walkers == old @walkers
 
   if @rooms.size == most_rooms { return none }
-  @rooms.push(Room(place))
+  @rooms.push(Room(place, spin))
   RoomId(@rooms.size - 1)
 }
 

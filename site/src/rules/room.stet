@@ -10,9 +10,16 @@ pub type RoomId = u16 where it < most_rooms
 // `sent` counts the walkers that have left this way since the room was last edited.
 pub data Exit { to: RoomId, bearing: Int, sent: Size = 0 }
 
-// The exits are in clockwise order, and `door` points at the one that the next visitor will take.
+pub table Spin     | sign: Int {
+  clockwise        | 1
+  counterclockwise | -1
+}
+
+// The exits are in the order that the door comes to them, and `door` is the one that the next
+// visitor will take.
 pub type Room {
   pub readonly place: Place,
+  pub readonly spin: Spin,
   pub readonly exits: List<Exit> = [],
   pub readonly door: Size = 0,
 }
@@ -43,7 +50,7 @@ pub spec fn Room.is_joined_like(self, other: Room) -> Bool {
     and every k in 0..@exits.size { @exits[k].to == other.exits[k].to }
 }
 
-pub fn Room.new(place: Place) -> Room { Room { place } }
+pub fn Room.new(place: Place, spin: Spin = :clockwise) -> Room { Room { place, spin } }
 
 pub fn Room.leads_to(self, other: RoomId) -> Bool { @exits.any(exit => exit.to == other) }
 
@@ -70,18 +77,19 @@ pub fn Room.open_exit(edit self, to: RoomId, toward: Place) {
   claim every exit in @exits { exit.to == to or (old self).leads_to(exit.to) }
 
   if @leads_to(to) { return }
-  bearing = @place.bearing(toward)
+  bearing = @place.bearing(toward) * @spin.sign
   at = @exits.count(exit => exit.bearing <= bearing)
   door = if at <= @door { @door + 1 } else { @door }
-  self = rebuilt(@place, @exits[..at] + [Exit { to, bearing }] + @exits[at..], door)
+  self = @rebuilt(@exits[..at] + [Exit { to, bearing }] + @exits[at..], door)
 }
 
-fn rebuilt(place: Place, exits: [Exit], door: Size) -> Room {
+fn Room.rebuilt(self, exits: [Exit], door: Size) -> Room {
   claim result.exits.size == exits.size
   claim every k in 0..exits.size { result.exits[k].to == exits[k].to }
 
   Room {
-    place,
+    place: @place,
+    spin: @spin,
     exits: exits.map(exit => Exit { ..exit, sent: 0 }),
     door: if door < exits.size { door } else { 0 },
   }
@@ -93,14 +101,14 @@ pub fn Room.close_exit(edit self, to: RoomId) {
 
   if not @leads_to(to) { return }
   door = @exits[..@door].count(exit => exit.to != to)
-  self = rebuilt(@place, @exits.filter(exit => exit.to != to), door)
+  self = @rebuilt(@exits.filter(exit => exit.to != to), door)
 }
 
 // Turns the door a notch with nobody in it.
 pub fn Room.turn_by_hand(edit self) {
   claim @is_joined_like(old self)
 
-  self = rebuilt(@place, @exits, @door + 1)
+  self = @rebuilt(@exits, @door + 1)
 }
 
 // When a room is removed, the ones after it move up in the list.

@@ -1,6 +1,6 @@
 // Rooms 1 to 4 lie east, south, west and north, and are joined out of order.
-fn crossroads() -> Room {
-  var room = Room(Place { x: 0, y: 0 })
+fn crossroads(spin: Spin = :clockwise) -> Room {
+  var room = Room(Place { x: 0, y: 0 }, spin)
   room.open_exit(3, Place { x: -9, y: 0 })
   room.open_exit(1, Place { x: 9, y: 0 })
   room.open_exit(4, Place { x: 0, y: -9 })
@@ -12,6 +12,11 @@ test "a door starts at the first exit that was opened, and turns clockwise" {
   var room = crossroads()
   for expected in [3, 4, 1, 2, 3, 4] { expect room.send() == expected }
   expect room.exits.map(exit => exit.sent) == [1, 1, 2, 2]
+}
+
+test "a door can be made to turn the other way" {
+  var room = crossroads(:counterclockwise)
+  for expected in [3, 2, 1, 4, 3] { expect room.send() == expected }
 }
 
 test "closing the exit that the door faces turns it to the next, and starts the counts again" {

@@ -6,6 +6,7 @@
 import ./state { Edit, State }
 
 const most_checkpoints = 96
+const effort_between_checkpoints = 2_000_000
 
 data Checkpoint { time: Size, state: State }
 
@@ -20,6 +21,7 @@ pub type Timeline {
   pub readonly lived: ProofOnly<List<State>>,
   edits: Map<Size, Edit> = Map(),
   checkpoints: List<Checkpoint>,
+  unsaved_effort: Int = 0,
 }
   claim @time <= @end and @lived.size == @end + 1 and identical(@present, @lived[@time])
   claim every t in 0..@end { leads_to(@lived[t], @edits.get(t), @lived[t + 1]) }
@@ -60,6 +62,7 @@ pub fn Timeline.advance(edit self) {
   }
 
   @time += 1
+  @keep_present_if_due(@has_edit_at(@time - 1))
 }
 
 // An edit starts a new future, in place of any that was rewound.
@@ -74,48 +77,79 @@ pub fn Timeline.apply(edit self, change: Edit) {
   @present = after_event(@present, change)
   @lived = proof_only(@lived[..now + 1] + [@present])
   (@time, @end) = (now + 1, now + 1)
+  @keep_present_if_due(true)
 }
 
-// Goes to any time that's been reached. Every door, count and walker is then as it was.
-pub fn Timeline.go_to(edit self, time: Size) {
+// Goes to any time that's been reached, and every door, count and walker is then as it was. If
+// that takes more than `effort`, this stays put and returns false, but the next try has less to do.
+pub fn Timeline.go_to(edit self, time: Size, effort: Int) -> Bool {
   require time <= @end
-  claim @time == time and identical(@present, (old @lived)[time])
-  claim identical(@lived, old @lived)
+  claim @time == (if result { time } else { old @time })
+  claim identical(@present, (old @lived)[@time]) and identical(@lived, old @lived)
 
-  (@present, @time) = (@recall(time), time)
-}
-
-fn Timeline.recall(self, time: Size) -> State {
-  require time <= @end
-  claim identical(result, @lived[time])
-
-  saved = @checkpoint_for(time)
-  var state = copy saved.state
-  for t in saved.time..time {
-    invariant identical(state, @lived[t])
-
-    state = after_event(state, @edits.get(t))
+  reached = @replay(time, effort)
+  if reached.time < time {
+    @keep(reached)
+    return false
   }
 
-  state
+  (@present, @time) = (take reached.state, time)
+  true
+}
+
+// Does some of the work of going to this time, ahead of need.
+pub fn Timeline.prepare(edit self, time: Size, effort: Int) {
+  require time <= @end
+  claim @time == old @time and identical(@lived, old @lived)
+
+  if @checkpoint_for(time).time < time { @keep(@replay(time, effort)) }
+}
+
+// Plays from the latest checkpoint toward `time`, until the effort is spent.
+fn Timeline.replay(self, time: Size, effort: Int) -> Checkpoint {
+  require time <= @end
+  claim result.time <= time and identical(result.state, @lived[result.time])
+
+  saved = @checkpoint_for(time)
+  var state = copy saved.state, reached = saved.time, spent = 0
+  while reached < time and spent <= effort {
+    invariant reached <= time and identical(state, @lived[reached])
+
+    state = after_event(state, @edits.get(reached))
+    spent += effort_of(state, @has_edit_at(reached))
+    reached += 1
+  }
+
+  Checkpoint { time: reached, state }
 }
 
 // ## Checkpoints, which only change how long it takes to go somewhere
+
+// Roughly what an event costs, where moving one walker of a crowd costs 1.
+pub fn effort_of(state: State, is_edit: Bool) -> Int {
+  state.maze.walkers.size + (if is_edit { 20_000 } else { 400 })
+}
 
 fn Timeline.checkpoint_for(self, time: Size) -> read Checkpoint {
   @checkpoints.last_where(saved => saved.time <= time)
     else panic("the first checkpoint is always kept")
 }
 
-// How many events have to be played again to go to this time.
-pub fn Timeline.distance_to(self, time: Size) -> Size { time - @checkpoint_for(time).time }
-
-pub fn Timeline.save_checkpoint(edit self, time: Size) {
-  require time <= @end
+fn Timeline.keep_present_if_due(edit self, is_edit: Bool) {
   claim @time == old @time and identical(@lived, old @lived)
 
-  if @distance_to(time) == 0 { return }
-  saved = Checkpoint { time, state: if time == @time { @present } else { @recall(time) } }
+  @unsaved_effort += effort_of(@present, is_edit)
+  if @unsaved_effort < effort_between_checkpoints { return }
+  @unsaved_effort = 0
+  @keep(Checkpoint { time: @time, state: @present })
+}
+
+fn Timeline.keep(edit self, take saved: Checkpoint) {
+  proved require saved.time <= @end and identical(saved.state, @lived[saved.time])
+  claim @time == old @time and identical(@lived, old @lived)
+
+  time = saved.time
+  if @checkpoint_for(time).time == time { return }
   if @checkpoints.size == most_checkpoints {
     _ = @checkpoints.remove(least_useful(@checkpoints, time))
   }

@@ -26,6 +26,15 @@ fn edit_for(move: Move) -> Edit? {
   }
 }
 
+// With no effort to spare, each try gets just one event further.
+fn creep_to(edit timeline: Timeline, time: Size) {
+  for _ in 0..=time {
+    if timeline.go_to(time, 0) { return }
+  }
+
+  panic("it never arrived")
+}
+
 test "a timeline agrees with a copy of every moment" (
   corridors: List<Corridor>,
   moves: List<Move>,
@@ -44,8 +53,8 @@ test "a timeline agrees with a copy of every moment" (
         timeline.advance()
         if timeline.time == album.size { album.push(timeline.present) }
       }
-      :back(time) => timeline.go_to(Int(time) % album.size)
-      :save => timeline.save_checkpoint(timeline.time)
+      :back(time) => creep_to(edit timeline, Int(time) % album.size)
+      :save => timeline.prepare(timeline.time, 1000)
       else => {}
     }
 
@@ -53,7 +62,7 @@ test "a timeline agrees with a copy of every moment" (
   }
 
   for time, state in reverse album {
-    timeline.go_to(time)
+    expect timeline.go_to(time, 1_000_000_000)
     expect timeline.present == state
   }
 }
@@ -62,7 +71,7 @@ test "an edit after a rewind drops the edits that were rewound" {
   var timeline = Timeline(State(row_of(3)))
   timeline.advance()
   timeline.apply(:pour(place(0), 7))
-  timeline.go_to(0)
+  creep_to(edit timeline, 0)
   timeline.apply(:pour(place(1), 2))
   timeline.advance()
   expect timeline.present.maze.walkers == [0, 2]
@@ -73,11 +82,11 @@ test "a long run keeps few checkpoints, well spread, and still goes back to its 
   timeline.apply(:pour(place(0), 7))
   for _ in 0..2000 {
     timeline.advance()
-    timeline.save_checkpoint(timeline.time)
+    timeline.prepare(timeline.time, 100_000)
   }
 
   expect timeline.checkpoints.size == 96
-  for time in 0..2000 { expect timeline.distance_to(time) < 80 }
-  timeline.go_to(0)
+  for time in 0..2000 { expect time - timeline.checkpoint_for(time).time < 80 }
+  creep_to(edit timeline, 0)
   expect timeline.present == State(row_of(3))
 }

@@ -1,101 +1,62 @@
-// Wide floors that look the same after a part of a turn, doors and all. A door only counts its
-// visitors, so if the crowd is poured in evenly too, they keep that symmetry for ever.
+// Mazes that are made as in a kaleidoscope, from one wedge and its mirror images, in which the
+// doors turn the other way. A door doesn't care who its visitors are, so if the crowd is poured in
+// evenly, the doors stay mirror images for ever.
 import math { tau }
 import shading { Vec2, direction, vec2 }
-import ../floor { angle_of }
 import ../rules/maze { Maze }
 import ../rules/room { RoomId }
 import ./layout
 
-// A square of square rooms, with none at the very center.
-pub fn pinwheel() -> Maze {
-  var points = List<Vec2>()
-  for row in -20..20 {
-    for column in -20..20 { points.push(vec2(F32(column), F32(row)) + 0.5) }
-  }
-
-  swirled(layout.web(points, 1.1))
-}
-
-// A hexagon of hexagonal rooms.
-pub fn snowflake() -> Maze {
-  radius = 22
-  var points = List<Vec2>()
-  for row in -radius..=radius {
-    for column in max(-radius, -radius - row)..=min(radius, radius - row) {
-      points.push(vec2(F32(column), 0) + direction(tau / 6) * F32(row))
+// The wedge lies between east and the next mirror. No room may be on a mirror, since its door would
+// have to turn both ways.
+fn kaleidoscope(wedge: [Vec2], mirrors: Int, reach: F32) -> Maze {
+  var maze = Maze()
+  for point in wedge {
+    for k in 0..mirrors {
+      turn = direction(F32(k) / F32(mirrors) * tau)
+      _ = layout.add_room(edit maze, point.rotate(turn), :clockwise)
+      _ = layout.add_room(edit maze, vec2(point.x, -point.y).rotate(turn), :counterclockwise)
     }
   }
 
-  swirled(layout.web(points, 1.1))
-}
-
-// The rate of twist is one that leaves no door torn between two exits, where rounding would decide.
-fn swirled(take maze: Maze) -> Maze {
-  layout.aim_doors(edit maze, point => angle_of(point) + point.length() * 0.47)
+  layout.join_neighbors(edit maze, reach)
+  layout.aim_doors(edit maze, 0.47)
   maze
 }
 
-// ## A Penrose tiling, by de Bruijn's method
-// Five families of parallel lines cross the floor, and each crossing stands for one rhombus. The
-// rooms are the rhombuses' corners, and the corridors are their sides.
-
-const rose_radius: F32 = 23
-const rose_side: F32 = 1.1
-const lines_each_way = 10
-
-// This shift keeps three lines from ever meeting at a point.
-const line_shift: F32 = 0.2
-
-// A corner is so many sides along each family's direction.
-type Corner = List<Int>
-
-fn rose_axis(family: Int) -> Vec2 { direction((F32(family) / 5 + 0.25) * tau) }
-
+// Rings of rooms round a hub, whose visitors always come in sixteens and so leave its door be.
 pub fn rose() -> Maze {
-  var maze = Maze(), ids = Map<Corner, RoomId>()
-  for corners in rhombuses() {
-    if corners.any(corner => point_at(corner).length() > rose_radius) { continue }
-    for corner in corners {
-      if not ids.has(corner) { ids[corner] = layout.add_room(edit maze, point_at(corner)) }
+  var wedge = List<Vec2>()
+  for ring in 0..17 {
+    radius = 1.9 + F32(ring) * 0.92
+    count = (radius * tau / 16 + 0.6).to_int_clamped()
+    for k in 0..count {
+      wedge.push(direction((F32(k) + 0.5) / F32(count) * tau / 16) * radius)
     }
-
-    for k in 0..4 { maze.join(ids[corners[k]], ids[corners[(k + 1) % 4]]) }
   }
 
-  swirled(maze)
+  var maze = kaleidoscope(wedge, 8, 1.21)
+  hub = layout.add_room(edit maze, Vec2.zero())
+  for spoke in 0..16 { maze.join(hub, RoomId(spoke)) }
+  maze
 }
 
-data Line { family: Int, number: Int }
+const star_side = 10
 
-fn rhombuses() -> List<List<Corner>> {
-  var lines = List<Line>()
-  for family in 0..5 {
-    for number in -lines_each_way..=lines_each_way { lines.push(Line { family, number }) }
-  }
+// The point that's so many rooms along each side of one of the star's eight diamonds.
+pub fn star_point(one_way: Int, other_way: Int) -> Vec2 {
+  (vec2(F32(one_way) + 0.5, 0) + direction(tau / 8) * (F32(other_way) + 0.5)) * 1.1
+}
 
-  lines.flat_map(
-    one => lines.filter(other => other.family > one.family).map(other => rhombus(one, other))
+pub fn star() -> Maze {
+  kaleidoscope(
+    List.filled_by(star_side * star_side, k => star_point(k % star_side, k / star_side)),
+    4,
+    1.15,
   )
 }
 
-fn rhombus(one: Line, other: Line) -> List<Corner> {
-  (a, b) = (rose_axis(one.family), rose_axis(other.family))
-  (along_a, along_b) = (F32(one.number) - line_shift, F32(other.number) - line_shift)
-  crossing = vec2(along_a * b.y - along_b * a.y, along_b * a.x - along_a * b.x) / a.cross(b)
-  [(0, 0), (1, 0), (1, 1), (0, 1)].map(((past_one, past_other)) => {
-    var corner = List.filled_by(
-      5,
-      family => (crossing.dot(rose_axis(family)) + line_shift).ceil().to_int_clamped(),
-    )
-    corner[one.family] = one.number + past_one
-    corner[other.family] = other.number + past_other
-    corner
-  })
-}
-
-fn point_at(corner: Corner) -> Vec2 {
-  var point = Vec2.zero()
-  for family, sides in corner { point += rose_axis(family) * (F32(sides) * rose_side) }
-  point
+// A plain grid, 44 rooms by 28.
+pub fn patchwork() -> Maze {
+  kaleidoscope(List.filled_by(22 * 14, k => vec2(F32(k % 22), F32(k / 22)) + 0.5), 2, 1.1)
 }

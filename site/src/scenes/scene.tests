@@ -1,20 +1,30 @@
 import ../floor { door_angle, point_of }
 import ../rules/state { room_at }
 
-test "a quilt keeps its symmetry as the crowd spreads" {
-  set_time_limit(60s)
-  (scene, folds) = each((Scene.rose, 5), (Scene.snowflake, 6), (Scene.pinwheel, 4))
+fn after_steps(scene: Scene, steps: Int) -> Maze {
   var state = scene.start()
-  expect 100_000 <= state.maze.walkers.size < 100_000 + folds
-  for _ in 0..each(0, 12) { state.step() }
+  for _ in 0..steps { state.step() }
+  state.maze
+}
 
-  turn = tau / F32(folds)
-  for room in state.maze.rooms {
-    twin = room_at(state.maze, place_of(point_of(room.place).rotate(direction(turn))))
-      else panic("no twin")
-    if state.maze.rooms[twin].place == room.place { continue }
-    angle = door_angle(state.maze, room) else panic("no door")
-    twin_angle = door_angle(state.maze, state.maze.rooms[twin]) else panic("no door")
-    expect (direction(angle + turn) - direction(twin_angle)).length() < 0.01
+fn door_at(maze: Maze, point: Vec2) -> Vec2 {
+  id = room_at(maze, place_of(point)) else panic("there's no room there")
+  direction(door_angle(maze, maze.rooms[id]) else panic("the room has no door"))
+}
+
+// A room at the very center is left out, since its door has to point some way.
+fn expect_symmetry(maze: Maze, image_of: fn(Vec2) -> Vec2) {
+  for room in maze.rooms {
+    point = point_of(room.place)
+    if point.length() < 0.1 { continue }
+    expect (door_at(maze, image_of(point)) - image_of(door_at(maze, point))).length() < 0.01
   }
+}
+
+test "a quilt keeps its symmetry as the crowd spreads" {
+  (scene, folds) = each((Scene.rose, 8), (Scene.star, 4), (Scene.penrose, 5), (Scene.patchwork, 2))
+  maze = after_steps(scene, each(0, 40))
+  expect maze.walkers.size == 100_000
+  expect_symmetry(maze, point => point.rotate(direction(tau / F32(folds))))
+  if scene != :penrose { expect_symmetry(maze, point => vec2(point.x, -point.y)) }
 }

@@ -1,0 +1,83 @@
+// Plays a timeline in either direction, a frame at a time.
+import ./rules/state { Edit, State }
+import ./rules/timeline { Timeline, effort_of }
+
+// This takes a few milliseconds.
+const effort_per_frame = 250_000
+
+pub type Motion = paused | forward(until: Size?) | backward(until: Size) | jumping(to: Size)
+
+// `progress` is how much of the latest step has been shown, from 0 to 1.
+pub type Player {
+  pub readonly timeline: Timeline,
+  pub readonly motion: Motion = :forward(none),
+  pub readonly progress: F64 = 1.0,
+}
+
+pub fn Player.new(start: State) -> Player { Player { timeline: Timeline(start) } }
+
+pub fn Player.state(self) -> read State { @timeline.present }
+
+pub fn Player.play(edit self) { @motion = :forward(none) }
+pub fn Player.rewind(edit self) { @motion = :backward(0) }
+pub fn Player.pause(edit self) { @motion = :paused }
+pub fn Player.step_forward(edit self) { @motion = :forward(@timeline.time + 1) }
+pub fn Player.step_back(edit self) { @motion = :backward(max(@timeline.time - 1, 0)) }
+pub fn Player.jump(edit self, to: Size) { @motion = :jumping(min(to, @timeline.end)) }
+
+// An edit stops a rewind, which would only undo it.
+pub fn Player.apply(edit self, change: Edit) {
+  @timeline.apply(change)
+  if @motion != :forward(none) { @pause() }
+}
+
+// Moves on by this many steps, or by as many as there's time for in a frame.
+pub fn Player.run(edit self, steps: F64) {
+  affordable = min(steps, F64(effort_per_frame) / F64(effort_of(@state(), false)))
+  match @motion {
+    :paused => {}
+    :forward(until) => @run_forward(affordable, until)
+    :backward(until) => @run_backward(affordable, until)
+    :jumping(to) => if @timeline.go_to(to, 4 * effort_per_frame) { @pause() }
+  }
+}
+
+// In both directions, an edit gets a frame to itself, so a stroke is seen to be drawn or undrawn.
+fn Player.run_forward(edit self, steps: F64, until: Size?) {
+  @progress += steps
+  while @progress > 1.0 and @timeline.time != until {
+    is_edit = @timeline.has_edit_at(@timeline.time)
+    @timeline.advance()
+    @progress = if is_edit { 1.0 } else { @progress - 1.0 }
+  }
+
+  if @progress > 1.0 { (@progress, @motion) = (1.0, :paused) }
+}
+
+fn Player.run_backward(edit self, steps: F64, until: Size) {
+  (time, progress) = @place_behind(steps, until)
+  if time == @timeline.time {
+    if time > until { @timeline.prepare(time - 1, effort_per_frame) }
+  } else if not @timeline.go_to(time, effort_per_frame) {
+    return
+  }
+
+  @progress = progress
+  if time == until { @pause() }
+}
+
+// The time and the progress that are this many steps back, unless an edit or `until` comes first.
+fn Player.place_behind(self, steps: F64, until: Size) -> (Size, F64) {
+  var time = @timeline.time, progress = @progress - steps
+  while time > until {
+    if @timeline.has_edit_at(time - 1) {
+      return (time - 1, if time == @timeline.time { @progress } else { 1.0 })
+    }
+
+    if progress >= 0.0 { return (time, progress) }
+    time -= 1
+    progress += 1.0
+  }
+
+  (time, 1.0)
+}

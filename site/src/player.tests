@@ -1,0 +1,73 @@
+import ./rules/place { Place }
+import ./rules/samples { row_of }
+
+const entrance = Place { x: 0, y: 0 }
+
+fn with_crowd(count: Size) -> Player {
+  var state = State(row_of(5))
+  state.apply(:pour(entrance, count))
+  Player(state)
+}
+
+fn run_until_paused(edit player: Player, steps: F64) {
+  for _ in 0..1000 { player.run(steps) }
+  expect player.motion == :paused
+}
+
+test "a rewind passes through the same instants, and stops at the start" {
+  var player = with_crowd(9), seen = List<(State, F64)>()
+  player.run(0.125)
+  for _ in 0..20 {
+    seen.push((player.state(), player.progress))
+    player.run(0.75)
+  }
+
+  player.rewind()
+  for instant in reverse seen {
+    player.run(0.75)
+    expect (player.state(), player.progress) == instant
+  }
+
+  run_until_paused(edit player, 0.75)
+  expect player.state() == with_crowd(9).state()
+}
+
+test "single steps stop by themselves, and undo and redo an edit" {
+  var player = with_crowd(9)
+  player.step_forward()
+  run_until_paused(edit player, each(0.3, 50.0))
+  expect player.state().steps == 1 and player.progress == 1.0
+
+  player.apply(:clear_walkers)
+  player.step_back()
+  run_until_paused(edit player, 0.3)
+  expect player.state().steps == 1 and player.state().maze.walkers.size == 9
+
+  player.step_forward()
+  run_until_paused(edit player, 0.3)
+  expect player.state().steps == 1 and player.state().maze.walkers.is_empty()
+}
+
+test "an edit stops a rewind or a jump" {
+  var player = with_crowd(9)
+  player.run(5.0)
+  if each(true, false) { player.rewind() } else { player.jump(2) }
+  player.apply(:turn(entrance))
+  expect player.motion == :paused
+}
+
+test "a whole crowd is rewound, and jumps, over many frames" {
+  var player = with_crowd(100_000)
+  player.run(1000.0)
+  expect player.state().steps == 3
+
+  early = copy player.state()
+  for _ in 0..30 { player.run(1000.0) }
+  player.rewind()
+  run_until_paused(edit player, 2.0)
+  expect player.state() == with_crowd(100_000).state()
+
+  player.jump(3)
+  run_until_paused(edit player, 2.0)
+  expect player.state() == early
+}
