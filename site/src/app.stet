@@ -4,6 +4,7 @@ import gpu
 import graphics
 import shading { Camera2d, vec2 }
 import ./picture/picture { Picture }
+import ./player { Player }
 import ./scenes/scene { Scene }
 
 var screen: HTMLCanvasElement? = none
@@ -25,19 +26,18 @@ task find_gpu {
 task play {
   run while @has_gpu == true and @screen is some(canvas)
 
-  var state = Scene.rose.start(), last_step = await Window.next_frame()
-  var picture = Picture(state, :kaleidoscope)
+  var player = Player(Scene.rose.start()), last_frame = await Window.next_frame()
+  var picture = Picture(player.state(), :kaleidoscope)
   loop {
     now = await Window.next_frame()
-    if now - last_step > 500.0 {
-      state.step()
-      last_step = now
-    }
-
+    seconds = min(now - last_frame, 250.0) / 1000.0
+    last_frame = now
+    player.run(seconds * 2.0)
     graphics.resize_to_display(canvas)
-    size = vec2(F32(canvas.width) / F32(max(canvas.height, 1)), 1) * 38
-    picture.follow(state, 0.05)
-    picture.draw(canvas, Camera2d { top_left: size / -2, size })
+    size = vec2(F32(canvas.width) / F32(max(canvas.height, 1)), 1)
+      * min(10 + F32(player.state().steps) / 2, 38)
+    picture.follow(player.state(), F32(seconds * 3.0))
+    picture.draw(canvas, Camera2d { top_left: size / -2, size }, F32(player.progress))
   }
 }
 

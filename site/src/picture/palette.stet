@@ -35,8 +35,9 @@ pub fn Coloring.cloth(self, room: Room, angle: F32) -> Rgb {
   wheel[before % wheel.size].mix(wheel[(before + 1) % wheel.size], fract(along))
 }
 
-const dyes: List<Rgb> =
-  [0xffd166, 0xff6b9d, 0x6be4ff, 0xb6ff7a, 0xc9a0ff, 0xff9457].map(hex => srgb(u32(hex)))
+const dyes: List<Rgb> = [
+  0xffc247, 0x47dcff, 0xff5c9d, 0xa8ff60, 0xb98cff, 0xff8440, 0x4dffc3, 0x709cff,
+].map(hex => srgb(u32(hex)))
 
 // Each pour has its own color, so that crowds can be seen to mix, and to unmix.
 pub fn dye(pour: Size) -> Rgb { dyes[pour % dyes.size] }

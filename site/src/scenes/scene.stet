@@ -18,7 +18,7 @@ pub table Scene | title: Str {
 
 pub fn Scene.start(self) -> State {
   match self {
-    :rose => crowded(quilts.rose(), ring(5, Vec2.zero()))
+    :rose => crowded(quilts.rose(), [Vec2.zero()])
     :star => crowded(quilts.star(), ring(8, quilts.star_point(9, 9)))
     :penrose => crowded(penrose.tiling(), ring(5, vec2(0, -1.1)))
     :patchwork => crowded(quilts.patchwork(), corners(vec2(10.5, 4.5)))
