@@ -7,11 +7,14 @@ import ../rules/maze { Maze }
 import ../rules/room { Room }
 import ./palette { Coloring }
 
+// A dial rests after each swing until its progress comes to this, so that the quilt can be seen.
+const rested: F32 = 1.5
+
 // `light` is 0 until a walker has been through the door, and then 1.
 data Look { angle: F32, color: Rgb, light: F32 }
 
 // `progress` runs from 0 to 1 in each swing. `passed` is how many had used the door when it began.
-pub type Dial { from: Look, to: Look, progress: F32 = 1, passed: Int }
+pub type Dial { from: Look, to: Look, progress: F32 = rested, passed: Int }
 
 // What the shaders need of a dial. In a swing, `color` is wiped over `old_color` like the hand of a
 // clock. `wiped` is how far it has got, which is negative if it goes counterclockwise.
@@ -31,7 +34,7 @@ fn look_of(maze: Maze, room: Room, coloring: Coloring) -> Look {
 
 // `swing` is the part of a swing that one frame takes.
 pub fn Dial.follow(edit self, maze: Maze, room: Room, coloring: Coloring, swing: F32) {
-  if @progress == 1 and passed(room) != @passed {
+  if @progress == rested and passed(room) != @passed {
     target = look_of(maze, room, coloring)
     from = Look { ..@to, angle: modulo(@to.angle, tau) }
     turn = turn_between(from.angle, target.angle, (passed(room) - @passed) * room.spin.sign)
@@ -43,7 +46,7 @@ pub fn Dial.follow(edit self, maze: Maze, room: Room, coloring: Coloring, swing:
     }
   }
 
-  @progress = min(@progress + swing, 1)
+  @progress = min(@progress + swing, rested)
 }
 
 // `notches` is negative for a counterclockwise turn. A door that ends where it began has been all

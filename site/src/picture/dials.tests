@@ -13,6 +13,9 @@ test "a dial swings clockwise after its door, and back again in a rewind" {
   dial.follow(maze, maze.rooms[1], :compass, 0.5)
   expect (dial.face().angle - tau).abs() < 0.001 and dial.face().light == 1
 
+  // It rests for a frame.
+  dial.follow(before, before.rooms[1], :compass, 0.5)
+  expect dial.face().light == 1
   dial.follow(before, before.rooms[1], :compass, 0.5)
   expect (modulo(dial.face().angle, tau) - tau * 0.75).abs() < 0.001
 }

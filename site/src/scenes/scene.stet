@@ -4,16 +4,27 @@ import shading { Vec2, direction, vec2 }
 import ../floor { place_of }
 import ../rules/maze { Maze }
 import ../rules/state { State }
+import ../speed { Gear }
 import ./penrose
 import ./quilts
 
 const crowd = 100_000
 
-pub table Scene | title: Str {
-  rose          | "Rose window"
-  star          | "Lone star"
-  penrose       | "Penrose"
-  patchwork     | "Patchwork"
+// A scene opens at this speed, and this much closer than would show all of it.
+pub table Scene | title: Str    | gear: Gear | zoom: F32 {
+  rose          | "Rose window" | 2          | 3.6
+  star          | "Lone star"   | 3          | 1
+  penrose       | "Penrose"     | 2          | 3.6
+  patchwork     | "Patchwork"   | 3          | 1
+}
+
+pub fn Scene.caption(self) -> Str {
+  match self {
+    :rose => "Each door sends its visitors down its exits in turn, and colors its room by the way it points. Nothing is left to chance, so the symmetry never breaks."
+    :star => "Eight crowds set out from the points of a star. Let them mingle, and then rewind to sort them out again."
+    :penrose => "Five crowds spread over a tiling that never repeats."
+    :patchwork => "Four crowds on a plain grid. Turn one door by hand, and watch the flaw spread."
+  }
 }
 
 pub fn Scene.start(self) -> State {

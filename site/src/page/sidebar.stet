@@ -1,0 +1,35 @@
+// The panel beside the maze.
+import icons { Icon }
+import ../scenes/scene { Scene }
+import ./stage { ask }
+
+pub view Sidebar() {
+  <aside class="sidebar">
+    <h1>"Revolving Door Maze"</h1>
+    <ScenePicker/>
+  </aside>
+}
+
+view ScenePicker() {
+  report = stage.report
+
+  <section class="scene">
+    <div class="picker">
+      <select aria-label="Maze" value={report.scene} on.change={ask(:open(value))}>
+        for scene in Scene.all { <option value={scene.name}>{scene.title}</option> }
+      </select>
+      <button
+        class="ghost icon"
+        aria-label="Start over"
+        data-tip="Start this maze over"
+        on.click={ask(:open(report.scene))}
+      >
+        <Icon name={icons.rotate_ccw}/>
+      </button>
+    </div>
+    <p class="muted caption">{report.scene.caption()}</p>
+    <p id="census">
+      "{report.walkers.with_noun("walker", "walkers")} in {report.rooms.with_noun("room", "rooms")}"
+    </p>
+  </section>
+}

@@ -1,0 +1,90 @@
+// Runs the world and draws it. The world is too large for a var, which is copied when it changes.
+// So it lives in a task, which takes requests from the controls and leaves a report for them.
+import browser
+import gpu
+import graphics
+import shading { vec2 }
+import extra/gestures
+import ../picture/picture { Picture }
+import ../speed
+import ../world { Report, Request, World }
+
+pub var report = Report {}
+var requests: List<Request> = []
+var screen: HTMLCanvasElement? = none
+var has_gpu: Bool? = none
+var gpus_lost = 0
+
+pub fn ask(request: Request) { @requests.push(request) }
+
+// A browser may take its GPU away, as after a long sleep, and then have none for a while.
+task find_gpu {
+  loop {
+    @has_gpu = await gpu.start()
+    if @has_gpu == true {
+      await gpu.lost()
+      @has_gpu = none
+      @gpus_lost += 1
+    }
+
+    await sleep(2s)
+  }
+}
+
+// What a picture was made from. It's made again when any of that changes.
+data Source { revision: (Int, Int), gpus_lost: Int }
+
+type Easel { source: Source? = none, picture: Picture? = none }
+
+fn Easel.paint(edit self, canvas: HTMLCanvasElement, world: World, seconds: F64) {
+  state = world.player.state()
+  source = current_source(world)
+  if @source != source {
+    (@source, @picture) = (source, Picture(state, :kaleidoscope))
+  }
+
+  if edit @picture is some(picture) {
+    graphics.resize_to_display(canvas)
+    picture.follow(state, F32(seconds / speed.swing_seconds(world.gear)))
+    picture.draw(canvas, world.viewport.camera(), F32(world.player.progress))
+  }
+}
+
+fn current_source(world: World) -> Source {
+  Source { revision: world.revision(), gpus_lost: @gpus_lost }
+}
+
+task play {
+  run while @screen is some(canvas)
+
+  var world = World(:rose), easel = Easel {}, last_frame = await Window.next_frame()
+  loop {
+    now = await Window.next_frame()
+
+    // A hidden tab gets no frames, so the gap is limited.
+    seconds = min(now - last_frame, 250.0) / 1000.0
+    last_frame = now
+    if @has_gpu != true { continue }
+
+    for request in replace(edit @requests, []) { world.obey(request) }
+    world.run(seconds, vec2(F32(max(canvas.client_width, 1)), F32(max(canvas.client_height, 1))))
+    easel.paint(canvas, world, seconds)
+    @report = world.report()
+  }
+}
+
+pub view Stage() {
+  var pointers = gestures.Pointers.new()
+
+  <canvas
+    role="img"
+    aria-label="A maze of rooms, each colored by the way that its door points, with walkers in its corridors."
+    on.mount={@screen = element}
+    on.pointerdown={@pointers.press(event)}
+    on.pointermove={if @pointers.move(event) is some(motion) { ask(:pan(motion)) }}
+    on.pointerup={@pointers.lift(event)}
+    on.pointercancel={@pointers.cancel(event)}
+    on.wheel.prevent={ask(:pan(gestures.wheel(event, always_zooms: true)))}
+  ></canvas>
+  if @has_gpu == false { <p class="notice">"This page needs WebGPU."</p> }
+}

@@ -1,0 +1,81 @@
+// The controls for time.
+import icons { Icon }
+import ../speed { Gear }
+import ./stage { ask }
+
+live is_running = stage.report.motion is :forward(none) | :backward(0)
+
+pub fn play_or_pause() {
+  ask(if @is_running { :pause } else { :play })
+}
+
+pub view Transport() {
+  report = stage.report
+
+  <footer class="transport">
+    <Buttons/>
+    <label class="scrubber">
+      <span id="steps">"Step {report.steps.with_commas()}"</span>
+      <input
+        type="range"
+        aria-label="Time"
+        min="0"
+        max={report.end}
+        value={report.time}
+        on.input={ask(:jump(value))}
+      />
+    </label>
+    <label class="speed">
+      <span id="speed">{describe(report.gear)}</span>
+      <input
+        type="range"
+        aria-label="Speed"
+        min="0"
+        max={speed.top_gear(report.walkers)}
+        value={report.gear}
+        on.input={ask(:shift(value))}
+      />
+    </label>
+  </footer>
+}
+
+fn describe(gear: Gear) -> Text {
+  rate = speed.rate(gear)
+  if rate < 1.0 { return "1 step in {(1.0 / rate).to_fixed(0)} seconds" }
+  "{rate.to_int_clamped().with_noun("step", "steps")} a second"
+}
+
+view Buttons() {
+  motion = stage.report.motion
+  is_at_start = stage.report.time == 0
+
+  <div class="buttons">
+    <button aria-pressed={motion == :backward(0)} disabled={is_at_start} on.click={ask(:rewind)}>
+      <Icon name={icons.rewind}/>"Rewind"
+    </button>
+    <button
+      class="ghost icon"
+      aria-label="Step back"
+      data-tip="Step back, or undo an edit"
+      disabled={is_at_start}
+      on.click={ask(:step_back)}
+    >
+      <Icon name={icons.step_back}/>
+    </button>
+    <button class="primary" on.click={play_or_pause()}>
+      if @is_running {
+        <Icon name={icons.pause}/> "Pause"
+      } else {
+        <Icon name={icons.play}/> "Play"
+      }
+    </button>
+    <button
+      class="ghost icon"
+      aria-label="Step forward"
+      data-tip="Step forward"
+      on.click={ask(:step_forward)}
+    >
+      <Icon name={icons.step_forward}/>
+    </button>
+  </div>
+}
