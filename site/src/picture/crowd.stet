@@ -1,8 +1,8 @@
 // Draws every walker as a spark.
 //
-// In a step, the walkers go through their doors one after another, and that's how they're shown.
-// Each takes a whole step to reach its next door. So at any instant, those at the front of the
-// order are on their latest leg, and the rest are still finishing the one before.
+// In a step, the walkers go through their doors one after another, and each pour is shown doing
+// that. A walker takes a whole step to reach its next door. So at any instant, those at the front
+// of a pour are on their latest leg, and the rest are still finishing the one before.
 import gpu
 import graphics { Frame, RenderPass, Sampler, Texture }
 import math { pi, tau }
@@ -39,26 +39,41 @@ pub type Crowd {
   earlier: Stop,
   last: Stop,
   next: Stop,
-  dyes: gpu.Buffer<u32>,
+  tickets: gpu.Buffer<u32>,
   steps: Size,
   spark_radius: F32,
 }
 
 pub fn Crowd.new(state: State) -> Crowd {
-  var dyes = List<u32>()
-  for pour, count in state.pours { dyes.grow_by(count, palette.dye(pour).opaque().to_bytes()) }
+  tickets = tickets_for(state.pours)
 
   // The fewer walkers there are to a room, the larger each is drawn.
-  density = F32(dyes.size) / F32(max(state.maze.rooms.size, 1))
+  density = F32(tickets.size) / F32(max(state.maze.rooms.size, 1))
   Crowd {
     earlier: stop_before(state, 2),
     last: stop_before(state, 1),
     next: stop_before(state, 0),
-    dyes: gpu.Buffer.of(dyes),
+    tickets: gpu.Buffer.of(tickets),
     steps: state.steps,
     spark_radius: 0.007 + 0.07 / sqrt(density + 1),
   }
 }
+
+// A walker's ticket is a packed color, whose alpha is how far back it is in its pour.
+fn tickets_for(pours: [Int]) -> List<u32> {
+  var tickets = List<u32>()
+  for pour, count in pours {
+    start = tickets.size
+    for part in 0..255 {
+      ticket = palette.dye(pour).with_alpha(F32(part) / 255).to_bytes()
+      tickets.grow_by(start + (count * (part + 1)).ceil_div(255) - tickets.size, ticket)
+    }
+  }
+
+  tickets
+}
+
+fn Crowd.ticket(self, walker: Size) -> Rgba { Rgba.from_bytes(@tickets.items()[walker]) }
 
 // Walkers that haven't taken that many steps were waiting where they were poured.
 fn stop_before(state: State, steps_ago: Size) -> Stop {
@@ -83,7 +98,7 @@ pub fn Crowd.follow(edit self, state: State) {
 
 // Walkers keep to the right, and bulge out of a corridor that's busy.
 fn Crowd.position(self, walker: Size, progress: F32) -> Vec2 {
-  since_door = progress - F32(walker) / F32(@dyes.size)
+  since_door = progress - @ticket(walker).a
   last = @last.huddle_of(walker)
   (from, to, along) = if since_door >= 0 {
     (last, @next.huddle_of(walker), since_door)
@@ -110,7 +125,7 @@ fn Crowd.corner(
   walker = Int(u32.wrap(number) / 3)
   offset = direction(F32(u32.wrap(number) % 3) * tau / 3) * 2
   radius = max(@spark_radius, pixel_size)
-  light = Rgba.from_bytes(@dyes.items()[walker]) * (@spark_radius / radius).pow(1.5)
+  light = @ticket(walker).rgb().opaque() * (@spark_radius / radius).pow(1.5)
   (camera.project(@position(walker, progress) + offset * radius), Corner { offset, light })
 }
 
@@ -125,7 +140,7 @@ pub fn Crowd.expose(self, edit frame: Frame, camera: Camera2d, progress: F32) ->
     (edit pass) => {
       pass.draw(
         :triangles,
-        3 * @dyes.size,
+        3 * @tickets.size,
         1,
         :sum,
         (number, _) => @corner(number, progress, camera, pixel_size),
