@@ -62,3 +62,12 @@ html, body { height: 100%; margin: 0; overflow: hidden; background: var(--night)
 .transport input { width: 100%; min-width: 0; }
 .scrubber { flex: 1 1 110px; }
 .speed { flex: 0 0 140px; }
+
+/* The tools. */
+.toolbox { padding-top: 16px; border-top: 1px dashed var(--seam); }
+.tools { display: grid; grid-template-columns: 1fr 1fr; gap: 2px; }
+.tools button { justify-content: start; padding-inline: 8px; white-space: nowrap; }
+.app button[aria-pressed="true"] { color: var(--gold); background: #e9b44c24; }
+.pouring { display: flex; align-items: center; justify-content: space-between; }
+.stage canvas { cursor: pointer; }
+.stage canvas.drawing { cursor: crosshair; }

@@ -1,5 +1,5 @@
 import test_tabs { BrowserTab, TestColor, css, open_tab, wait }
-import ./browsing { brightness, click, draw, open_page, text }
+import ./browsing { brightness, choose, click, color_at, draw, open_page, text, use_tool }
 
 with test_tabs
 
@@ -73,4 +73,76 @@ test "the maze outlasts the loss of the GPU" {
 
 test "a browser that has no GPU is told so" {
   expect open_tab("/").is_visible("This page needs WebGPU.")
+}
+
+// Three rooms from west to east, with time stopped. The middle one's door points west.
+fn three_rooms() -> BrowserTab {
+  tab = open_page()
+  choose(tab, "Bare floor")
+  click(tab, "Pause")
+  use_tool(tab, "Draw", [(1.0, 0.0)])
+  use_tool(tab, "Draw", [(2.0, 0.0)])
+  use_tool(tab, "Draw", [(3.0, 0.0)])
+  use_tool(tab, "Draw", [(1.0, 0.0), (3.0, 0.0)])
+  tab
+}
+
+fn is_floor(color: TestColor) -> Bool { brightness(color) < 70 }
+fn is_gold(color: TestColor) -> Bool { color.r > color.g > color.b + 30 }
+fn is_indigo(color: TestColor) -> Bool { color.b > 40 and color.b > color.r + color.g }
+
+test "drawn rooms show with their corridors and doors, colored by the way the doors point" {
+  set_time_limit(120s)
+  tab = three_rooms()
+  draw(tab)
+  expect text(tab, "#census") == "0 walkers in 3 rooms"
+  expect is_gold(color_at(tab, 1.0, 0.35)) and is_indigo(color_at(tab, 2.0, 0.35))
+  expect is_floor(color_at(tab, 1.0, 0.8))
+  expect brightness(color_at(tab, 1.3, 0.0)) < brightness(color_at(tab, 1.3, 0.15)) * 2 / 3
+  expect brightness(color_at(tab, 1.93, 0.0)) > 350
+
+  use_tool(tab, "Turn door", [(2.0, 0.0)])
+  use_tool(tab, "Erase", [(1.0, 0.0)])
+  draw(tab)
+  expect text(tab, "#census") == "0 walkers in 2 rooms"
+  expect is_floor(color_at(tab, 1.0, 0.35)) and is_gold(color_at(tab, 2.0, 0.35))
+  expect brightness(color_at(tab, 2.07, 0.0)) > 350
+
+  click(tab, "Step back")
+  click(tab, "Step back")
+  draw(tab)
+  expect is_gold(color_at(tab, 1.0, 0.35)) and is_indigo(color_at(tab, 2.0, 0.35))
+}
+
+test "a poured crowd shows in the corridor that it takes, and a second has its own color" {
+  set_time_limit(120s)
+  tab = three_rooms()
+  use_tool(tab, "Pour", [(1.0, 0.0)])
+  click(tab, "Step forward")
+  wait(2s)
+  draw(tab)
+  expect text(tab, "#census") == "10,000 walkers in 3 rooms"
+  expect color_at(tab, 1.6, 0.05).r > 220 and brightness(color_at(tab, 2.6, 0.05)) < 200
+
+  use_tool(tab, "Pour", [(3.0, 0.0)])
+  draw(tab)
+  waiting = color_at(tab, 3.3, 0.0)
+  expect waiting.b > 150 and waiting.b > waiting.r + 50
+
+  click(tab, "100,000")
+  for _ in 0..2 { use_tool(tab, "Pour", [(3.0, 0.0)]) }
+  expect text(tab, "#census") == "200,000 walkers in 3 rooms"
+  expect text(tab, "#hint") == "The maze can't hold any more walkers."
+  click(tab, "Remove all walkers")
+  expect text(tab, "#census") == "0 walkers in 3 rooms"
+}
+
+test "a one-way corridor has an arrow, and a drag with Look moves the maze" {
+  set_time_limit(120s)
+  tab = three_rooms()
+  use_tool(tab, "One way", [(2.0, 0.0), (3.0, 0.0)])
+  use_tool(tab, "Look", [(0.0, 0.0), (-2.0, 2.0)])
+  draw(tab)
+  expect brightness(color_at(tab, 0.53, 2.0)) > 450 and brightness(color_at(tab, 0.46, 2.0)) < 200
+  expect brightness(color_at(tab, -0.47, 2.0)) < 200
 }

@@ -29,10 +29,40 @@ pub fn click(tab: BrowserTab, target: Str) {
 
 pub fn text(tab: BrowserTab, selector: Str) -> Text { tab.texts(css(selector)).join(" | ") }
 
-// A place on the canvas, in paces from its middle, when it shows this many from top to bottom.
-pub fn pixel_of(tab: BrowserTab, paces_shown: F64, x: F64, y: F64) -> (F64, F64) {
+pub fn choose(tab: BrowserTab, maze: Str) {
+  tab.type("Maze", maze)
+  wait(frame)
+}
+
+// The bare floor shows this many paces from top to bottom. The helpers below take places on it.
+const paces_shown = 9.0
+
+fn pixel_of(tab: BrowserTab, x: F64, y: F64) -> (F64, F64) {
   box = tab.bounding_box(css("canvas"))
   (box.width / 2.0 + x * box.height / paces_shown, box.height / 2.0 + y * box.height / paces_shown)
+}
+
+pub fn point_at(tab: BrowserTab, x: F64, y: F64) {
+  (across, down) = pixel_of(tab, x, y)
+  tab.point_at(css("canvas"), across, down)
+}
+
+// With one point, this is a click.
+pub fn use_tool(tab: BrowserTab, tool: Str, points: [(F64, F64)]) {
+  click(tab, tool)
+  for k, point in points {
+    point_at(tab, point.0, point.1)
+    if k == 0 { tab.pointer_down() }
+  }
+
+  tab.pointer_up()
+  tab.hover(css("h1"))
+  wait(frame)
+}
+
+pub fn color_at(tab: BrowserTab, x: F64, y: F64) -> TestColor {
+  (across, down) = pixel_of(tab, x, y)
+  tab.color_at(css("canvas"), across, down)
 }
 
 pub fn brightness(color: TestColor) -> Int { color.r + color.g + color.b }

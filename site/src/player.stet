@@ -45,13 +45,19 @@ pub fn Player.run(edit self, steps: F64) {
 // In both directions, an edit gets a frame to itself, so a stroke is seen to be drawn or undrawn.
 fn Player.run_forward(edit self, steps: F64, until: Size?) {
   @progress += steps
-  while @progress > 1.0 and @timeline.time != until {
+  while @progress > 1.0 and @timeline.time != until and not @is_idle() {
     is_edit = @timeline.has_edit_at(@timeline.time)
     @timeline.advance()
     @progress = if is_edit { 1.0 } else { @progress - 1.0 }
   }
 
-  if @progress > 1.0 { (@progress, @motion) = (1.0, :paused) }
+  if @progress > 1.0 and @timeline.time == until { @pause() }
+  @progress = min(@progress, 1.0)
+}
+
+// Steps with nobody to take them would only have to be rewound.
+fn Player.is_idle(self) -> Bool {
+  @timeline.time == @timeline.end and @state().maze.walkers.is_empty()
 }
 
 fn Player.run_backward(edit self, steps: F64, until: Size) {

@@ -1,13 +1,16 @@
 // All that goes on behind the page. It takes a person's requests, and reports what to tell them.
 import shading { Vec2, mix, smoothstep }
 import extra/gestures
+import ./pen { Pen, Tool }
 import ./player { Motion, Player }
+import ./rules/state { Edit }
 import ./scenes/scene { Scene }
 import ./speed { Gear }
 import ./viewport { Viewport }
 
 // A scene that opens close up pulls back over this many steps.
 const opening_steps: F32 = 36
+const stroke_spacing: F32 = 0.1
 
 pub type Request =
   | open(Scene)
@@ -20,18 +23,26 @@ pub type Request =
   | shift(Gear)
   | pan(gestures.Motion)
   | show_all
+  | pick(Tool)
+  | measure(pour_size: Size)
+  | touch(pixel: Vec2)
+  | lift
+  | clear_walkers
 
 pub type World {
   pub readonly player: Player,
   pub readonly viewport: Viewport = Viewport(),
   pub readonly scene: Scene,
   pub readonly gear: Gear,
+  pen: Pen,
+  last_touch: Vec2? = none,
   opening_zoom: F32,
   changes: Int = 0,
 }
 
 pub fn World.new(scene: Scene) -> World {
-  World { player: Player(scene.start()), scene, gear: scene.gear, opening_zoom: scene.zoom }
+  pen = Pen(if scene == :blank { :draw } else { :pour }, 10_000)
+  World { player: Player(scene.start()), scene, pen, gear: scene.gear, opening_zoom: scene.zoom }
 }
 
 // This differs whenever anything but steps has changed the maze.
@@ -52,7 +63,36 @@ pub fn World.obey(edit self, request: Request) {
       @opening_zoom = 1
       @viewport.resume_framing()
     }
+    :pick(tool) => @pen = Pen(tool, @pen.pour_size)
+    :measure(size) => @pen = Pen(@pen.tool, size)
+    :touch(pixel) => @touch(@viewport.point_under(pixel))
+    :lift => {
+      @pen.lift()
+      @last_touch = none
+    }
+    :clear_walkers => @apply(:clear_walkers)
   }
+}
+
+// A quick stroke is heard at just a few points, so this fills in the ones between.
+fn World.touch(edit self, point: Vec2) {
+  from = @last_touch else point
+  if @pen.tool.makes_strokes {
+    @last_touch = point
+    @viewport.hold_still()
+  }
+
+  count = max(((point - from).length() / stroke_spacing).ceil().to_int_clamped(), 1)
+  for k in 1..=count {
+    if @pen.touch(@player.state().maze, from.mix(point, F32(k) / F32(count))) is some(change) {
+      @apply(change)
+    }
+  }
+}
+
+fn World.apply(edit self, change: Edit) {
+  @player.apply(change)
+  @changes += 1
 }
 
 // The page calls this for each frame, with the canvas's size.
@@ -69,6 +109,8 @@ pub data Report {
   scene: Scene = :rose,
   motion: Motion = :paused,
   gear: Gear = 2,
+  tool: Tool = :pour,
+  pour_size: Size = 0,
   time: Size = 0,
   end: Size = 0,
   steps: Size = 0,
@@ -82,6 +124,8 @@ pub fn World.report(self) -> Report {
     scene: @scene,
     motion: @player.motion,
     gear: @gear,
+    tool: @pen.tool,
+    pour_size: @pen.pour_size,
     time: if @player.motion is :jumping(to) { to } else { @player.timeline.time },
     end: @player.timeline.end,
     steps: state.steps,

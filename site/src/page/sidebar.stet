@@ -2,11 +2,13 @@
 import icons { Icon }
 import ../scenes/scene { Scene }
 import ./stage { ask }
+import ./toolbox { Toolbox }
 
 pub view Sidebar() {
   <aside class="sidebar">
     <h1>"Revolving Door Maze"</h1>
     <ScenePicker/>
+    <Toolbox/>
   </aside>
 }
 

@@ -4,10 +4,10 @@ import browser
 import gpu
 import graphics
 import shading { vec2 }
-import extra/gestures
 import ../picture/picture { Picture }
 import ../speed
 import ../world { Report, Request, World }
+import ./pointer
 
 pub var report = Report {}
 var requests: List<Request> = []
@@ -74,17 +74,17 @@ task play {
 }
 
 pub view Stage() {
-  var pointers = gestures.Pointers.new()
-
   <canvas
     role="img"
     aria-label="A maze of rooms, each colored by the way that its door points, with walkers in its corridors."
+    class.drawing={@report.tool.makes_strokes}
     on.mount={@screen = element}
-    on.pointerdown={@pointers.press(event)}
-    on.pointermove={if @pointers.move(event) is some(motion) { ask(:pan(motion)) }}
-    on.pointerup={@pointers.lift(event)}
-    on.pointercancel={@pointers.cancel(event)}
-    on.wheel.prevent={ask(:pan(gestures.wheel(event, always_zooms: true)))}
+    on.pointerdown={pointer.press(event)}
+    on.pointermove={pointer.move(event)}
+    on.pointerup={pointer.lift(event)}
+    on.pointercancel={pointer.cancel(event)}
+    on.wheel.prevent={pointer.turn_wheel(event)}
+    on.contextmenu.prevent={}
   ></canvas>
   if @has_gpu == false { <p class="notice">"This page needs WebGPU."</p> }
 }

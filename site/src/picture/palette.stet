@@ -13,7 +13,7 @@ pub const brass = srgb(0xe8c27a)
 pub const plain_cloth = srgb(0x4a4660)
 
 const wheel: List<Rgb> = [
-  0xe9b44c, 0xd9622b, 0xa31f48, 0x4d1a5c, 0x1c2260, 0x14548c, 0x148f8a, 0x9cc5a1,
+  0xe9b44c, 0xd9622b, 0xa31f48, 0x5c2070, 0x232b85, 0x155c9c, 0x148f8a, 0x9cc5a1,
 ].map(hex => srgb(u32(hex)))
 
 // A door's direction can be measured from the way out of the maze's center, which makes a

@@ -38,7 +38,7 @@ fn patch_color(patch: Patch, face: Face, point: Vec2, pixel_size: F32) -> Rgba? 
   cloth = (dyed * 0.72).mix(dyed * 1.1 + 0.012, wedge)
   padding = mix(0.7, 1, smoothstep(0, 0.16, seam.depth))
   sewn = with_stitches(cloth * padding * weave(point, pixel_size), seam, pixel_size)
-  (sewn * mix(0.22, 1, face.light)).with_alpha(coverage(0.008 - seam.depth, pixel_size))
+  (sewn * mix(0.34, 1, face.light)).with_alpha(coverage(0.008 - seam.depth, pixel_size))
 }
 
 // 1 where the new color has been laid. That's behind the door's pointer as it turns.

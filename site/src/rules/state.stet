@@ -73,10 +73,16 @@ pub fn State.apply(edit self, change: Edit) {
       open_corridor(edit @maze, from, to)
       open_corridor(edit @maze, to, from)
     }
-    :one_way(from, to) => open_corridor(edit @maze, from, to)
+    :one_way(from, to) => {
+      open_corridor(edit @maze, from, to)
+      close_corridor(edit @maze, to, from)
+    }
     :weave(places) => for place in places { weave(edit @maze, place) }
     :erase(place) => @erase(place)
-    :cut(from, to) => cut_corridor(edit @maze, from, to)
+    :cut(from, to) => {
+      close_corridor(edit @maze, from, to)
+      close_corridor(edit @maze, to, from)
+    }
     :turn(place) => if room_at(@maze, place) is some(id) { @maze.turn_door(id) }
     :pour(place, count) => @pour(place, count)
     :release(place) => {
@@ -105,11 +111,10 @@ fn open_corridor(edit maze: Maze, from: Place, to: Place) {
   maze.open(start, end)
 }
 
-fn cut_corridor(edit maze: Maze, from: Place, to: Place) {
+fn close_corridor(edit maze: Maze, from: Place, to: Place) {
   start = room_at(maze, from) else return
   end = room_at(maze, to) else return
   maze.close(start, end)
-  maze.close(end, start)
 }
 
 fn weave(edit maze: Maze, place: Place) {

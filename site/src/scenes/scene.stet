@@ -16,6 +16,7 @@ pub table Scene | title: Str    | gear: Gear | zoom: F32 {
   star          | "Lone star"   | 3          | 1
   penrose       | "Penrose"     | 2          | 3.6
   patchwork     | "Patchwork"   | 3          | 1
+  blank         | "Bare floor"  | 3          | 1
 }
 
 pub fn Scene.caption(self) -> Str {
@@ -24,6 +25,7 @@ pub fn Scene.caption(self) -> Str {
     :star => "Eight crowds set out from the points of a star. Let them mingle, and then rewind to sort them out again."
     :penrose => "Five crowds spread over a tiling that never repeats."
     :patchwork => "Four crowds on a plain grid. Turn one door by hand, and watch the flaw spread."
+    :blank => "Draw or weave a maze of your own, and then pour in a crowd."
   }
 }
 
@@ -33,6 +35,7 @@ pub fn Scene.start(self) -> State {
     :star => crowded(quilts.star(), ring(8, quilts.star_point(9, 9)))
     :penrose => crowded(penrose.tiling(), ring(5, vec2(0, -1.1)))
     :patchwork => crowded(quilts.patchwork(), corners(vec2(10.5, 4.5)))
+    :blank => State(Maze())
   }
 }
 

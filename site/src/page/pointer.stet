@@ -1,0 +1,39 @@
+// Tells strokes and taps, which use a tool, from the gestures that move the view.
+import shading { Vec2, vec2 }
+import extra/gestures
+import ./stage { ask }
+
+var pointers = gestures.Pointers.new()
+
+// A second finger or another button moves the view, whatever the tool.
+var uses_tool = false
+
+fn pixel(x: F64, y: F64) -> Vec2 { vec2(F32(x), F32(y)) }
+
+pub fn press(event: PointerEvent) {
+  @pointers.press(event)
+  @uses_tool = event.button == 0 and @pointers.count() == 1
+}
+
+pub fn move(event: PointerEvent) {
+  motion = @pointers.move(event) else return
+  if @uses_tool and stage.report.tool.makes_strokes {
+    ask(:touch(pixel(motion.x - motion.dx, motion.y - motion.dy)))
+    ask(:touch(pixel(motion.x, motion.y)))
+  } else {
+    ask(:pan(motion))
+  }
+}
+
+pub fn lift(event: PointerEvent) {
+  is_tap = @pointers.lift(event)
+  if is_tap and @uses_tool { ask(:touch(pixel(event.x, event.y))) }
+  ask(:lift)
+}
+
+pub fn cancel(event: PointerEvent) {
+  @pointers.cancel(event)
+  ask(:lift)
+}
+
+pub fn turn_wheel(event: PointerEvent) { ask(:pan(gestures.wheel(event, always_zooms: true))) }

@@ -1,0 +1,118 @@
+// Turns a person's strokes into edits. It leaves out any edit that would change nothing, since that
+// would still have to be rewound.
+import shading { Vec2, saturate, vec2 }
+import ./floor { place_of, point_of }
+import ./rules/maze { Maze }
+import ./rules/place { Place }
+import ./rules/room { most_rooms }
+import ./rules/state { Edit, room_at }
+
+// A tool that doesn't make strokes is used by a tap, and a drag then moves the view.
+pub table Tool | label: Str    | makes_strokes: Bool {
+  pour         | "Pour"        | false
+  release      | "Lone walker" | false
+  draw         | "Draw"        | true
+  one_way      | "One way"     | true
+  weave        | "Weave"       | true
+  erase        | "Erase"       | true
+  turn         | "Turn door"   | false
+  look         | "Look"        | false
+}
+
+pub const weave_radius: F32 = 1.6
+
+// A stroke has to come this close to a room's door to take it in.
+const door_reach: F32 = 0.36
+const corridor_reach: F32 = 0.14
+
+// `last_room` is the latest room in the stroke that's being drawn.
+pub type Pen { pub readonly tool: Tool, pub readonly pour_size: Size, last_room: Place? = none }
+
+pub fn Pen.new(tool: Tool, pour_size: Size) -> Pen { Pen { tool, pour_size } }
+
+pub fn Pen.lift(edit self) { @last_room = none }
+
+// Call this for points that are close together along a stroke.
+pub fn Pen.touch(edit self, maze: Maze, point: Vec2) -> Edit? {
+  place = place_of(point)
+  match @tool {
+    :draw | :one_way => @draw(maze, point)
+    :weave => weave(maze, point)
+    :erase => erase(maze, point)
+    :pour if room_at(maze, place) is not none => :pour(place, @pour_size)
+    :release if room_at(maze, place) is not none => :release(place)
+    :turn if room_at(maze, place) is not none => :turn(place)
+    else => none
+  }
+}
+
+fn room_within(maze: Maze, distance: F32, point: Vec2) -> Place? {
+  place = maze.rooms[try maze.nearest_room(place_of(point))].place
+  if (point_of(place) - point).length() <= distance { place } else { none }
+}
+
+// A stroke joins the rooms that it passes through, and makes a new one wherever there's space.
+fn Pen.draw(edit self, maze: Maze, point: Vec2) -> Edit? {
+  from = @last_room else return @begin_drawing(maze, place_of(point))
+  to = room_within(maze, door_reach, point) else try new_room(maze, from, point)
+  if to == from { return none }
+
+  @last_room = to
+  (leads_on, leads_back) = (leads(maze, from, to), leads(maze, to, from))
+  if @tool == :one_way {
+    if leads_on and not leads_back { none } else { :one_way(from, to) }
+  } else {
+    if leads_on and leads_back { none } else { :corridor(from, to) }
+  }
+}
+
+fn Pen.begin_drawing(edit self, maze: Maze, place: Place) -> Edit? {
+  if room_at(maze, place) is some(id) {
+    @last_room = maze.rooms[id].place
+    return none
+  }
+
+  if is_full(maze) { return none }
+  @last_room = place
+  :room(place)
+}
+
+fn new_room(maze: Maze, from: Place, point: Vec2) -> Place? {
+  has_space = (point_of(from) - point).length() >= 0.96 and room_within(maze, 0.8, point) is none
+  if has_space and not is_full(maze) { place_of(point) } else { none }
+}
+
+fn is_full(maze: Maze) -> Bool { maze.rooms.size == most_rooms }
+
+fn leads(maze: Maze, from: Place, to: Place) -> Bool {
+  room_at(maze, from) is some(start)
+    and room_at(maze, to) is some(end)
+    and maze.rooms[start].leads_to(end)
+}
+
+// Fills the free squares of a grid.
+fn weave(maze: Maze, point: Vec2) -> Edit? {
+  squares = List.filled_by(25, k => point.map(F32.round) + vec2(F32(k % 5 - 2), F32(k / 5 - 2)))
+  near = squares.filter(square => (square - point).length() <= weave_radius).map(place_of)
+  free = near.filter(place => room_at(maze, place) is none)
+  if free.is_empty() or is_full(maze) { none } else { :weave(free) }
+}
+
+fn erase(maze: Maze, point: Vec2) -> Edit? {
+  if room_within(maze, door_reach, point) is some(place) { return :erase(place) }
+  for room in maze.rooms {
+    for exit in room.exits {
+      other = maze.rooms[exit.to].place
+      if distance_from_line(point, point_of(room.place), point_of(other)) <= corridor_reach {
+        return :cut(room.place, other)
+      }
+    }
+  }
+
+  none
+}
+
+fn distance_from_line(point: Vec2, from: Vec2, to: Vec2) -> F32 {
+  along = saturate((point - from).dot(to - from) / (to - from).length_squared())
+  (point - from.mix(to, along)).length()
+}

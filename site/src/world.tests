@@ -1,0 +1,104 @@
+// A hundred pixels to a pace.
+const canvas_size = shading.vec2(900, 900)
+
+fn blank() -> World {
+  var world = World(:blank)
+  world.run(0.0, canvas_size)
+  world
+}
+
+fn stroke(edit world: World, tool: Tool, points: [(F32, F32)]) {
+  world.obey(:pick(tool))
+  for (x, y) in points { world.obey(:touch(shading.vec2(x, y) * 100 + 450)) }
+  world.obey(:lift)
+}
+
+fn plan(world: World) -> List<List<Int>> {
+  world.player.state().maze.rooms.map(room => room.exits.map(exit => Int(exit.to)).sorted())
+}
+
+test "a quick stroke lays a line of rooms, and one that comes back closes a loop" {
+  var world = blank()
+  stroke(edit world, :draw, [(0, 0), (2, 0), (2, 1), (0, 1), (0, 0)])
+  expect plan(world) == [[1, 5], [0, 2], [1, 3], [2, 4], [3, 5], [0, 4]]
+}
+
+test "separate strokes aren't joined" {
+  var world = blank()
+  stroke(edit world, :draw, [(0, 0)])
+  world.obey(:touch(shading.vec2(100, 100)))
+  expect plan(world) == [[], []]
+}
+
+test "drawing over a corridor changes the ways that it goes, or else leaves nothing to undo" {
+  var world = blank()
+  stroke(edit world, :draw, [(0, 0), (2, 0)])
+  time = world.report().time
+  stroke(edit world, :draw, [(2, 0), (0, 0)])
+  expect world.report().time == time
+  stroke(edit world, :one_way, [(2, 0), (0, 0)])
+  expect plan(world) == [[], [0], [1]]
+  stroke(edit world, :draw, [(2, 0), (1, 0)])
+  expect plan(world) == [[], [0, 2], [1]]
+}
+
+test "the eraser cuts a corridor that it crosses, and removes a room that it touches" {
+  var world = blank()
+  stroke(edit world, :draw, [(0, 0), (3, 0)])
+  stroke(edit world, :erase, [(0.5, -1), (0.5, 1)])
+  expect plan(world) == [[], [2], [1, 3], [2]]
+  stroke(edit world, :erase, [(3, 0.1)])
+  expect plan(world) == [[], [2], [1]]
+}
+
+test "weaving fills a grid" {
+  var world = blank()
+  stroke(edit world, :weave, [(0, 0)])
+  expect plan(world).map(exits => Int(exits.size)) == [2, 3, 2, 3, 4, 3, 2, 3, 2]
+}
+
+test "a tap on bare floor does nothing" {
+  var world = blank()
+  stroke(edit world, :draw, [(0, 0)])
+  stroke(edit world, each(Tool.pour, Tool.release, Tool.turn, Tool.erase), [(2, 2)])
+  expect world.report().time == 1
+}
+
+test "time stands still while there are no walkers" {
+  var world = blank()
+  stroke(edit world, :draw, [(0, 0), (1, 0)])
+  for _ in 0..20 { world.run(0.25, canvas_size) }
+  expect world.report().steps == 0
+  stroke(edit world, :pour, [(0, 0)])
+  world.run(0.25, canvas_size)
+  expect world.report().steps == 1
+}
+
+data Scribble { tool: Tool, from: (i8, i8), to: (i8, i8) }
+
+test "whatever is scribbled, a rewind takes it all back, and playing does it again" (
+  scribbles: [Scribble; 8],
+) {
+  var world = blank()
+  world.obey(:measure(100))
+  for scribble in scribbles {
+    stroke(
+      edit world,
+      scribble.tool,
+      [scribble.from, scribble.to].map(((x, y)) => (F32(x) / 40, F32(y) / 40)),
+    )
+    world.run(1.0, canvas_size)
+  }
+
+  (latest, end) = (copy world.player.state(), world.report().end)
+  world.obey(:rewind)
+  while world.report().motion != :paused { world.run(1.0, canvas_size) }
+  expect world.player.state() == Scene.blank.start()
+
+  for _ in 0..end {
+    world.obey(:step_forward)
+    world.run(1.0, canvas_size)
+  }
+
+  expect world.player.state() == latest
+}
