@@ -12,7 +12,7 @@ import shading {
 }
 import ../floor { center }
 import ../rules/maze { Maze }
-import ../rules/room { RoomId }
+import ../rules/room { Room, RoomId }
 import ../rules/state { State }
 import ./palette
 
@@ -27,10 +27,15 @@ fn Stop.new(maze: Maze, walkers: [RoomId]) -> Stop {
   for at in walkers { counts[at] += 1 }
   huddles = List.filled_by(counts.size, id => Huddle {
     center: center(maze, id),
-    radius: min(sqrt(F32(counts[id])) * 0.0024, 0.5),
+    radius: huddle_radius(maze.rooms[id], F32(counts[id])),
   })
 
   Stop { rooms: gpu.Buffer.of(walkers.map(at => u32(at))), huddles: gpu.Buffer.of(huddles) }
+}
+
+// Those in a dead end have time to spread out.
+fn huddle_radius(room: Room, count: F32) -> F32 {
+  min(sqrt(count) * (if room.exits.is_empty() { 0.01 } else { 0.0024 }), 0.5)
 }
 
 fn Stop.huddle_of(self, walker: Size) -> Huddle { @huddles.items()[@rooms.items()[walker]] }

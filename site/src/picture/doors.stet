@@ -27,10 +27,9 @@ pub fn draw(
 
 fn door_color(patch: Patch, face: Face, point: Vec2, pixel_size: F32) -> Rgba {
   at = seen_facing(point - patch.center, direction(face.angle))
-  has_door = min(patch.exit_count, 1)
   wing_count = max(patch.exit_count, 1)
   from_wing = (fract(angle_of(at + 1e-6) / tau * wing_count) - 0.5) * tau / wing_count * at.length()
-  wings = line_coverage(from_wing, 0.006, pixel_size) * has_door
+  wings = line_coverage(from_wing, 0.006, pixel_size)
   rim = line_coverage(at.length() - radius, 0.008, pixel_size)
   pointer =
     coverage(max(at.y.abs() - (radius - at.x) * 0.26, min(-at.x, at.length() - 0.04)), pixel_size)
@@ -38,10 +37,10 @@ fn door_color(patch: Patch, face: Face, point: Vec2, pixel_size: F32) -> Rgba {
   shine = mix(0.25, 1, face.light)
   color = palette.ink
     .mix(palette.brass * shine * 0.7, max(wings, rim))
-    .mix(palette.linen * shine, pointer * has_door)
+    .mix(palette.linen * shine, pointer)
 
-  // A door that's only a few pixels wide is left out.
-  color.with_alpha(
-    coverage(at.length() - radius - 0.012, pixel_size) * smoothstep(0.032, 0.02, pixel_size)
-  )
+  // Walkers show dimly between the wings. A door that's only a few pixels wide is left out.
+  opacity = mix(0.88, 1, max(pointer, max(wings, rim))) * smoothstep(0.032, 0.02, pixel_size)
+  disk = coverage(at.length() - radius - 0.012, pixel_size)
+  color.with_alpha(if patch.exit_count > 0 { disk * opacity } else { 0 })
 }
