@@ -71,3 +71,9 @@ html, body { height: 100%; margin: 0; overflow: hidden; background: var(--night)
 .pouring { display: flex; align-items: center; justify-content: space-between; }
 .stage canvas { cursor: pointer; }
 .stage canvas.drawing { cursor: crosshair; }
+
+/* News of a lone walker. */
+.banner { position: absolute; inset: 10px 56px auto; display: flex; justify-content: center; pointer-events: none; }
+.banner p { padding: 5px 16px; text-align: center; background: #151226e6; border: 1px solid var(--seam); border-radius: 16px; }
+.banner .found { border-color: var(--gold); }
+.banner strong { color: var(--gold); }

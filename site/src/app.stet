@@ -1,5 +1,6 @@
 // The page: a maze, with its controls round it.
 import widgets/tooltips { Tooltips }
+import ./page/banner { Banner }
 import ./page/sidebar { Sidebar }
 import ./page/stage { Stage }
 import ./page/transport { Transport }
@@ -7,7 +8,7 @@ import ./page/transport { Transport }
 view Page() {
   <div class="app dark">
     <Sidebar/>
-    <main class="stage"><Stage/></main>
+    <main class="stage"><Stage/><Banner/></main>
     <Transport/>
     <Tooltips/>
   </div>

@@ -146,3 +146,43 @@ test "a one-way corridor has an arrow, and a drag with Look moves the maze" {
   expect brightness(color_at(tab, 0.53, 2.0)) > 450 and brightness(color_at(tab, 0.46, 2.0)) < 200
   expect brightness(color_at(tab, -0.47, 2.0)) < 200
 }
+
+test "a lone walker's tour is announced and drawn, and a rewind takes both back" {
+  set_time_limit(120s)
+  tab = three_rooms()
+  use_tool(tab, "Lone walker", [(1.0, 0.0)])
+  click(tab, "Step forward")
+  wait(1s)
+  draw(tab)
+  wandering = "The walker is wandering. Its doors haven't been seen to repeat."
+  expect text(tab, ".banner") == wandering
+  expect brightness(color_at(tab, 1.5, 0.26)) == 765 and brightness(color_at(tab, 2.5, -0.25)) < 250
+
+  click(tab, "Play")
+  wait(4s)
+  click(tab, "Pause")
+  tab.type("Time", "19")
+  wait(4s)
+  draw(tab)
+  expect text(tab, ".banner") == "A tour of 4 steps. The walker and every door now repeat for ever."
+
+  // The ribbon runs along both sides of both corridors, in a different color each time.
+  lanes =
+    [(1.5, 0.26), (2.5, 0.26), (2.5, -0.26), (1.5, -0.26)].map(((x, y)) => color_at(tab, x, y))
+  expect lanes.all(color => brightness(color) > 330) and Set.of(lanes).size == 4
+
+  tab.type("Time", "7")
+  wait(1s)
+  draw(tab)
+  expect text(tab, ".banner") == wandering and brightness(color_at(tab, 2.5, -0.25)) < 250
+}
+
+test "a lone walker that's trapped isn't said to have a tour" {
+  set_time_limit(120s)
+  tab = three_rooms()
+  use_tool(tab, "One way", [(2.0, 0.0), (3.0, 0.0)])
+  use_tool(tab, "Lone walker", [(1.0, 0.0)])
+  click(tab, "Play")
+  wait(4s)
+  expect text(tab, ".banner") == "The walker is in a room that has no way out."
+}

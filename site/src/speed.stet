@@ -1,4 +1,5 @@
 // How fast the maze runs.
+import ./rules/state { State }
 
 const steps_per_second: List<F64> = [
   0.25, 0.5, 1, 2, 4, 8, 15, 30, 60, 120, 250, 500, 1000, 2000, 4000, 8000, 15_000, 30_000,
@@ -16,3 +17,29 @@ pub fn top_gear(walkers: Size) -> Gear {
 
 // How long a door's swing is shown for. The lower limit keeps the quilt from flashing.
 pub fn swing_seconds(gear: Gear) -> F64 { (0.55 / rate(gear)).clamp(0.3, 1.2) }
+
+const strolling: Gear = 4
+const seconds_before_hurrying = 4.0
+const seconds_per_gear = 0.8
+
+// A lone walker may take a million steps to settle. So until a person picks a speed, it sets out
+// slowly, hurries more and more, and slows down again once its tour has been found.
+pub type Gearbox { chosen: Gear, is_automatic: Bool = true, searched: F64 = 0.0 }
+
+pub fn Gearbox.new(gear: Gear) -> Gearbox { Gearbox { chosen: gear } }
+
+pub fn Gearbox.shift(edit self, gear: Gear) { (@chosen, @is_automatic) = (gear, false) }
+
+pub fn Gearbox.begin_search(edit self) { (@searched, @is_automatic) = (0.0, true) }
+
+// Call this as time runs forward.
+pub fn Gearbox.run(edit self, state: State, seconds: F64) {
+  is_searching = state.watch is not none and state.tour_length() is none
+  @searched = if is_searching { @searched + seconds } else { 0.0 }
+}
+
+pub fn Gearbox.gear(self, walkers: Size) -> Gear {
+  if walkers != 1 or not @is_automatic { return min(@chosen, top_gear(walkers)) }
+  gear = F64(strolling) + (@searched - seconds_before_hurrying) / seconds_per_gear
+  gear.to_int_clamped(strolling, top_gear(walkers))
+}

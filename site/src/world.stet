@@ -5,7 +5,7 @@ import ./pen { Pen, Tool }
 import ./player { Motion, Player }
 import ./rules/state { Edit }
 import ./scenes/scene { Scene }
-import ./speed { Gear }
+import ./speed { Gear, Gearbox }
 import ./viewport { Viewport }
 
 // A scene that opens close up pulls back over this many steps.
@@ -33,7 +33,7 @@ pub type World {
   pub readonly player: Player,
   pub readonly viewport: Viewport = Viewport(),
   pub readonly scene: Scene,
-  pub readonly gear: Gear,
+  gearbox: Gearbox,
   pen: Pen,
   last_touch: Vec2? = none,
   opening_zoom: F32,
@@ -42,11 +42,19 @@ pub type World {
 
 pub fn World.new(scene: Scene) -> World {
   pen = Pen(if scene == :blank { :draw } else { :pour }, 10_000)
-  World { player: Player(scene.start()), scene, pen, gear: scene.gear, opening_zoom: scene.zoom }
+  World {
+    player: Player(scene.start()),
+    scene,
+    pen,
+    gearbox: Gearbox(scene.gear),
+    opening_zoom: scene.zoom,
+  }
 }
 
 // This differs whenever anything but steps has changed the maze.
 pub fn World.revision(self) -> (Int, Int) { (@changes, @player.state().edits) }
+
+pub fn World.gear(self) -> Gear { @gearbox.gear(@player.state().maze.walkers.size) }
 
 pub fn World.obey(edit self, request: Request) {
   match request {
@@ -57,7 +65,7 @@ pub fn World.obey(edit self, request: Request) {
     :step_forward => @player.step_forward()
     :step_back => @player.step_back()
     :jump(time) => @player.jump(time)
-    :shift(gear) => @gear = gear
+    :shift(gear) => @gearbox.shift(gear)
     :pan(motion) => @viewport.follow(motion)
     :show_all => {
       @opening_zoom = 1
@@ -93,12 +101,13 @@ fn World.touch(edit self, point: Vec2) {
 fn World.apply(edit self, change: Edit) {
   @player.apply(change)
   @changes += 1
+  if change is :release(_) { @gearbox.begin_search() }
 }
 
 // The page calls this for each frame, with the canvas's size.
 pub fn World.run(edit self, seconds: F64, size: Vec2) {
-  @gear = min(@gear, speed.top_gear(@player.state().maze.walkers.size))
-  @player.run(seconds * speed.rate(@gear))
+  @player.run(seconds * speed.rate(@gear()))
+  if @player.motion == :forward(none) { @gearbox.run(@player.state(), seconds) }
 
   opened = smoothstep(0, opening_steps, F32(@player.state().steps) + F32(@player.progress))
   @viewport.resize(size)
@@ -116,6 +125,7 @@ pub data Report {
   steps: Size = 0,
   rooms: Size = 0,
   walkers: Size = 0,
+  tour_length: Size? = none,
 }
 
 pub fn World.report(self) -> Report {
@@ -123,7 +133,7 @@ pub fn World.report(self) -> Report {
   Report {
     scene: @scene,
     motion: @player.motion,
-    gear: @gear,
+    gear: @gear(),
     tool: @pen.tool,
     pour_size: @pen.pour_size,
     time: if @player.motion is :jumping(to) { to } else { @player.timeline.time },
@@ -131,5 +141,6 @@ pub fn World.report(self) -> Report {
     steps: state.steps,
     rooms: state.maze.rooms.size,
     walkers: state.maze.walkers.size,
+    tour_length: state.tour_length(),
   }
 }

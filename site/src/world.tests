@@ -102,3 +102,20 @@ test "whatever is scribbled, a rewind takes it all back, and playing does it aga
 
   expect world.player.state() == latest
 }
+
+test "a lone walker hurries until its tour is found, unless a person has picked a speed" {
+  var world = World(:rose)
+  world.run(0.0, canvas_size)
+  stroke(edit world, :release, [(0, 0)])
+  expect world.gear() == 4
+  for _ in 0..40 { world.run(0.25, canvas_size) }
+  expect world.gear() == 11
+
+  var by_hand = copy world
+  by_hand.obey(:shift(6))
+  for _ in 0..40 { by_hand.run(0.25, canvas_size) }
+  expect by_hand.gear() == 6
+
+  while world.report().tour_length is none { world.run(0.25, canvas_size) }
+  expect world.gear() == 4
+}

@@ -4,7 +4,7 @@ import browser
 import gpu
 import graphics
 import shading { vec2 }
-import ../picture/picture { Picture }
+import ../picture/picture { Picture, Shot }
 import ../speed
 import ../world { Report, Request, World }
 import ./pointer
@@ -45,8 +45,11 @@ fn Easel.paint(edit self, canvas: HTMLCanvasElement, world: World, seconds: F64)
 
   if edit @picture is some(picture) {
     graphics.resize_to_display(canvas)
-    picture.follow(state, F32(seconds / speed.swing_seconds(world.gear)))
-    picture.draw(canvas, world.viewport.camera(), F32(world.player.progress))
+    picture.follow(state, F32(seconds), F32(speed.swing_seconds(world.gear())))
+    picture.draw(canvas, state, Shot {
+      camera: world.viewport.camera(),
+      progress: F32(world.player.progress),
+    })
   }
 }
 

@@ -80,14 +80,8 @@ fn tickets_for(pours: [Int]) -> List<u32> {
 
 fn Crowd.ticket(self, walker: Size) -> Rgba { Rgba.from_bytes(@tickets.items()[walker]) }
 
-// Walkers that haven't taken that many steps were waiting where they were poured.
 fn stop_before(state: State, steps_ago: Size) -> Stop {
-  known = min(steps_ago, state.footprints.size)
-  if known == 0 {
-    Stop(state.maze, state.maze.walkers)
-  } else {
-    Stop(state.maze, state.footprints[known - 1])
-  }
+  Stop(state.maze, state.walkers_before(steps_ago))
 }
 
 // Catches up with steps in either direction, but not with edits.

@@ -30,9 +30,7 @@ pub fn Coloring.cloth(self, room: Room, angle: F32) -> Rgb {
     :compass => angle
   }
 
-  along = fract(turned / tau) * F32(wheel.size)
-  before = along.floor().to_int_clamped()
-  wheel[before % wheel.size].mix(wheel[(before + 1) % wheel.size], fract(along))
+  blend_round(wheel, turned / tau)
 }
 
 const dyes: List<Rgb> = [
@@ -41,3 +39,16 @@ const dyes: List<Rgb> = [
 
 // Each pour has its own color, so that crowds can be seen to mix, and to unmix.
 pub fn dye(pour: Size) -> Rgb { dyes[pour % dyes.size] }
+
+const spectrum: List<Rgb> =
+  [0xffc93c, 0xff7f3f, 0xff4d7e, 0xc45cff, 0x5c8aff, 0x2fd6e8, 0x6fe87a].map(hex => srgb(u32(hex)))
+
+pub fn rainbow(turns: F32) -> Rgb { blend_round(spectrum, turns) }
+
+// The color that's this many turns round a ring of colors.
+fn blend_round(colors: [Rgb], turns: F32) -> Rgb {
+  along = fract(turns) * F32(colors.size)
+  before = along.floor().to_int_clamped(0, colors.size - 1)
+  after = if before + 1 == colors.size { 0 } else { before + 1 }
+  colors[before].mix(colors[after], along - F32(before))
+}

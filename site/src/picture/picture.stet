@@ -2,8 +2,9 @@
 import browser
 import gpu
 import graphics { Frame }
-import shading { Camera2d }
+import shading { Camera2d, mix, smoothstep }
 import ../rules/state { State }
+import ./comet
 import ./corridors { Groove }
 import ./crowd { Crowd }
 import ./dials { Dial }
@@ -11,13 +12,15 @@ import ./doors
 import ./palette { Coloring }
 import ./patches { Patch }
 import ./quilt
+import ./ribbon { Ribbon }
 
 pub type Picture {
   coloring: Coloring,
   dials: List<Dial>,
   patches: gpu.Buffer<Patch>,
   grooves: gpu.Buffer<Groove>,
-  crowd: Crowd,
+  crowd: Crowd?,
+  ribbon: Ribbon? = none,
 }
 
 // A picture follows steps, but has to be made again after an edit.
@@ -28,28 +31,51 @@ pub fn Picture.new(state: State, coloring: Coloring) -> Picture {
     dials: maze.rooms.map(room => Dial(maze, room, coloring)),
     patches: gpu.Buffer.of(patches.cut(maze)),
     grooves: gpu.Buffer.of(corridors.grooves(maze)),
-    crowd: Crowd(state),
+    crowd: if maze.walkers.size > 1 { Crowd(state) } else { none },
   }
 }
 
-// `swing` is the part of a door's swing that this frame takes.
-pub fn Picture.follow(edit self, state: State, swing: F32) {
-  @crowd.follow(state)
+// `seconds` is the time since the last frame.
+pub fn Picture.follow(edit self, state: State, seconds: F32, seconds_per_swing: F32) {
+  if edit @crowd is some(walkers) { walkers.follow(state) }
   for id, edit dial in @dials {
-    dial.follow(state.maze, state.maze.rooms[id], @coloring, swing)
+    dial.follow(state.maze, state.maze.rooms[id], @coloring, seconds / seconds_per_swing)
+  }
+
+  @follow_tour(state, seconds)
+}
+
+fn Picture.follow_tour(edit self, state: State, seconds: F32) {
+  length = state.tour_length() else {
+    @ribbon = none
+    return
+  }
+
+  if edit @ribbon is some(laid) {
+    laid.unroll(seconds)
+  } else {
+    @ribbon = Ribbon(state.maze, length)
   }
 }
 
-pub fn Picture.draw(self, canvas: HTMLCanvasElement, camera: Camera2d, progress: F32) {
+// `progress` is how much of the state's latest step to show.
+pub data Shot { camera: Camera2d, progress: F32 }
+
+pub fn Picture.draw(self, canvas: HTMLCanvasElement, state: State, shot: Shot) {
   var frame = Frame.new(canvas)
-  pixel_size = camera.size.y / F32(frame.height)
+  pixel_size = shot.camera.size.y / F32(frame.height)
   faces = gpu.Buffer.of(@dials.map(dial => dial.face()))
-  sparks = @crowd.expose(edit frame, camera, progress)
+  sparks = @crowd.map(walkers => walkers.expose(edit frame, shot.camera, shot.progress))
+
+  // The quilt dims to set off a ribbon.
+  brightness = mix(1, 0.22, smoothstep(0, 0.3, @ribbon?.unrolled else 0))
   frame.render_to_screen(palette.night, (edit pass) => {
-    pass.camera = camera
-    quilt.draw(edit pass, @patches, faces, pixel_size)
+    pass.camera = shot.camera
+    quilt.draw(edit pass, @patches, faces, brightness, pixel_size)
     corridors.draw(edit pass, @grooves, pixel_size)
-    crowd.draw(edit pass, sparks, pixel_size)
+    if sparks is some(exposure) { crowd.draw(edit pass, exposure, pixel_size) }
     doors.draw(edit pass, @patches, faces, pixel_size)
+    if @ribbon is some(laid) { laid.draw(edit pass, pixel_size) }
+    if state.maze.walkers.size == 1 { comet.draw(edit pass, state, shot.progress, pixel_size) }
   })
 }

@@ -13,18 +13,17 @@ pub fn draw(
   edit pass: RenderPass,
   pieces: gpu.Buffer<Patch>,
   faces: gpu.Buffer<Face>,
+  brightness: F32,
   pixel_size: F32,
 ) {
   pass.draw_quads(
     pieces,
     :alpha,
     patch => Quad.square(patch.center, patches.reach),
-    (pixel, patch) => patch_color(
-      patch,
-      faces.items()[patch.room],
-      pixel.position_2d(),
-      pixel_size,
-    ),
+    (pixel, patch) => {
+      color = try patch_color(patch, faces.items()[patch.room], pixel.position_2d(), pixel_size)
+      (color.rgb() * brightness).with_alpha(color.a)
+    },
   )
 }
 

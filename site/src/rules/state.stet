@@ -29,7 +29,7 @@ pub type Edit =
 pub type State {
   pub readonly maze: Maze,
   pub readonly watch: Watch? = none,
-  pub readonly footprints: List<List<RoomId>> = [],
+  footprints: List<List<RoomId>> = [],
   pub readonly pours: List<Int> = [],
   pub readonly steps: Size = 0,
   pub readonly edits: Size = 0,
@@ -47,6 +47,12 @@ pub fn State.tour_length(self) -> Size? {
   claim if result is some(length) { tour.repeats_after(@maze, length) }
 
   @watch?.tour_length
+}
+
+// Where the walkers were this many steps ago, or as long ago as is known.
+pub fn State.walkers_before(self, steps_ago: Size) -> [RoomId] {
+  known = min(steps_ago, @footprints.size)
+  if known == 0 { @maze.walkers } else { @footprints[known - 1] }
 }
 
 pub fn State.step(edit self) {

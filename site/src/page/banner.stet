@@ -1,0 +1,19 @@
+// Says how a lone walker is getting on.
+import ./stage
+
+pub view Banner() {
+  report = stage.report
+
+  <div class="banner" role="status">
+    if report.walkers == 1 {
+      match report.tour_length {
+        none => <p>"The walker is wandering. Its doors haven't been seen to repeat."</p>
+        some(1) => <p>"The walker is in a room that has no way out."</p>
+        some(length) => <p class="found">
+          <strong>"A tour of {length.with_commas()} steps."</strong>
+          " The walker and every door now repeat for ever."
+        </p>
+      }
+    }
+  </div>
+}
