@@ -50,8 +50,10 @@ fn ways_from(id: RoomId, maze: Maze, squares: Map<Int, List<RoomId>>) -> List<Ve
   ways
 }
 
-// Rooms that only meet at a corner need next to no wall.
-fn wall_between(way: Vec2) -> F32 { 0.26 * smoothstep(1.3, 1.1, way.length()) }
+// Rooms that only meet at a corner need next to no wall, and very close ones have no space for one.
+fn wall_between(way: Vec2) -> F32 {
+  0.26 * smoothstep(1.3, 1.1, way.length()) * smoothstep(0.66, 0.9, way.length())
+}
 
 fn nearest_few(take ways: List<Vec2>) -> [Vec2; most_neighbors] {
   ways.sort_by(way => way.length_squared())

@@ -60,3 +60,9 @@ pub fn star() -> Maze {
 pub fn patchwork() -> Maze {
   kaleidoscope(List.filled_by(22 * 14, k => vec2(F32(k % 22), F32(k / 22)) + 0.5), 2, 1.1)
 }
+
+// A small diamond, for a lone walker.
+pub fn garden() -> Maze {
+  quarter = List.filled_by(36, k => vec2(F32(k % 6), F32(k / 6)) + 0.5)
+  kaleidoscope(quarter.filter(point => point.x + point.y <= 6), 2, 1.1)
+}
