@@ -56,9 +56,7 @@ fn Player.run_forward(edit self, steps: F64, until: Size?) {
 }
 
 // Steps with nobody to take them would only have to be rewound.
-fn Player.is_idle(self) -> Bool {
-  @timeline.time == @timeline.end and @state().maze.walkers.is_empty()
-}
+fn Player.is_idle(self) -> Bool { @timeline.time == @timeline.end and @state().is_at_rest() }
 
 fn Player.run_backward(edit self, steps: F64, until: Size) {
   (time, progress) = @place_behind(steps, until)

@@ -34,8 +34,7 @@ pub fn Gearbox.begin_search(edit self) { (@searched, @is_automatic) = (0.0, true
 
 // Call this as time runs forward.
 pub fn Gearbox.run(edit self, state: State, seconds: F64) {
-  is_searching = state.watch is not none and state.tour_length() is none
-  @searched = if is_searching { @searched + seconds } else { 0.0 }
+  @searched = if state.is_searching() { @searched + seconds } else { 0.0 }
 }
 
 pub fn Gearbox.gear(self, walkers: Size) -> Gear {

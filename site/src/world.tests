@@ -74,6 +74,12 @@ test "time stands still while there are no walkers" {
   expect world.report().steps == 1
 }
 
+test "time stands still once everyone has settled in a dead end" {
+  var world = World(:cascade)
+  for _ in 0..60 { world.run(1.0, canvas_size) }
+  expect world.report().steps == 18
+}
+
 data Scribble { tool: Tool, from: (i8, i8), to: (i8, i8) }
 
 test "whatever is scribbled, a rewind takes it all back, and playing does it again" (

@@ -35,7 +35,7 @@ fn Stop.new(maze: Maze, walkers: [RoomId]) -> Stop {
 
 // Those in a dead end have time to spread out.
 fn huddle_radius(room: Room, count: F32) -> F32 {
-  min(sqrt(count) * (if room.exits.is_empty() { 0.01 } else { 0.0024 }), 0.5)
+  min(if room.exits.is_empty() { 0.06 + sqrt(count) * 0.0035 } else { sqrt(count) * 0.0024 }, 0.55)
 }
 
 fn Stop.huddle_of(self, walker: Size) -> Huddle { @huddles.items()[@rooms.items()[walker]] }

@@ -55,11 +55,19 @@ pub fn State.walkers_before(self, steps_ago: Size) -> [RoomId] {
   if known == 0 { @maze.walkers } else { @footprints[known - 1] }
 }
 
+// Whether more steps would show nothing new, since every walker has settled in a dead end.
+pub fn State.is_at_rest(self) -> Bool {
+  is_stuck = @walkers_before(2).all(at => @maze.rooms[at].exits.is_empty())
+  is_stuck and @walkers_before(2) == @maze.walkers and not @is_searching()
+}
+
+pub fn State.is_searching(self) -> Bool { @watch is not none and @tour_length() is none }
+
 pub fn State.step(edit self) {
   claim @maze.walkers.size == old @maze.walkers.size
 
   // Two steps are enough to draw a crowd, but a lone walker has a long tail.
-  @footprints.insert(0, @maze.walkers)
+  @footprints.insert(0, copy @maze.walkers)
   @footprints.truncate(if @watch is none { 2 } else { 32 })
   if edit @watch is some(watch) { watch.step(edit @maze) } else { @maze.step() }
   @steps += 1
