@@ -77,3 +77,10 @@ html, body { height: 100%; margin: 0; overflow: hidden; background: var(--night)
 .banner p { padding: 5px 16px; text-align: center; background: #151226e6; border: 1px solid var(--seam); border-radius: 16px; }
 .banner .found { border-color: var(--gold); }
 .banner strong { color: var(--gold); }
+
+/* The counts of the room under the pointer. */
+.inspector { padding-top: 16px; border-top: 1px dashed var(--seam); font-variant-numeric: tabular-nums; }
+.inspector ul { display: grid; grid-template-columns: 1fr 1fr; gap: 2px 8px; margin: 0; padding: 0; }
+.inspector li { display: flex; align-items: center; gap: 6px; margin: 0; }
+.inspector .arrow { display: flex; }
+.inspector .next, .inspector .next small { color: var(--gold); }

@@ -1,5 +1,5 @@
 import test_tabs { BrowserTab, TestColor, css, open_tab, wait }
-import ./browsing { brightness, choose, click, color_at, draw, open_page, text, use_tool }
+import ./browsing { brightness, choose, click, color_at, draw, open_page, point_at, text, use_tool }
 
 with test_tabs
 
@@ -185,4 +185,26 @@ test "a lone walker that's trapped isn't said to have a tour" {
   click(tab, "Play")
   wait(4s)
   expect text(tab, ".banner") == "The walker is in a room that has no way out."
+}
+
+test "pointing at a room rings it, and shows what it has sent each way" {
+  set_time_limit(120s)
+  tab = three_rooms()
+  use_tool(tab, "One way", [(2.0, 0.0), (2.0, 1.2)])
+  use_tool(tab, "Pour", [(2.0, 0.0)])
+  click(tab, "Step forward")
+  point_at(tab, 2.1, 0.1)
+  draw(tab)
+  expect text(tab, ".inspector p") == "0 walkers coming. Sent so far:"
+  expect text(tab, ".inspector li") == "3,333 next | 3,333 | 3,334"
+  expect tab.attribute(css(".next .arrow"), "aria-label") == "east"
+  expect tab.attribute(css("li:nth-child(2) .arrow"), "aria-label") == "south"
+  expect brightness(color_at(tab, 2.0, -0.4)) > 650
+
+  point_at(tab, 2.0, 1.0)
+  wait(1s)
+  expect text(tab, ".inspector") == "3,333 walkers here, and no way out."
+  point_at(tab, -2.0, 0.0)
+  wait(1s)
+  expect text(tab, ".inspector") == "Point at a room to see how many it has sent down each exit."
 }

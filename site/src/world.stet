@@ -1,9 +1,13 @@
 // All that goes on behind the page. It takes a person's requests, and reports what to tell them.
 import shading { Vec2, mix, smoothstep }
 import extra/gestures
-import ./pen { Pen, Tool }
+import ./floor { center, place_of }
+import ./inspection { Inspection, inspect }
+import ./pen { Pen, Tool, weave_radius }
+import ./picture/guides { Ring }
 import ./player { Motion, Player }
-import ./rules/state { Edit }
+import ./rules/room { RoomId }
+import ./rules/state { Edit, room_at }
 import ./scenes/scene { Scene }
 import ./speed { Gear, Gearbox }
 import ./viewport { Viewport }
@@ -25,6 +29,7 @@ pub type Request =
   | show_all
   | pick(Tool)
   | measure(pour_size: Size)
+  | hover(pixel: Vec2?)
   | touch(pixel: Vec2)
   | lift
   | clear_walkers
@@ -35,6 +40,7 @@ pub type World {
   pub readonly scene: Scene,
   gearbox: Gearbox,
   pen: Pen,
+  pointer: Vec2? = none,
   last_touch: Vec2? = none,
   opening_zoom: F32,
   changes: Int = 0,
@@ -73,6 +79,7 @@ pub fn World.obey(edit self, request: Request) {
     }
     :pick(tool) => @pen = Pen(tool, @pen.pour_size)
     :measure(size) => @pen = Pen(@pen.tool, size)
+    :hover(pixel) => @pointer = pixel
     :touch(pixel) => @touch(@viewport.point_under(pixel))
     :lift => {
       @pen.lift()
@@ -114,6 +121,18 @@ pub fn World.run(edit self, seconds: F64, size: Vec2) {
   @viewport.frame(@player.state().maze, 1 / mix(1 / @opening_zoom, 1, opened))
 }
 
+fn World.hovered_room(self) -> RoomId? {
+  room_at(@player.state().maze, place_of(@viewport.point_under(try @pointer)))
+}
+
+pub fn World.cursor(self) -> Ring? {
+  if @pen.tool == :weave {
+    return Ring { center: @viewport.point_under(try @pointer), radius: weave_radius }
+  }
+
+  Ring { center: center(@player.state().maze, try @hovered_room()), radius: 0.4 }
+}
+
 pub data Report {
   scene: Scene = :rose,
   motion: Motion = :paused,
@@ -126,6 +145,7 @@ pub data Report {
   rooms: Size = 0,
   walkers: Size = 0,
   tour_length: Size? = none,
+  inspection: Inspection? = none,
 }
 
 pub fn World.report(self) -> Report {
@@ -142,5 +162,6 @@ pub fn World.report(self) -> Report {
     rooms: state.maze.rooms.size,
     walkers: state.maze.walkers.size,
     tour_length: state.tour_length(),
+    inspection: @hovered_room().map(id => inspect(state.maze, id)),
   }
 }

@@ -12,10 +12,12 @@ fn pixel(x: F64, y: F64) -> Vec2 { vec2(F32(x), F32(y)) }
 
 pub fn press(event: PointerEvent) {
   @pointers.press(event)
+  ask(:hover(pixel(event.x, event.y)))
   @uses_tool = event.button == 0 and @pointers.count() == 1
 }
 
 pub fn move(event: PointerEvent) {
+  ask(:hover(pixel(event.x, event.y)))
   motion = @pointers.move(event) else return
   if @uses_tool and stage.report.tool.makes_strokes {
     ask(:touch(pixel(motion.x - motion.dx, motion.y - motion.dy)))
@@ -34,6 +36,11 @@ pub fn lift(event: PointerEvent) {
 pub fn cancel(event: PointerEvent) {
   @pointers.cancel(event)
   ask(:lift)
+}
+
+// A finger can't hover, so the room that it last touched stays chosen.
+pub fn leave(event: PointerEvent) {
+  if not event.touch { ask(:hover(none)) }
 }
 
 pub fn turn_wheel(event: PointerEvent) { ask(:pan(gestures.wheel(event, always_zooms: true))) }

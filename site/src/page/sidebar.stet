@@ -1,6 +1,7 @@
 // The panel beside the maze.
 import icons { Icon }
 import ../scenes/scene { Scene }
+import ./inspector { Inspector }
 import ./stage { ask }
 import ./toolbox { Toolbox }
 
@@ -9,6 +10,7 @@ pub view Sidebar() {
     <h1>"Revolving Door Maze"</h1>
     <ScenePicker/>
     <Toolbox/>
+    <Inspector/>
   </aside>
 }
 

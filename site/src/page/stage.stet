@@ -15,7 +15,9 @@ var screen: HTMLCanvasElement? = none
 var has_gpu: Bool? = none
 var gpus_lost = 0
 
-pub fn ask(request: Request) { @requests.push(request) }
+pub fn ask(request: Request) {
+  if @has_gpu == true { @requests.push(request) }
+}
 
 // A browser may take its GPU away, as after a long sleep, and then have none for a while.
 task find_gpu {
@@ -49,6 +51,7 @@ fn Easel.paint(edit self, canvas: HTMLCanvasElement, world: World, seconds: F64)
     picture.draw(canvas, state, Shot {
       camera: world.viewport.camera(),
       progress: F32(world.player.progress),
+      cursor: world.cursor(),
     })
   }
 }
@@ -86,6 +89,7 @@ pub view Stage() {
     on.pointermove={pointer.move(event)}
     on.pointerup={pointer.lift(event)}
     on.pointercancel={pointer.cancel(event)}
+    on.pointerleave={pointer.leave(event)}
     on.wheel.prevent={pointer.turn_wheel(event)}
     on.contextmenu.prevent={}
   ></canvas>

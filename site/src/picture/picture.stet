@@ -9,6 +9,7 @@ import ./corridors { Groove }
 import ./crowd { Crowd }
 import ./dials { Dial }
 import ./doors
+import ./guides { Ring }
 import ./palette { Coloring }
 import ./patches { Patch }
 import ./quilt
@@ -59,7 +60,7 @@ fn Picture.follow_tour(edit self, state: State, seconds: F32) {
 }
 
 // `progress` is how much of the state's latest step to show.
-pub data Shot { camera: Camera2d, progress: F32 }
+pub data Shot { camera: Camera2d, progress: F32, cursor: Ring? }
 
 pub fn Picture.draw(self, canvas: HTMLCanvasElement, state: State, shot: Shot) {
   var frame = Frame.new(canvas)
@@ -71,11 +72,13 @@ pub fn Picture.draw(self, canvas: HTMLCanvasElement, state: State, shot: Shot) {
   brightness = mix(1, 0.22, smoothstep(0, 0.3, @ribbon?.unrolled else 0))
   frame.render_to_screen(palette.night, (edit pass) => {
     pass.camera = shot.camera
+    guides.draw_floor(edit pass, pixel_size)
     quilt.draw(edit pass, @patches, faces, brightness, pixel_size)
     corridors.draw(edit pass, @grooves, pixel_size)
     if sparks is some(exposure) { crowd.draw(edit pass, exposure, pixel_size) }
     doors.draw(edit pass, @patches, faces, pixel_size)
     if @ribbon is some(laid) { laid.draw(edit pass, pixel_size) }
     if state.maze.walkers.size == 1 { comet.draw(edit pass, state, shot.progress, pixel_size) }
+    if shot.cursor is some(ring) { guides.draw_ring(edit pass, ring, pixel_size) }
   })
 }

@@ -16,7 +16,8 @@ pub fn cascade_point(row: Int, column: Int) -> Vec2 {
 pub fn cascade() -> Maze {
   var maze = Maze(), above = List<RoomId>()
   for row in 0..=cascade_rows {
-    rooms = List.filled_by(row + 1, column => layout.add_room(edit maze, cascade_point(row, column)))
+    rooms =
+      List.filled_by(row + 1, column => layout.add_room(edit maze, cascade_point(row, column)))
     for column, from in above {
       maze.open(from, rooms[column])
       maze.open(from, rooms[column + 1])
@@ -28,8 +29,8 @@ pub fn cascade() -> Maze {
   maze
 }
 
-// Rings of rooms, in which every corridor goes clockwise. The inner rings are quicker to go round, so
-// a crowd is wound into a spiral.
+// Rings of rooms, in which every corridor goes clockwise. The inner rings are quicker to go round,
+// so a crowd is wound into a spiral.
 pub fn whirlpool() -> Maze {
   var maze = Maze()
   for ring in 0..14 {

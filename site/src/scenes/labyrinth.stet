@@ -14,7 +14,9 @@ pub const corner = vec2(F32(width - 1), F32(height - 1)) / 2
 // The seed is fixed, so it's the same labyrinth each time.
 pub fn build() -> Maze {
   var maze = Maze(), dice = random.new(7)
-  for id in 0..width * height { _ = layout.add_room(edit maze, vec2(F32(id % width), F32(id / width)) - corner) }
+  for id in 0..width * height {
+    _ = layout.add_room(edit maze, vec2(F32(id % width), F32(id / width)) - corner)
+  }
 
   dig(edit maze, edit dice)
   for _ in 0..extra_gaps {
@@ -44,5 +46,7 @@ fn dig(edit maze: Maze, edit dice: random.Rng) {
 fn neighbors(id: Int) -> List<RoomId> {
   (column, row) = (id % width, id / width)
   beside = [(column - 1, row), (column + 1, row), (column, row - 1), (column, row + 1)]
-  beside.filter(((x, y)) => 0 <= x < width and 0 <= y < height).map(((x, y)) => RoomId(y * width + x))
+  beside
+    .filter(((x, y)) => 0 <= x < width and 0 <= y < height)
+    .map(((x, y)) => RoomId(y * width + x))
 }
