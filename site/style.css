@@ -84,3 +84,6 @@ html, body { height: 100%; margin: 0; overflow: hidden; background: var(--night)
 .inspector li { display: flex; align-items: center; gap: 6px; margin: 0; }
 .inspector .arrow { display: flex; }
 .inspector .next, .inspector .next small { color: var(--gold); }
+
+.corner { position: absolute; inset: 10px 10px auto auto; display: grid; gap: 6px; }
+.corner button.icon { background: #151226e6; border: 1px solid var(--seam); }

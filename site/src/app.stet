@@ -4,11 +4,18 @@ import ./page/banner { Banner }
 import ./page/sidebar { Sidebar }
 import ./page/stage { Stage }
 import ./page/transport { Transport }
+import ./page/view_buttons { ViewButtons }
 
 view Page() {
   <div class="app dark">
     <Sidebar/>
-    <main class="stage"><Stage/><Banner/></main>
+    <main class="stage">
+      <Stage/>
+      <Banner/>
+      <div class="corner">
+        <ViewButtons/>
+      </div>
+    </main>
     <Transport/>
     <Tooltips/>
   </div>

@@ -208,3 +208,25 @@ test "pointing at a room rings it, and shows what it has sent each way" {
   wait(1s)
   expect text(tab, ".inspector") == "Point at a room to see how many it has sent down each exit."
 }
+
+test "the menu hides the crowd, dims the quilt or changes its colors" {
+  set_time_limit(120s)
+  tab = three_rooms()
+  use_tool(tab, "Draw", [(-3.0, 0.0), (-1.9, 0.0)])
+  use_tool(tab, "Pour", [(-3.0, 0.0)])
+  click(tab, "Step forward")
+  wait(2s)
+  pick_style(tab, "Just the quilt")
+  expect color_at(tab, -2.4, 0.05).r < 60 and is_gold(color_at(tab, -3.0, 0.5))
+  pick_style(tab, "Lights low")
+  expect color_at(tab, -2.4, 0.05).r > 220 and color_at(tab, -3.4, 0.3).r < 110
+  pick_style(tab, "Color by in, out and round")
+  pick_style(tab, "Just the quilt")
+  expect is_indigo(color_at(tab, -3.0, 0.5))
+}
+
+fn pick_style(tab: BrowserTab, choice: Str) {
+  click(tab, "Colors")
+  click(tab, choice)
+  draw(tab)
+}

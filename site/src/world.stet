@@ -5,6 +5,7 @@ import ./floor { center, place_of }
 import ./inspection { Inspection, inspect }
 import ./pen { Pen, Tool, weave_radius }
 import ./picture/guides { Ring }
+import ./picture/style { Style }
 import ./player { Motion, Player }
 import ./rules/room { RoomId }
 import ./rules/state { Edit, room_at }
@@ -27,6 +28,7 @@ pub type Request =
   | shift(Gear)
   | pan(gestures.Motion)
   | show_all
+  | restyle(Style)
   | pick(Tool)
   | measure(pour_size: Size)
   | hover(pixel: Vec2?)
@@ -38,6 +40,7 @@ pub type World {
   pub readonly player: Player,
   pub readonly viewport: Viewport = Viewport(),
   pub readonly scene: Scene,
+  pub readonly style: Style,
   gearbox: Gearbox,
   pen: Pen,
   pointer: Vec2? = none,
@@ -52,6 +55,7 @@ pub fn World.new(scene: Scene) -> World {
     player: Player(scene.start()),
     scene,
     pen,
+    style: scene.style(),
     gearbox: Gearbox(scene.gear),
     opening_zoom: scene.zoom,
   }
@@ -77,6 +81,7 @@ pub fn World.obey(edit self, request: Request) {
       @opening_zoom = 1
       @viewport.resume_framing()
     }
+    :restyle(chosen) => @style = chosen
     :pick(tool) => @pen = Pen(tool, @pen.pour_size)
     :measure(size) => @pen = Pen(@pen.tool, size)
     :hover(pixel) => @pointer = pixel
@@ -137,6 +142,7 @@ pub data Report {
   scene: Scene = :rose,
   motion: Motion = :paused,
   gear: Gear = 2,
+  style: Style = Style {},
   tool: Tool = :pour,
   pour_size: Size = 0,
   time: Size = 0,
@@ -154,6 +160,7 @@ pub fn World.report(self) -> Report {
     scene: @scene,
     motion: @player.motion,
     gear: @gear(),
+    style: @style,
     tool: @pen.tool,
     pour_size: @pen.pour_size,
     time: if @player.motion is :jumping(to) { to } else { @player.timeline.time },

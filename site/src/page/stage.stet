@@ -4,6 +4,7 @@ import browser
 import gpu
 import graphics
 import shading { vec2 }
+import ../picture/palette { Coloring }
 import ../picture/picture { Picture, Shot }
 import ../speed
 import ../world { Report, Request, World }
@@ -34,7 +35,7 @@ task find_gpu {
 }
 
 // What a picture was made from. It's made again when any of that changes.
-data Source { revision: (Int, Int), gpus_lost: Int }
+data Source { revision: (Int, Int), coloring: Coloring, gpus_lost: Int }
 
 type Easel { source: Source? = none, picture: Picture? = none }
 
@@ -42,7 +43,7 @@ fn Easel.paint(edit self, canvas: HTMLCanvasElement, world: World, seconds: F64)
   state = world.player.state()
   source = current_source(world)
   if @source != source {
-    (@source, @picture) = (source, Picture(state, :kaleidoscope))
+    (@source, @picture) = (source, Picture(state, source.coloring))
   }
 
   if edit @picture is some(picture) {
@@ -51,13 +52,14 @@ fn Easel.paint(edit self, canvas: HTMLCanvasElement, world: World, seconds: F64)
     picture.draw(canvas, state, Shot {
       camera: world.viewport.camera(),
       progress: F32(world.player.progress),
+      emphasis: world.style.emphasis,
       cursor: world.cursor(),
     })
   }
 }
 
 fn current_source(world: World) -> Source {
-  Source { revision: world.revision(), gpus_lost: @gpus_lost }
+  Source { revision: world.revision(), coloring: world.style.coloring, gpus_lost: @gpus_lost }
 }
 
 task play {

@@ -19,8 +19,8 @@ const wheel: List<Rgb> = [
 // A door's direction can be measured from the way out of the maze's center, which makes a
 // symmetric maze look it, or from east.
 pub table Coloring | label: Str {
-  kaleidoscope     | "From the center"
-  compass          | "By the compass"
+  kaleidoscope     | "Color by in, out and round"
+  compass          | "Color by the compass"
 }
 
 // The color of a room whose door points at this angle.

@@ -14,6 +14,7 @@ import ./palette { Coloring }
 import ./patches { Patch }
 import ./quilt
 import ./ribbon { Ribbon }
+import ./style { Emphasis }
 
 pub type Picture {
   coloring: Coloring,
@@ -60,16 +61,21 @@ fn Picture.follow_tour(edit self, state: State, seconds: F32) {
 }
 
 // `progress` is how much of the state's latest step to show.
-pub data Shot { camera: Camera2d, progress: F32, cursor: Ring? }
+pub data Shot { camera: Camera2d, progress: F32, emphasis: Emphasis, cursor: Ring? }
 
 pub fn Picture.draw(self, canvas: HTMLCanvasElement, state: State, shot: Shot) {
   var frame = Frame.new(canvas)
   pixel_size = shot.camera.size.y / F32(frame.height)
   faces = gpu.Buffer.of(@dials.map(dial => dial.face()))
-  sparks = @crowd.map(walkers => walkers.expose(edit frame, shot.camera, shot.progress))
+  sparks = if @crowd is some(walkers) and shot.emphasis != :quilt {
+    some(walkers.expose(edit frame, shot.camera, shot.progress))
+  } else {
+    none
+  }
 
   // The quilt dims to set off a ribbon.
-  brightness = mix(1, 0.22, smoothstep(0, 0.3, @ribbon?.unrolled else 0))
+  unrolled = if shot.emphasis == :quilt { 0 } else { @ribbon?.unrolled else 0 }
+  brightness = mix(shot.emphasis.cloth_brightness, 0.14, smoothstep(0, 0.3, unrolled))
   frame.render_to_screen(palette.night, (edit pass) => {
     pass.camera = shot.camera
     guides.draw_floor(edit pass, pixel_size)
@@ -77,7 +83,7 @@ pub fn Picture.draw(self, canvas: HTMLCanvasElement, state: State, shot: Shot) {
     corridors.draw(edit pass, @grooves, pixel_size)
     if sparks is some(exposure) { crowd.draw(edit pass, exposure, pixel_size) }
     doors.draw(edit pass, @patches, faces, pixel_size)
-    if @ribbon is some(laid) { laid.draw(edit pass, pixel_size) }
+    if @ribbon is some(laid) and unrolled > 0 { laid.draw(edit pass, pixel_size) }
     if state.maze.walkers.size == 1 { comet.draw(edit pass, state, shot.progress, pixel_size) }
     if shot.cursor is some(ring) { guides.draw_ring(edit pass, ring, pixel_size) }
   })

@@ -2,6 +2,7 @@
 import math { tau }
 import shading { Vec2, direction, vec2 }
 import ../floor { place_of }
+import ../picture/style { Style }
 import ../rules/maze { Maze }
 import ../rules/state { State }
 import ../speed { Gear }
@@ -36,6 +37,14 @@ pub fn Scene.caption(self) -> Str {
     :cascade => "Galton's board, without the luck. Doors that go left, right, left, right still make a bell curve. Point at the bottom row to count it."
     :garden => "One walker, who turns every door by itself. Sooner or later it falls into a tour that takes each corridor once each way."
     :blank => "Draw or weave a maze of your own, and then pour in a crowd."
+  }
+}
+
+pub fn Scene.style(self) -> Style {
+  match self {
+    :whirlpool => Style { emphasis: :crowd }
+    :labyrinth | :garden | :blank => Style { coloring: :compass }
+    else => Style {}
   }
 }
 
