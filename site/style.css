@@ -87,3 +87,9 @@ html, body { height: 100%; margin: 0; overflow: hidden; background: var(--night)
 
 .corner { position: absolute; inset: 10px 10px auto auto; display: grid; gap: 6px; }
 .corner button.icon { background: #151226e6; border: 1px solid var(--seam); }
+
+/* The help. */
+.help { width: 40rem; background: var(--panel); }
+.help header { display: flex; align-items: center; justify-content: space-between; }
+.app .help p { margin-block: 12px; }
+.help strong { color: var(--gold); }

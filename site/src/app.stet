@@ -1,19 +1,21 @@
 // The page: a maze, with its controls round it.
 import widgets/tooltips { Tooltips }
 import ./page/banner { Banner }
+import ./page/help { Help }
 import ./page/sidebar { Sidebar }
 import ./page/stage { Stage }
 import ./page/transport { Transport }
 import ./page/view_buttons { ViewButtons }
 
 view Page() {
-  <div class="app dark">
+  <div class="app dark" on.keydown={help.press(event)}>
     <Sidebar/>
     <main class="stage">
       <Stage/>
       <Banner/>
       <div class="corner">
         <ViewButtons/>
+        <Help/>
       </div>
     </main>
     <Transport/>

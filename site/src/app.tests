@@ -230,3 +230,19 @@ fn pick_style(tab: BrowserTab, choice: Str) {
   click(tab, choice)
   draw(tab)
 }
+
+test "keys work the controls, and the help lists them" {
+  set_time_limit(120s)
+  tab = open_page()
+  for key in ["p", ".", ".", ",", "5"] {
+    tab.press(key)
+    wait(2s)
+  }
+
+  expect text(tab, "#steps") == "Step 2" and tab.is_visible("Play")
+  expect text(tab, "#hint") == "Drag to fill the floor with a grid of rooms."
+  tab.click("How it works")
+  expect tab.has_text(css("dialog"), "Play or pause")
+  tab.click("Close")
+  expect not tab.is_visible(css("dialog"))
+}

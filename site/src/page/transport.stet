@@ -1,13 +1,12 @@
 // The controls for time.
 import icons { Icon }
 import ../speed { Gear }
+import ../world { Request }
 import ./stage { ask }
 
 live is_running = stage.report.motion is :forward(none) | :backward(0)
 
-pub fn play_or_pause() {
-  ask(if @is_running { :pause } else { :play })
-}
+pub live play_or_pause: Request = if @is_running { :pause } else { :play }
 
 pub view Transport() {
   report = stage.report
@@ -62,7 +61,7 @@ view Buttons() {
     >
       <Icon name={icons.step_back}/>
     </button>
-    <button class="primary" on.click={play_or_pause()}>
+    <button class="primary" on.click={ask(@play_or_pause)}>
       if @is_running {
         <Icon name={icons.pause}/> "Pause"
       } else {

@@ -1,0 +1,65 @@
+// The keyboard's shortcuts, and the dialog that explains the toy.
+import icons { Icon }
+import widgets/dialog { Dialog }
+import widgets/shortcuts { Command }
+import ../pen { Tool }
+import ../world { Request }
+import ./stage { ask }
+import ./transport
+
+live commands: List<Command<Request>> = [
+  Command { id: transport.play_or_pause, label: "Play or pause", keys: "p" },
+  Command { id: :rewind, label: "Rewind", keys: "r" },
+  Command { id: :step_back, label: "Step back", keys: "," },
+  Command { id: :step_forward, label: "Step forward", keys: "." },
+  Command { id: :show_all, label: "Show the whole maze", keys: "0" },
+]
+  + Tool.all.map(tool => Command {
+    id: Request.pick(tool),
+    label: tool.label,
+    keys: "{Int(tool) + 1}",
+  })
+
+var listener = shortcuts.Listener()
+
+pub fn press(event: KeyEvent) {
+  if @listener.press(event, @commands) is some(request) { ask(request) }
+}
+
+pub view Help() {
+  var is_open = false
+
+  <button class="icon" aria-label="How it works" data-tip="How it works" on.click={@is_open = true}>
+    <Icon name={icons.info}/>
+  </button>
+  if @is_open {
+    <Dialog class="help" aria-label="About the maze" on.close={@is_open = false}>
+      <header>
+        <h2>"How it works"</h2>
+        <button on.click={@is_open = false}>"Close"</button>
+      </header>
+      <Explanation/>
+      <shortcuts.Sheet commands={@commands}/>
+    </Dialog>
+  }
+}
+
+view Explanation() {
+  <p>
+    <strong>"Doors. "</strong>
+    "A walker leaves a room the way that its door points, and the door then turns to the next "
+    "exit. So the counts sent down a room's exits never differ by more than one. Editing a room "
+    "starts its counts again, and it's dim until someone goes through."
+  </p>
+  <p>
+    <strong>"Time. "</strong>
+    "Rewinding puts every door and walker back exactly, and takes back your edits too. Playing "
+    "makes them again, unless you make a new one first."
+  </p>
+  <p>
+    <strong>"Tours. "</strong>
+    "Once a lone walker is back in a room with every door as it was, it must repeat itself for "
+    "ever, and its tour is drawn as a ribbon. Two-way corridors soon lead to that. One-way "
+    "corridors can make a tour too long to wait for."
+  </p>
+}
