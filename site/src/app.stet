@@ -1,4 +1,5 @@
 // The page: a maze, with its controls round it.
+import widgets/dialog { ConfirmDialog }
 import widgets/tooltips { Tooltips }
 import ./page/banner { Banner }
 import ./page/help { Help }
@@ -20,5 +21,6 @@ view Page() {
     </main>
     <Transport/>
     <Tooltips/>
+    <ConfirmDialog/>
   </div>
 }

@@ -246,3 +246,14 @@ test "keys work the controls, and the help lists them" {
   tab.click("Close")
   expect not tab.is_visible(css("dialog"))
 }
+
+test "a drawing isn't thrown away without asking" {
+  set_time_limit(120s)
+  tab = three_rooms()
+  choose(tab, "Cascade")
+  click(tab, "Cancel")
+  expect text(tab, "#census") == "0 walkers in 3 rooms" and tab.value("Maze") == "blank"
+  click(tab, "Start over")
+  click(tab, "Throw away")
+  expect text(tab, "#census") == "0 walkers in 0 rooms"
+}

@@ -47,6 +47,7 @@ pub type World {
   last_touch: Vec2? = none,
   opening_zoom: F32,
   changes: Int = 0,
+  has_drawing: Bool = false,
 }
 
 pub fn World.new(scene: Scene) -> World {
@@ -113,6 +114,7 @@ fn World.touch(edit self, point: Vec2) {
 fn World.apply(edit self, change: Edit) {
   @player.apply(change)
   @changes += 1
+  if @pen.tool.makes_strokes { @has_drawing = true }
   if change is :release(_) { @gearbox.begin_search() }
 }
 
@@ -152,6 +154,7 @@ pub data Report {
   walkers: Size = 0,
   tour_length: Size? = none,
   inspection: Inspection? = none,
+  has_drawing: Bool = false,
 }
 
 pub fn World.report(self) -> Report {
@@ -170,5 +173,6 @@ pub fn World.report(self) -> Report {
     walkers: state.maze.walkers.size,
     tour_length: state.tour_length(),
     inspection: @hovered_room().map(id => inspect(state.maze, id)),
+    has_drawing: @has_drawing,
   }
 }

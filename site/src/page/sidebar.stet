@@ -1,5 +1,6 @@
 // The panel beside the maze.
 import icons { Icon }
+import widgets/dialog
 import ../scenes/scene { Scene }
 import ./inspector { Inspector }
 import ./stage { ask }
@@ -14,19 +15,35 @@ pub view Sidebar() {
   </aside>
 }
 
+// This is the one thing that a rewind can't take back.
+action open(scene: Scene) {
+  skip if running
+
+  if stage.report.has_drawing {
+    is_sure = await dialog.confirm(
+      "Throw away what you've drawn?",
+      accept: "Throw away",
+      is_destructive: true,
+    )
+    if not is_sure { return }
+  }
+
+  ask(:open(scene))
+}
+
 view ScenePicker() {
   report = stage.report
 
   <section class="scene">
     <div class="picker">
-      <select aria-label="Maze" value={report.scene} on.change={ask(:open(value))}>
+      <select aria-label="Maze" value={report.scene} on.change={open(value)}>
         for scene in Scene.all { <option value={scene.name}>{scene.title}</option> }
       </select>
       <button
         class="ghost icon"
         aria-label="Start over"
         data-tip="Start this maze over"
-        on.click={ask(:open(report.scene))}
+        on.click={open(report.scene)}
       >
         <Icon name={icons.rotate_ccw}/>
       </button>
