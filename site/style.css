@@ -93,3 +93,19 @@ html, body { height: 100%; margin: 0; overflow: hidden; background: var(--night)
 .help header { display: flex; align-items: center; justify-content: space-between; }
 .app .help p { margin-block: 12px; }
 .help strong { color: var(--gold); }
+
+/* On a phone, the sidebar's parts go above and below the maze, and a room's counts float over it. */
+@media (width < 720px) {
+  .app { grid-template: "scene" auto "stage" minmax(0, 1fr) "toolbox" auto "transport" auto / minmax(0, 1fr); }
+  .sidebar { display: contents; }
+  .sidebar h1, .sidebar .caption, .sidebar .inspector.idle { display: none; }
+  .sidebar section { gap: 4px; padding: 8px 10px; font-size: 12px; background: var(--panel); }
+  .scene { grid-area: scene; grid-template-columns: 1fr auto; align-items: center; }
+  .toolbox { grid-area: toolbox; }
+  .tools { grid-template-columns: repeat(4, auto); }
+  .tools button { gap: 4px; padding-inline: 4px; font-size: 12px; }
+  .sidebar .inspector { grid-area: stage; z-index: 1; place-self: end start; pointer-events: none; }
+  .transport { padding-inline: 10px; }
+  .transport .buttons { flex: 1 0 100%; justify-content: center; }
+  .banner { left: 10px; font-size: 12px; }
+}

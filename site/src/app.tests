@@ -257,3 +257,30 @@ test "a drawing isn't thrown away without asking" {
   click(tab, "Throw away")
   expect text(tab, "#census") == "0 walkers in 0 rooms"
 }
+
+test "on a phone, one finger draws and two only move the view" {
+  set_time_limit(120s)
+  tab = open_page(width: 390)
+  choose(tab, "Bare floor")
+  expect not tab.overflows_horizontally(css(".app"))
+
+  canvas = css("canvas")
+  tab.finger_down(canvas, 100.0, 100.0)
+  tab.finger_move(canvas, 195.0, 100.0)
+  tab.finger_up()
+  tab.finger_down(canvas, 100.0, 200.0)
+  tab.finger_down(canvas, 200.0, 200.0, finger: 2)
+  tab.finger_move(canvas, 300.0, 200.0, finger: 2)
+  tab.finger_up(finger: 2)
+  tab.finger_move(canvas, 20.0, 200.0)
+  tab.finger_up()
+  wait(1s)
+  expect text(tab, "#census") == "0 walkers in 3 rooms"
+}
+
+test "the maze starts paused for someone who has asked for less motion" {
+  set_time_limit(120s)
+  tab = open_page(reduces_motion: true)
+  wait(3s)
+  expect text(tab, "#steps") == "Step 0" and tab.is_visible("Play")
+}

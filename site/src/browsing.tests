@@ -4,10 +4,11 @@ import test_tabs { BrowserTab, TestColor, css, open_blank_tab, wait }
 
 pub const frame = 200ms
 
-pub fn open_page() -> BrowserTab {
+pub fn open_page(width: Int = 960, reduces_motion: Bool = false) -> BrowserTab {
   tab = open_blank_tab()
   tab.add_gpu()
-  tab.resize(960, 640)
+  tab.resize(width, 640)
+  tab.set_reduced_motion(reduces_motion)
   tab.set_frame_rate(5)
   tab.visit("/")
   tab.set_gpu_drawing(false)

@@ -66,6 +66,7 @@ task play {
   run while @screen is some(canvas)
 
   var world = World(:rose), easel = Easel {}, last_frame = await Window.next_frame()
+  if Window.matches_media("(prefers-reduced-motion: reduce)") { world.obey(:pause) }
   loop {
     now = await Window.next_frame()
 
