@@ -14,6 +14,11 @@
 html, body { height: 100%; margin: 0; overflow: hidden; background: var(--night); }
 
 .app {
+  --card: #1e1a35;
+  --popover: #1e1a35;
+  --secondary: var(--seam);
+  --muted: var(--seam);
+  --accent: var(--seam);
   display: grid;
   grid-template: "sidebar stage" minmax(0, 1fr) "sidebar transport" auto / 272px minmax(0, 1fr);
   height: 100dvh;
@@ -92,6 +97,8 @@ html, body { height: 100%; margin: 0; overflow: hidden; background: var(--night)
 .help { width: 40rem; background: var(--panel); }
 .help header { display: flex; align-items: center; justify-content: space-between; }
 .app .help p { margin-block: 12px; }
+.help dl.shortcuts { display: block; columns: 13rem; column-gap: 2rem; }
+.help dl.shortcuts > * { break-inside: avoid; }
 .help strong { color: var(--gold); }
 
 /* On a phone, the sidebar's parts go above and below the maze, and a room's counts float over it. */

@@ -7,7 +7,7 @@ pub view Banner() {
   <div class="banner" role="status">
     if report.walkers == 1 {
       match report.tour_length {
-        none => <p>"The walker is wandering. Its doors haven't been seen to repeat."</p>
+        none => <p>"The walker is wandering. No repeat has been seen yet."</p>
         some(1) => <p>"The walker is in a room that has no way out."</p>
         some(length) => <p class="found">
           <strong>"A tour of {length.with_commas()} steps."</strong>

@@ -9,22 +9,23 @@ const segments = 14
 
 // A cubic curve through one room, from the middle of a corridor to the middle of the next. It's
 // part of a longer path, which runs from 0 to 1, and `span` says which part.
-pub data Bend { points: [Vec2; 4], span: (F32, F32) }
+pub data Bend { points: [Vec2; 4], flare: Vec2, span: (F32, F32) }
 
 pub fn Bend.new(from: Vec2, through: Vec2, to: Vec2, span: (F32, F32)) -> Bend {
   (inward, outward) = ((through - from).normalize_or_zero(), (to - through).normalize_or_zero())
   start = from.mix(through, 0.5) + inward.perpendicular() * lane_offset
   end = through.mix(to, 0.5) + outward.perpendicular() * lane_offset
 
-  // A path that turns back loops right round the door.
+  // A path that turns back flares out, and loops right round the door.
   pull = if from == to { (through - from).length() * 0.95 } else { (end - start).length() * 0.39 }
-  Bend { points: [start, start + inward * pull, end - outward * pull, end], span }
+  flare = if from == to { inward.perpendicular() * 0.5 } else { Vec2.zero() }
+  Bend { points: [start, start + inward * pull, end - outward * pull, end], flare, span }
 }
 
 pub fn Bend.at(self, t: F32) -> Vec2 {
   (a, b, c) =
     (@points[0].mix(@points[1], t), @points[1].mix(@points[2], t), @points[2].mix(@points[3], t))
-  a.mix(b, t).mix(b.mix(c, t), t)
+  a.mix(b, t).mix(b.mix(c, t), t) + @flare * ((0.5 - t) * (4 * t * (1 - t)).powi(2))
 }
 
 // A point on a band. `across` runs from -1 to 1, and `along` is how far it is along the whole path.

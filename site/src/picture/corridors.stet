@@ -44,7 +44,7 @@ fn Groove.color_at(self, point: Vec2, pixel_size: F32) -> Rgba {
   curb = line_coverage(at.y.abs() - half_width, 0.004, pixel_size) * 0.12
   arrow = if @is_one_way {
     line_coverage(at.x + at.y.abs() - 0.04, 0.018, pixel_size)
-      * coverage(at.y.abs() - 0.09, pixel_size)
+      * coverage(at.y.abs() - 0.09, pixel_size) * mix(0.3, 1, closeness)
   } else {
     0
   }

@@ -156,7 +156,8 @@ pub fn draw(edit pass: RenderPass, exposure: Texture, pixel_size: F32) {
     sum = exposure.sample(pixel.uv)
     haze = blurred(exposure, pixel.uv, 0.2 / pixel_size)
     cover = 1 - exp(sum.a * -1.6 - haze.a * 3.5)
-    light = sum.rgb() * 1.7 + sum.a * 0.06 + haze.rgb() * haze.rgb() / (haze.a + 0.3) * 0.35
+    glow = haze.rgb() * haze.rgb() / (haze.a + 0.6) * 0.35
+    light = (sum.rgb() * 2.2 + sum.a * 0.05) / sqrt(1 + sum.a) + glow
     light.map(amount => 1 - exp(-amount)).with_alpha(cover)
   })
 }

@@ -40,7 +40,7 @@ fn door_color(patch: Patch, face: Face, point: Vec2, pixel_size: F32) -> Rgba {
     .mix(palette.linen * shine, pointer)
 
   // Walkers show dimly between the wings. A door that's only a few pixels wide is left out.
-  opacity = mix(0.88, 1, max(pointer, max(wings, rim))) * smoothstep(0.032, 0.02, pixel_size)
+  opacity = mix(0.97, 1, max(pointer, max(wings, rim))) * smoothstep(0.032, 0.02, pixel_size)
   disk = coverage(at.length() - radius - 0.012, pixel_size)
   color.with_alpha(if patch.exit_count > 0 { disk * opacity } else { 0 })
 }

@@ -28,7 +28,7 @@ pub table Scene | title: Str    | gear: Gear | zoom: F32 {
 
 pub fn Scene.caption(self) -> Str {
   match self {
-    :rose => "Each door sends its visitors down its exits in turn, and colors its room by the way it points. Nothing is left to chance, so the symmetry never breaks."
+    :rose => "Each door sends its visitors down its exits in turn, and colors its room by the way it points. Nothing is left to chance, so only you can break the symmetry."
     :star => "Eight crowds set out from the points of a star. Let them mingle, and then rewind to sort them out again."
     :penrose => "A crowd spreads over a tiling that never repeats. Its rooms have from three to seven exits, and fewer at the rim."
     :patchwork => "Four crowds on a plain grid. Turn one door by hand, and watch the flaw spread."
