@@ -2,7 +2,7 @@
 // would still have to be rewound.
 import shading { Vec2, saturate, vec2 }
 import ./floor { place_of, point_of }
-import ./rules/maze { Maze }
+import ./rules/maze { Maze, most_walkers }
 import ./rules/place { Place }
 import ./rules/room { most_rooms }
 import ./rules/state { Edit, room_at }
@@ -34,14 +34,20 @@ pub fn Pen.lift(edit self) { @last_room = none }
 
 // Call this for points that are close together along a stroke.
 pub fn Pen.touch(edit self, maze: Maze, point: Vec2) -> Edit? {
-  place = place_of(point)
   match @tool {
     :draw | :one_way => @draw(maze, point)
     :weave => weave(maze, point)
     :erase => erase(maze, point)
-    :pour if room_at(maze, place) is not none => :pour(place, @pour_size)
-    :release if room_at(maze, place) is not none => :release(place)
-    :turn if room_at(maze, place) is not none => :turn(place)
+    else => @tap(maze, place_of(point))
+  }
+}
+
+fn Pen.tap(self, maze: Maze, place: Place) -> Edit? {
+  id = try room_at(maze, place)
+  match @tool {
+    :pour if maze.walkers.size < most_walkers => :pour(place, @pour_size)
+    :release => :release(place)
+    :turn if maze.rooms[id].exits.size > 1 => :turn(place)
     else => none
   }
 }

@@ -1,5 +1,5 @@
 // How fast the maze runs.
-import ./rules/state { State }
+import ./player { Player }
 
 const steps_per_second: List<F64> = [
   0.25, 0.5, 1, 2, 4, 8, 15, 30, 60, 120, 250, 500, 1000, 2000, 4000, 8000, 15_000, 30_000,
@@ -23,22 +23,28 @@ const seconds_before_hurrying = 4.0
 const seconds_per_gear = 0.8
 
 // A lone walker may take a million steps to settle. So until a person picks a speed, it sets out
-// slowly, hurries more and more, and slows down again once its tour has been found.
-pub type Gearbox { chosen: Gear, is_automatic: Bool = true, searched: F64 = 0.0 }
+// slowly, hurries more and more, and slows down again once its tour has been found. It hurries in a
+// rewind too.
+pub type Gearbox { chosen: Gear, is_automatic: Bool = true, hurried: F64 = 0.0 }
 
 pub fn Gearbox.new(gear: Gear) -> Gearbox { Gearbox { chosen: gear } }
 
 pub fn Gearbox.shift(edit self, gear: Gear) { (@chosen, @is_automatic) = (gear, false) }
 
-pub fn Gearbox.begin_search(edit self) { (@searched, @is_automatic) = (0.0, true) }
+pub fn Gearbox.begin_search(edit self) { (@hurried, @is_automatic) = (0.0, true) }
 
-// Call this as time runs forward.
-pub fn Gearbox.run(edit self, state: State, seconds: F64) {
-  @searched = if state.is_searching() { @searched + seconds } else { 0.0 }
+pub fn Gearbox.run(edit self, player: Player, seconds: F64) {
+  has_far_to_go = match player.motion {
+    :forward(none) => player.state().is_searching()
+    :backward(_) => player.state().watch is not none
+    else => false
+  }
+
+  @hurried = if has_far_to_go { @hurried + seconds } else { 0.0 }
 }
 
 pub fn Gearbox.gear(self, walkers: Size) -> Gear {
   if walkers != 1 or not @is_automatic { return min(@chosen, top_gear(walkers)) }
-  gear = F64(strolling) + (@searched - seconds_before_hurrying) / seconds_per_gear
+  gear = F64(strolling) + (@hurried - seconds_before_hurrying) / seconds_per_gear
   gear.to_int_clamped(strolling, top_gear(walkers))
 }

@@ -121,7 +121,7 @@ fn World.apply(edit self, change: Edit) {
 // The page calls this for each frame, with the canvas's size.
 pub fn World.run(edit self, seconds: F64, size: Vec2) {
   @player.run(seconds * speed.rate(@gear()))
-  if @player.motion == :forward(none) { @gearbox.run(@player.state(), seconds) }
+  @gearbox.run(@player, seconds)
 
   opened = smoothstep(0, opening_steps, F32(@player.state().steps) + F32(@player.progress))
   @viewport.resize(size)

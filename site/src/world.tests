@@ -64,6 +64,15 @@ test "a tap on bare floor does nothing" {
   expect world.report().time == 1
 }
 
+test "pouring into a full maze, or turning a door that isn't there, leaves nothing to undo" {
+  var world = blank()
+  stroke(edit world, :draw, [(0, 0)])
+  stroke(edit world, :turn, [(0, 0)])
+  world.obey(:measure(100_000))
+  for _ in 0..3 { stroke(edit world, :pour, [(0, 0)]) }
+  expect world.report().time == 3
+}
+
 test "time stands still while there are no walkers" {
   var world = blank()
   stroke(edit world, :draw, [(0, 0), (1, 0)])
@@ -124,4 +133,8 @@ test "a lone walker hurries until its tour is found, unless a person has picked 
 
   while world.report().tour_length is none { world.run(0.25, canvas_size) }
   expect world.gear() == 4
+
+  world.obey(:rewind)
+  for _ in 0..400 { world.run(0.25, canvas_size) }
+  expect world.player.state() == Scene.rose.start() and world.gear() == 2
 }
