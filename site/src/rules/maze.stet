@@ -47,6 +47,12 @@ pub fn Maze.step(edit self) {
 
   claim every id, room in old @rooms { @rooms[id].is_joined_like(room) }
 
+  // Every walker that leaves a room is counted.
+  claim every id, room in old @rooms {
+    room.exits.is_empty()
+      or @rooms[id].total_sent() == room.total_sent() + (old @walkers).count(at => at == id)
+  }
+
   for walker in 0..@walkers.size {
     invariant @walkers.size == old @walkers.size and @rooms.size == old @rooms.size
     invariant every k in walker..@walkers.size { @walkers[k] == (old @walkers)[k] }
@@ -59,6 +65,11 @@ pub fn Maze.step(edit self) {
     }
 
     invariant every id, room in old @rooms { @rooms[id].is_joined_like(room) }
+    invariant every id, room in old @rooms {
+      room.exits.is_empty()
+        or @rooms[id].total_sent()
+          == room.total_sent() + (old @walkers)[..walker].count(at => at == id)
+    }
 
     edit room = @rooms[@walkers[walker]]
     if not room.exits.is_empty() { @walkers[walker] = room.send() }

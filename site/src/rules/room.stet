@@ -50,6 +50,8 @@ pub spec fn Room.is_joined_like(self, other: Room) -> Bool {
     and every k in 0..@exits.size { @exits[k].to == other.exits[k].to }
 }
 
+pub spec fn Room.total_sent(self) -> Int { @exits.sum(exit => exit.sent) }
+
 pub fn Room.new(place: Place, spin: Spin = :clockwise) -> Room { Room { place, spin } }
 
 pub fn Room.leads_to(self, other: RoomId) -> Bool { @exits.any(exit => exit.to == other) }
@@ -60,6 +62,7 @@ pub fn Room.send(edit self) -> RoomId {
   claim result == (old @exits)[old @door].to
   claim @door == notch_after(old @door, @exits.size)
   claim @is_joined_like(old self)
+  claim @total_sent() == (old self).total_sent() + 1
   claim every k in 0..@exits.size {
     @exits[k].sent == (old @exits)[k].sent + (if k == old @door { 1 } else { 0 })
   }
