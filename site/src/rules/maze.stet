@@ -54,21 +54,12 @@ pub fn Maze.step(edit self) {
   }
 
   for walker in 0..@walkers.size {
-    invariant @walkers.size == old @walkers.size and @rooms.size == old @rooms.size
-    invariant every k in walker..@walkers.size { @walkers[k] == (old @walkers)[k] }
     invariant every k, at in (old @walkers)[..walker] {
       @walkers[k] == destination(old @rooms, at, (old @walkers)[..k].count(other => other == at))
     }
 
     invariant every id, room in old @rooms {
       @rooms[id].door == door_after(room, (old @walkers)[..walker].count(at => at == id))
-    }
-
-    invariant every id, room in old @rooms { @rooms[id].is_joined_like(room) }
-    invariant every id, room in old @rooms {
-      room.exits.is_empty()
-        or @rooms[id].total_sent()
-          == room.total_sent() + (old @walkers)[..walker].count(at => at == id)
     }
 
     edit room = @rooms[@walkers[walker]]

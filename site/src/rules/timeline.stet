@@ -113,6 +113,7 @@ fn Timeline.replay(self, time: Size, effort: Int) -> Checkpoint {
   saved = @checkpoint_for(time)
   var state = copy saved.state, reached = saved.time, spent = 0
   while reached < time and spent <= effort {
+    // The same event in the same state has the same result, so a replay never leaves the past.
     invariant reached <= time and identical(state, @lived[reached])
 
     state = after_event(state, @edits.get(reached))
