@@ -284,3 +284,17 @@ test "the maze starts paused for someone who has asked for less motion" {
   wait(3s)
   expect text(tab, "#steps") == "Step 0" and tab.is_visible("Play")
 }
+
+test "playing makes a rewound edit again, unless it has been forgotten" {
+  set_time_limit(5m)
+  tab = three_rooms()
+  use_tool(tab, "Erase", [(3.0, 0.0)])
+  expect tab.is_disabled("Forget the rest")
+  click(tab, "Step back")
+  click(tab, "Play")
+  expect text(tab, "#census") == "0 walkers in 2 rooms"
+  click(tab, "Step back")
+  click(tab, "Forget the rest")
+  click(tab, "Play")
+  expect text(tab, "#census") == "0 walkers in 3 rooms"
+}

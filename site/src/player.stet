@@ -25,6 +25,11 @@ pub fn Player.step_forward(edit self) { @motion = :forward(@timeline.time + 1) }
 pub fn Player.step_back(edit self) { @motion = :backward(max(@timeline.time - 1, 0)) }
 pub fn Player.jump(edit self, to: Size) { @motion = :jumping(min(to, @timeline.end)) }
 
+pub fn Player.forget_future(edit self) {
+  @timeline.forget_future()
+  if @motion is :jumping(_) { @pause() }
+}
+
 // An edit stops a rewind, which would only undo it.
 pub fn Player.apply(edit self, change: Edit) {
   @timeline.apply(change)

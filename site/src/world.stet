@@ -25,6 +25,7 @@ pub type Request =
   | step_forward
   | step_back
   | jump(Size)
+  | forget_future
   | shift(Gear)
   | pan(gestures.Motion)
   | show_all
@@ -76,6 +77,7 @@ pub fn World.obey(edit self, request: Request) {
     :step_forward => @player.step_forward()
     :step_back => @player.step_back()
     :jump(time) => @player.jump(time)
+    :forget_future => @player.forget_future()
     :shift(gear) => @gearbox.shift(gear)
     :pan(motion) => @viewport.follow(motion)
     :show_all => {

@@ -54,7 +54,7 @@ view Explanation() {
   <p>
     <strong>"Time. "</strong>
     "Rewinding puts every door and walker back exactly, and takes back your edits too. Playing "
-    "makes them again, unless you make a new one first."
+    "makes them again, unless you first make a new one or press the scissors."
   </p>
   <p>
     <strong>"Tours. "</strong>

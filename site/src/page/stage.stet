@@ -17,7 +17,7 @@ var has_gpu: Bool? = none
 var gpus_lost = 0
 
 pub fn ask(request: Request) {
-  if @has_gpu == true { @requests.push(request) }
+  if @has_gpu != false { @requests.push(request) }
 }
 
 // A browser may take its GPU away, as after a long sleep, and then have none for a while.

@@ -24,6 +24,15 @@ pub view Transport() {
         on.input={ask(:jump(value))}
       />
     </label>
+    <button
+      class="ghost icon"
+      aria-label="Forget the rest"
+      data-tip="Forget the steps and edits that were rewound"
+      disabled={report.time == report.end}
+      on.click={ask(:forget_future)}
+    >
+      <Icon name={icons.scissors}/>
+    </button>
     <label class="speed">
       <span id="speed">{describe(report.gear)}</span>
       <input

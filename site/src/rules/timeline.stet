@@ -70,14 +70,20 @@ pub fn Timeline.apply(edit self, change: Edit) {
   claim @time == old @time + 1 and @end == @time
   claim every t in 0..=old @time { identical(@lived[t], (old @lived)[t]) }
 
+  @forget_future()
+  @edits[@time] = change
+  @advance()
+}
+
+pub fn Timeline.forget_future(edit self) {
+  claim @time == old @time and @end == @time
+  claim every t in 0..=@time { identical(@lived[t], (old @lived)[t]) }
+
   now = @time
   @checkpoints.retain(saved => saved.time <= now)
   @edits.retain((time, _) => time < now)
-  @edits[now] = change
-  @present = after_event(@present, change)
-  @lived = proof_only(@lived[..now + 1] + [@present])
-  (@time, @end) = (now + 1, now + 1)
-  @keep_present_if_due(true)
+  @lived = proof_only(@lived[..now + 1])
+  @end = now
 }
 
 // Goes to any time that's been reached, and every door, count and walker is then as it was. If
