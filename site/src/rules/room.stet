@@ -34,6 +34,16 @@ pub type Room {
       if comes_first(@door, a, b) { @exits[a].sent <= @exits[b].sent }
     }
   }
+  claim are_in_order(@exits)
+
+// Whether the exits are in order of bearing, and no two lead to the same room.
+spec fn are_in_order(exits: [Exit]) -> Bool {
+  every later in 0..exits.size {
+    every earlier in 0..later {
+      exits[earlier].bearing <= exits[later].bearing and exits[earlier].to != exits[later].to
+    }
+  }
+}
 
 spec fn comes_first(door: Int, a: Int, b: Int) -> Bool {
   door <= a < b or b < door <= a or a < b < door
@@ -44,10 +54,19 @@ pub spec fn notch_after(door: Int, exit_count: Int) -> Int {
   if door + 1 < exit_count { door + 1 } else { 0 }
 }
 
-// Whether two rooms have the same exits, whatever their doors and counts.
+// Whether two rooms are alike in all but their doors and counts.
 pub spec fn Room.is_joined_like(self, other: Room) -> Bool {
-  @exits.size == other.exits.size
-    and every k in 0..@exits.size { @exits[k].to == other.exits[k].to }
+  @stands_like(other) and @exits.size == other.exits.size and every k in 0..@exits.size {
+    @exits[k].to == other.exits[k].to and @exits[k].bearing == other.exits[k].bearing
+  }
+}
+
+spec fn Room.stands_like(self, other: Room) -> Bool {
+  @place == other.place and @spin == other.spin
+}
+
+pub spec fn Room.has_sent_nobody(self) -> Bool {
+  every exit in @exits { exit.sent == 0 }
 }
 
 pub spec fn Room.total_sent(self) -> Int { @exits.sum(exit => exit.sent) }
@@ -75,20 +94,38 @@ pub fn Room.send(edit self) -> RoomId {
 
 // ## Edits, each of which starts the counts again
 
-// The door goes on pointing at the same exit.
+// Whether this is `was` with an exit to `to`. The door goes on pointing at the same exit, and if
+// there was one to `to` already, nothing changes.
+pub spec fn Room.has_opened(self, was: Room, to: RoomId) -> Bool {
+  if was.leads_to(to) { return identical(self, was) }
+  @leads_to(to)
+    and (every exit in was.exits { @leads_to(exit.to) })
+    and (every exit in @exits { exit.to == to or was.leads_to(exit.to) })
+    and (was.exits.is_empty() or @exits[@door].to == was.exits[was.door].to)
+    and @stands_like(was)
+    and @has_sent_nobody()
+}
+
 pub fn Room.open_exit(edit self, to: RoomId, toward: Place) {
-  claim every exit in @exits { exit.to == to or (old self).leads_to(exit.to) }
+  claim @has_opened(old self, to)
+  claim every exit in @exits {
+    (any was in old @exits { was.to == exit.to and was.bearing == exit.bearing })
+      or (exit.to == to and exit.bearing == @place.bearing(toward) * @spin.sign)
+  }
 
   if @leads_to(to) { return }
   bearing = @place.bearing(toward) * @spin.sign
   at = @exits.count(exit => exit.bearing <= bearing)
+  prove every k in 0..@exits.size { (@exits[k].bearing <= bearing) == (k < at) }
   door = if at <= @door { @door + 1 } else { @door }
   self = @rebuilt(@exits[..at] + [Exit { to, bearing }] + @exits[at..], door)
 }
 
 fn Room.rebuilt(self, exits: [Exit], door: Size) -> Room {
-  claim result.exits.size == exits.size
-  claim every k in 0..exits.size { result.exits[k].to == exits[k].to }
+  proved require are_in_order(exits)
+  claim result.exits.size == exits.size and result.stands_like(self)
+  claim every k in 0..exits.size { result.exits[k] == Exit { ..exits[k], sent: 0 } }
+  claim result.door == (if door < exits.size { door } else { 0 })
 
   Room {
     place: @place,
@@ -98,27 +135,76 @@ fn Room.rebuilt(self, exits: [Exit], door: Size) -> Room {
   }
 }
 
-// If the door pointed at that exit, it points at the next.
+// Where the door leads, or if that's to `closed`, where the next exit does.
+spec fn Room.next_room_but(self, closed: RoomId) -> RoomId {
+  require not @exits.is_empty()
+
+  @exits[if @exits[@door].to == closed { notch_after(@door, @exits.size) } else { @door }].to
+}
+
+// Whether this is `was` without its exit to `to`. If there was none, nothing changes.
+pub spec fn Room.has_closed(self, was: Room, to: RoomId) -> Bool {
+  if not was.leads_to(to) { return identical(self, was) }
+  (every exit in was.exits { exit.to == to or @leads_to(exit.to) })
+    and (every exit in @exits { exit.to != to and was.leads_to(exit.to) })
+    and (@exits.is_empty() or @exits[@door].to == was.next_room_but(to))
+    and @stands_like(was)
+    and @has_sent_nobody()
+}
+
 pub fn Room.close_exit(edit self, to: RoomId) {
-  claim every exit in @exits { exit.to != to and (old self).leads_to(exit.to) }
+  claim @has_closed(old self, to)
 
   if not @leads_to(to) { return }
   door = @exits[..@door].count(exit => exit.to != to)
+  proof keeps_its_turn(@exits, to, @door)
+  proof keeps_its_turn(@exits, to, notch_after(@door, @exits.size))
   self = @rebuilt(@exits.filter(exit => exit.to != to), door)
+}
+
+proof fn keeps_its_turn(exits: [Exit], closed: RoomId, k: Int) {
+  require 0 <= k < exits.size
+
+  spec kept = exits.filter(exit => exit.to != closed)
+  spec ahead = exits[..k].count(exit => exit.to != closed)
+  claim if exits[k].to != closed { ahead < kept.size and kept[ahead] == exits[k] }
+
+  filter_join(exits[..k], exits[k..], exit => exit.to != closed)
+}
+
+pub spec fn Room.has_turned(self, was: Room) -> Bool {
+  @is_joined_like(was) and @door == notch_after(was.door, was.exits.size) and @has_sent_nobody()
 }
 
 // Turns the door a notch with nobody in it.
 pub fn Room.turn_by_hand(edit self) {
-  claim @is_joined_like(old self)
+  claim @has_turned(old self)
 
   self = @rebuilt(@exits, @door + 1)
 }
 
+// Whether this is `was` once another room has been removed. Unless it led there, only the numbers
+// of its neighbors change.
+pub spec fn Room.has_forgotten(self, was: Room, gone: RoomId) -> Bool {
+  if not was.leads_to(gone) {
+    return @stands_like(was)
+      and @door == was.door
+      and @exits.size == was.exits.size
+      and every k, exit in was.exits { @exits[k] == Exit { ..exit, to: renumbered(exit.to, gone) } }
+  }
+
+  (every exit in was.exits { exit.to == gone or @leads_to(renumbered(exit.to, gone)) })
+    and (every exit in @exits {
+      any other in was.exits { other.to != gone and exit.to == renumbered(other.to, gone) }
+    })
+    and (@exits.is_empty() or @exits[@door].to == renumbered(was.next_room_but(gone), gone))
+    and @stands_like(was)
+    and @has_sent_nobody()
+}
+
 // When a room is removed, the ones after it move up in the list.
 pub fn Room.forget(edit self, gone: RoomId) {
-  claim every exit in @exits {
-    any was in old @exits { was.to != gone and exit.to == renumbered(was.to, gone) }
-  }
+  claim @has_forgotten(old self, gone)
 
   @close_exit(gone)
   self = Room { ..self, exits: @exits.map(exit => Exit { ..exit, to: renumbered(exit.to, gone) }) }
