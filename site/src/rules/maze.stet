@@ -7,10 +7,10 @@ pub const most_walkers = 200_000
 // A walker is known by its position in `walkers`, which has the room whose door it will use next.
 pub type Maze { pub readonly rooms: List<Room> = [], pub readonly walkers: List<RoomId> = [] }
   claim @rooms.size <= most_rooms and @walkers.size <= most_walkers
-  // No walker is outside the maze, and no corridor leads out of it.
+  // No walker is outside the maze, and every corridor leads to another of its rooms.
   claim every at in @walkers { at < @rooms.size }
-  claim every room in @rooms {
-    every exit in room.exits { exit.to < @rooms.size }
+  claim every id, room in @rooms {
+    every exit in room.exits { exit.to < @rooms.size and exit.to != id }
   }
 
 pub fn Maze.new() -> Maze { Maze {} }
@@ -69,9 +69,22 @@ pub fn Maze.step(edit self) {
 
 pub fn Maze.nearest_room(self, to: Place, except: RoomId? = none) -> RoomId? {
   claim if result is some(id) { id < @rooms.size and id != except }
+  claim every other, room in @rooms {
+    RoomId(other) == except
+      or (result is some(id)
+        and @rooms[id].place.distance_squared(to) <= room.place.distance_squared(to))
+  }
 
   var nearest: RoomId? = none, least = 0
   for id, room in @rooms {
+    invariant if nearest is some(best) {
+      best < id and least == @rooms[best].place.distance_squared(to)
+    }
+
+    invariant every other, seen in @rooms[..id] {
+      RoomId(other) == except or (nearest is not none and least <= seen.place.distance_squared(to))
+    }
+
     distance = room.place.distance_squared(to)
     if RoomId(id) != except and (nearest is none or distance < least) {
       (nearest, least) = (RoomId(id), distance)
@@ -83,9 +96,22 @@ pub fn Maze.nearest_room(self, to: Place, except: RoomId? = none) -> RoomId? {
 
 // ## Edits
 
+// Whether every walker is as it was, and so is every room but these, with its door and its counts.
+spec fn Maze.differs_only_in(self, edited: [RoomId], was: Maze) -> Bool {
+  @walkers == was.walkers
+    and @rooms.size == was.rooms.size
+    and every id, room in was.rooms { edited.has(RoomId(id)) or identical(@rooms[id], room) }
+}
+
 // Returns none if the maze is full.
 pub fn Maze.add_room(edit self, place: Place, spin: Spin = :clockwise) -> RoomId? {
   claim @walkers == old @walkers
+  claim (result is none) == (old @rooms.size == most_rooms)
+  claim if result is some(id) {
+    id == old @rooms.size and identical(@rooms, old @rooms + [Room(place, spin)])
+  } else {
+    identical(@rooms, old @rooms)
+  }
 
   if @rooms.size == most_rooms { return none }
   @rooms.push(Room(place, spin))
@@ -94,33 +120,64 @@ pub fn Maze.add_room(edit self, place: Place, spin: Spin = :clockwise) -> RoomId
 
 // Opens a corridor that goes one way.
 pub fn Maze.open(edit self, from: RoomId, to: RoomId) {
-  claim @walkers == old @walkers
+  claim @differs_only_in([from], old self)
+  claim if from == to {
+    identical(self, old self)
+  } else {
+    @rooms[from].has_opened((old @rooms)[from], to)
+  }
 
   toward = @rooms[to].place
   if from != to { @rooms[from].open_exit(to, toward) }
 }
 
 pub fn Maze.close(edit self, from: RoomId, to: RoomId) {
-  claim @walkers == old @walkers
+  claim @differs_only_in([from], old self) and @rooms[from].has_closed((old @rooms)[from], to)
 
   @rooms[from].close_exit(to)
 }
 
 // Opens a corridor that goes both ways.
 pub fn Maze.join(edit self, one: RoomId, other: RoomId) {
+  claim @differs_only_in([one, other], old self)
+  claim if one == other {
+    identical(self, old self)
+  } else {
+    @rooms[one].has_opened((old @rooms)[one], other)
+      and @rooms[other].has_opened((old @rooms)[other], one)
+  }
+
   @open(one, other)
   @open(other, one)
 }
 
 pub fn Maze.turn_door(edit self, id: RoomId) {
-  claim @walkers == old @walkers
+  claim @differs_only_in([id], old self) and @rooms[id].has_turned((old @rooms)[id])
 
   @rooms[id].turn_by_hand()
 }
 
-// The room's walkers move to the nearest room. If it's the last one, it stays until they've gone.
+// Whether this is `was` without the room `gone`. Its walkers move to the nearest room, and if it's
+// the last one, it stays until they've gone.
+pub spec fn Maze.has_removed(self, was: Maze, gone: RoomId) -> Bool {
+  require gone < was.rooms.size
+
+  refuge = was.nearest_room(was.rooms[gone].place, except: gone) else {
+    return if was.walkers.is_empty() { identical(self, Maze()) } else { identical(self, was) }
+  }
+
+  @rooms.size == was.rooms.size - 1
+    and @walkers.size == was.walkers.size
+    and (every id, room in @rooms {
+      room.has_forgotten(was.rooms[if id < gone { id } else { id + 1 }], gone)
+    })
+    and every k, at in was.walkers {
+      @walkers[k] == renumbered(if at == gone { refuge } else { at }, gone)
+    }
+}
+
 pub fn Maze.remove_room(edit self, gone: RoomId) {
-  claim @walkers.size == old @walkers.size
+  claim @walkers.size == old @walkers.size and @has_removed(old self, gone)
 
   refuge = @nearest_room(@rooms[gone].place, except: gone) else {
     if @walkers.is_empty() { @rooms.clear() }
@@ -137,8 +194,13 @@ pub fn Maze.pour(edit self, into: RoomId, count: Size) {
   require into < @rooms.size
   claim @walkers.size == min(old @walkers.size + count, most_walkers)
   claim every k, at in @walkers { at == ((old @walkers).get(k) else into) }
+  claim identical(@rooms, old @rooms)
 
   @walkers.grow_by(min(count, most_walkers - @walkers.size), into)
 }
 
-pub fn Maze.clear_walkers(edit self) { @walkers = [] }
+pub fn Maze.clear_walkers(edit self) {
+  claim @walkers.is_empty() and identical(@rooms, old @rooms)
+
+  @walkers = []
+}
