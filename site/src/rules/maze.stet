@@ -34,24 +34,27 @@ pub spec fn destination(rooms: [Room], at: RoomId, ahead: Int) -> RoomId {
   if rooms[at].exits.is_empty() { at } else { rooms[at].exits[door_after(rooms[at], ahead)].to }
 }
 
-// Each walker in turn goes through one door.
+// Whether this is `was` once each walker in turn has gone through one door.
+pub spec fn Maze.has_stepped(self, was: Maze) -> Bool {
+  @walkers.size == was.walkers.size
+    and @rooms.size == was.rooms.size
+    and (every k, at in was.walkers {
+      @walkers[k] == destination(was.rooms, at, was.walkers[..k].count(other => other == at))
+    })
+    and every id, room in was.rooms {
+      has_dealt(@rooms[id], room, was.walkers.count(at => at == id))
+    }
+}
+
+// The door turns a notch for each visitor, and every one that leaves is counted.
+spec fn has_dealt(room: Room, was: Room, visitors: Int) -> Bool {
+  room.is_joined_like(was)
+    and room.door == door_after(was, visitors)
+    and (was.exits.is_empty() or room.total_sent() == was.total_sent() + visitors)
+}
+
 pub fn Maze.step(edit self) {
-  claim @walkers.size == old @walkers.size and @rooms.size == old @rooms.size
-  claim every k, at in old @walkers {
-    @walkers[k] == destination(old @rooms, at, (old @walkers)[..k].count(other => other == at))
-  }
-
-  claim every id, room in old @rooms {
-    @rooms[id].door == door_after(room, (old @walkers).count(at => at == id))
-  }
-
-  claim every id, room in old @rooms { @rooms[id].is_joined_like(room) }
-
-  // Every walker that leaves a room is counted.
-  claim every id, room in old @rooms {
-    room.exits.is_empty()
-      or @rooms[id].total_sent() == room.total_sent() + (old @walkers).count(at => at == id)
-  }
+  claim @has_stepped(old self)
 
   for walker in 0..@walkers.size {
     invariant every k, at in (old @walkers)[..walker] {
@@ -59,7 +62,7 @@ pub fn Maze.step(edit self) {
     }
 
     invariant every id, room in old @rooms {
-      @rooms[id].door == door_after(room, (old @walkers)[..walker].count(at => at == id))
+      has_dealt(@rooms[id], room, (old @walkers)[..walker].count(at => at == id))
     }
 
     edit room = @rooms[@walkers[walker]]

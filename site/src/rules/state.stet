@@ -63,8 +63,21 @@ pub fn State.is_at_rest(self) -> Bool {
 
 pub fn State.is_searching(self) -> Bool { @watch is not none and @tour_length() is none }
 
+// Whether the maze has moved on from `was` by exactly one step, and that step has been counted.
+pub spec fn State.has_stepped(self, was: State) -> Bool {
+  @maze.has_stepped(was.maze)
+    and @steps == was.steps + 1
+    and @edits == was.edits
+    and @pours == was.pours
+}
+
 pub fn State.step(edit self) {
+  claim @has_stepped(old self)
   claim @maze.walkers.size == old @maze.walkers.size
+  claim @walkers_before(1) == old @maze.walkers
+
+  // Only an edit takes back a tour.
+  claim if (old self).tour_length() is some(length) { @tour_length() == length }
 
   // Two steps are enough to draw a crowd, but a lone walker has a long tail.
   @footprints.insert(0, copy @maze.walkers)

@@ -52,7 +52,8 @@ pub fn Timeline.has_edit_at(self, time: Size) -> Bool { @edits.has(time) }
 
 // After a rewind, this goes over the same ground, edits and all.
 pub fn Timeline.advance(edit self) {
-  claim @time == old @time + 1
+  claim @time == old @time + 1 and @end == max(old @end, @time)
+  claim if not (old self).has_edit_at(old @time) { @present.has_stepped(old @present) }
   claim every t in 0..=old @end { identical(@lived[t], (old @lived)[t]) }
 
   @present = after_event(@present, @edits.get(@time))

@@ -71,7 +71,7 @@ fn doors_of(maze: Maze) -> List<Int> { maze.rooms.map(room => Int(room.door)) }
 // Moves the walker on by one room, and looks for a repeat.
 pub fn Watch.step(edit self, edit maze: Maze) {
   proved require @follows(maze)
-  claim @follows(maze)
+  claim @follows(maze) and maze.has_stepped(old maze)
 
   step_alone(edit maze)
   if @tour_length is some(length) {
@@ -90,7 +90,7 @@ pub fn Watch.step(edit self, edit maze: Maze) {
 
 fn step_alone(edit maze: Maze) {
   proved require maze.walkers.size == 1
-  claim maze.walkers.size == 1 and plan_of(maze) == plan_of(old maze)
+  claim maze.has_stepped(old maze) and plan_of(maze) == plan_of(old maze)
   claim pose_of(maze) == next_pose(plan_of(maze), pose_of(old maze))
 
   maze.step()
