@@ -32,10 +32,11 @@ pub fn Pen.new(tool: Tool, pour_size: Size) -> Pen { Pen { tool, pour_size } }
 
 pub fn Pen.lift(edit self) { @last_room = none }
 
-// Call this for points that are close together along a stroke.
+// Call this for points that are close together along a stroke. One that strays off the floor draws
+// along its edge.
 pub fn Pen.touch(edit self, maze: Maze, point: Vec2) -> Edit? {
   match @tool {
-    :draw | :one_way => @draw(maze, point)
+    :draw | :one_way => @draw(maze, point_of(place_of(point)))
     :weave => weave(maze, point)
     :erase => erase(maze, point)
     else => @tap(maze, place_of(point))
@@ -105,6 +106,8 @@ fn weave(maze: Maze, point: Vec2) -> Edit? {
 }
 
 fn erase(maze: Maze, point: Vec2) -> Edit? {
+  // Walkers keep the last room from being erased.
+  if maze.rooms.size == 1 and not maze.walkers.is_empty() { return none }
   if room_within(maze, door_reach, point) is some(place) { return :erase(place) }
   for room in maze.rooms {
     for exit in room.exits {

@@ -23,6 +23,12 @@ test "a quick stroke lays a line of rooms, and one that comes back closes a loop
   expect plan(world) == [[1, 5], [0, 2], [1, 3], [2, 4], [3, 5], [0, 4]]
 }
 
+test "a stroke that strays off the floor draws along its edge, with one edit for each room" {
+  var world = blank()
+  stroke(edit world, :draw, [(999.3, 0), (1001.5, 0), (1001.5, 2)])
+  expect plan(world) == [[1], [0, 2], [1]] and world.report().time == 3
+}
+
 test "separate strokes aren't joined" {
   var world = blank()
   stroke(edit world, :draw, [(0, 0)])
@@ -71,6 +77,17 @@ test "pouring into a full maze, or turning a door that isn't there, leaves nothi
   world.obey(:measure(100_000))
   for _ in 0..3 { stroke(edit world, :pour, [(0, 0)]) }
   expect world.report().time == 3
+}
+
+test "rubbing at the last room while it has walkers leaves nothing to undo" {
+  var world = blank()
+  stroke(edit world, :draw, [(0, 0)])
+  stroke(edit world, :release, [(0, 0)])
+  stroke(edit world, :erase, [(-1, 0), (1, 0)])
+  expect world.report().time == 2
+  world.obey(:clear_walkers)
+  stroke(edit world, :erase, [(-1, 0), (1, 0)])
+  expect world.report().rooms == 0
 }
 
 test "time stands still while there are no walkers" {

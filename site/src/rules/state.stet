@@ -96,20 +96,11 @@ pub fn State.apply(edit self, change: Edit) {
   @watch = none
   match change {
     :room(place) => _ = find_or_add_room(edit @maze, place)
-    :corridor(from, to) => {
-      open_corridor(edit @maze, from, to)
-      open_corridor(edit @maze, to, from)
-    }
-    :one_way(from, to) => {
-      open_corridor(edit @maze, from, to)
-      close_corridor(edit @maze, to, from)
-    }
+    :corridor(from, to) => open_corridor(edit @maze, from, to, is_one_way: false)
+    :one_way(from, to) => open_corridor(edit @maze, from, to, is_one_way: true)
     :weave(places) => for place in places { weave(edit @maze, place) }
     :erase(place) => @erase(place)
-    :cut(from, to) => {
-      close_corridor(edit @maze, from, to)
-      close_corridor(edit @maze, to, from)
-    }
+    :cut(from, to) => close_corridor(edit @maze, from, to)
     :turn(place) => if room_at(@maze, place) is some(id) { @maze.turn_door(id) }
     :pour(place, count) => @pour(place, count)
     :release(place) => {
@@ -132,16 +123,19 @@ fn find_or_add_room(edit maze: Maze, place: Place) -> RoomId? {
   if room_at(maze, place) is some(id) { id } else { maze.add_room(place) }
 }
 
-fn open_corridor(edit maze: Maze, from: Place, to: Place) {
+// Each end is looked up just once, since a new room may be nearer to `from` than its own room is.
+fn open_corridor(edit maze: Maze, from: Place, to: Place, is_one_way: Bool) {
   start = find_or_add_room(edit maze, from) else return
   end = find_or_add_room(edit maze, to) else return
   maze.open(start, end)
+  if is_one_way { maze.close(end, start) } else { maze.open(end, start) }
 }
 
 fn close_corridor(edit maze: Maze, from: Place, to: Place) {
   start = room_at(maze, from) else return
   end = room_at(maze, to) else return
   maze.close(start, end)
+  maze.close(end, start)
 }
 
 fn weave(edit maze: Maze, place: Place) {

@@ -16,6 +16,12 @@ test "a corridor makes the rooms that it needs, and uses those that are there" {
   expect plan(state) == [[], [2], []]
 }
 
+test "a corridor goes both ways, even if its new room is now the nearest to where it began" {
+  var state = State(row_of(1))
+  state.apply(:corridor(Place { x: 700, y: 0 }, at(1, 0)))
+  expect plan(state) == [[1], [0]]
+}
+
 test "weaving joins neighbors, but not across corners" {
   var state = State(Maze())
   state.apply(:weave([at(0, 0), at(1, 0), at(0, 1), at(1, 1), at(0, 0)]))
