@@ -70,12 +70,18 @@ pub fn Maze.step(edit self) {
   }
 }
 
+// Of two rooms that are just as near, the earlier wins.
+spec fn Maze.is_as_near(self, id: Int, other: Int, to: Place) -> Bool {
+  require 0 <= id < @rooms.size and 0 <= other < @rooms.size
+
+  lead = @rooms[other].place.distance_squared(to) - @rooms[id].place.distance_squared(to)
+  lead > 0 or (lead == 0 and id <= other)
+}
+
 pub fn Maze.nearest_room(self, to: Place, except: RoomId? = none) -> RoomId? {
   claim if result is some(id) { id < @rooms.size and id != except }
-  claim every other, room in @rooms {
-    RoomId(other) == except
-      or (result is some(id)
-        and @rooms[id].place.distance_squared(to) <= room.place.distance_squared(to))
+  claim every other in 0..@rooms.size {
+    RoomId(other) == except or (result is some(id) and @is_as_near(id, other, to))
   }
 
   var nearest: RoomId? = none, least = 0
@@ -84,8 +90,8 @@ pub fn Maze.nearest_room(self, to: Place, except: RoomId? = none) -> RoomId? {
       best < id and least == @rooms[best].place.distance_squared(to)
     }
 
-    invariant every other, seen in @rooms[..id] {
-      RoomId(other) == except or (nearest is not none and least <= seen.place.distance_squared(to))
+    invariant every other in 0..id {
+      RoomId(other) == except or (nearest is some(best) and @is_as_near(best, other, to))
     }
 
     distance = room.place.distance_squared(to)

@@ -1,8 +1,8 @@
 // Everything that a rewind brings back, and the two things that can happen to it: a step or an
 // edit.
-import ./maze { Maze }
+import ./maze { Maze, most_walkers }
 import ./place { Place, pace }
-import ./room { RoomId, renumbered }
+import ./room { Room, RoomId, renumbered }
 import ./tour { Watch }
 
 // No room is made this close to another.
@@ -86,7 +86,85 @@ pub fn State.step(edit self) {
   @steps += 1
 }
 
+// Whether `change` is aimed at this room. Erasing renumbers the rooms, so it has a rule of its own.
+spec fn is_aimed_at(change: Edit, maze: Maze, id: RoomId) -> Bool {
+  require id < maze.rooms.size
+
+  match change {
+    :corridor(from, to) | :one_way(from, to) | :cut(from, to) => is_an_end(maze, id, from, to)
+    :weave(places) => any place in places { maze.rooms[id].place.is_within(weaving_reach, place) }
+    :turn(place) => room_at(maze, place) == id
+    else => false
+  }
+}
+
+spec fn is_an_end(maze: Maze, id: RoomId, from: Place, to: Place) -> Bool {
+  room_at(maze, from) == id or room_at(maze, to) == id
+}
+
+// Whether a room has gained or lost an exit, or else is just as it was, with its door and counts.
+spec fn is_rejoined_or_kept(room: Room, was: Room) -> Bool {
+  identical(room, was)
+    or (any exit in room.exits { not was.leads_to(exit.to) })
+    or (any exit in was.exits { not room.leads_to(exit.to) })
+}
+
+// Whether `change` has done its job on the rooms that were there. This says nothing of new rooms.
+spec fn has_taken_effect(change: Edit, maze: Maze, was: Maze) -> Bool {
+  match change {
+    :corridor(from, to) => is_open(maze, was, from, to) and is_open(maze, was, to, from)
+    :one_way(from, to) => is_open(maze, was, from, to) and is_closed(maze, was, to, from)
+    :cut(from, to) => is_closed(maze, was, from, to) and is_closed(maze, was, to, from)
+    :turn(place) => if room_at(was, place) is some(id) { maze.rooms[id].has_turned(was.rooms[id]) }
+    :pour(place, count) => is_poured(maze.walkers, was.walkers, room_at(was, place), count)
+    :release(place) => is_poured(maze.walkers, [], room_at(was, place), 1)
+    :clear_walkers => maze.walkers.is_empty()
+    :room(_) | :weave(_) | :erase(_) => true
+  }
+}
+
+spec fn is_open(maze: Maze, was: Maze, from: Place, to: Place) -> Bool {
+  if room_at(was, from) is some(start) and room_at(was, to) is some(end) and start != end {
+    maze.rooms[start].has_opened(was.rooms[start], end)
+  }
+}
+
+spec fn is_closed(maze: Maze, was: Maze, from: Place, to: Place) -> Bool {
+  if room_at(was, from) is some(start) and room_at(was, to) is some(end) {
+    maze.rooms[start].has_closed(was.rooms[start], end)
+  }
+}
+
+// The walkers that were there stay where they were, and as many as there's room for join them.
+spec fn is_poured(walkers: [RoomId], were: [RoomId], room: RoomId?, count: Size) -> Bool {
+  into = room else return walkers == were
+  walkers.size == min(were.size + count, most_walkers)
+    and every k, at in walkers { at == (were.get(k) else into) }
+}
+
 pub fn State.apply(edit self, change: Edit) {
+  claim has_taken_effect(change, @maze, old @maze)
+  claim @steps == old @steps and @edits == old @edits + 1
+
+  // An edit leaves alone the door and the counts of every room that it isn't aimed at.
+  claim if change is :erase(place) and room_at(old @maze, place) is some(gone) {
+    @maze.has_removed(old @maze, gone)
+  } else {
+    @maze.rooms.size >= old @maze.rooms.size and every id, room in old @maze.rooms {
+      is_aimed_at(change, old @maze, RoomId(id)) or identical(@maze.rooms[id], room)
+    }
+  }
+
+  // Wherever it's aimed, drawing never disturbs a room whose exits it leaves as they were.
+  claim if change is not :erase(_) | :turn(_) {
+    every id, room in old @maze.rooms { is_rejoined_or_kept(@maze.rooms[id], room) }
+  }
+
+  // Only erasing a room moves a walker.
+  claim if change is not :pour(_, _) | :release(_) | :clear_walkers | :erase(_) {
+    @maze.walkers == old @maze.walkers
+  }
+
   // Drawing and erasing never lose a walker, or make one.
   claim if change is not :pour(_, _) | :release(_) | :clear_walkers {
     @maze.walkers.size == old @maze.walkers.size
@@ -98,7 +176,7 @@ pub fn State.apply(edit self, change: Edit) {
     :room(place) => _ = find_or_add_room(edit @maze, place)
     :corridor(from, to) => open_corridor(edit @maze, from, to, is_one_way: false)
     :one_way(from, to) => open_corridor(edit @maze, from, to, is_one_way: true)
-    :weave(places) => for place in places { weave(edit @maze, place) }
+    :weave(places) => weave(edit @maze, places)
     :erase(place) => @erase(place)
     :cut(from, to) => close_corridor(edit @maze, from, to)
     :turn(place) => if room_at(@maze, place) is some(id) { @maze.turn_door(id) }
@@ -123,8 +201,22 @@ fn find_or_add_room(edit maze: Maze, place: Place) -> RoomId? {
   if room_at(maze, place) is some(id) { id } else { maze.add_room(place) }
 }
 
+spec fn changes_only_ends(maze: Maze, was: Maze, from: Place, to: Place) -> Bool {
+  maze.walkers == was.walkers
+    and maze.rooms.size >= was.rooms.size
+    and every id, room in was.rooms {
+      if is_an_end(was, RoomId(id), from, to) {
+        is_rejoined_or_kept(maze.rooms[id], room)
+      } else {
+        identical(maze.rooms[id], room)
+      }
+    }
+}
+
 // Each end is looked up just once, since a new room may be nearer to `from` than its own room is.
 fn open_corridor(edit maze: Maze, from: Place, to: Place, is_one_way: Bool) {
+  claim changes_only_ends(maze, old maze, from, to)
+
   start = find_or_add_room(edit maze, from) else return
   end = find_or_add_room(edit maze, to) else return
   maze.open(start, end)
@@ -132,16 +224,44 @@ fn open_corridor(edit maze: Maze, from: Place, to: Place, is_one_way: Bool) {
 }
 
 fn close_corridor(edit maze: Maze, from: Place, to: Place) {
+  claim changes_only_ends(maze, old maze, from, to)
+
   start = room_at(maze, from) else return
   end = room_at(maze, to) else return
   maze.close(start, end)
   maze.close(end, start)
 }
 
-fn weave(edit maze: Maze, place: Place) {
+// Whether the only rooms that have changed are near these places, and now lead to a new room.
+spec fn is_woven_from(maze: Maze, was: Maze, places: [Place]) -> Bool {
+  maze.walkers == was.walkers
+    and maze.rooms.size >= was.rooms.size
+    and every id, room in was.rooms {
+      identical(maze.rooms[id], room)
+        or ((any place in places { room.place.is_within(weaving_reach, place) })
+          and maze.rooms[id].place == room.place
+          and any exit in maze.rooms[id].exits { exit.to >= was.rooms.size })
+    }
+}
+
+fn weave(edit maze: Maze, places: [Place]) {
+  claim is_woven_from(maze, old maze, places)
+
+  for place in places {
+    invariant is_woven_from(maze, old maze, places)
+
+    weave_room(edit maze, place)
+  }
+}
+
+fn weave_room(edit maze: Maze, place: Place) {
+  claim is_woven_from(maze, old maze, [place])
+
   if room_at(maze, place) is not none { return }
   added = maze.add_room(place) else return
   for other in 0..added {
+    invariant is_woven_from(maze, old maze, [place]) and added < maze.rooms.size
+
     if maze.rooms[other].place.is_within(weaving_reach, place) { maze.join(added, other) }
   }
 }
@@ -149,6 +269,11 @@ fn weave(edit maze: Maze, place: Place) {
 fn State.erase(edit self, place: Place) {
   proved require @watch is none
   claim @watch is none and @maze.walkers.size == old @maze.walkers.size
+  claim if room_at(old @maze, place) is some(id) {
+    @maze.has_removed(old @maze, id)
+  } else {
+    identical(@maze, old @maze)
+  }
 
   gone = room_at(@maze, place) else return
   @maze.remove_room(gone)
