@@ -129,6 +129,7 @@ pub fn Maze.add_room(edit self, place: Place, spin: Spin = :clockwise) -> RoomId
 
 // Opens a corridor that goes one way.
 pub fn Maze.open(edit self, from: RoomId, to: RoomId) {
+  require from < @rooms.size and to < @rooms.size
   claim @differs_only_in([from], old self)
   claim if from == to {
     identical(self, old self)
@@ -141,6 +142,7 @@ pub fn Maze.open(edit self, from: RoomId, to: RoomId) {
 }
 
 pub fn Maze.close(edit self, from: RoomId, to: RoomId) {
+  require from < @rooms.size
   claim @differs_only_in([from], old self) and @rooms[from].has_closed((old @rooms)[from], to)
 
   @rooms[from].close_exit(to)
@@ -148,6 +150,7 @@ pub fn Maze.close(edit self, from: RoomId, to: RoomId) {
 
 // Opens a corridor that goes both ways.
 pub fn Maze.join(edit self, one: RoomId, other: RoomId) {
+  require one < @rooms.size and other < @rooms.size
   claim @differs_only_in([one, other], old self)
   claim if one == other {
     identical(self, old self)
@@ -161,6 +164,7 @@ pub fn Maze.join(edit self, one: RoomId, other: RoomId) {
 }
 
 pub fn Maze.turn_door(edit self, id: RoomId) {
+  require id < @rooms.size
   claim @differs_only_in([id], old self) and @rooms[id].has_turned((old @rooms)[id])
 
   @rooms[id].turn_by_hand()
@@ -186,6 +190,7 @@ pub spec fn Maze.has_removed(self, was: Maze, gone: RoomId) -> Bool {
 }
 
 pub fn Maze.remove_room(edit self, gone: RoomId) {
+  require gone < @rooms.size
   claim @walkers.size == old @walkers.size and @has_removed(old self, gone)
 
   refuge = @nearest_room(@rooms[gone].place, except: gone) else {

@@ -1,5 +1,6 @@
 // A room and its revolving door. Other modules can't write a room's fields, so nothing that they do
 // can make a door unfair.
+import ./counter { count_one }
 import ./place { Place }
 
 pub const most_rooms = 4000
@@ -87,7 +88,7 @@ pub fn Room.send(edit self) -> RoomId {
   }
 
   taken = @door
-  @exits[taken].sent += 1
+  count_one(edit @exits[taken].sent)
   @door = if taken + 1 == @exits.size { 0 } else { taken + 1 }
   @exits[taken].to
 }

@@ -1,5 +1,6 @@
 // Everything that a rewind brings back, and the two things that can happen to it: a step or an
 // edit.
+import ./counter { count_one }
 import ./maze { Maze, most_walkers }
 import ./place { Place, pace }
 import ./room { Room, RoomId, renumbered }
@@ -35,6 +36,11 @@ pub type State {
   pub readonly edits: Size = 0,
 }
   claim if @watch is some(watch) { watch.follows(@maze) }
+  // The picture draws the walkers of each pour along their footprints, so it needs all of them.
+  claim @pours.sum() == @maze.walkers.size
+  claim every rooms in @footprints {
+    rooms.size == @maze.walkers.size and every at in rooms { at < @maze.rooms.size }
+  }
 
 // Any walkers are left out, since they have to come by an edit.
 pub fn State.new(take maze: Maze) -> State {
@@ -72,6 +78,7 @@ pub spec fn State.has_stepped(self, was: State) -> Bool {
 }
 
 pub fn State.step(edit self) {
+  claim never panics except [count_one]
   claim @has_stepped(old self)
   claim @maze.walkers.size == old @maze.walkers.size
   claim @walkers_before(1) == old @maze.walkers
@@ -83,7 +90,7 @@ pub fn State.step(edit self) {
   @footprints.insert(0, copy @maze.walkers)
   @footprints.truncate(if @watch is none { 2 } else { 32 })
   if edit @watch is some(watch) { watch.step(edit @maze) } else { @maze.step() }
-  @steps += 1
+  count_one(edit @steps)
 }
 
 // Whether `change` is aimed at this room. Erasing renumbers the rooms, so it has a rule of its own.
@@ -143,6 +150,7 @@ spec fn is_poured(walkers: [RoomId], were: [RoomId], room: RoomId?, count: Size)
 }
 
 pub fn State.apply(edit self, change: Edit) {
+  claim never panics except [count_one]
   claim has_taken_effect(change, @maze, old @maze)
   claim @steps == old @steps and @edits == old @edits + 1
 
@@ -189,15 +197,21 @@ pub fn State.apply(edit self, change: Edit) {
   }
 
   if @maze.walkers.size == 1 { @watch = Watch(@maze) }
-  @edits += 1
+  count_one(edit @edits)
 }
 
+// The nearest room, unless every room is too far away.
 pub fn room_at(maze: Maze, place: Place) -> RoomId? {
+  claim (result is none) == every room in maze.rooms { not room.place.is_within(elbow_room, place) }
+  claim if result is some(id) { id < maze.rooms.size and id == maze.nearest_room(place) }
+
   nearest = try maze.nearest_room(place)
   if maze.rooms[nearest].place.is_within(elbow_room, place) { nearest } else { none }
 }
 
 fn find_or_add_room(edit maze: Maze, place: Place) -> RoomId? {
+  claim if result is some(id) { id < maze.rooms.size }
+
   if room_at(maze, place) is some(id) { id } else { maze.add_room(place) }
 }
 
@@ -216,6 +230,12 @@ spec fn changes_only_ends(maze: Maze, was: Maze, from: Place, to: Place) -> Bool
 // Each end is looked up just once, since a new room may be nearer to `from` than its own room is.
 fn open_corridor(edit maze: Maze, from: Place, to: Place, is_one_way: Bool) {
   claim changes_only_ends(maze, old maze, from, to)
+  claim is_open(maze, old maze, from, to)
+  claim if is_one_way {
+    is_closed(maze, old maze, to, from)
+  } else {
+    is_open(maze, old maze, to, from)
+  }
 
   start = find_or_add_room(edit maze, from) else return
   end = find_or_add_room(edit maze, to) else return
@@ -225,6 +245,7 @@ fn open_corridor(edit maze: Maze, from: Place, to: Place, is_one_way: Bool) {
 
 fn close_corridor(edit maze: Maze, from: Place, to: Place) {
   claim changes_only_ends(maze, old maze, from, to)
+  claim is_closed(maze, old maze, from, to) and is_closed(maze, old maze, to, from)
 
   start = room_at(maze, from) else return
   end = room_at(maze, to) else return
@@ -277,10 +298,17 @@ fn State.erase(edit self, place: Place) {
 
   gone = room_at(@maze, place) else return
   @maze.remove_room(gone)
-  for edit rooms in @footprints {
-    for walker, edit at in rooms {
-      at = if at == gone { @maze.walkers[walker] } else { renumbered(at, gone) }
-    }
+  for edit rooms in @footprints { move_footprints(edit rooms, @maze, gone) }
+}
+
+// Those in the room that has gone move to where their walkers are now.
+fn move_footprints(edit rooms: List<RoomId>, maze: Maze, gone: RoomId) {
+  proved require rooms.size == maze.walkers.size and gone <= maze.rooms.size
+  proved require every at in rooms { at <= maze.rooms.size }
+  claim rooms.size == maze.walkers.size and every at in rooms { at < maze.rooms.size }
+
+  for walker, edit at in rooms {
+    at = if at == gone { maze.walkers[walker] } else { renumbered(at, gone) }
   }
 }
 

@@ -3,6 +3,7 @@
 // The walker comes back to the same room again and again, which means nothing while any door
 // differs. So a watch marks the walker and all the doors, and waits for them to come round. The
 // walker may not have settled when the mark was made, so now and then the watch makes a new one.
+import ./counter { count_one }
 import ./maze { Maze }
 import ./room { RoomId, notch_after }
 
@@ -45,6 +46,7 @@ pub type Watch {
   patience: Int,
   pub readonly tour_length: Size? = none,
 }
+  claim @patience >= 0
 
 // Whether what the watch believes is true of this maze.
 pub spec fn Watch.follows(self, maze: Maze) -> Bool {
@@ -63,6 +65,8 @@ pub fn Watch.new(maze: Maze) -> Watch {
 }
 
 fn mark(maze: Maze, patience: Int) -> Watch {
+  proved require patience >= 0
+
   Watch { marked_room: maze.walkers[0], marked_doors: doors_of(maze), patience }
 }
 
@@ -79,7 +83,7 @@ pub fn Watch.step(edit self, edit maze: Maze) {
     return
   }
 
-  @since_mark += 1
+  count_one(edit @since_mark)
   if @is_at_mark(maze) {
     @tour_length = @since_mark
   } else if @since_mark >= @patience {
