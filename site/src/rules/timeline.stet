@@ -3,6 +3,7 @@
 // A room doesn't know which way each of its visitors came in, so a step can't be undone from the
 // maze alone. But nothing is left to chance, so any moment can be worked out again from an earlier
 // one. A timeline keeps every edit and a few checkpoints, and can go back to its very start.
+import ./counter { count_one }
 import ./state { Edit, State }
 
 const most_checkpoints = 96
@@ -28,6 +29,16 @@ pub type Timeline {
   claim every saved in @checkpoints {
     saved.time <= @end and identical(saved.state, @lived[saved.time])
   }
+  // The start is always kept, so every time has a checkpoint at or before it.
+  claim 1 <= @checkpoints.size <= most_checkpoints and @checkpoints[0].time == 0
+  claim are_in_order(@checkpoints)
+  claim 0 <= @unsaved_effort < effort_between_checkpoints
+
+spec fn are_in_order(checkpoints: [Checkpoint]) -> Bool {
+  every later in 0..checkpoints.size {
+    every earlier in 0..later { checkpoints[earlier].time < checkpoints[later].time }
+  }
+}
 
 fn after_event(take state: State, change: read Edit?) -> State {
   if change is some(made) { state.apply(made) } else { state.step() }
@@ -52,13 +63,14 @@ pub fn Timeline.has_edit_at(self, time: Size) -> Bool { @edits.has(time) }
 
 // After a rewind, this goes over the same ground, edits and all.
 pub fn Timeline.advance(edit self) {
+  claim never panics except [count_one]
   claim @time == old @time + 1 and @end == max(old @end, @time)
   claim if not (old self).has_edit_at(old @time) { @present.has_stepped(old @present) }
   claim every t in 0..=old @end { identical(@lived[t], (old @lived)[t]) }
 
   @present = after_event(@present, @edits.get(@time))
   if @time == @end {
-    @end += 1
+    count_one(edit @end)
     @lived = proof_only(@lived + [@present])
   }
 
@@ -68,6 +80,7 @@ pub fn Timeline.advance(edit self) {
 
 // An edit starts a new future, in place of any that was rewound.
 pub fn Timeline.apply(edit self, change: Edit) {
+  claim never panics except [count_one]
   claim @time == old @time + 1 and @end == @time
   claim every t in 0..=old @time { identical(@lived[t], (old @lived)[t]) }
 
@@ -87,12 +100,24 @@ pub fn Timeline.forget_future(edit self) {
   @end = now
 }
 
+// How many events would have to be played again to get to this time.
+pub spec fn Timeline.distance_to(self, time: Size) -> Int {
+  claim 0 <= result <= time
+
+  time - @checkpoint_for(time).time
+}
+
 // Goes to any time that's been reached, and every door, count and walker is then as it was. If
 // that takes more than `effort`, this stays put and returns false, but the next try has less to do.
-pub fn Timeline.go_to(edit self, time: Size, effort: Int) -> Bool {
+pub fn Timeline.go_to(edit self, time: Size, effort: Size) -> Bool {
   require time <= @end
   claim @time == (if result { time } else { old @time })
   claim identical(@present, (old @lived)[@time]) and identical(@lived, old @lived)
+
+  // Every try ends, and either arrives or gets nearer. So to keep trying is to arrive.
+  claim terminates
+  claim never panics except [count_one]
+  claim result or @distance_to(time) < (old self).distance_to(time)
 
   reached = @replay(time, effort)
   if reached.time < time {
@@ -105,7 +130,7 @@ pub fn Timeline.go_to(edit self, time: Size, effort: Int) -> Bool {
 }
 
 // Does some of the work of going to this time, ahead of need.
-pub fn Timeline.prepare(edit self, time: Size, effort: Int) {
+pub fn Timeline.prepare(edit self, time: Size, effort: Size) {
   require time <= @end
   claim @time == old @time and identical(@lived, old @lived)
 
@@ -113,9 +138,10 @@ pub fn Timeline.prepare(edit self, time: Size, effort: Int) {
 }
 
 // Plays from the latest checkpoint toward `time`, until the effort is spent.
-fn Timeline.replay(self, time: Size, effort: Int) -> Checkpoint {
+fn Timeline.replay(self, time: Size, effort: Size) -> Checkpoint {
   require time <= @end
   claim result.time <= time and identical(result.state, @lived[result.time])
+  claim result.time == time or result.time > @checkpoint_for(time).time
 
   saved = @checkpoint_for(time)
   var state = copy saved.state, reached = saved.time, spent = 0
@@ -139,8 +165,10 @@ pub fn effort_of(state: State, is_edit: Bool) -> Int {
 }
 
 fn Timeline.checkpoint_for(self, time: Size) -> read Checkpoint {
-  @checkpoints.last_where(saved => saved.time <= time)
-    else panic("the first checkpoint is always kept")
+  claim result.time <= time
+  claim every saved in @checkpoints { saved.time <= result.time or saved.time > time }
+
+  @checkpoints.last_where(saved => saved.time <= time) else never
 }
 
 fn Timeline.keep_present_if_due(edit self, is_edit: Bool) {
@@ -155,6 +183,7 @@ fn Timeline.keep_present_if_due(edit self, is_edit: Bool) {
 fn Timeline.keep(edit self, take saved: Checkpoint) {
   proved require saved.time <= @end and identical(saved.state, @lived[saved.time])
   claim @time == old @time and identical(@lived, old @lived)
+  claim any kept in @checkpoints { kept.time == saved.time }
 
   time = saved.time
   if @checkpoint_for(time).time == time { return }
@@ -162,16 +191,21 @@ fn Timeline.keep(edit self, take saved: Checkpoint) {
     _ = @checkpoints.remove(least_useful(@checkpoints, time))
   }
 
-  @checkpoints.insert(@checkpoints.count(other => other.time < time), saved)
+  at = @checkpoints.count(other => other.time < time)
+  prove every k in 0..@checkpoints.size { (@checkpoints[k].time < time) == (k < at) }
+  @checkpoints.insert(at, saved)
 }
 
 // The checkpoint that would leave the smallest gap, where a gap far from `focus` counts for less.
 fn least_useful(checkpoints: [Checkpoint], focus: Size) -> Size {
+  require checkpoints.size > 2
+  claim 0 < result < checkpoints.size - 1
+
   inner = List.filled_by(checkpoints.size - 2, k => k + 1)
   least = inner.min_by(k => {
     gap = checkpoints[k + 1].time - checkpoints[k - 1].time
-    gap * 1000 / ((checkpoints[k].time - focus).abs().isqrt() + 1)
+    i128(gap) * 1000 / ((checkpoints[k].time - focus).abs().isqrt() + 1)
   })
 
-  least else panic("there are more than two checkpoints")
+  least else never
 }
