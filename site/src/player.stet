@@ -1,4 +1,5 @@
 // Plays a timeline in either direction, a frame at a time.
+import ./rules/counter { count_one }
 import ./rules/state { Edit, State }
 import ./rules/timeline { Timeline, effort_of }
 
@@ -13,6 +14,10 @@ pub type Player {
   pub readonly motion: Motion = :forward(none),
   pub readonly progress: F64 = 1.0,
 }
+  // It's never heading for a time that it can't get to.
+  claim if @motion is :jumping(to) { to <= @timeline.end }
+  claim if @motion is :backward(until) { until <= @timeline.time }
+  claim if @motion is :forward(some(until)) { until >= @timeline.time }
 
 pub fn Player.new(start: State) -> Player { Player { timeline: Timeline(start) } }
 
@@ -26,18 +31,36 @@ pub fn Player.step_back(edit self) { @motion = :backward(max(@timeline.time - 1,
 pub fn Player.jump(edit self, to: Size) { @motion = :jumping(min(to, @timeline.end)) }
 
 pub fn Player.forget_future(edit self) {
-  @timeline.forget_future()
   if @motion is :jumping(_) { @pause() }
+  @timeline.forget_future()
 }
 
 // An edit stops a rewind, which would only undo it.
 pub fn Player.apply(edit self, change: Edit) {
-  @timeline.apply(change)
   if @motion != :forward(none) { @pause() }
+  @timeline.apply(change)
 }
 
 // Moves on by this many steps, or by as many as there's time for in a frame.
 pub fn Player.run(edit self, steps: F64) {
+  claim never panics except [count_one]
+
+  // No frame changes the past, so whatever time it shows is as that really was.
+  claim every t in 0..=old @timeline.end { identical(@timeline.lived[t], (old @timeline.lived)[t]) }
+
+  // Time only goes the way that was asked for, and no further.
+  claim match old @motion {
+    :paused => identical(self, old self)
+    :forward(until) => old @timeline.time <= @timeline.time <= (until else @timeline.time)
+    :backward(until) => until <= @timeline.time <= old @timeline.time
+    :jumping(to) => @timeline.time == (if @motion == :paused { to } else { old @timeline.time })
+  }
+
+  // Nothing gives up on the way, and a jump gets nearer in every frame until it arrives.
+  claim @motion == :paused or @motion == old @motion
+  claim if old @motion is :backward(until) { (@motion == :paused) == (@timeline.time == until) }
+  claim if @motion is :jumping(to) { @timeline.distance_to(to) < (old @timeline).distance_to(to) }
+
   affordable = min(steps, F64(effort_per_frame) / F64(effort_of(@state(), false)))
   match @motion {
     :paused => {}
@@ -49,6 +72,8 @@ pub fn Player.run(edit self, steps: F64) {
 
 // In both directions, an edit gets a frame to itself, so a stroke is seen to be drawn or undrawn.
 fn Player.run_forward(edit self, steps: F64, until: Size?) {
+  proved require @motion == :forward(until)
+
   @progress += steps
   while @progress > 1.0 and @timeline.time != until and not @is_idle() {
     is_edit = @timeline.has_edit_at(@timeline.time)
@@ -64,6 +89,10 @@ fn Player.run_forward(edit self, steps: F64, until: Size?) {
 fn Player.is_idle(self) -> Bool { @timeline.time == @timeline.end and @state().is_at_rest() }
 
 fn Player.run_backward(edit self, steps: F64, until: Size) {
+  proved require @motion == :backward(until)
+  spec goal = (old self).place_behind(steps, until).0
+  claim @timeline.time == goal or @timeline.distance_to(goal) < (old @timeline).distance_to(goal)
+
   (time, progress) = @place_behind(steps, until)
   if time == @timeline.time {
     if time > until { @timeline.prepare(time - 1, effort_per_frame) }

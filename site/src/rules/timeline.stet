@@ -64,7 +64,7 @@ pub fn Timeline.has_edit_at(self, time: Size) -> Bool { @edits.has(time) }
 // After a rewind, this goes over the same ground, edits and all.
 pub fn Timeline.advance(edit self) {
   claim never panics except [count_one]
-  claim @time == old @time + 1 and @end == max(old @end, @time)
+  claim @time == old @time + 1 and @end == max(old @end, @time) and identical(@edits, old @edits)
   claim if not (old self).has_edit_at(old @time) { @present.has_stepped(old @present) }
   claim every t in 0..=old @end { identical(@lived[t], (old @lived)[t]) }
 
@@ -82,6 +82,7 @@ pub fn Timeline.advance(edit self) {
 pub fn Timeline.apply(edit self, change: Edit) {
   claim never panics except [count_one]
   claim @time == old @time + 1 and @end == @time
+  claim leads_to(old @present, change, @present) and @has_no_edits_ahead()
   claim every t in 0..=old @time { identical(@lived[t], (old @lived)[t]) }
 
   @forget_future()
@@ -89,8 +90,12 @@ pub fn Timeline.apply(edit self, change: Edit) {
   @advance()
 }
 
+spec fn Timeline.has_no_edits_ahead(self) -> Bool {
+  every time, _ in @edits { time < @time }
+}
+
 pub fn Timeline.forget_future(edit self) {
-  claim @time == old @time and @end == @time
+  claim @time == old @time and @end == @time and @has_no_edits_ahead()
   claim every t in 0..=@time { identical(@lived[t], (old @lived)[t]) }
 
   now = @time
@@ -98,6 +103,10 @@ pub fn Timeline.forget_future(edit self) {
   @edits.retain((time, _) => time < now)
   @lived = proof_only(@lived[..now + 1])
   @end = now
+}
+
+pub spec fn Timeline.has_history_of(self, other: Timeline) -> Bool {
+  identical(@lived, other.lived) and identical(@edits, other.edits)
 }
 
 // How many events would have to be played again to get to this time.
@@ -112,7 +121,7 @@ pub spec fn Timeline.distance_to(self, time: Size) -> Int {
 pub fn Timeline.go_to(edit self, time: Size, effort: Size) -> Bool {
   require time <= @end
   claim @time == (if result { time } else { old @time })
-  claim identical(@present, (old @lived)[@time]) and identical(@lived, old @lived)
+  claim identical(@present, (old @lived)[@time]) and @has_history_of(old self)
 
   // Every try ends, and either arrives or gets nearer. So to keep trying is to arrive.
   claim terminates
@@ -132,7 +141,7 @@ pub fn Timeline.go_to(edit self, time: Size, effort: Size) -> Bool {
 // Does some of the work of going to this time, ahead of need.
 pub fn Timeline.prepare(edit self, time: Size, effort: Size) {
   require time <= @end
-  claim @time == old @time and identical(@lived, old @lived)
+  claim @time == old @time and @has_history_of(old self)
 
   if @checkpoint_for(time).time < time { @keep(@replay(time, effort)) }
 }
