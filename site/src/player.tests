@@ -71,3 +71,24 @@ test "a whole crowd is rewound, and jumps, over many frames" {
   run_until_paused(edit player, 2.0)
   expect player.state() == early
 }
+
+test "a rewind in uneven frames gets to the start of a run that has outgrown its checkpoints" {
+  set_time_limit(2m)
+
+  // A frame at top speed is an eighth of the way to the next checkpoint, so this asks for 200.
+  var player = with_crowd(9), album = List<State>()
+  for _ in 0..1600 {
+    album.push(player.state())
+    player.run(1000.0)
+  }
+
+  for frame in [799, 7, 1599, 403, 1202] {
+    player.jump(album[frame].steps)
+    for _ in 0..12 { player.run(1.0) }
+    expect player.motion == :paused and player.state() == album[frame]
+  }
+
+  player.rewind()
+  for frame in 0..8000 { player.run([1000.0, 0.3, 450.0][frame % 3]) }
+  expect player.motion == :paused and player.state() == album[0]
+}

@@ -90,3 +90,49 @@ test "a long run keeps few checkpoints, well spread, and still goes back to its 
   creep_to(edit timeline, 0)
   expect timeline.present == State(row_of(3))
 }
+
+// A door is turned by hand at every tenth event, so that each replay has edits to make again.
+fn scripted_edit(time: Size) -> Edit? {
+  if time % 10 == 0 { :turn(place(OneOfSix(time / 10 % 3))) } else { none }
+}
+
+fn seven_in_a_row() -> State {
+  var state = State(row_of(3))
+  state.apply(:pour(place(0), 7))
+  state
+}
+
+test "a far jump crosses a wide gap a frame at a time, with all 96 checkpoints in use" {
+  set_time_limit(2m)
+  var timeline = Timeline(seven_in_a_row())
+  for time in 0..200_000 {
+    if scripted_edit(time) is some(change) { timeline.apply(change) } else { timeline.advance() }
+  }
+
+  // The far end of every gap, and what a state that knows nothing of timelines is like there.
+  expect timeline.checkpoints.size == 96
+  goals = timeline.checkpoints[1..].map(saved => Size(saved.time - 1))
+  var state = seven_in_a_row(), album = Map<Size, State>()
+  for time in 0..200_000 {
+    if time == goals.get(album.size) { album[time] = state }
+    if scripted_edit(time) is some(change) { state.apply(change) } else { state.step() }
+  }
+
+  var longest = 0
+  for k in 0..95 {
+    goal = goals[k * 37 % 95]
+    (from, gap) = (timeline.time, goal - timeline.checkpoint_for(goal).time)
+    var frames = 1
+    while not timeline.go_to(goal, 250_000) {
+      // That effort pays for between 100 and 110 of these events.
+      expect frames * 100 < gap
+      expect timeline.time == from and timeline.checkpoints.size == 96
+      frames += 1
+    }
+
+    expect frames * 110 >= gap and timeline.present == album.get(goal)
+    longest = max(longest, frames)
+  }
+
+  expect longest > 30
+}
