@@ -4,8 +4,7 @@ import graphics { RenderPass }
 import shading { Rgba, mix, smoothstep, transparent }
 import ../floor { center }
 import ../rules/maze { Maze }
-import ../rules/room { most_rooms }
-import ../rules/tour
+import ../rules/tour { Passage }
 import ./bends { Bend, Thread }
 import ./brush { coverage }
 import ./palette
@@ -23,17 +22,11 @@ pub fn Ribbon.new(maze: Maze, length: Size) -> Ribbon {
 
 // With one-way corridors, a tour may take the same bend thousands of times. It's drawn only once.
 fn tour_bends(maze: Maze, length: Size) -> List<Bend> {
-  route = tour.route(maze, length + 2)
-  var seen = Set<Int>(), firsts = List<Size>()
-  for k in 0..length {
-    key = (Int(route[k]) * most_rooms + route[k + 1]) * most_rooms + route[k + 2]
-    if seen.add(key) { firsts.push(k) }
-  }
-
-  List.filled_by(firsts.size, place => {
-    k = firsts[place]
-    span = (F32(place) / F32(firsts.size), F32(place + 1) / F32(firsts.size))
-    Bend(center(maze, route[k]), center(maze, route[k + 1]), center(maze, route[k + 2]), span)
+  passages = tour.passages(maze, length)
+  List.filled_by(passages.size, k => {
+    Passage { from, through, to } = passages[k]
+    span = (F32(k) / F32(passages.size), F32(k + 1) / F32(passages.size))
+    Bend(center(maze, from), center(maze, through), center(maze, to), span)
   })
 }
 

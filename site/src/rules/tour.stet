@@ -5,7 +5,7 @@
 // walker may not have settled when the mark was made, so now and then the watch makes a new one.
 import ./counter { count_one }
 import ./maze { Maze }
-import ./room { RoomId, notch_after }
+import ./room { RoomId, most_rooms, notch_after }
 
 // All that decides what a lone walker will do.
 pub spec data Pose { at: Int, doors: [Int] }
@@ -110,15 +110,70 @@ proof fn steps_commute(plan: [[RoomId]], pose: Pose, steps: Int) {
     == next_pose(plan, pose_after(plan, pose, steps))
 }
 
+// ## Where a lone walker will go
+
+spec fn room_after(maze: Maze, steps: Int) -> Int {
+  pose_after(plan_of(maze), pose_of(maze), steps).at
+}
+
 // The next rooms whose doors a lone walker will go through, in order.
-pub fn route(maze: Maze, length: Size) -> List<RoomId> {
+fn route(maze: Maze, length: Size) -> List<RoomId> {
   require maze.walkers.size == 1
+  claim result.size == length and every k, at in result { at == room_after(maze, k) }
 
   var rehearsal = copy maze, rooms = List<RoomId>()
-  for _ in 0..length {
+  for steps in 0..length {
+    invariant rehearsal.walkers.size == 1 and plan_of(rehearsal) == plan_of(maze)
+    invariant pose_of(rehearsal) == pose_after(plan_of(maze), pose_of(maze), steps)
+
     rooms.push(rehearsal.walkers[0])
-    rehearsal.step()
+    step_alone(edit rehearsal)
   }
 
   rooms
+}
+
+// A way through a room, in by one corridor and out by another or the same.
+pub data Passage { from: RoomId, through: RoomId, to: RoomId }
+
+spec fn Passage.begins_after(self, maze: Maze, steps: Int) -> Bool {
+  @from == room_after(maze, steps)
+    and @through == room_after(maze, steps + 1)
+    and @to == room_after(maze, steps + 2)
+}
+
+// A long tour has millions of passages to look up, and a number is quicker for that than a record.
+fn Passage.key(self) -> Int { (Int(@from) * most_rooms + @through) * most_rooms + @to }
+
+// The passages that a lone walker will begin in this many steps, in the order that it first comes
+// to them. With one-way corridors, a tour may make the same one thousands of times.
+pub fn passages(maze: Maze, length: Size) -> List<Passage> {
+  require maze.walkers.size == 1
+
+  // None is left out, made up or listed twice.
+  claim every k in 0..length {
+    any passage in result { passage.begins_after(maze, k) }
+  }
+
+  claim every passage in result {
+    any k in 0..length { passage.begins_after(maze, k) }
+  }
+
+  claim every later in 0..result.size {
+    every earlier in 0..later { result[earlier] != result[later] }
+  }
+
+  rooms = route(maze, length + 2)
+  var seen = Set<Int>(), firsts = List<Passage>()
+  for k in 0..length {
+    invariant every made: Passage { seen.has(made.key()) == firsts.has(made) }
+    invariant every j in 0..k {
+      firsts.has(Passage { from: rooms[j], through: rooms[j + 1], to: rooms[j + 2] })
+    }
+
+    passage = Passage { from: rooms[k], through: rooms[k + 1], to: rooms[k + 2] }
+    if seen.add(passage.key()) { firsts.push(passage) }
+  }
+
+  firsts
 }
