@@ -17,6 +17,12 @@ pub fn Tally.way(self) -> Str { compass_points[(@degrees + 22) / 45 % 8] }
 pub data Inspection { walkers: Size, tallies: List<Tally> }
 
 pub fn inspect(maze: Maze, id: RoomId) -> Inspection {
+  require id < maze.rooms.size
+  claim result.tallies.size == maze.rooms[id].exits.size
+  claim every k, tally in result.tallies {
+    tally.sent == maze.rooms[id].exits[k].sent and tally.is_next == (k == maze.rooms[id].door)
+  }
+
   room = maze.rooms[id]
   tallies = List.filled_by(room.exits.size, k => {
     turns = fract(angle_of(center(maze, room.exits[k].to) - center(maze, id)) / tau)

@@ -9,6 +9,7 @@ import ./picture/style { Style }
 import ./player { Motion, Player }
 import ./rules/room { RoomId }
 import ./rules/state { Edit, room_at }
+import ./rules/tour
 import ./scenes/scene { Scene }
 import ./speed { Gear, Gearbox }
 import ./viewport { Viewport }
@@ -69,6 +70,11 @@ pub fn World.revision(self) -> (Int, Int) { (@changes, @player.state().edits) }
 pub fn World.gear(self) -> Gear { @gearbox.gear(@player.state().maze.walkers.size) }
 
 pub fn World.obey(edit self, request: Request) {
+  // Only a tool, or a new scene, changes a door or a walker.
+  claim if request is not :open(_) | :touch(_) | :clear_walkers {
+    identical(@player.state(), (old @player).state())
+  }
+
   match request {
     :open(scene) => self = World { ..World(scene), changes: @changes + 1 }
     :play => @player.play()
@@ -160,6 +166,14 @@ pub data Report {
 }
 
 pub fn World.report(self) -> Report {
+  // The tour that's announced is real, and the counts that are shown are fair.
+  claim if result.tour_length is some(length) { tour.repeats_after(@player.state().maze, length) }
+  claim if result.inspection is some(room) {
+    every one in room.tallies {
+      every other in room.tallies { one.sent <= other.sent + 1 }
+    }
+  }
+
   state = @player.state()
   Report {
     scene: @scene,

@@ -106,6 +106,20 @@ test "time stands still once everyone has settled in a dead end" {
   expect world.report().steps == 18
 }
 
+test "the picture is made again for an edit, an undo, another edit in its place, or a new scene" {
+  var world = blank(), revisions = Set.of([world.revision()])
+  stroke(edit world, :draw, [(0, 0)])
+  expect revisions.add(world.revision())
+  drawn = world.revision()
+  world.obey(:step_back)
+  world.run(1.0, canvas_size)
+  expect world.revision() != drawn
+  stroke(edit world, :draw, [(2, 0)])
+  expect revisions.add(world.revision())
+  world.obey(:open(:blank))
+  expect revisions.add(world.revision())
+}
+
 data Scribble { tool: Tool, from: (i8, i8), to: (i8, i8) }
 
 test "whatever is scribbled, a rewind takes it all back, and playing does it again" (

@@ -52,6 +52,9 @@ pub fn State.new(take maze: Maze) -> State {
 pub fn State.tour_length(self) -> Size? {
   claim if result is some(length) { tour.repeats_after(@maze, length) }
 
+  // The page takes a tour of one step to mean that the walker has no way out.
+  claim if result == 1 { @maze.rooms[@maze.walkers[0]].exits.is_empty() }
+
   @watch?.tour_length
 }
 
@@ -63,6 +66,10 @@ pub fn State.walkers_before(self, steps_ago: Size) -> [RoomId] {
 
 // Whether more steps would show nothing new, since every walker has settled in a dead end.
 pub fn State.is_at_rest(self) -> Bool {
+  claim if result {
+    every at in @maze.walkers { @maze.rooms[at].exits.is_empty() }
+  }
+
   is_stuck = @walkers_before(2).all(at => @maze.rooms[at].exits.is_empty())
   is_stuck and @walkers_before(2) == @maze.walkers and not @is_searching()
 }
@@ -83,7 +90,8 @@ pub fn State.step(edit self) {
   claim @maze.walkers.size == old @maze.walkers.size
   claim @walkers_before(1) == old @maze.walkers
 
-  // Only an edit takes back a tour.
+  // Only an edit calls off a search, or takes back a tour.
+  claim (@watch is none) == (old @watch is none)
   claim if (old self).tour_length() is some(length) { @tour_length() == length }
 
   // Two steps are enough to draw a crowd, but a lone walker has a long tail.
@@ -153,6 +161,9 @@ pub fn State.apply(edit self, change: Edit) {
   claim never panics except [count_one]
   claim has_taken_effect(change, @maze, old @maze)
   claim @steps == old @steps and @edits == old @edits + 1
+
+  // Any edit starts the search for a lone walker's tour again.
+  claim @tour_length() is none and @is_searching() == (@maze.walkers.size == 1)
 
   // An edit leaves alone the door and the counts of every room that it isn't aimed at.
   claim if change is :erase(place) and room_at(old @maze, place) is some(gone) {
