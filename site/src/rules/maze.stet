@@ -57,6 +57,7 @@ pub fn Maze.step(edit self) {
   claim @has_stepped(old self)
 
   for walker in 0..@walkers.size {
+    // The walkers ahead of this one have gone through, and each has turned its door a notch.
     invariant every k, at in (old @walkers)[..walker] {
       @walkers[k] == destination(old @rooms, at, (old @walkers)[..k].count(other => other == at))
     }
@@ -88,10 +89,6 @@ pub fn Maze.nearest_room(self, to: Place, except: RoomId? = none) -> RoomId? {
   for id, room in @rooms {
     invariant if nearest is some(best) {
       best < id and least == @rooms[best].place.distance_squared(to)
-    }
-
-    invariant every other in 0..id {
-      RoomId(other) == except or (nearest is some(best) and @is_as_near(best, other, to))
     }
 
     distance = room.place.distance_squared(to)

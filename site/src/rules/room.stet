@@ -163,14 +163,13 @@ pub fn Room.close_exit(edit self, to: RoomId) {
   self = @rebuilt(@exits.filter(exit => exit.to != to), door)
 }
 
+// An exit that stays open comes just after those that stay open ahead of it.
 proof fn keeps_its_turn(exits: [Exit], closed: RoomId, k: Int) {
   require 0 <= k < exits.size
 
   spec kept = exits.filter(exit => exit.to != closed)
   spec ahead = exits[..k].count(exit => exit.to != closed)
   claim if exits[k].to != closed { ahead < kept.size and kept[ahead] == exits[k] }
-
-  filter_join(exits[..k], exits[k..], exit => exit.to != closed)
 }
 
 pub spec fn Room.has_turned(self, was: Room) -> Bool {

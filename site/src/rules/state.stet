@@ -279,11 +279,7 @@ spec fn is_woven_from(maze: Maze, was: Maze, places: [Place]) -> Bool {
 fn weave(edit maze: Maze, places: [Place]) {
   claim is_woven_from(maze, old maze, places)
 
-  for place in places {
-    invariant is_woven_from(maze, old maze, places)
-
-    weave_room(edit maze, place)
-  }
+  for place in places { weave_room(edit maze, place) }
 }
 
 fn weave_room(edit maze: Maze, place: Place) {

@@ -200,9 +200,7 @@ fn Timeline.keep(edit self, take saved: Checkpoint) {
     _ = @checkpoints.remove(least_useful(@checkpoints, time))
   }
 
-  at = @checkpoints.count(other => other.time < time)
-  prove every k in 0..@checkpoints.size { (@checkpoints[k].time < time) == (k < at) }
-  @checkpoints.insert(at, saved)
+  @checkpoints.insert(@checkpoints.count(other => other.time < time), saved)
 }
 
 // The checkpoint that would leave the smallest gap, where a gap far from `focus` counts for less.

@@ -123,7 +123,6 @@ fn route(maze: Maze, length: Size) -> List<RoomId> {
 
   var rehearsal = copy maze, rooms = List<RoomId>()
   for steps in 0..length {
-    invariant rehearsal.walkers.size == 1 and plan_of(rehearsal) == plan_of(maze)
     invariant pose_of(rehearsal) == pose_after(plan_of(maze), pose_of(maze), steps)
 
     rooms.push(rehearsal.walkers[0])
