@@ -148,12 +148,16 @@ fn some_edit(edit dice: random.Rng) -> Edit {
   edits[dice.below(edits.size)]
 }
 
-test "steps and edits agree with a plain model" (seed: u64) {
+// Its last rooms are in the corner where the edits fall.
+const grid: List<Place> =
+  List.filled_by(36, k => Place { x: (5 - k % 6) * 1000, y: (5 - k / 6) * 1000 })
+
+test "steps and edits agree with a plain model" (seed: u64, is_large: Bool) {
   var dice = random.new(seed), maze = Maze()
   _ = maze.add_room(some_place(edit dice), :counterclockwise)
   var state = State(maze), model = model_of(maze)
-  for _ in 0..60 {
-    change = some_edit(edit dice)
+  for turn in 0..60 {
+    change = if turn == 0 and is_large { Edit.weave(grid) } else { some_edit(edit dice) }
     state.apply(change)
     model.apply(change)
     expect model_of(state.maze) == model
