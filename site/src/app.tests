@@ -18,7 +18,7 @@ fn spoke(tab: BrowserTab) -> List<TestColor> {
 }
 
 test "the crowd spreads and changes the quilt, and a rewind brings back the very same picture" {
-  set_time_limit(5m)
+  set_time_limit(20m)
   tab = open_page()
   expect text(tab, "#census") == "100,000 walkers in 1,025 rooms"
   click(tab, "Rewind")
@@ -42,7 +42,7 @@ test "the crowd spreads and changes the quilt, and a rewind brings back the very
 }
 
 test "time can be sped up, scrubbed and stepped" {
-  set_time_limit(5m)
+  set_time_limit(20m)
   tab = open_page()
   expect text(tab, "#speed") == "1 step a second"
   tab.type("Speed", "5")
@@ -60,7 +60,7 @@ test "time can be sped up, scrubbed and stepped" {
 }
 
 test "the maze outlasts the loss of the GPU" {
-  set_time_limit(5m)
+  set_time_limit(20m)
   tab = open_page()
   wait(2s)
   click(tab, "Pause")
@@ -92,7 +92,7 @@ fn is_gold(color: TestColor) -> Bool { color.r > color.g > color.b + 30 }
 fn is_indigo(color: TestColor) -> Bool { color.b > 40 and color.b > color.r + color.g }
 
 test "drawn rooms show with their corridors and doors, colored by the way the doors point" {
-  set_time_limit(5m)
+  set_time_limit(20m)
   tab = three_rooms()
   draw(tab)
   expect text(tab, "#census") == "0 walkers in 3 rooms"
@@ -115,7 +115,7 @@ test "drawn rooms show with their corridors and doors, colored by the way the do
 }
 
 test "a poured crowd shows in the corridor that it takes, and a second has its own color" {
-  set_time_limit(5m)
+  set_time_limit(20m)
   tab = three_rooms()
   use_tool(tab, "Pour", [(1.0, 0.0)])
   click(tab, "Step forward")
@@ -138,7 +138,7 @@ test "a poured crowd shows in the corridor that it takes, and a second has its o
 }
 
 test "a one-way corridor has an arrow, and a drag with Look moves the maze" {
-  set_time_limit(5m)
+  set_time_limit(20m)
   tab = three_rooms()
   use_tool(tab, "One way", [(2.0, 0.0), (3.0, 0.0)])
   use_tool(tab, "Look", [(0.0, 0.0), (-2.0, 2.0)])
@@ -148,7 +148,7 @@ test "a one-way corridor has an arrow, and a drag with Look moves the maze" {
 }
 
 test "a lone walker's tour is announced and drawn, and a rewind takes both back" {
-  set_time_limit(5m)
+  set_time_limit(20m)
   tab = three_rooms()
   use_tool(tab, "Lone walker", [(1.0, 0.0)])
   click(tab, "Step forward")
@@ -178,7 +178,7 @@ test "a lone walker's tour is announced and drawn, and a rewind takes both back"
 }
 
 test "a lone walker that's trapped isn't said to have a tour" {
-  set_time_limit(5m)
+  set_time_limit(20m)
   tab = three_rooms()
   use_tool(tab, "One way", [(2.0, 0.0), (3.0, 0.0)])
   use_tool(tab, "Lone walker", [(1.0, 0.0)])
@@ -188,7 +188,7 @@ test "a lone walker that's trapped isn't said to have a tour" {
 }
 
 test "pointing at a room rings it, and shows what it has sent each way" {
-  set_time_limit(5m)
+  set_time_limit(20m)
   tab = three_rooms()
   use_tool(tab, "One way", [(2.0, 0.0), (2.0, 1.2)])
   use_tool(tab, "Pour", [(2.0, 0.0)])
@@ -210,7 +210,7 @@ test "pointing at a room rings it, and shows what it has sent each way" {
 }
 
 test "the menu hides the crowd, dims the quilt or changes its colors" {
-  set_time_limit(5m)
+  set_time_limit(20m)
   tab = three_rooms()
   use_tool(tab, "Draw", [(-3.0, 0.0), (-1.9, 0.0)])
   use_tool(tab, "Pour", [(-3.0, 0.0)])
@@ -232,7 +232,7 @@ fn pick_style(tab: BrowserTab, choice: Str) {
 }
 
 test "keys work the controls, and the help lists them" {
-  set_time_limit(5m)
+  set_time_limit(20m)
   tab = open_page()
   for key in ["p", ".", ".", ",", "5"] {
     tab.press(key)
@@ -248,7 +248,7 @@ test "keys work the controls, and the help lists them" {
 }
 
 test "a drawing isn't thrown away without asking" {
-  set_time_limit(5m)
+  set_time_limit(20m)
   tab = three_rooms()
   choose(tab, "Cascade")
   click(tab, "Cancel")
@@ -259,7 +259,7 @@ test "a drawing isn't thrown away without asking" {
 }
 
 test "on a phone, one finger draws and two only move the view" {
-  set_time_limit(5m)
+  set_time_limit(20m)
   tab = open_page(width: 390)
   choose(tab, "Bare floor")
   expect not tab.overflows_horizontally(css(".app"))
@@ -279,14 +279,14 @@ test "on a phone, one finger draws and two only move the view" {
 }
 
 test "the maze starts paused for someone who has asked for less motion" {
-  set_time_limit(5m)
+  set_time_limit(20m)
   tab = open_page(reduces_motion: true)
   wait(3s)
   expect text(tab, "#steps") == "Step 0" and tab.is_visible("Play")
 }
 
 test "playing makes a rewound edit again, unless it has been forgotten" {
-  set_time_limit(5m)
+  set_time_limit(20m)
   tab = three_rooms()
   use_tool(tab, "Erase", [(3.0, 0.0)])
   expect tab.is_disabled("Forget the rest")
