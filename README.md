@@ -18,33 +18,56 @@ left to chance, and the whole tangle can be run backward. Mathematicians call th
 
 ## The rules that are proved
 
-These claims are in site/src/rules. They're about calls that return, and don't rule out a panic.
+Most of these claims are in site/src/rules. player.stet and world.stet carry them on to the calls
+that the page makes.
 
 - **Doors deal in turn.** In a step, the walkers go in order. Each leaves by the exit that its
   room's door points at, and the door moves on to the next. A walker in a room with no exits stays.
+  Each tick of the clock that isn't an edit is exactly one such step.
 - **Doors are fair.** The counts sent down a room's exits never differ by more than one, and a step
-  counts every walker that leaves.
+  counts every walker that leaves. The counts that the page is given for a room are that room's own.
+- **An edit leaves the rest alone.** A room keeps its door and its counts unless it gains or loses
+  an exit, or its own door is turned by hand. Only the rooms that an edit is aimed at can change,
+  and those that led to an erased one.
+- **An edit does its job.** Opening or closing a corridor between two rooms adds or removes just
+  those exits, and each door keeps pointing at the same one, or at the next if that was closed.
+  Turning moves a door one notch. Erasing takes away one room and its corridors, and moves its
+  walkers to the nearest. A pour adds as many as there's room for.
 - **Nobody is lost.** Steps, drawing and erasing never change the number of walkers. Every walker
-  is in a room of the maze, and every corridor leads to one.
+  is in a room of the maze, and every corridor leads to another one.
 - **Rewinding is exact.** At any time that's gone back to, every door, count and walker is just as
-  it was, and the same goes for playing forward again. A long way back takes several frames, and
-  that it gets there is only tested.
-- **A tour is real.** If the rules report a tour of *n* steps, there's just one walker, and after
-  *n* more steps it and every door are as they are now.
+  it was, and the same goes for playing forward again.
+- **A jump arrives.** Each frame of a jump ends, and either gets there or has less left to replay.
+  A rewind gets to the time that it wants for a frame, or nearer to it, and it stops by itself only
+  where it was asked to.
+- **Steps, edits, jumps and rewinds don't panic,** unless a count overflows, which would take years,
+  or memory runs out.
+- **A tour is real.** If the page is told of a tour of *n* steps, there's just one walker, and after
+  *n* more steps it and every door are as they are now. If *n* is 1, it has no way out.
+- **A ribbon leaves nothing out.** It's made from a list that has each way that the tour goes
+  through a room just once, and no others, even if the tour takes a corridor many times.
 
 ## What's only tested
 
+- How soon a jump arrives, since the proof would allow one event a frame, and that a rewind gets all
+  the way, since the time that it wants moves with the clock. Both are tried on runs that have
+  outgrown the 96 checkpoints.
+- Where new rooms are made and what they're joined to, how far apart places are, and that the order
+  of a room's exits is their order round it. rules/model.tests compares every kind of edit, and the
+  steps between them, with a plain model.
 - That a tour is found, and is the shortest, by comparison with a search that remembers everything.
-- That exits are in order round their room, and what each tool does to the rooms and their counts.
+- That the ribbon's curves follow that list in the walker's order, and have no loose ends.
+- Which edits a stroke makes, and which room is under the pointer.
 - That the ready-made quilts stay symmetric, and that Galton's board makes its bell curve.
 - All that's shown: the controls, the text, and the picture, in which site/src/app.tests looks for
   rooms, doors, corridors, crowds, the lone walker and the ribbon. It has only been drawn by
-  Chromium's software GPU.
+  Chromium's software GPU. No proof rules out a panic there, in the pen or in building a scene.
 
 ## Choices that the brief left open
 
 - Editing a room means changing its exits or turning its door by hand. That starts its counts
-  again, and it's dim until someone goes through. Erasing a room moves its walkers to the nearest.
+  again, and it's dim until someone goes through. Erasing a room moves its walkers to the nearest,
+  so the last room stays until they've gone. A stroke that leaves the floor draws along its edge.
 - A step can't be undone from the maze alone, since different crowds can lead to the same one. So a
   rewind works the past out again from a checkpoint. At most 96 are kept, however long it runs.
 - Playing after a rewind makes the same edits again. A new edit or the scissors forgets them.
