@@ -1,7 +1,7 @@
 // Plays a timeline in either direction, a frame at a time.
 import ./rules/counter { count_one }
 import ./rules/state { Edit, State }
-import ./rules/timeline { Timeline, effort_of }
+import ./rules/timeline { Timeline, effort_of, leads_to }
 
 // This takes a few milliseconds.
 const effort_per_frame = 250_000
@@ -37,6 +37,9 @@ pub fn Player.forget_future(edit self) {
 
 // An edit stops a rewind, which would only undo it.
 pub fn Player.apply(edit self, change: Edit) {
+  claim never panics except [count_one]
+  claim leads_to((old self).state(), change, @state())
+
   if @motion != :forward(none) { @pause() }
   @timeline.apply(change)
 }

@@ -166,8 +166,9 @@ pub data Report {
 }
 
 pub fn World.report(self) -> Report {
-  // The tour that's announced is real, and the counts that are shown are fair.
+  // The tour that's announced is real, and the counts that are shown are the room's own, and fair.
   claim if result.tour_length is some(length) { tour.repeats_after(@player.state().maze, length) }
+  claim if @hovered_room() is some(id) { result.inspection == inspect(@player.state().maze, id) }
   claim if result.inspection is some(room) {
     every one in room.tallies {
       every other in room.tallies { one.sent <= other.sent + 1 }

@@ -45,7 +45,7 @@ fn after_event(take state: State, change: read Edit?) -> State {
   state
 }
 
-spec fn leads_to(earlier: State, change: Edit?, later: State) -> Bool {
+pub spec fn leads_to(earlier: State, change: Edit?, later: State) -> Bool {
   if after_event(earlier, change) returns next { identical(next, later) }
 }
 
@@ -83,6 +83,7 @@ pub fn Timeline.apply(edit self, change: Edit) {
   claim never panics except [count_one]
   claim @time == old @time + 1 and @end == @time
   claim leads_to(old @present, change, @present) and @has_no_edits_ahead()
+  claim @present.edits == old @present.edits + 1 and @present.steps == old @present.steps
   claim every t in 0..=old @time { identical(@lived[t], (old @lived)[t]) }
 
   @forget_future()
