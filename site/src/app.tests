@@ -185,6 +185,10 @@ test "a lone walker that's trapped isn't said to have a tour" {
   click(tab, "Play")
   wait(4s)
   expect text(tab, ".banner") == "The walker is in a room that has no way out."
+
+  // There's no ribbon, so the quilt isn't dimmed for one.
+  draw(tab)
+  expect brightness(color_at(tab, 1.0, -0.45)) > 300
 }
 
 test "pointing at a room rings it, and shows what it has sent each way" {

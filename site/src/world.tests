@@ -106,6 +106,13 @@ test "time stands still once everyone has settled in a dead end" {
   expect world.report().steps == 18
 }
 
+test "a lone walker in a dead end has no tour, and stops the clock as soon as a crowd would" {
+  var world = World(:cascade)
+  world.apply(:release(world.player.state().maze.rooms[0].place))
+  for _ in 0..60 { world.run(1.0, canvas_size) }
+  expect (world.report().steps, world.report().tour_length) == (18, none)
+}
+
 test "the picture is made again for an edit, an undo, another edit in its place, or a new scene" {
   var world = blank(), revisions = Set.of([world.revision()])
   stroke(edit world, :draw, [(0, 0)])
