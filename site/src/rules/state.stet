@@ -52,8 +52,10 @@ pub fn State.new(take maze: Maze) -> State {
 pub fn State.tour_length(self) -> Size? {
   claim if result is some(length) { tour.repeats_after(@maze, length) }
 
-  // The page takes a tour of one step to mean that the walker has no way out.
-  claim if result == 1 { @maze.rooms[@maze.walkers[0]].exits.is_empty() }
+  // Standing still isn't a tour.
+  claim if result is some(length) {
+    length > 1 and not @maze.rooms[@maze.walkers[0]].exits.is_empty()
+  }
 
   @watch?.tour_length
 }
@@ -69,6 +71,11 @@ pub fn State.is_at_rest(self) -> Bool {
   claim if result {
     every at in @maze.walkers { @maze.rooms[at].exits.is_empty() }
   }
+
+  // However many there are, the clock stops once they've all stood in dead ends for two steps.
+  claim result
+    or @walkers_before(2) != @maze.walkers
+    or any at in @maze.walkers { not @maze.rooms[at].exits.is_empty() }
 
   is_stuck = @walkers_before(2).all(at => @maze.rooms[at].exits.is_empty())
   is_stuck and @walkers_before(2) == @maze.walkers and not @is_searching()
