@@ -43,7 +43,7 @@ that the page makes.
 - **Steps, edits, jumps and rewinds don't panic,** unless a count overflows, which would take years,
   or memory runs out.
 - **A tour is real.** If the page is told of a tour of *n* steps, there's just one walker, and after
-  *n* more steps it and every door are as they are now. If *n* is 1, it has no way out.
+  *n* more steps it and every door are as they are now. A walker in a dead end has none.
 - **A ribbon leaves nothing out.** It's made from a list that has each way that the tour goes
   through a room just once, and no others, even if the tour takes a corridor many times.
 

@@ -161,6 +161,7 @@ pub data Report {
   rooms: Size = 0,
   walkers: Size = 0,
   tour_length: Size? = none,
+  is_trapped: Bool = false,
   inspection: Inspection? = none,
   has_drawing: Bool = false,
 }
@@ -189,6 +190,7 @@ pub fn World.report(self) -> Report {
     rooms: state.maze.rooms.size,
     walkers: state.maze.walkers.size,
     tour_length: state.tour_length(),
+    is_trapped: state.is_trapped(),
     inspection: @hovered_room().map(id => inspect(state.maze, id)),
     has_drawing: @has_drawing,
   }

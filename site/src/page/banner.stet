@@ -5,10 +5,11 @@ pub view Banner() {
   report = stage.report
 
   <div class="banner" role="status">
-    if report.walkers == 1 {
+    if report.is_trapped {
+      <p>"The walker is in a room that has no way out."</p>
+    } else if report.walkers == 1 {
       match report.tour_length {
         none => <p>"The walker is wandering. No repeat has been seen yet."</p>
-        some(1) => <p>"The walker is in a room that has no way out."</p>
         some(length) => <p class="found">
           <strong>"A tour of {length.with_commas()} steps."</strong>
           " The walker and every door now repeat for ever."

@@ -53,11 +53,14 @@ pub fn State.tour_length(self) -> Size? {
   claim if result is some(length) { tour.repeats_after(@maze, length) }
 
   // Standing still isn't a tour.
-  claim if result is some(length) {
-    length > 1 and not @maze.rooms[@maze.walkers[0]].exits.is_empty()
-  }
+  claim if result is some(length) { length > 1 and not @is_trapped() }
 
-  @watch?.tour_length
+  if @is_trapped() { none } else { @watch?.tour_length }
+}
+
+// Whether there's a lone walker, and it has no way out.
+pub fn State.is_trapped(self) -> Bool {
+  @maze.walkers.size == 1 and @maze.rooms[@maze.walkers[0]].exits.is_empty()
 }
 
 // Where the walkers were this many steps ago, or as long ago as is known.
@@ -78,10 +81,12 @@ pub fn State.is_at_rest(self) -> Bool {
     or any at in @maze.walkers { not @maze.rooms[at].exits.is_empty() }
 
   is_stuck = @walkers_before(2).all(at => @maze.rooms[at].exits.is_empty())
-  is_stuck and @walkers_before(2) == @maze.walkers and not @is_searching()
+  is_stuck and @walkers_before(2) == @maze.walkers
 }
 
-pub fn State.is_searching(self) -> Bool { @watch is not none and @tour_length() is none }
+pub fn State.is_searching(self) -> Bool {
+  @watch is not none and @tour_length() is none and not @is_trapped()
+}
 
 // Whether the maze has moved on from `was` by exactly one step, and that step has been counted.
 pub spec fn State.has_stepped(self, was: State) -> Bool {
@@ -100,6 +105,10 @@ pub fn State.step(edit self) {
   // Only an edit calls off a search, or takes back a tour.
   claim (@watch is none) == (old @watch is none)
   claim if (old self).tour_length() is some(length) { @tour_length() == length }
+
+  if @tour_length() is some(length) {
+    proof tour.never_gets_stuck(@maze, length)
+  }
 
   // Two steps are enough to draw a crowd, but a lone walker has a long tail.
   @footprints.insert(0, copy @maze.walkers)
@@ -170,7 +179,8 @@ pub fn State.apply(edit self, change: Edit) {
   claim @steps == old @steps and @edits == old @edits + 1
 
   // Any edit starts the search for a lone walker's tour again.
-  claim @tour_length() is none and @is_searching() == (@maze.walkers.size == 1)
+  claim @tour_length() is none
+    and @is_searching() == (@maze.walkers.size == 1 and not @is_trapped())
 
   // An edit leaves alone the door and the counts of every room that it isn't aimed at.
   claim if change is :erase(place) and room_at(old @maze, place) is some(gone) {

@@ -110,6 +110,27 @@ proof fn steps_commute(plan: [[RoomId]], pose: Pose, steps: Int) {
     == next_pose(plan, pose_after(plan, pose, steps))
 }
 
+// A walker that's on a tour can't be about to enter a dead end, or it would never come round.
+pub proof fn never_gets_stuck(maze: Maze, length: Int) {
+  require repeats_after(maze, length)
+
+  spec plan = plan_of(maze)
+  spec next = next_pose(plan, pose_of(maze))
+  claim if next_pose(plan, next) == next { next == pose_of(maze) }
+
+  if next_pose(plan, next) == next { stays_stuck(plan, pose_of(maze), length) }
+}
+
+proof fn stays_stuck(plan: [[RoomId]], pose: Pose, steps: Int) {
+  spec next = next_pose(plan, pose)
+
+  require steps > 0 and next_pose(plan, next) == next
+
+  claim pose_after(plan, pose, steps) == next
+
+  if steps > 1 { stays_stuck(plan, pose, steps - 1) }
+}
+
 // ## Where a lone walker will go
 
 spec fn room_after(maze: Maze, steps: Int) -> Int {
