@@ -262,6 +262,18 @@ test "a drawing isn't thrown away without asking" {
   expect text(tab, "#census") == "0 walkers in 0 rooms"
 }
 
+test "nor are doors that were turned by hand, though a pour is" {
+  set_time_limit(20m)
+  tab = open_page()
+  choose(tab, "Knot garden")
+  use_tool(tab, "Pour", [(0.4, 0.4)])
+  click(tab, "Start over")
+  expect text(tab, "#census") == "1 walker in 84 rooms" and not tab.is_visible("Throw away")
+  use_tool(tab, "Turn door", [(0.4, 0.4)])
+  click(tab, "Start over")
+  expect tab.is_visible("Throw away")
+}
+
 test "on a phone, one finger draws and two only move the view" {
   set_time_limit(20m)
   tab = open_page(width: 390)
