@@ -75,6 +75,11 @@ pub fn World.obey(edit self, request: Request) {
     identical(@player.state(), (old @player).state())
   }
 
+  // Whatever changes a room counts as drawing, which the page asks about before it's thrown away.
+  claim if request is not :open(_) and not @has_drawing {
+    not old @has_drawing and identical(@player.state().maze.rooms, (old @player).state().maze.rooms)
+  }
+
   match request {
     :open(scene) => self = World { ..World(scene), changes: @changes + 1 }
     :play => @player.play()

@@ -196,6 +196,11 @@ pub fn State.apply(edit self, change: Edit) {
     every id, room in old @maze.rooms { is_rejoined_or_kept(@maze.rooms[id], room) }
   }
 
+  // Bringing walkers in or sending them home changes no room.
+  claim if change is :pour(_, _) | :release(_) | :clear_walkers {
+    identical(@maze.rooms, old @maze.rooms)
+  }
+
   // Only erasing a room moves a walker.
   claim if change is not :pour(_, _) | :release(_) | :clear_walkers | :erase(_) {
     @maze.walkers == old @maze.walkers
