@@ -69,6 +69,12 @@ pub fn World.revision(self) -> (Int, Int) { (@changes, @player.state().edits) }
 
 pub fn World.gear(self) -> Gear { @gearbox.gear(@player.state().maze.walkers.size) }
 
+spec fn World.has_noted_any_drawing(self, was: World) -> Bool {
+  @has_drawing
+    or (not was.has_drawing
+      and identical(@player.state().maze.rooms, was.player.state().maze.rooms))
+}
+
 pub fn World.obey(edit self, request: Request) {
   // Only a tool, or a new scene, changes a door or a walker.
   claim if request is not :open(_) | :touch(_) | :clear_walkers {
@@ -76,9 +82,7 @@ pub fn World.obey(edit self, request: Request) {
   }
 
   // Whatever changes a room counts as drawing, which the page asks about before it's thrown away.
-  claim if request is not :open(_) and not @has_drawing {
-    not old @has_drawing and identical(@player.state().maze.rooms, (old @player).state().maze.rooms)
-  }
+  claim request is :open(_) or @has_noted_any_drawing(old self)
 
   match request {
     :open(scene) => self = World { ..World(scene), changes: @changes + 1 }
@@ -110,6 +114,8 @@ pub fn World.obey(edit self, request: Request) {
 
 // A quick stroke is heard at just a few points, so this fills in the ones between.
 fn World.touch(edit self, point: Vec2) {
+  claim @has_noted_any_drawing(old self)
+
   from = @last_touch else point
   if @pen.tool.makes_strokes {
     @last_touch = point
@@ -125,9 +131,11 @@ fn World.touch(edit self, point: Vec2) {
 }
 
 fn World.apply(edit self, change: Edit) {
+  claim @has_noted_any_drawing(old self)
+
   @player.apply(change)
   @changes += 1
-  if @pen.tool.makes_strokes { @has_drawing = true }
+  if change is not :pour(_, _) | :release(_) | :clear_walkers { @has_drawing = true }
   if change is :release(_) { @gearbox.begin_search() }
 }
 
