@@ -274,6 +274,16 @@ test "nor are doors that were turned by hand, though a pour is" {
   expect tab.is_visible("Throw away")
 }
 
+test "the browser asks before a drawing is lost with the page, and only then" {
+  set_time_limit(20m)
+  tab = three_rooms()
+  tab.reload()
+  expect tab.browser_messages() == ["Leave site?"]
+  wait(1s)
+  tab.reload()
+  expect tab.browser_messages() == ["Leave site?"]
+}
+
 test "on a phone, one finger draws and two only move the view" {
   set_time_limit(20m)
   tab = open_page(width: 390)
