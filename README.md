@@ -76,7 +76,8 @@ that the page makes.
 - The clock stops while there are no walkers, or all of them are in dead ends.
 - A busy door turns far too fast to see, so the picture shows where it was at most about twice a
   second. The counts beside the maze are always current.
-- A maze holds up to 4,000 rooms and 200,000 walkers. Nothing is saved when the page is closed.
+- A maze holds up to 4,000 rooms and 200,000 walkers. Nothing is saved, so the page asks before
+  it's closed, reloaded or given another maze, if any room has been edited.
 
 ## The code
 

@@ -1,5 +1,6 @@
 // The panel beside the maze.
 import icons { Icon }
+import router
 import widgets/dialog
 import ../scenes/scene { Scene }
 import ./inspector { Inspector }
@@ -15,7 +16,14 @@ pub view Sidebar() {
   </aside>
 }
 
-// This is the one thing that a rewind can't take back.
+// Nothing is saved.
+task ask_before_losing_drawing {
+  run while stage.report.has_drawing
+
+  await router.ask_before_leaving("Throw away what you've drawn?")
+}
+
+// A rewind can't take this back.
 action open(scene: Scene) {
   skip if running
 
