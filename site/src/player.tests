@@ -72,6 +72,42 @@ test "a whole crowd is rewound, and jumps, over many frames" {
   expect player.state() == early
 }
 
+// It's still at the start, though the slider already shows time 19 of 21.
+fn partway_through_a_jump() -> Player {
+  var player = with_crowd(100_000)
+  for _ in 0..21 { player.run(1.0) }
+  player.jump(0)
+  player.run(1.0)
+  player.jump(19)
+  player.run(1.0)
+  expect player.timeline.time == 0
+  player
+}
+
+test "the scissors don't cut off the time that a jump is still heading for" {
+  var player = partway_through_a_jump()
+  player.forget_future()
+  run_until_paused(edit player, 1.0)
+  expect player.timeline.time == 19
+}
+
+test "playing, pausing, rewinding and stepping go on from where a jump is heading" {
+  var player = partway_through_a_jump()
+  (control, expected) = each(("play", 21), ("pause", 19), ("rewind", 18), ("on", 20), ("back", 18))
+  match control {
+    "play" => player.play()
+    "pause" => player.pause()
+    "rewind" => player.rewind()
+    "on" => player.step_forward()
+    else => player.step_back()
+  }
+
+  for _ in 0..10 { player.run(0.0) }
+  expect player.timeline.time == 19
+  player.run(1.5)
+  expect player.timeline.time == expected
+}
+
 test "a rewind in uneven frames gets to the start of a run that has outgrown its checkpoints" {
   set_time_limit(2m)
 
