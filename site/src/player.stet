@@ -23,6 +23,13 @@ pub fn Player.new(start: State) -> Player { Player { timeline: Timeline(start) }
 
 pub fn Player.state(self) -> read State { @timeline.present }
 
+// The time on the slider, which a jump may take many frames to get to.
+pub fn Player.chosen_time(self) -> Size {
+  claim result <= @timeline.end
+
+  if @motion is :jumping(to) { to } else { @timeline.time }
+}
+
 pub fn Player.play(edit self) { @motion = :forward(none) }
 pub fn Player.rewind(edit self) { @motion = :backward(0) }
 pub fn Player.pause(edit self) { @motion = :paused }

@@ -81,6 +81,13 @@ pub fn World.obey(edit self, request: Request) {
     identical(@player.state(), (old @player).state())
   }
 
+  // No other control moves the slider, so none gives up a jump or cuts off where it's going.
+  claim match request {
+    :open(_) | :touch(_) | :clear_walkers => true
+    :jump(time) => @player.chosen_time() == min(time, @player.timeline.end)
+    else => @player.chosen_time() == (old @player).chosen_time()
+  }
+
   // Whatever changes a room counts as drawing, which the page asks about before it's thrown away.
   claim request is :open(_) or @has_noted_any_drawing(old self)
 
@@ -197,7 +204,7 @@ pub fn World.report(self) -> Report {
     style: @style,
     tool: @pen.tool,
     pour_size: @pen.pour_size,
-    time: if @player.motion is :jumping(to) { to } else { @player.timeline.time },
+    time: @player.chosen_time(),
     end: @player.timeline.end,
     steps: state.steps,
     rooms: state.maze.rooms.size,
