@@ -6,18 +6,20 @@ import ./rules/timeline { Timeline, effort_of, leads_to }
 // This takes a few milliseconds.
 const effort_per_frame = 250_000
 
-pub type Motion = paused | forward(until: Size?) | backward(until: Size) | jumping(to: Size)
+pub type Motion = paused | forward(until: Size?) | backward(until: Size)
 
-// `progress` is how much of the latest step has been shown, from 0 to 1.
+// - `jumping_to` is a time to get to first, before the motion goes on from there.
+// - `progress` is how much of the latest step has been shown, from 0 to 1.
 pub type Player {
   pub readonly timeline: Timeline,
   pub readonly motion: Motion = :forward(none),
+  pub readonly jumping_to: Size? = none,
   pub readonly progress: F64 = 1.0,
 }
   // It's never heading for a time that it can't get to.
-  claim if @motion is :jumping(to) { to <= @timeline.end }
-  claim if @motion is :backward(until) { until <= @timeline.time }
-  claim if @motion is :forward(some(until)) { until >= @timeline.time }
+  claim if @jumping_to is some(to) { to <= @timeline.end }
+  claim if @motion is :backward(until) { until <= (@jumping_to else @timeline.time) }
+  claim if @motion is :forward(some(until)) { until >= (@jumping_to else @timeline.time) }
 
 pub fn Player.new(start: State) -> Player { Player { timeline: Timeline(start) } }
 
@@ -27,27 +29,32 @@ pub fn Player.state(self) -> read State { @timeline.present }
 pub fn Player.chosen_time(self) -> Size {
   claim result <= @timeline.end
 
-  if @motion is :jumping(to) { to } else { @timeline.time }
+  @jumping_to else @timeline.time
 }
 
 pub fn Player.play(edit self) { @motion = :forward(none) }
 pub fn Player.rewind(edit self) { @motion = :backward(0) }
 pub fn Player.pause(edit self) { @motion = :paused }
-pub fn Player.step_forward(edit self) { @motion = :forward(@timeline.time + 1) }
-pub fn Player.step_back(edit self) { @motion = :backward(max(@timeline.time - 1, 0)) }
-pub fn Player.jump(edit self, to: Size) { @motion = :jumping(min(to, @timeline.end)) }
+pub fn Player.step_forward(edit self) { @motion = :forward(@chosen_time() + 1) }
+pub fn Player.step_back(edit self) { @motion = :backward(max(@chosen_time() - 1, 0)) }
 
-pub fn Player.forget_future(edit self) {
-  if @motion is :jumping(_) { @pause() }
-  @timeline.forget_future()
+pub fn Player.jump(edit self, to: Size) {
+  (@motion, @jumping_to) = (:paused, min(to, @timeline.end))
 }
 
-// An edit stops a rewind, which would only undo it.
+// This does nothing during a jump, when the present isn't yet the time that was chosen.
+pub fn Player.forget_future(edit self) {
+  if @jumping_to is none { @timeline.forget_future() }
+}
+
+// An edit is made to the maze that's in view, so it ends a jump. It also stops a rewind, which
+// would only undo it.
 pub fn Player.apply(edit self, change: Edit) {
   claim never panics except [count_one]
   claim leads_to((old self).state(), change, @state())
 
   if @motion != :forward(none) { @pause() }
+  @jumping_to = none
   @timeline.apply(change)
 }
 
@@ -58,31 +65,46 @@ pub fn Player.run(edit self, steps: F64) {
   // No frame changes the past, so whatever time it shows is as that really was.
   claim every t in 0..=old @timeline.end { identical(@timeline.lived[t], (old @timeline.lived)[t]) }
 
-  // Time only goes the way that was asked for, and no further.
-  claim match old @motion {
-    :paused => identical(self, old self)
-    :forward(until) => old @timeline.time <= @timeline.time <= (until else @timeline.time)
-    :backward(until) => until <= @timeline.time <= old @timeline.time
-    :jumping(to) => @timeline.time == (if @motion == :paused { to } else { old @timeline.time })
+  // A jump comes first, and gets nearer in every frame until it arrives.
+  claim if old @jumping_to is some(to) {
+    @motion == old @motion
+      and if @jumping_to is none {
+        @timeline.time == to
+      } else {
+        @jumping_to == to
+          and @timeline.time == old @timeline.time
+          and @timeline.distance_to(to) < (old @timeline).distance_to(to)
+      }
   }
 
-  // Nothing gives up on the way, and a jump gets nearer in every frame until it arrives.
+  // After that, time only goes the way that was asked for, and no further, and a rewind doesn't
+  // give up on the way.
   claim @motion == :paused or @motion == old @motion
-  claim if old @motion is :backward(until) { (@motion == :paused) == (@timeline.time == until) }
-  claim if @motion is :jumping(to) { @timeline.distance_to(to) < (old @timeline).distance_to(to) }
+  claim if old @jumping_to is none {
+    @jumping_to is none and match old @motion {
+      :paused => identical(self, old self)
+      :forward(until) => old @timeline.time <= @timeline.time <= (until else @timeline.time)
+      :backward(until) => until <= @timeline.time <= old @timeline.time
+        and (@motion == :paused) == (@timeline.time == until)
+    }
+  }
+
+  if @jumping_to is some(to) {
+    if @timeline.go_to(to, 4 * effort_per_frame) { @jumping_to = none }
+    return
+  }
 
   affordable = min(steps, F64(effort_per_frame) / F64(effort_of(@state(), false)))
   match @motion {
     :paused => {}
     :forward(until) => @run_forward(affordable, until)
     :backward(until) => @run_backward(affordable, until)
-    :jumping(to) => if @timeline.go_to(to, 4 * effort_per_frame) { @pause() }
   }
 }
 
 // In both directions, an edit gets a frame to itself, so a stroke is seen to be drawn or undrawn.
 fn Player.run_forward(edit self, steps: F64, until: Size?) {
-  proved require @motion == :forward(until)
+  proved require @motion == :forward(until) and @jumping_to is none
 
   @progress += steps
   while @progress > 1.0 and @timeline.time != until and not @is_idle() {
@@ -99,7 +121,7 @@ fn Player.run_forward(edit self, steps: F64, until: Size?) {
 fn Player.is_idle(self) -> Bool { @timeline.time == @timeline.end and @state().is_at_rest() }
 
 fn Player.run_backward(edit self, steps: F64, until: Size) {
-  proved require @motion == :backward(until)
+  proved require @motion == :backward(until) and @jumping_to is none
   spec goal = (old self).place_behind(steps, until).0
   claim @timeline.time == goal or @timeline.distance_to(goal) < (old @timeline).distance_to(goal)
 

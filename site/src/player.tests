@@ -11,7 +11,7 @@ fn with_crowd(count: Size) -> Player {
 
 fn run_until_paused(edit player: Player, steps: F64) {
   for _ in 0..1000 { player.run(steps) }
-  expect player.motion == :paused
+  expect player.motion == :paused and player.jumping_to is none
 }
 
 test "a rewind passes through the same instants, and stops at the start" {
@@ -53,7 +53,7 @@ test "an edit stops a rewind or a jump" {
   player.run(5.0)
   if each(true, false) { player.rewind() } else { player.jump(2) }
   player.apply(:turn(entrance))
-  expect player.motion == :paused
+  expect player.motion == :paused and player.jumping_to is none
 }
 
 test "a whole crowd is rewound, and jumps, over many frames" {

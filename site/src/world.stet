@@ -177,6 +177,7 @@ pub data Report {
   pour_size: Size = 0,
   time: Size = 0,
   end: Size = 0,
+  is_jumping: Bool = false,
   steps: Size = 0,
   rooms: Size = 0,
   walkers: Size = 0,
@@ -206,6 +207,7 @@ pub fn World.report(self) -> Report {
     pour_size: @pen.pour_size,
     time: @player.chosen_time(),
     end: @player.timeline.end,
+    is_jumping: @player.jumping_to is not none,
     steps: state.steps,
     rooms: state.maze.rooms.size,
     walkers: state.maze.walkers.size,

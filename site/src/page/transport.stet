@@ -28,7 +28,7 @@ pub view Transport() {
       class="ghost icon"
       aria-label="Forget the rest"
       data-tip="Forget the steps and edits that were rewound"
-      disabled={report.time == report.end}
+      disabled={report.time == report.end or report.is_jumping}
       on.click={ask(:forget_future)}
     >
       <Icon name={icons.scissors}/>
