@@ -48,6 +48,19 @@ test "single steps stop by themselves, and undo and redo an edit" {
   expect player.state().steps == 1 and player.state().maze.walkers.is_empty()
 }
 
+test "three quick presses of a step button make three steps" {
+  var player = with_crowd(9)
+  player.run(10.0)
+  is_back = each(true, false)
+  for _ in 0..3 {
+    if is_back { player.step_back() } else { player.step_forward() }
+    player.run(0.25)
+  }
+
+  run_until_paused(edit player, 0.25)
+  expect player.timeline.time == (if is_back { 7 } else { 13 })
+}
+
 test "an edit stops a rewind or a jump" {
   var player = with_crowd(9)
   player.run(5.0)
