@@ -1,5 +1,5 @@
 import ./rules/place { Place }
-import ./rules/samples { row_of }
+import ./rules/samples { OneOfSix, row_of }
 
 const entrance = Place { x: 0, y: 0 }
 
@@ -59,6 +59,26 @@ test "three quick presses of a step button make three steps" {
 
   run_until_paused(edit player, 0.25)
   expect player.timeline.time == (if is_back { 7 } else { 13 })
+}
+
+// A press, and how many tenths of a step go by before the next.
+data Press { is_back: Bool, tenths: u8 where it < 15 }
+
+test "every press of a step button counts, however they're timed" (
+  start: OneOfSix,
+  presses: List<Press>,
+) {
+  var player = with_crowd(9), expected = Int(start)
+  player.run(F64(start))
+  player.pause()
+  for press in presses {
+    if press.is_back { player.step_back() } else { player.step_forward() }
+    expected = max(expected + (if press.is_back { -1 } else { 1 }), 0)
+    player.run(F64(press.tenths) / 10.0)
+  }
+
+  run_until_paused(edit player, 0.3)
+  expect player.timeline.time == expected and player.progress == 1.0
 }
 
 test "an edit stops a rewind or a jump" {
