@@ -6,20 +6,17 @@ import ./rules/timeline { Timeline, effort_of, leads_to }
 // This takes a few milliseconds.
 const effort_per_frame = 250_000
 
-pub type Motion = paused | forward(until: Size?) | backward(until: Size)
+pub type Motion = paused | playing | rewinding | stepping(to: Size)
 
 // - `jumping_to` is a time to get to first, before the motion goes on from there.
 // - `progress` is how much of the latest step has been shown, from 0 to 1.
 pub type Player {
   pub readonly timeline: Timeline,
-  pub readonly motion: Motion = :forward(none),
+  pub readonly motion: Motion = :playing,
   pub readonly jumping_to: Size? = none,
   pub readonly progress: F64 = 1.0,
 }
-  // It's never heading for a time that it can't get to.
   claim if @jumping_to is some(to) { to <= @timeline.end }
-  claim if @motion is :backward(until) { until <= (@jumping_to else @timeline.time) }
-  claim if @motion is :forward(some(until)) { until >= (@jumping_to else @timeline.time) }
 
 pub fn Player.new(start: State) -> Player { Player { timeline: Timeline(start) } }
 
@@ -32,11 +29,16 @@ pub fn Player.chosen_time(self) -> Size {
   @jumping_to else @timeline.time
 }
 
-pub fn Player.play(edit self) { @motion = :forward(none) }
-pub fn Player.rewind(edit self) { @motion = :backward(0) }
+pub fn Player.play(edit self) { @motion = :playing }
+pub fn Player.rewind(edit self) { @motion = :rewinding }
 pub fn Player.pause(edit self) { @motion = :paused }
-pub fn Player.step_forward(edit self) { @motion = :forward(@chosen_time() + 1) }
-pub fn Player.step_back(edit self) { @motion = :backward(max(@chosen_time() - 1, 0)) }
+pub fn Player.step_forward(edit self) { @motion = :stepping(@time_after_steps() + 1) }
+pub fn Player.step_back(edit self) { @motion = :stepping(max(@time_after_steps() - 1, 0)) }
+
+// A step may be asked for before the last one has been shown.
+fn Player.time_after_steps(self) -> Size {
+  if @motion is :stepping(to) { to } else { @chosen_time() }
+}
 
 pub fn Player.jump(edit self, to: Size) {
   (@motion, @jumping_to) = (:paused, min(to, @timeline.end))
@@ -53,9 +55,13 @@ pub fn Player.apply(edit self, change: Edit) {
   claim never panics except [count_one]
   claim leads_to((old self).state(), change, @state())
 
-  if @motion != :forward(none) { @pause() }
+  if @motion != :playing { @pause() }
   @jumping_to = none
   @timeline.apply(change)
+}
+
+spec fn Player.has_gone_back(self, was: Player, until: Size) -> Bool {
+  until <= @timeline.time <= was.timeline.time and (@motion == :paused) == (@timeline.time == until)
 }
 
 // Moves on by this many steps, or by as many as there's time for in a frame.
@@ -83,9 +89,10 @@ pub fn Player.run(edit self, steps: F64) {
   claim if old @jumping_to is none {
     @jumping_to is none and match old @motion {
       :paused => identical(self, old self)
-      :forward(until) => old @timeline.time <= @timeline.time <= (until else @timeline.time)
-      :backward(until) => until <= @timeline.time <= old @timeline.time
-        and (@motion == :paused) == (@timeline.time == until)
+      :playing => old @timeline.time <= @timeline.time
+      :rewinding => @has_gone_back(old self, 0)
+      :stepping(to) if to < old @timeline.time => @has_gone_back(old self, to)
+      :stepping(to) => old @timeline.time <= @timeline.time <= to
     }
   }
 
@@ -97,14 +104,19 @@ pub fn Player.run(edit self, steps: F64) {
   affordable = min(steps, F64(effort_per_frame) / F64(effort_of(@state(), false)))
   match @motion {
     :paused => {}
-    :forward(until) => @run_forward(affordable, until)
-    :backward(until) => @run_backward(affordable, until)
+    :playing => @run_forward(affordable, none)
+    :rewinding => @run_backward(affordable, 0)
+    :stepping(to) => {
+      // Steps that have piled up take a frame each, so that a held key doesn't leave a queue.
+      pace = if (to - @timeline.time).abs() > 1 { max(affordable, 1.0) } else { affordable }
+      if to < @timeline.time { @run_backward(pace, to) } else { @run_forward(pace, to) }
+    }
   }
 }
 
 // In both directions, an edit gets a frame to itself, so a stroke is seen to be drawn or undrawn.
 fn Player.run_forward(edit self, steps: F64, until: Size?) {
-  proved require @motion == :forward(until) and @jumping_to is none
+  proved require @jumping_to is none
 
   @progress += steps
   while @progress > 1.0 and @timeline.time != until and not @is_idle() {
@@ -113,7 +125,7 @@ fn Player.run_forward(edit self, steps: F64, until: Size?) {
     @progress = if is_edit { 1.0 } else { @progress - 1.0 }
   }
 
-  if @progress > 1.0 and @timeline.time == until { @pause() }
+  if @progress > 1.0 and until is not none { @pause() }
   @progress = min(@progress, 1.0)
 }
 
@@ -121,7 +133,7 @@ fn Player.run_forward(edit self, steps: F64, until: Size?) {
 fn Player.is_idle(self) -> Bool { @timeline.time == @timeline.end and @state().is_at_rest() }
 
 fn Player.run_backward(edit self, steps: F64, until: Size) {
-  proved require @motion == :backward(until) and @jumping_to is none
+  proved require until <= @timeline.time and @jumping_to is none
   spec goal = (old self).place_behind(steps, until).0
   claim @timeline.time == goal or @timeline.distance_to(goal) < (old @timeline).distance_to(goal)
 

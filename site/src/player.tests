@@ -81,6 +81,23 @@ test "every press of a step button counts, however they're timed" (
   expect player.timeline.time == expected and player.progress == 1.0
 }
 
+test "a held step key leaves no queue, and nor do steps that nobody can take" {
+  var player = with_crowd(9)
+  for _ in 0..60 {
+    player.step_forward()
+    for _ in 0..2 { player.run(1.0 / 60.0) }
+  }
+
+  expect player.timeline.time >= 59
+  player.apply(:clear_walkers)
+  end = player.timeline.time
+  for _ in 0..3 { player.step_forward() }
+  player.run(0.1)
+  player.step_back()
+  run_until_paused(edit player, 0.1)
+  expect player.timeline.time == end - 1
+}
+
 test "an edit stops a rewind or a jump" {
   var player = with_crowd(9)
   player.run(5.0)

@@ -4,7 +4,7 @@ import ../speed { Gear }
 import ../world { Request }
 import ./stage { ask }
 
-live is_running = stage.report.motion is :forward(none) | :backward(0)
+live is_running = stage.report.motion is :playing | :rewinding
 
 pub live play_or_pause: Request = if @is_running { :pause } else { :play }
 
@@ -58,7 +58,7 @@ view Buttons() {
   is_at_start = stage.report.time == 0
 
   <div class="buttons">
-    <button aria-pressed={motion == :backward(0)} disabled={is_at_start} on.click={ask(:rewind)}>
+    <button aria-pressed={motion == :rewinding} disabled={is_at_start} on.click={ask(:rewind)}>
       <Icon name={icons.rewind}/>"Rewind"
     </button>
     <button
