@@ -251,6 +251,24 @@ test "keys work the controls, and the help lists them" {
   expect not tab.is_visible(css("dialog"))
 }
 
+test "picking a tool by its key in the middle of a stroke doesn't use it" {
+  set_time_limit(20m)
+  tab = three_rooms()
+  point_at(tab, 1.0, 0.0)
+  tab.pointer_down()
+  point_at(tab, 1.5, 0.0)
+  wait(1s)
+
+  // The world waits for its GPU, so it hears of these together, as it does when a mouse is moving.
+  tab.lose_gpu(missing_for: 1s)
+  tab.press("1")
+  point_at(tab, 2.0, 0.0)
+  tab.pointer_up()
+  wait(3s)
+  expect text(tab, "#hint") == "Click a room to pour a crowd into it."
+  expect text(tab, "#census") == "0 walkers in 3 rooms"
+}
+
 test "a drawing isn't thrown away without asking" {
   set_time_limit(20m)
   tab = three_rooms()
