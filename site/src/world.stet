@@ -88,6 +88,11 @@ pub fn World.obey(edit self, request: Request) {
     else => @player.chosen_time() == (old @player).chosen_time()
   }
 
+  // A tool that's used by a tap makes at most one edit at a time.
+  claim if request is not :open(_) and not (old @pen).tool.makes_strokes {
+    @player.state().edits <= (old @player).state().edits + 1
+  }
+
   // Whatever changes a room counts as drawing, which the page asks about before it's thrown away.
   claim request is :open(_) or @has_noted_any_drawing(old self)
 
