@@ -1,5 +1,5 @@
 // All that goes on behind the page. It takes a person's requests, and reports what to tell them.
-import shading { Vec2, mix, smoothstep }
+import shading { Vec2, mix, smoothstep, vec2 }
 import extra/gestures
 import ./floor { center, place_of }
 import ./inspection { Inspection, inspect }
@@ -34,7 +34,8 @@ pub type Request =
   | pick(Tool)
   | measure(pour_size: Size)
   | hover(pixel: Vec2?)
-  | touch(pixel: Vec2)
+  | tap(pixel: Vec2)
+  | drag(gestures.Motion)
   | lift
   | clear_walkers
 
@@ -46,7 +47,6 @@ pub type World {
   gearbox: Gearbox,
   pen: Pen,
   pointer: Vec2? = none,
-  last_touch: Vec2? = none,
   opening_zoom: F32,
   changes: Int = 0,
   has_drawing: Bool = false,
@@ -77,20 +77,21 @@ spec fn World.has_noted_any_drawing(self, was: World) -> Bool {
 
 pub fn World.obey(edit self, request: Request) {
   // Only a tool, or a new scene, changes a door or a walker.
-  claim if request is not :open(_) | :touch(_) | :clear_walkers {
+  claim if request is not :open(_) | :tap(_) | :drag(_) | :clear_walkers {
     identical(@player.state(), (old @player).state())
   }
 
   // No other control moves the slider, so none gives up a jump or cuts off where it's going.
   claim match request {
-    :open(_) | :touch(_) | :clear_walkers => true
+    :open(_) | :tap(_) | :drag(_) | :clear_walkers => true
     :jump(time) => @player.chosen_time() == min(time, @player.timeline.end)
     else => @player.chosen_time() == (old @player).chosen_time()
   }
 
-  // A tool that's used by a tap makes at most one edit at a time.
-  claim if request is not :open(_) and not (old @pen).tool.makes_strokes {
-    @player.state().edits <= (old @player).state().edits + 1
+  // A tap makes at most one edit, and dragging a tool that's used by a tap makes none.
+  claim if request is :tap(_) { @player.state().edits <= (old @player).state().edits + 1 }
+  claim if request is :drag(_) and not (old @pen).tool.makes_strokes {
+    identical(@player, old @player)
   }
 
   // Whatever changes a room counts as drawing, which the page asks about before it's thrown away.
@@ -115,31 +116,32 @@ pub fn World.obey(edit self, request: Request) {
     :pick(tool) => @pen = Pen(tool, @pen.pour_size)
     :measure(size) => @pen = Pen(@pen.tool, size)
     :hover(pixel) => @pointer = pixel
-    :touch(pixel) => @touch(@viewport.point_under(pixel))
-    :lift => {
-      @pen.lift()
-      @last_touch = none
+    :tap(pixel) => @touch(@viewport.point_under(pixel))
+    :drag(motion) => if @pen.tool.makes_strokes {
+      @stroke(motion)
+    } else {
+      @viewport.follow(motion)
     }
+    :lift => @pen.lift()
     :clear_walkers => @apply(:clear_walkers)
   }
 }
 
 // A quick stroke is heard at just a few points, so this fills in the ones between.
+fn World.stroke(edit self, motion: gestures.Motion) {
+  claim @has_noted_any_drawing(old self)
+
+  from = @viewport.point_under(vec2(F32(motion.x - motion.dx), F32(motion.y - motion.dy)))
+  to = @viewport.point_under(vec2(F32(motion.x), F32(motion.y)))
+  count = max(((to - from).length() / stroke_spacing).ceil().to_int_clamped(), 1)
+  for k in 0..=count { @touch(from.mix(to, F32(k) / F32(count))) }
+}
+
 fn World.touch(edit self, point: Vec2) {
   claim @has_noted_any_drawing(old self)
 
-  from = @last_touch else point
-  if @pen.tool.makes_strokes {
-    @last_touch = point
-    @viewport.hold_still()
-  }
-
-  count = max(((point - from).length() / stroke_spacing).ceil().to_int_clamped(), 1)
-  for k in 1..=count {
-    if @pen.touch(@player.state().maze, from.mix(point, F32(k) / F32(count))) is some(change) {
-      @apply(change)
-    }
-  }
+  if @pen.tool.makes_strokes { @viewport.hold_still() }
+  if @pen.touch(@player.state().maze, point) is some(change) { @apply(change) }
 }
 
 fn World.apply(edit self, change: Edit) {

@@ -1,5 +1,5 @@
 // A hundred pixels to a pace.
-const canvas_size = shading.vec2(900, 900)
+const canvas_size = vec2(900, 900)
 
 fn blank() -> World {
   var world = World(:blank)
@@ -7,9 +7,19 @@ fn blank() -> World {
   world
 }
 
+// A tool that doesn't make strokes is tapped at each point.
 fn stroke(edit world: World, tool: Tool, points: [(F32, F32)]) {
   world.obey(:pick(tool))
-  for (x, y) in points { world.obey(:touch(shading.vec2(x, y) * 100 + 450)) }
+  pixels = points.map(((x, y)) => vec2(x, y) * 100 + 450)
+  for k, pixel in pixels {
+    if k > 0 and tool.makes_strokes {
+      way = pixel - pixels[k - 1]
+      world.obey(:drag(gestures.Motion { x: pixel.x, y: pixel.y, dx: way.x, dy: way.y }))
+    } else {
+      world.obey(:tap(pixel))
+    }
+  }
+
   world.obey(:lift)
 }
 
@@ -32,7 +42,7 @@ test "a stroke that strays off the floor draws along its edge, with one edit for
 test "separate strokes aren't joined" {
   var world = blank()
   stroke(edit world, :draw, [(0, 0)])
-  world.obey(:touch(shading.vec2(100, 100)))
+  world.obey(:tap(vec2(100, 100)))
   expect plan(world) == [[], []]
 }
 

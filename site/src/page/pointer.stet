@@ -19,17 +19,12 @@ pub fn press(event: PointerEvent) {
 pub fn move(event: PointerEvent) {
   ask(:hover(pixel(event.x, event.y)))
   motion = @pointers.move(event) else return
-  if @uses_tool and stage.report.tool.makes_strokes {
-    ask(:touch(pixel(motion.x - motion.dx, motion.y - motion.dy)))
-    ask(:touch(pixel(motion.x, motion.y)))
-  } else {
-    ask(:pan(motion))
-  }
+  ask(if @uses_tool { :drag(motion) } else { :pan(motion) })
 }
 
 pub fn lift(event: PointerEvent) {
   is_tap = @pointers.lift(event)
-  if is_tap and @uses_tool { ask(:touch(pixel(event.x, event.y))) }
+  if is_tap and @uses_tool { ask(:tap(pixel(event.x, event.y))) }
   ask(:lift)
 }
 
