@@ -137,6 +137,24 @@ test "the picture is made again for an edit, an undo, another edit in its place,
   expect revisions.add(world.revision())
 }
 
+test "a maze that's nudged before its first frame is still in view" {
+  var world = blank()
+  world.obey(:open(:garden))
+  world.obey(:pan(gestures.Motion { x: 450.0, y: 450.0, dx: 10.0 }))
+  world.run(0.0, canvas_size)
+  expect world.viewport.point_under(canvas_size / 2).length() < 1
+}
+
+test "a drag doesn't zoom in on a maze that's very wide" {
+  var world = blank()
+  for x in [-300, 300] { stroke(edit world, :draw, [(F32(x), 0)]) }
+  world.obey(:show_all)
+  world.run(0.0, canvas_size)
+  whole = world.viewport.camera().size
+  world.obey(:pan(gestures.Motion { x: 450.0, y: 450.0, dx: 1.0 }))
+  expect world.viewport.camera().size == whole
+}
+
 data Scribble { tool: Tool, from: (i8, i8), to: (i8, i8) }
 
 test "whatever is scribbled, a rewind takes it all back, and playing does it again" (
