@@ -155,6 +155,28 @@ test "a drag doesn't zoom in on a maze that's very wide" {
   expect world.viewport.camera().size == whole
 }
 
+test "a drag moves the floor just as far as the pointer, whatever is in view" (dx: i8, dy: i8) {
+  var world = blank()
+  world.obey(:open(each(Scene.blank, Scene.garden)))
+  width = each(0, 30, 900)
+  if width > 0 {
+    world.apply(:room(place_of(vec2(F32(width), 0))))
+    world.apply(:room(place_of(vec2(F32(-width), 0))))
+  }
+
+  // The view that a person has seen, or would have if there had been time for a frame.
+  var seen = copy world
+  seen.run(0.0, canvas_size)
+  if width > 0 or each(true, false) { world.run(0.0, canvas_size) }
+
+  world.obey(:pan(gestures.Motion { x: 450.0, y: 450.0, dx: F64(dx), dy: F64(dy) }))
+  world.run(0.0, canvas_size)
+  for pixel in [vec2(0, 0), canvas_size] {
+    moved = world.viewport.point_under(pixel + vec2(F32(dx), F32(dy)))
+    expect (moved - seen.viewport.point_under(pixel)).length() < 0.001
+  }
+}
+
 data Scribble { tool: Tool, from: (i8, i8), to: (i8, i8) }
 
 test "whatever is scribbled, a rewind takes it all back, and playing does it again" (
