@@ -10,7 +10,7 @@ const least_extent: F32 = 9
 // `size` is the canvas's, in CSS pixels.
 pub type Viewport {
   placement: Placement = Placement {},
-  size: Vec2 = vec2(1, 1),
+  pub readonly size: Vec2 = vec2(1, 1),
   is_framing: Bool = true,
 }
 
@@ -29,7 +29,10 @@ pub fn Viewport.resume_framing(edit self) { @is_framing = true }
 
 pub fn Viewport.follow(edit self, motion: Motion) {
   @hold_still()
-  @placement.follow(motion, min_scale: 4.0, max_scale: 400.0)
+
+  // Framing may have gone past the limits on zooming.
+  scale = @placement.scale
+  @placement.follow(motion, min_scale: min(scale, 4.0), max_scale: max(scale, 400.0))
 }
 
 // A zoom of 1 shows the whole maze.

@@ -52,9 +52,11 @@ pub type World {
   has_drawing: Bool = false,
 }
 
-pub fn World.new(scene: Scene) -> World {
+// `size` is the canvas's. The maze is framed from the start, since a person may be quicker than the
+// first frame.
+pub fn World.new(scene: Scene, size: Vec2) -> World {
   pen = Pen(if scene == :blank { :draw } else { :pour }, 10_000)
-  World {
+  var world = World {
     player: Player(scene.start()),
     scene,
     pen,
@@ -62,6 +64,9 @@ pub fn World.new(scene: Scene) -> World {
     gearbox: Gearbox(scene.gear),
     opening_zoom: scene.zoom,
   }
+
+  world.frame(size)
+  world
 }
 
 // This differs whenever anything but steps has changed the maze.
@@ -98,7 +103,7 @@ pub fn World.obey(edit self, request: Request) {
   claim request is :open(_) or @has_noted_any_drawing(old self)
 
   match request {
-    :open(scene) => self = World { ..World(scene), changes: @changes + 1 }
+    :open(scene) => self = World { ..World(scene, @viewport.size), changes: @changes + 1 }
     :play => @player.play()
     :pause => @player.pause()
     :rewind => @player.rewind()
@@ -157,7 +162,10 @@ fn World.apply(edit self, change: Edit) {
 pub fn World.run(edit self, seconds: F64, size: Vec2) {
   @player.run(seconds * speed.rate(@gear()))
   @gearbox.run(@player, seconds)
+  @frame(size)
+}
 
+fn World.frame(edit self, size: Vec2) {
   opened = smoothstep(0, opening_steps, F32(@player.state().steps) + F32(@player.progress))
   @viewport.resize(size)
   @viewport.frame(@player.state().maze, 1 / mix(1 / @opening_zoom, 1, opened))

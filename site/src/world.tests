@@ -1,11 +1,7 @@
 // A hundred pixels to a pace.
 const canvas_size = vec2(900, 900)
 
-fn blank() -> World {
-  var world = World(:blank)
-  world.run(0.0, canvas_size)
-  world
-}
+fn blank() -> World { World(:blank, canvas_size) }
 
 // A tool that doesn't make strokes is tapped at each point.
 fn stroke(edit world: World, tool: Tool, points: [(F32, F32)]) {
@@ -111,13 +107,13 @@ test "time stands still while there are no walkers" {
 }
 
 test "time stands still once everyone has settled in a dead end" {
-  var world = World(:cascade)
+  var world = World(:cascade, canvas_size)
   for _ in 0..60 { world.run(1.0, canvas_size) }
   expect world.report().steps == 18
 }
 
 test "a lone walker in a dead end has no tour, and stops the clock as soon as a crowd would" {
-  var world = World(:cascade)
+  var world = World(:cascade, canvas_size)
   world.apply(:release(world.player.state().maze.rooms[0].place))
   for _ in 0..60 { world.run(1.0, canvas_size) }
   expect (world.report().steps, world.report().tour_length) == (18, none)
@@ -207,8 +203,7 @@ test "whatever is scribbled, a rewind takes it all back, and playing does it aga
 }
 
 test "a lone walker hurries until its tour is found, unless a person has picked a speed" {
-  var world = World(:rose)
-  world.run(0.0, canvas_size)
+  var world = World(:rose, canvas_size)
   stroke(edit world, :release, [(0, 0)])
   expect world.gear() == 4
   for _ in 0..40 { world.run(0.25, canvas_size) }

@@ -3,7 +3,7 @@
 import browser
 import gpu
 import graphics
-import shading { vec2 }
+import shading { Vec2, vec2 }
 import ../picture/palette { Coloring }
 import ../picture/picture { Picture, Shot }
 import ../speed
@@ -62,10 +62,15 @@ fn current_source(world: World) -> Source {
   Source { revision: world.revision(), coloring: world.style.coloring, gpus_lost: @gpus_lost }
 }
 
+fn size_of(canvas: HTMLCanvasElement) -> Vec2 {
+  vec2(F32(max(canvas.client_width, 1)), F32(max(canvas.client_height, 1)))
+}
+
 task play {
   run while @screen is some(canvas)
 
-  var world = World(:rose), easel = Easel {}, last_frame = await Window.next_frame()
+  var last_frame = await Window.next_frame()
+  var world = World(:rose, size_of(canvas)), easel = Easel {}
   if Window.matches_media("(prefers-reduced-motion: reduce)") { world.obey(:pause) }
   loop {
     now = await Window.next_frame()
@@ -76,7 +81,7 @@ task play {
     if @has_gpu != true { continue }
 
     for request in replace(edit @requests, []) { world.obey(request) }
-    world.run(seconds, vec2(F32(max(canvas.client_width, 1)), F32(max(canvas.client_height, 1))))
+    world.run(seconds, size_of(canvas))
     easel.paint(canvas, world, seconds)
     @report = world.report()
   }
