@@ -327,6 +327,10 @@ test "the maze starts paused for someone who has asked for less motion" {
   tab = open_page(reduces_motion: true)
   wait(3s)
   expect text(tab, "#steps") == "Step 0" and tab.is_visible("Play")
+
+  choose(tab, "Knot garden")
+  wait(1s)
+  expect text(tab, "#steps") == "Step 0" and tab.is_visible("Play")
 }
 
 test "playing makes a rewound edit again, unless it has been forgotten" {
