@@ -1,5 +1,6 @@
 import test_tabs { BrowserTab, TestColor, css, open_tab, wait }
 import ./browsing { brightness, choose, click, color_at, draw, open_page, point_at, text, use_tool }
+import ./scenes/scene { Scene }
 
 with test_tabs
 
@@ -322,14 +323,19 @@ test "on a phone, one finger draws and two only move the view" {
   expect text(tab, "#census") == "0 walkers in 3 rooms"
 }
 
-test "the maze starts paused for someone who has asked for less motion" {
+test "every maze starts paused for someone who has asked for less motion" {
   set_time_limit(20m)
   tab = open_page(reduces_motion: true)
   wait(3s)
   expect text(tab, "#steps") == "Step 0" and tab.is_visible("Play")
 
-  choose(tab, "Knot garden")
-  wait(1s)
+  for scene in reverse Scene.all {
+    choose(tab, scene.title)
+    expect text(tab, "#steps") == "Step 0" and tab.is_visible("Play")
+  }
+
+  click(tab, "Play")
+  click(tab, "Start over")
   expect text(tab, "#steps") == "Step 0" and tab.is_visible("Play")
 }
 
