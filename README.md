@@ -74,6 +74,7 @@ that the page makes.
 - Any edit starts the search for a tour again. One-way corridors can make a tour too long to wait
   for. A lone walker speeds up by itself until its tour is found, unless you pick a speed.
 - The clock stops while there are no walkers, or all of them are in dead ends.
+- Each maze opens paused for someone whose system asks for less motion.
 - A busy door turns far too fast to see, so the picture shows where it was at most about twice a
   second. The counts beside the maze are always current.
 - A maze holds up to 4,000 rooms and 200,000 walkers. Nothing is saved, so the page asks before

@@ -66,12 +66,16 @@ fn size_of(canvas: HTMLCanvasElement) -> Vec2 {
   vec2(F32(max(canvas.client_width, 1)), F32(max(canvas.client_height, 1)))
 }
 
+fn hold_for_less_motion(edit world: World) {
+  if Window.matches_media("(prefers-reduced-motion: reduce)") { world.obey(:pause) }
+}
+
 task play {
   run while @screen is some(canvas)
 
   var last_frame = await Window.next_frame()
   var world = World(:rose, size_of(canvas)), easel = Easel {}
-  if Window.matches_media("(prefers-reduced-motion: reduce)") { world.obey(:pause) }
+  hold_for_less_motion(edit world)
   loop {
     now = await Window.next_frame()
 
@@ -80,7 +84,11 @@ task play {
     last_frame = now
     if @has_gpu != true { continue }
 
-    for request in replace(edit @requests, []) { world.obey(request) }
+    for request in replace(edit @requests, []) {
+      world.obey(request)
+      if request is :open(_) { hold_for_less_motion(edit world) }
+    }
+
     world.run(seconds, size_of(canvas))
     easel.paint(canvas, world, seconds)
     @report = world.report()
