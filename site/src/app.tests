@@ -252,6 +252,15 @@ test "keys work the controls, and the help lists them" {
   expect not tab.is_visible(css("dialog"))
 }
 
+test "P pauses the maze that has just been picked, and doesn't pick Penrose" {
+  set_time_limit(20m)
+  tab = open_page()
+  choose(tab, "Knot garden")
+  tab.press_in("Maze", "p")
+  wait(1s)
+  expect tab.value("Maze") == "garden" and tab.is_visible("Play")
+}
+
 test "picking a tool by its key in the middle of a stroke doesn't use it" {
   set_time_limit(20m)
   tab = three_rooms()
