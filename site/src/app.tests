@@ -261,6 +261,19 @@ test "P pauses the maze that has just been picked, and doesn't pick Penrose" {
   expect tab.value("Maze") == "garden" and tab.is_visible("Play")
 }
 
+test "shortcuts work whichever control has the focus" {
+  set_time_limit(20m)
+  tab = open_page()
+  choose(tab, "Knot garden")
+  for control in ["Time", "Speed", "Start over", "Erase", "Colors", "Step forward", "Maze"] {
+    for (key, button) in [("p", "Play"), ("p", "Pause")] {
+      tab.press_in(control, key)
+      wait(1s)
+      expect tab.is_visible(button) and tab.value("Maze") == "garden"
+    }
+  }
+}
+
 test "picking a tool by its key in the middle of a stroke doesn't use it" {
   set_time_limit(20m)
   tab = three_rooms()
