@@ -23,7 +23,9 @@ live commands: List<Command<Request>> = [
 var listener = shortcuts.Listener()
 
 pub fn press(event: KeyEvent) {
-  if @listener.press(event, @commands) is some(request) { ask(request) }
+  // The page has nothing to type in, but the list of mazes would take P for Penrose.
+  key = KeyEvent { ..event, in_text_field: false }
+  if @listener.press(key, @commands) is some(request) { ask(request) }
 }
 
 pub view Help() {
