@@ -1,6 +1,7 @@
 // Using the maze with no mouse.
 import test_tabs { BrowserTab, css, wait }
-import ./browsing { choose, click, frame, open_page, text }
+import ./browsing { choose, click, frame, open_page, point_at, text, use_tool }
+import ./pen { Tool }
 
 with test_tabs
 
@@ -33,4 +34,38 @@ test "a maze can be drawn, filled and counted by keys alone" {
   press(tab, "( right right right right ) left left 1 enter .")
   expect text(tab, "#census") == "10,000 walkers in 3 rooms"
   expect text(tab, ".inspector li") == "5,000 | 5,000 next"
+}
+
+// Each tool is used at the middle of a woven patch, and if it makes strokes, from there to the
+// east.
+const tools: List<Tool> = [Tool.weave] + Tool.all.reversed()
+
+fn figures(tab: BrowserTab) -> (Text, Text, Text) {
+  (tab.value("Time"), text(tab, "#census"), text(tab, ".inspector"))
+}
+
+test "keys do with every tool just what a mouse does" {
+  set_time_limit(20m)
+  by_mouse = bare_floor()
+  expected = tools.map(tool => {
+    use_tool(by_mouse, tool.label, [(0.0, 0.0)])
+    if tool.makes_strokes { use_tool(by_mouse, tool.label, [(0.0, 0.0), (2.0, 0.0)]) }
+    point_at(by_mouse, 0.0, 0.0)
+    wait(frame)
+    figures(by_mouse)
+  })
+
+  // Only Look makes no edit.
+  expect Set.of(expected.map(seen => seen.0)).size == tools.size - 1
+  by_mouse.close()
+
+  tab = bare_floor()
+  for k, tool in tools {
+    press(tab, "{Int(tool) + 1} enter")
+    if tool.makes_strokes {
+      press(tab, "( right right right right ) left left left left")
+    }
+
+    expect figures(tab) == expected[k]
+  }
 }
