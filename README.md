@@ -15,6 +15,8 @@ left to chance, and the whole tangle can be run backward. Mathematicians call th
 - **Pour** in more crowds, each with a color, or **release a lone walker.** When it settles into a
   tour, that's announced and drawn as a ribbon.
 - **Rewind,** step or scrub, all the way back to the start. That takes back edits too.
+- **With no mouse,** Tab to the maze. The arrows move, + and - zoom, Enter uses the tool on the
+  middle of the view, and the arrows drag it while Shift is held.
 
 ## The rules that are proved
 

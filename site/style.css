@@ -32,6 +32,13 @@ html, body { height: 100%; margin: 0; overflow: hidden; background: var(--night)
 .stage canvas { position: absolute; inset: 0; width: 100%; height: 100%; touch-action: none; }
 .notice { position: absolute; inset: 45% 1rem auto; text-align: center; pointer-events: none; }
 
+/* The mark that the keys aim at, which shows only to someone who is using them. */
+.stage canvas:focus-visible { outline: 2px solid var(--gold); outline-offset: -2px; }
+.sight { display: none; position: absolute; inset: 0; pointer-events: none; }
+canvas:focus-visible + .sight { display: block; }
+.sight::before { content: ""; position: absolute; inset: 0; width: 10px; height: 10px; margin: auto; border: 2px solid white; border-radius: 50%; box-shadow: 0 0 0 2px var(--night); }
+.app .sight p { position: absolute; inset: auto 10px 10px; width: fit-content; margin-inline: auto; padding: 5px 16px; font-size: 12px; background: #151226e6; border-radius: 16px; }
+
 /* The sidebar. */
 .sidebar {
   grid-area: sidebar;

@@ -69,3 +69,20 @@ test "keys do with every tool just what a mouse does" {
     expect figures(tab) == expected[k]
   }
 }
+
+test "keys zoom, and go every way, and a stroke ends when Shift is let go" {
+  set_time_limit(20m)
+  tab = bare_floor()
+  press(tab, "+ ( up up ) down down down down ( left left ) right right up up")
+  expect text(tab, "#census") == "0 walkers in 4 rooms"
+  expect tab.attribute(css(".inspector .arrow"), "aria-label") == "north"
+
+  // The room that's a pace to the north is further off once the view is closer.
+  point_at(tab, 0.0, -2.0)
+  wait(frame)
+  expect tab.attribute(css(".inspector .arrow"), "aria-label") == "south"
+  press(tab, "- -")
+  point_at(tab, 0.0, -2.0)
+  wait(frame)
+  expect not tab.is_visible(css(".inspector .arrow"))
+}

@@ -35,6 +35,15 @@ pub fn Viewport.follow(edit self, motion: Motion) {
   @placement.follow(motion, min_scale: min(scale, 4.0), max_scale: max(scale, 400.0))
 }
 
+// Moves the middle of the view this many paces over the floor. Returns how a pointer would have to
+// move, in the new view, to go the same way.
+pub fn Viewport.slide(edit self, way: Vec2) -> Motion {
+  (middle, pixels) = (@size / 2, way * F32(@placement.scale))
+  motion = Motion { x: middle.x, y: middle.y, dx: pixels.x, dy: pixels.y }
+  @follow(Motion { ..motion, dx: -motion.dx, dy: -motion.dy })
+  motion
+}
+
 // A zoom of 1 shows the whole maze.
 pub fn Viewport.frame(edit self, maze: Maze, zoom: F32) {
   if not @is_framing { return }

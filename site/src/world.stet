@@ -18,6 +18,9 @@ import ./viewport { Viewport }
 const opening_steps: F32 = 36
 const stroke_spacing: F32 = 0.1
 
+// Steps this long can bring the middle of the view within a stroke's reach of any door.
+const nudge_length: F32 = 0.5
+
 pub type Request =
   | open(Scene)
   | play
@@ -36,8 +39,13 @@ pub type Request =
   | hover(pixel: Vec2?)
   | tap(pixel: Vec2)
   | drag(gestures.Motion)
+  | nudge(way: Vec2, is_drag: Bool)
   | lift
   | clear_walkers
+
+spec fn Request.may_change_maze(self) -> Bool {
+  self is :open(_) | :tap(_) | :drag(_) | :nudge(_, true) | :clear_walkers
+}
 
 pub type World {
   pub readonly player: Player,
@@ -82,20 +90,17 @@ spec fn World.has_noted_any_drawing(self, was: World) -> Bool {
 
 pub fn World.obey(edit self, request: Request) {
   // Only a tool, or a new scene, changes a door or a walker.
-  claim if request is not :open(_) | :tap(_) | :drag(_) | :clear_walkers {
-    identical(@player.state(), (old @player).state())
-  }
+  claim request.may_change_maze() or identical(@player.state(), (old @player).state())
 
   // No other control moves the slider, so none gives up a jump or cuts off where it's going.
-  claim match request {
-    :open(_) | :tap(_) | :drag(_) | :clear_walkers => true
+  claim request.may_change_maze() or match request {
     :jump(time) => @player.chosen_time() == min(time, @player.timeline.end)
     else => @player.chosen_time() == (old @player).chosen_time()
   }
 
   // A tap makes at most one edit, and dragging a tool that's used by a tap makes none.
   claim if request is :tap(_) { @player.state().edits <= (old @player).state().edits + 1 }
-  claim if request is :drag(_) and not (old @pen).tool.makes_strokes {
+  claim if request is :drag(_) | :nudge(_, _) and not (old @pen).tool.makes_strokes {
     identical(@player, old @player)
   }
 
@@ -126,6 +131,10 @@ pub fn World.obey(edit self, request: Request) {
       @stroke(motion)
     } else {
       @viewport.follow(motion)
+    }
+    :nudge(way, is_drag) => {
+      motion = @viewport.slide(way * nudge_length)
+      if is_drag and @pen.tool.makes_strokes { @stroke(motion) }
     }
     :lift => @pen.lift()
     :clear_walkers => @apply(:clear_walkers)

@@ -4,6 +4,7 @@ import widgets/dialog { Dialog }
 import widgets/shortcuts { Command }
 import ../pen { Tool }
 import ../world { Request }
+import ./keys
 import ./stage { ask }
 import ./transport
 
@@ -41,6 +42,7 @@ pub view Help() {
         <button on.click={@is_open = false}>"Close"</button>
       </header>
       <Explanation/>
+      <p><strong>"Keys. "</strong>"Tab to the maze. {keys.instructions}"</p>
       <shortcuts.Sheet commands={@commands}/>
     </Dialog>
   }

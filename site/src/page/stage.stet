@@ -8,6 +8,7 @@ import ../picture/palette { Coloring }
 import ../picture/picture { Picture, Shot }
 import ../speed
 import ../world { Report, Request, World }
+import ./keys
 import ./pointer
 
 pub var report = Report {}
@@ -97,10 +98,15 @@ task play {
 
 pub view Stage() {
   <canvas
-    role="img"
+    role="application"
+    tabindex="0"
+    aria-describedby="keys"
     aria-label="A maze of rooms, each colored by the way that its door points, with walkers in its corridors."
     class.drawing={@report.tool.makes_strokes}
     on.mount={@screen = element}
+    on.keydown={if @screen is some(canvas) { keys.press(event, size_of(canvas)) }}
+    on.keyup={if event.key == "Shift" { keys.end_drag() }}
+    on.blur={keys.end_drag()}
     on.pointerdown={pointer.press(event)}
     on.pointermove={pointer.move(event)}
     on.pointerup={pointer.lift(event)}
@@ -109,5 +115,6 @@ pub view Stage() {
     on.wheel.prevent={pointer.turn_wheel(event)}
     on.contextmenu.prevent={}
   ></canvas>
+  <div class="sight"><p id="keys">{keys.instructions}</p></div>
   if @has_gpu == false { <p class="notice">"This page needs WebGPU."</p> }
 }
