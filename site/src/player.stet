@@ -54,6 +54,8 @@ pub fn Player.forget_future(edit self) {
 pub fn Player.apply(edit self, change: Edit) {
   claim never panics except [count_one]
   claim leads_to((old self).state(), change, @state())
+  claim @timeline.has_kept(old @timeline, old @timeline.time)
+    and @timeline.time > old @timeline.time
 
   if @motion != :playing { @pause() }
   @jumping_to = none
@@ -69,7 +71,7 @@ pub fn Player.run(edit self, steps: F64) {
   claim never panics except [count_one]
 
   // No frame changes the past, so whatever time it shows is as that really was.
-  claim every t in 0..=old @timeline.end { identical(@timeline.lived[t], (old @timeline.lived)[t]) }
+  claim @timeline.has_kept(old @timeline, old @timeline.end)
 
   // A jump comes first, and gets nearer in every frame until it arrives.
   claim if old @jumping_to is some(to) {

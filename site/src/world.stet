@@ -88,9 +88,26 @@ spec fn World.has_noted_any_drawing(self, was: World) -> Bool {
       and identical(@player.state().maze.rooms, was.player.state().maze.rooms))
 }
 
+// Whether the timeline is untouched, or else has gained edits and kept all that came before them.
+spec fn World.has_only_added_edits(self, was: World) -> Bool {
+  (now, before) = (@player.timeline, was.player.timeline)
+  identical(now, before)
+    or (now.time > before.time
+      and now.present.edits > before.present.edits
+      and now.has_kept(before, before.time))
+}
+
 pub fn World.obey(edit self, request: Request) {
   // Only a tool, or a new scene, changes a door or a walker.
   claim request.may_change_maze() or identical(@player.state(), (old @player).state())
+
+  // Only a new scene forgets the past, and only an edit or the scissors forgets what was rewound.
+  claim match request {
+    :open(_) => true
+    :forget_future => @player.timeline.has_kept(old @player.timeline, old @player.timeline.time)
+    _ if request.may_change_maze() => @has_only_added_edits(old self)
+    else => identical(@player.timeline, old @player.timeline)
+  }
 
   // No other control moves the slider, so none gives up a jump or cuts off where it's going.
   claim request.may_change_maze() or match request {
@@ -143,7 +160,7 @@ pub fn World.obey(edit self, request: Request) {
 
 // A quick stroke is heard at just a few points, so this fills in the ones between.
 fn World.stroke(edit self, motion: gestures.Motion) {
-  claim @has_noted_any_drawing(old self)
+  claim @has_noted_any_drawing(old self) and @has_only_added_edits(old self)
 
   from = @viewport.point_under(vec2(F32(motion.x - motion.dx), F32(motion.y - motion.dy)))
   to = @viewport.point_under(vec2(F32(motion.x), F32(motion.y)))
@@ -152,14 +169,14 @@ fn World.stroke(edit self, motion: gestures.Motion) {
 }
 
 fn World.touch(edit self, point: Vec2) {
-  claim @has_noted_any_drawing(old self)
+  claim @has_noted_any_drawing(old self) and @has_only_added_edits(old self)
 
   if @pen.tool.makes_strokes { @viewport.hold_still() }
   if @pen.touch(@player.state().maze, point) is some(change) { @apply(change) }
 }
 
 fn World.apply(edit self, change: Edit) {
-  claim @has_noted_any_drawing(old self)
+  claim @has_noted_any_drawing(old self) and @has_only_added_edits(old self)
 
   @player.apply(change)
   @changes += 1
@@ -169,6 +186,10 @@ fn World.apply(edit self, change: Edit) {
 
 // The page calls this for each frame, with the canvas's size.
 pub fn World.run(edit self, seconds: F64, size: Vec2) {
+  // No frame loses a time that's been reached, or changes how things were then.
+  claim @player.timeline.has_kept(old @player.timeline, old @player.timeline.end)
+  claim @has_drawing == old @has_drawing
+
   @player.run(seconds * speed.rate(@gear()))
   @gearbox.run(@player, seconds)
   @frame(size)

@@ -110,6 +110,11 @@ pub spec fn Timeline.has_history_of(self, other: Timeline) -> Bool {
   identical(@lived, other.lived) and identical(@edits, other.edits)
 }
 
+// Whether every time up to this one can still be gone back to, and is as it was.
+pub spec fn Timeline.has_kept(self, was: Timeline, until: Size) -> Bool {
+  until <= @end and until <= was.end and every t in 0..=until { identical(@lived[t], was.lived[t]) }
+}
+
 // How many events would have to be played again to get to this time.
 pub spec fn Timeline.distance_to(self, time: Size) -> Int {
   claim 0 <= result <= time
