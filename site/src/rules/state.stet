@@ -140,6 +140,18 @@ spec fn is_rejoined_or_kept(room: Room, was: Room) -> Bool {
     or (any exit in was.exits { not room.leads_to(exit.to) })
 }
 
+spec fn has_only_gained_exits(room: Room, was: Room) -> Bool {
+  (every exit in was.exits { room.leads_to(exit.to) })
+    and (was.exits.is_empty() or room.exits.get(room.door)?.to == was.exits[was.door].to)
+}
+
+// Whether this is the room at `to`, and it leads to the one at `from`.
+spec fn has_way_back(maze: Maze, id: RoomId, from: Place, to: Place) -> Bool {
+  require id < maze.rooms.size
+
+  room_at(maze, to) == id and room_at(maze, from) is some(start) and maze.rooms[id].leads_to(start)
+}
+
 // Whether `change` has done its job on the rooms that were there. This says nothing of new rooms.
 spec fn has_taken_effect(change: Edit, maze: Maze, was: Maze) -> Bool {
   match change {
@@ -194,6 +206,15 @@ pub fn State.apply(edit self, change: Edit) {
   // Wherever it's aimed, drawing never disturbs a room whose exits it leaves as they were.
   claim if change is not :erase(_) | :turn(_) {
     every id, room in old @maze.rooms { is_rejoined_or_kept(@maze.rooms[id], room) }
+  }
+
+  // Drawing takes no corridor away and turns no door, even where it makes new rooms. But a one-way
+  // corridor closes the way back.
+  claim if change is not :erase(_) | :turn(_) | :cut(_, _) {
+    every id, room in old @maze.rooms {
+      (change is :one_way(from, to) and has_way_back(old @maze, RoomId(id), from, to))
+        or has_only_gained_exits(@maze.rooms[id], room)
+    }
   }
 
   // Bringing walkers in or sending them home changes no room.
@@ -264,6 +285,11 @@ spec fn changes_only_ends(maze: Maze, was: Maze, from: Place, to: Place) -> Bool
 fn open_corridor(edit maze: Maze, from: Place, to: Place, is_one_way: Bool) {
   claim changes_only_ends(maze, old maze, from, to)
   claim is_open(maze, old maze, from, to)
+  claim every id, room in old maze.rooms {
+    (is_one_way and has_way_back(old maze, RoomId(id), from, to))
+      or has_only_gained_exits(maze.rooms[id], room)
+  }
+
   claim if is_one_way {
     is_closed(maze, old maze, to, from)
   } else {
@@ -294,6 +320,7 @@ spec fn is_woven_from(maze: Maze, was: Maze, places: [Place]) -> Bool {
       identical(maze.rooms[id], room)
         or ((any place in places { room.place.is_within(weaving_reach, place) })
           and maze.rooms[id].place == room.place
+          and has_only_gained_exits(maze.rooms[id], room)
           and any exit in maze.rooms[id].exits { exit.to >= was.rooms.size })
     }
 }
