@@ -35,6 +35,8 @@ pub fn Pen.lift(edit self) { @last_room = none }
 // Call this for points that are close together along a stroke. One that strays off the floor draws
 // along its edge.
 pub fn Pen.touch(edit self, maze: Maze, point: Vec2) -> Edit? {
+  claim never panics
+
   match @tool {
     :draw | :one_way => @draw(maze, point_of(place_of(point)))
     :weave => weave(maze, point)

@@ -7,6 +7,7 @@ import ./pen { Pen, Tool, weave_radius }
 import ./picture/guides { Ring }
 import ./picture/style { Style }
 import ./player { Motion, Player }
+import ./rules/counter { count_one }
 import ./rules/room { RoomId }
 import ./rules/state { Edit, room_at }
 import ./rules/tour
@@ -56,7 +57,7 @@ pub type World {
   pen: Pen,
   pointer: Vec2? = none,
   opening_zoom: F32,
-  changes: Int = 0,
+  changes: Size = 0,
   has_drawing: Bool = false,
 }
 
@@ -160,6 +161,7 @@ pub fn World.obey(edit self, request: Request) {
 
 // A quick stroke is heard at just a few points, so this fills in the ones between.
 fn World.stroke(edit self, motion: gestures.Motion) {
+  claim never panics except [count_one]
   claim @has_noted_any_drawing(old self) and @has_only_added_edits(old self)
 
   from = @viewport.point_under(vec2(F32(motion.x - motion.dx), F32(motion.y - motion.dy)))
@@ -169,6 +171,7 @@ fn World.stroke(edit self, motion: gestures.Motion) {
 }
 
 fn World.touch(edit self, point: Vec2) {
+  claim never panics except [count_one]
   claim @has_noted_any_drawing(old self) and @has_only_added_edits(old self)
 
   if @pen.tool.makes_strokes { @viewport.hold_still() }
@@ -176,16 +179,19 @@ fn World.touch(edit self, point: Vec2) {
 }
 
 fn World.apply(edit self, change: Edit) {
+  claim never panics except [count_one]
   claim @has_noted_any_drawing(old self) and @has_only_added_edits(old self)
 
   @player.apply(change)
-  @changes += 1
+  count_one(edit @changes)
   if change is not :pour(_, _) | :release(_) | :clear_walkers { @has_drawing = true }
   if change is :release(_) { @gearbox.begin_search() }
 }
 
 // The page calls this for each frame, with the canvas's size.
 pub fn World.run(edit self, seconds: F64, size: Vec2) {
+  claim never panics except [count_one]
+
   // No frame loses a time that's been reached, or changes how things were then.
   claim @player.timeline.has_kept(old @player.timeline, old @player.timeline.end)
   claim @has_drawing == old @has_drawing
@@ -233,6 +239,8 @@ pub data Report {
 }
 
 pub fn World.report(self) -> Report {
+  claim never panics
+
   // The tour that's announced is real, and the counts that are shown are the room's own, and fair.
   claim if result.tour_length is some(length) { tour.repeats_after(@player.state().maze, length) }
   claim if @hovered_room() is some(id) { result.inspection == inspect(@player.state().maze, id) }
