@@ -7,6 +7,11 @@ fn four_in_the_middle() -> State {
   state
 }
 
+// Where each spark is in the middle of a step.
+pub fn sparks(crowd: Crowd) -> List<Vec2> {
+  List.filled_by(crowd.tickets.size, walker => crowd.position(walker, 0.5))
+}
+
 test "walkers leave a door one after another, by each exit in turn" {
   var state = four_in_the_middle()
   state.step()
