@@ -18,6 +18,18 @@ left to chance, and the whole tangle can be run backward. Mathematicians call th
 - **With no mouse,** Tab to the maze. The arrows move, + and - zoom, Enter uses the tool on the
   middle of the view, and the arrows drag it while Shift is held.
 
+## Questions for the owner
+
+- **Should Rewind undo drawing?** It runs on through the edits to the start, and any new edit then
+  forgets them all, without asking. So Rewind and one stray click can lose a whole drawing. It could
+  pause at the last stroke until it's pressed again, or ask before many strokes are forgotten.
+- **Should drawings be saved?** The page only asks before it loses one, and a phone's browser may
+  close it without asking. It could keep the rooms and doors in the browser's storage.
+- **Is a rewind smooth enough after a long run?** It has to replay from a checkpoint. After ten
+  minutes of 100,000 walkers at top speed, it halts for up to 3.5 seconds at a time, and a jump
+  takes up to a second. More checkpoints would shorten both, but at 200,000 walkers the page already
+  holds about 150 MB.
+
 ## The rules that are proved
 
 Most of these claims are in site/src/rules. player.stet and world.stet carry them on to the calls
@@ -33,17 +45,21 @@ that the page makes.
   and those that led to an erased one.
 - **An edit does its job.** Opening or closing a corridor between two rooms adds or removes just
   those exits, and each door keeps pointing at the same one, or at the next if that was closed.
+  Drawing or weaving new rooms takes no corridor from the old ones, and turns none of their doors.
   Turning moves a door one notch. Erasing takes away one room and its corridors, and moves its
-  walkers to the nearest. A pour adds as many as there's room for.
+  walkers to the nearest. A pour adds as many as there's room for, and changes no room.
 - **Nobody is lost.** Steps, drawing and erasing never change the number of walkers. Every walker
   is in a room of the maze, and every corridor leads to another one.
 - **Rewinding is exact.** At any time that's gone back to, every door, count and walker is just as
   it was, and the same goes for playing forward again.
+- **The past is kept.** Only opening a maze forgets it, and only that, an edit or the scissors
+  forgets what was rewound. Any edit to a room is noted as drawing until another maze is opened.
 - **A jump arrives.** Each frame of a jump ends, and either gets there or has less left to replay.
-  A rewind gets to the time that it wants for a frame, or nearer to it, and it stops by itself only
-  where it was asked to.
-- **Steps, edits, jumps and rewinds don't panic,** unless a count overflows, which would take years,
-  or memory runs out.
+  Play, Pause, Rewind, the step buttons and the scissors don't call it off. A rewind gets to the
+  time that it wants for a frame, or nearer to it, and it stops by itself only where it was asked
+  to.
+- **Steps, tools, jumps, rewinds and the page's report don't panic,** unless a count overflows,
+  which would take years, or memory runs out.
 - **A tour is real.** If the page is told of a tour of *n* steps, there's just one walker, and after
   *n* more steps it and every door are as they are now. A walker in a dead end has none.
 - **A ribbon leaves nothing out.** It's made from a list that has each way that the tour goes
@@ -59,11 +75,14 @@ that the page makes.
   steps between them, with a plain model.
 - That a tour is found, and is the shortest, by comparison with a search that remembers everything.
 - That the ribbon's curves follow that list in the walker's order, and have no loose ends.
-- Which edits a stroke makes, and which room is under the pointer.
+- Which edits a stroke makes, which room is under the pointer, and that keys do what a mouse does.
+- That each button asks for the right thing, that every press of a step button counts, and that the
+  page asks before it throws away what's been noted as drawing.
+- That the picture keeps up with edits, rewinds and jumps.
 - That the ready-made quilts stay symmetric, and that Galton's board makes its bell curve.
 - All that's shown: the controls, the text, and the picture, in which site/src/app.tests looks for
   rooms, doors, corridors, crowds, the lone walker and the ribbon. It has only been drawn by
-  Chromium's software GPU. No proof rules out a panic there, in the pen or in building a scene.
+  Chromium's software GPU. No proof rules out a panic there, or in building a scene.
 
 ## Choices that the brief left open
 
@@ -72,7 +91,8 @@ that the page makes.
   so the last room stays until they've gone. A stroke that leaves the floor draws along its edge.
 - A step can't be undone from the maze alone, since different crowds can lead to the same one. So a
   rewind works the past out again from a checkpoint. At most 96 are kept, however long it runs.
-- Playing after a rewind makes the same edits again. A new edit or the scissors forgets them.
+- Playing after a rewind makes the same edits again. A new edit or the scissors forgets them. During
+  a jump the scissors are disabled, and an edit is made to the maze that's still in view.
 - Any edit starts the search for a tour again. One-way corridors can make a tour too long to wait
   for. A lone walker speeds up by itself until its tour is found, unless you pick a speed.
 - The clock stops while there are no walkers, or all of them are in dead ends.
@@ -90,7 +110,7 @@ that the page makes.
 | world.stet | Takes a person's requests, by way of player, pen, speed and viewport. |
 | scenes/ | The ready-made mazes. |
 | picture/ | The shaders. picture.stet draws them in order. |
-| page/ | The controls, and in stage.stet the loop that runs each frame. |
+| page/ | The controls, the pointer and the keys, and in stage.stet the loop that runs each frame. |
 
 The page uses Stet's look, icons, dialog, menus, tooltips, shortcuts and extra/gestures. It leaves
 extra/zoomable, which is for a picture with edges, and this floor has none in sight. It leaves
