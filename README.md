@@ -82,7 +82,8 @@ that the page makes.
 - That the ready-made quilts stay symmetric, and that Galton's board makes its bell curve.
 - All that's shown: the controls, the text, and the picture, in which site/src/app.tests looks for
   rooms, doors, corridors, crowds, the lone walker and the ribbon. It has only been drawn by
-  Chromium's software GPU. No proof rules out a panic there, or in building a scene.
+  Chromium's software GPU. No proof rules out a panic there, in moving the view, or in building a
+  scene.
 
 ## Choices that the brief left open
 
