@@ -1,0 +1,44 @@
+// Rewinding past a drawing, as a person sees it.
+import test_tabs { BrowserTab, wait }
+import ./browsing { choose, click, open_page, text, use_tool }
+
+with test_tabs
+
+// Time is stopped.
+fn twelve_rooms() -> BrowserTab {
+  tab = open_page(width: 1280)
+  choose(tab, "Bare floor")
+  click(tab, "Pause")
+  use_tool(tab, "Draw", [(-5.5, 0.0), (5.6, 0.0)])
+  expect figures(tab) == "12 | Step 0 | 0 walkers in 12 rooms"
+  tab
+}
+
+fn figures(tab: BrowserTab) -> Text {
+  "{tab.value("Time")} | {text(tab, "#steps")} | {text(tab, "#census")}"
+}
+
+fn watch_a_crowd(tab: BrowserTab) {
+  use_tool(tab, "Pour", [(-5.5, 0.0)])
+  tab.type("Speed", "8")
+  for _ in 0..20 { tab.press(".") }
+  wait(1s)
+  expect figures(tab) == "33 | Step 20 | 10,000 walkers in 12 rooms"
+}
+
+const press_again = "Press Rewind again to take back the drawing."
+
+test "Rewind pauses at a drawing and says so, and a second press takes it back" {
+  set_time_limit(20m)
+  tab = twelve_rooms()
+  watch_a_crowd(tab)
+  click(tab, "Rewind")
+  wait(4s)
+  expect figures(tab) == "12 | Step 0 | 0 walkers in 12 rooms"
+  expect text(tab, ".banner") == press_again and tab.is_visible("Play")
+
+  click(tab, "Rewind")
+  expect text(tab, ".banner") == ""
+  wait(3s)
+  expect figures(tab) == "0 | Step 0 | 0 walkers in 0 rooms" and text(tab, ".banner") == ""
+}
