@@ -1,3 +1,5 @@
+import ./rules/state { State }
+
 // A hundred pixels to a pace.
 const canvas_size = vec2(900, 900)
 
@@ -175,20 +177,32 @@ test "a drag moves the floor just as far as the pointer, whatever is in view" (d
 
 data Scribble { tool: Tool, from: (i8, i8), to: (i8, i8) }
 
-test "whatever is scribbled, a rewind takes it all back, and playing does it again" (
-  scribbles: [Scribble; 8],
-) {
-  var world = blank()
+fn scribble_on(edit world: World, scribble: Scribble) {
+  points = [scribble.from, scribble.to].map(((x, y)) => (F32(x) / 40, F32(y) / 40))
+  stroke(edit world, scribble.tool, points)
+}
+
+fn scribbled(scene: Scene, scribbles: [Scribble]) -> World {
+  var world = World(scene, canvas_size)
   world.obey(:measure(100))
   for scribble in scribbles {
-    stroke(
-      edit world,
-      scribble.tool,
-      [scribble.from, scribble.to].map(((x, y)) => (F32(x) / 40, F32(y) / 40)),
-    )
+    scribble_on(edit world, scribble)
     world.run(1.0, canvas_size)
   }
 
+  world
+}
+
+fn run_until_paused(edit world: World) {
+  while world.report().motion != :paused or world.report().is_jumping {
+    world.run(1.0, canvas_size)
+  }
+}
+
+test "whatever is scribbled, a rewind takes it all back, and playing does it again" (
+  scribbles: [Scribble; 8],
+) {
+  var world = scribbled(:blank, scribbles)
   (latest, end) = (copy world.player.state(), world.report().end)
   world.obey(:rewind)
   while world.report().motion != :paused { world.run(1.0, canvas_size) }
@@ -200,6 +214,51 @@ test "whatever is scribbled, a rewind takes it all back, and playing does it aga
   }
 
   expect world.player.state() == latest
+}
+
+// The state at every time on the slider.
+fn album_of(world: World) -> List<State> {
+  var timeline = copy world.player.timeline, album = List<State>()
+  for time in 0..=timeline.end {
+    expect timeline.go_to(time, 1_000_000_000)
+    album.push(timeline.present)
+  }
+
+  album
+}
+
+// This goes by what the event after `time` did, and not by what kind it was.
+fn is_drawn_at(album: [State], time: Int) -> Bool {
+  album[time + 1].edits > album[time].edits and album[time + 1].maze.rooms != album[time].maze.rooms
+}
+
+test "a rewind from anywhere stops short of drawing, unless it begins there, and two reach the start" (
+  scribbles: [Scribble; 6],
+  back: u8,
+  has_arrived: Bool,
+  is_pressed_on_the_way: Bool,
+) {
+  set_time_limit(2m)
+  var world = scribbled(each(Scene.blank, Scene.garden), scribbles)
+  album = album_of(world)
+  from = album.size - 1 - Int(back) % album.size
+  var stop = from
+  while stop > 0 and not is_drawn_at(album, stop - 1) { stop -= 1 }
+  if stop == from { stop = 0 }
+
+  world.obey(:jump(from))
+  if has_arrived { run_until_paused(edit world) }
+  world.obey(:rewind)
+  while is_pressed_on_the_way and world.report().time > stop {
+    world.obey(:rewind)
+    world.run(0.3, canvas_size)
+  }
+
+  run_until_paused(edit world)
+  expect world.report().time == stop and world.player.state() == album[stop]
+  world.obey(:rewind)
+  run_until_paused(edit world)
+  expect world.player.state() == album[0]
 }
 
 test "a lone walker hurries until its tour is found, unless a person has picked a speed" {
