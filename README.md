@@ -14,7 +14,9 @@ left to chance, and the whole tangle can be run backward. Mathematicians call th
   Weave a grid, erase, or turn a door by hand.
 - **Pour** in more crowds, each with a color, or **release a lone walker.** When it settles into a
   tour, that's announced and drawn as a ribbon.
-- **Rewind,** step or scrub, all the way back to the start. That takes back edits too.
+- **Rewind,** step or scrub, all the way back to the start. That takes back edits too, so Rewind
+  pauses just short of the latest *drawing edit*, which is any that changes a room. Pressed there, it
+  runs to the start.
 - **With no mouse,** Tab to the maze. The arrows move, + and - zoom, Enter uses the tool on the
   middle of the view, and the arrows drag it while Shift is held.
 

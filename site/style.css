@@ -84,8 +84,8 @@ canvas:focus-visible + .sight { display: block; }
 .stage canvas { cursor: pointer; }
 .stage canvas.drawing { cursor: crosshair; }
 
-/* News of a lone walker. */
-.banner { position: absolute; inset: 10px 56px auto; display: flex; justify-content: center; pointer-events: none; }
+/* News of a rewind or a lone walker. */
+.banner { position: absolute; inset: 10px 56px auto; display: grid; gap: 6px; justify-items: center; pointer-events: none; }
 .banner p { padding: 5px 16px; text-align: center; background: #151226e6; border: 1px solid var(--seam); border-radius: 16px; }
 .banner .found { border-color: var(--gold); }
 .banner strong { color: var(--gold); }

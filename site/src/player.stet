@@ -6,7 +6,10 @@ import ./rules/timeline { Timeline, effort_of, leads_to }
 // This takes a few milliseconds.
 const effort_per_frame = 250_000
 
-pub type Motion = paused | playing | rewinding | stepping(to: Size)
+// A rewind that has stopped short of a drawing edit is `paused_at_drawing`.
+pub type Motion = paused | paused_at_drawing | playing | rewinding(to: Size) | stepping(to: Size)
+
+pub fn Motion.is_paused(self) -> Bool { self is :paused | :paused_at_drawing }
 
 // - `jumping_to` is a time to get to first, before the motion goes on from there.
 // - `progress` is how much of the latest step has been shown, from 0 to 1.
@@ -17,6 +20,13 @@ pub type Player {
   pub readonly progress: F64 = 1.0,
 }
   claim if @jumping_to is some(to) { to <= @timeline.end }
+  // A rewind only ever stops at the start, or where a second one would run on to the start.
+  claim if @motion is :rewinding(to) {
+    to <= (@jumping_to else @timeline.time) and (to == 0 or @timeline.follows_drawing(to))
+  }
+  claim if @motion == :paused_at_drawing {
+    @jumping_to is none and @timeline.follows_drawing(@timeline.time)
+  }
 
 pub fn Player.new(start: State) -> Player { Player { timeline: Timeline(start) } }
 
@@ -30,10 +40,17 @@ pub fn Player.chosen_time(self) -> Size {
 }
 
 pub fn Player.play(edit self) { @motion = :playing }
-pub fn Player.rewind(edit self) { @motion = :rewinding }
 pub fn Player.pause(edit self) { @motion = :paused }
 pub fn Player.step_forward(edit self) { @motion = :stepping(@time_after_steps() + 1) }
 pub fn Player.step_back(edit self) { @motion = :stepping(max(@time_after_steps() - 1, 0)) }
+
+// A rewind stops short of the latest drawing edit. One that begins there runs to the start.
+pub fn Player.rewind(edit self) {
+  if @motion is :rewinding(_) { return }
+  from = @chosen_time()
+  @motion =
+    :rewinding(if @timeline.follows_drawing(from) { 0 } else { @timeline.end_of_drawing(from) })
+}
 
 // A step may be asked for before the last one has been shown.
 fn Player.time_after_steps(self) -> Size {
@@ -63,7 +80,7 @@ pub fn Player.apply(edit self, change: Edit) {
 }
 
 spec fn Player.has_gone_back(self, was: Player, until: Size) -> Bool {
-  until <= @timeline.time <= was.timeline.time and (@motion == :paused) == (@timeline.time == until)
+  until <= @timeline.time <= was.timeline.time and @motion.is_paused() == (@timeline.time == until)
 }
 
 // Moves on by this many steps, or by as many as there's time for in a frame.
@@ -87,15 +104,21 @@ pub fn Player.run(edit self, steps: F64) {
 
   // After that, time only goes the way that was asked for, and no further, and a rewind doesn't
   // give up on the way.
-  claim @motion == :paused or @motion == old @motion
+  claim @motion.is_paused() or @motion == old @motion
   claim if old @jumping_to is none {
     @jumping_to is none and match old @motion {
-      :paused => identical(self, old self)
+      :paused | :paused_at_drawing => identical(self, old self)
       :playing => old @timeline.time <= @timeline.time
-      :rewinding => @has_gone_back(old self, 0)
+      :rewinding(to) => @has_gone_back(old self, to)
       :stepping(to) if to < old @timeline.time => @has_gone_back(old self, to)
       :stepping(to) => old @timeline.time <= @timeline.time <= to
     }
+  }
+
+  // The page is told of a pause at a drawing just when a rewind stops short of the start.
+  claim (@motion == :paused_at_drawing) == match old @motion {
+    :rewinding(_) => @motion.is_paused() and @timeline.time > 0
+    else => old @motion == :paused_at_drawing
   }
 
   if @jumping_to is some(to) {
@@ -105,9 +128,12 @@ pub fn Player.run(edit self, steps: F64) {
 
   affordable = min(steps, F64(effort_per_frame) / F64(effort_of(@state(), false)))
   match @motion {
-    :paused => {}
+    :paused | :paused_at_drawing => {}
     :playing => @run_forward(affordable, none)
-    :rewinding => @run_backward(affordable, 0)
+    :rewinding(to) => {
+      @run_backward(affordable, to)
+      if @timeline.time == to and to > 0 { @motion = :paused_at_drawing }
+    }
     :stepping(to) => {
       // Steps that have piled up take a frame each, so that a held key doesn't leave a queue.
       pace = if (to - @timeline.time).abs() > 1 { max(affordable, 1.0) } else { affordable }
@@ -118,7 +144,7 @@ pub fn Player.run(edit self, steps: F64) {
 
 // In both directions, an edit gets a frame to itself, so a stroke is seen to be drawn or undrawn.
 fn Player.run_forward(edit self, steps: F64, until: Size?) {
-  proved require @jumping_to is none
+  proved require @jumping_to is none and @motion is :playing | :stepping(_)
 
   @progress += steps
   while @progress > 1.0 and @timeline.time != until and not @is_idle() {
@@ -136,6 +162,7 @@ fn Player.is_idle(self) -> Bool { @timeline.time == @timeline.end and @state().i
 
 fn Player.run_backward(edit self, steps: F64, until: Size) {
   proved require until <= @timeline.time and @jumping_to is none
+  proved require @motion == :rewinding(until) or @motion == :stepping(until)
   spec goal = (old self).place_behind(steps, until).0
   claim @timeline.time == goal or @timeline.distance_to(goal) < (old @timeline).distance_to(goal)
 

@@ -1,6 +1,6 @@
 // Rewinding past a drawing, as a person sees it.
 import test_tabs { BrowserTab, wait }
-import ./browsing { choose, click, open_page, text, use_tool }
+import ./browsing { choose, click, frame, open_page, text, use_tool }
 
 with test_tabs
 
@@ -41,4 +41,17 @@ test "Rewind pauses at a drawing and says so, and a second press takes it back" 
   expect text(tab, ".banner") == ""
   wait(3s)
   expect figures(tab) == "0 | Step 0 | 0 walkers in 0 rooms" and text(tab, ".banner") == ""
+}
+
+test "holding R doesn't count as pressing it again" {
+  set_time_limit(20m)
+  tab = twelve_rooms()
+  use_tool(tab, "Pour", [(-5.5, 0.0)])
+  tab.key_down("r")
+  for _ in 0..4 {
+    wait(frame)
+    tab.key_repeat("r")
+  }
+
+  expect tab.value("Time") == "12" and text(tab, ".banner") == press_again
 }

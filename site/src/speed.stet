@@ -36,7 +36,7 @@ pub fn Gearbox.begin_search(edit self) { (@hurried, @is_automatic) = (0.0, true)
 pub fn Gearbox.run(edit self, player: Player, seconds: F64) {
   has_far_to_go = match player.motion {
     :playing => player.state().is_searching()
-    :rewinding => player.state().watch is not none
+    :rewinding(_) => player.state().watch is not none
     else => false
   }
 

@@ -116,6 +116,18 @@ pub fn World.obey(edit self, request: Request) {
     else => @player.chosen_time() == (old @player).chosen_time()
   }
 
+  // Rewind heads for the end of the latest drawing edit, or from there for the start. Pressing it
+  // on the way changes nothing.
+  claim if request is :rewind {
+    (timeline, from) = (@player.timeline, @player.chosen_time())
+    match (old @player.motion, @player.motion) {
+      (:rewinding(_), _) => identical(self, old self)
+      (_, :rewinding(to)) if timeline.follows_drawing(from) => to == 0
+      (_, :rewinding(to)) => every time in to + 1..=from { not timeline.follows_drawing(time) }
+      else => false
+    }
+  }
+
   // A tap makes at most one edit, and dragging a tool that's used by a tap makes none.
   claim if request is :tap(_) { @player.state().edits <= (old @player).state().edits + 1 }
   claim if request is :drag(_) | :nudge(_, _) and not (old @pen).tool.makes_strokes {
@@ -184,7 +196,7 @@ fn World.apply(edit self, change: Edit) {
 
   @player.apply(change)
   count_one(edit @changes)
-  if change is not :pour(_, _) | :release(_) | :clear_walkers { @has_drawing = true }
+  if change.is_drawing() { @has_drawing = true }
   if change is :release(_) { @gearbox.begin_search() }
 }
 

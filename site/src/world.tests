@@ -194,18 +194,22 @@ fn scribbled(scene: Scene, scribbles: [Scribble]) -> World {
 }
 
 fn run_until_paused(edit world: World) {
-  while world.report().motion != :paused or world.report().is_jumping {
+  while not world.report().motion.is_paused() or world.report().is_jumping {
     world.run(1.0, canvas_size)
   }
 }
 
-test "whatever is scribbled, a rewind takes it all back, and playing does it again" (
+fn rewind(edit world: World) {
+  world.obey(:rewind)
+  run_until_paused(edit world)
+}
+
+test "whatever is scribbled, two rewinds take it all back, and playing does it again" (
   scribbles: [Scribble; 8],
 ) {
   var world = scribbled(:blank, scribbles)
   (latest, end) = (copy world.player.state(), world.report().end)
-  world.obey(:rewind)
-  while world.report().motion != :paused { world.run(1.0, canvas_size) }
+  for _ in 0..2 { rewind(edit world) }
   expect world.player.state() == Scene.blank.start()
 
   for _ in 0..end {
@@ -256,9 +260,40 @@ test "a rewind from anywhere stops short of drawing, unless it begins there, and
 
   run_until_paused(edit world)
   expect world.report().time == stop and world.player.state() == album[stop]
-  world.obey(:rewind)
-  run_until_paused(edit world)
-  expect world.player.state() == album[0]
+  expect (world.report().motion == :paused_at_drawing) == (stop > 0)
+  rewind(edit world)
+  expect world.player.state() == album[0] and world.report().motion == :paused
+}
+
+fn run_to_step(edit world: World, step: Size) {
+  world.obey(:play)
+  while world.report().steps < step { world.run(0.05, canvas_size) }
+}
+
+test "a rewind pauses at the later of two turned doors, and the next passes both" {
+  var world = World(:patchwork, canvas_size)
+  for (step, x) in [(5, 1), (9, 2)] {
+    run_to_step(edit world, step)
+    stroke(edit world, :turn, [(F32(x), 0)])
+  }
+
+  turned = copy world.player.state()
+  run_to_step(edit world, 14)
+  expect world.report().time == 16
+  rewind(edit world)
+  expect (world.report().time, world.report().steps) == (11, 9) and world.player.state() == turned
+  rewind(edit world)
+  expect world.report().time == 0
+}
+
+test "a rewind doesn't pause for a pour" {
+  var world = World(:rose, canvas_size)
+  run_to_step(edit world, 3)
+  stroke(edit world, :pour, [(0, 0)])
+  run_to_step(edit world, 8)
+  expect world.report().time == 9
+  rewind(edit world)
+  expect world.report().time == 0
 }
 
 test "a lone walker hurries until its tour is found, unless a person has picked a speed" {

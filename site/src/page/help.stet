@@ -26,7 +26,10 @@ var listener = shortcuts.Listener()
 pub fn press(event: KeyEvent) {
   // The page has nothing to type in, but the list of mazes would take P for Penrose.
   key = KeyEvent { ..event, in_text_field: false }
-  if @listener.press(key, @commands) is some(request) { ask(request) }
+  request = @listener.press(key, @commands) else return
+
+  // Holding R isn't the second press that takes back a drawing.
+  if not (event.repeat and request is :rewind) { ask(request) }
 }
 
 pub view Help() {
@@ -57,8 +60,9 @@ view Explanation() {
   </p>
   <p>
     <strong>"Time. "</strong>
-    "Rewinding puts every door and walker back exactly, and takes back your edits too. Playing "
-    "makes them again, unless you first make a new one or press the scissors."
+    "Rewinding puts every door and walker back exactly, and takes back your edits too, though it "
+    "pauses before it takes back a drawing. Playing makes them again, unless you first make a new "
+    "one or press the scissors."
   </p>
   <p>
     <strong>"Tours. "</strong>

@@ -4,7 +4,7 @@ import ../speed { Gear }
 import ../world { Request }
 import ./stage { ask }
 
-live is_running = stage.report.motion is :playing | :rewinding
+live is_running = stage.report.motion is :playing | :rewinding(_)
 
 pub live play_or_pause: Request = if @is_running { :pause } else { :play }
 
@@ -58,7 +58,7 @@ view Buttons() {
   is_at_start = stage.report.time == 0
 
   <div class="buttons">
-    <button aria-pressed={motion == :rewinding} disabled={is_at_start} on.click={ask(:rewind)}>
+    <button aria-pressed={motion is :rewinding(_)} disabled={is_at_start} on.click={ask(:rewind)}>
       <Icon name={icons.rewind}/>"Rewind"
     </button>
     <button

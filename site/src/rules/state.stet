@@ -25,6 +25,9 @@ pub type Edit =
   | release(Place)
   | clear_walkers
 
+// A drawing edit is one that changes a room.
+pub fn Edit.is_drawing(self) -> Bool { self is not :pour(_, _) | :release(_) | :clear_walkers }
+
 // - `footprints` has where the walkers were before each of the last few steps, newest first.
 // - `pours` has how many walkers came in each pour, which is how they get their colors.
 pub type State {

@@ -61,6 +61,29 @@ pub fn Timeline.new(start: State) -> Timeline {
 
 pub fn Timeline.has_edit_at(self, time: Size) -> Bool { @edits.has(time) }
 
+// Whether the event that led to this time was a drawing edit.
+pub fn Timeline.follows_drawing(self, time: Size) -> Bool {
+  time > 0 and @edits.get(time - 1) is some(change) and change.is_drawing()
+}
+
+// The earliest time that can be gone back to from this one without taking back a drawing edit.
+pub fn Timeline.end_of_drawing(self, before: Size) -> Size {
+  claim result <= before and (result == 0 or @follows_drawing(result))
+  claim every time in result + 1..=before { not @follows_drawing(time) }
+
+  var latest: Size = 0
+  for time, change in @edits {
+    invariant latest <= before and (latest == 0 or @follows_drawing(latest))
+    invariant every seen, made in @edits {
+      _rest.has(seen) or not (latest <= seen < before and made.is_drawing())
+    }
+
+    if latest <= time < before and change.is_drawing() { latest = time + 1 }
+  }
+
+  latest
+}
+
 // After a rewind, this goes over the same ground, edits and all.
 pub fn Timeline.advance(edit self) {
   claim never panics except [count_one]
