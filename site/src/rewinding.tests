@@ -1,6 +1,6 @@
 // Rewinding past a drawing, as a person sees it.
 import test_tabs { BrowserTab, wait }
-import ./browsing { choose, click, frame, open_page, text, use_tool }
+import ./browsing { choose, click, frame, open_page, point_at, text, use_tool }
 
 with test_tabs
 
@@ -54,4 +54,30 @@ test "holding R doesn't count as pressing it again" {
   }
 
   expect tab.value("Time") == "12" and text(tab, ".banner") == press_again
+}
+
+fn rewound_drawing() -> BrowserTab {
+  tab = twelve_rooms()
+  watch_a_crowd(tab)
+  for _ in 0..2 {
+    click(tab, "Rewind")
+    wait(4s)
+  }
+
+  expect figures(tab) == "0 | Step 0 | 0 walkers in 0 rooms"
+  tab
+}
+
+fn end_of_slider(tab: BrowserTab) -> Text? { tab.attribute("Time", "max") }
+
+test "a click after a rewind doesn't forget the drawing unasked" {
+  set_time_limit(20m)
+  tab = rewound_drawing()
+  click(tab, "Draw")
+  point_at(tab, 0.0, 2.0)
+  tab.pointer_down()
+  tab.pointer_up()
+  wait(frame)
+  expect end_of_slider(tab) == "33"
+  expect text(tab, "dialog h2") == "Forget the 12 drawing edits that were rewound?"
 }
