@@ -110,6 +110,9 @@ pub fn World.obey(edit self, request: Request) {
     else => identical(@player.timeline, old @player.timeline)
   }
 
+  // Short of opening a maze, ten drawing edits are never forgotten at once.
+  claim request is :open(_) or @player.timeline.drawing_edits_lost(old @player.timeline) < 10
+
   // No other control moves the slider, so none gives up a jump or cuts off where it's going.
   claim request.may_change_maze() or match request {
     :jump(time) => @player.chosen_time() == min(time, @player.timeline.end)
@@ -206,6 +209,7 @@ pub fn World.run(edit self, seconds: F64, size: Vec2) {
 
   // No frame loses a time that's been reached, or changes how things were then.
   claim @player.timeline.has_kept(old @player.timeline, old @player.timeline.end)
+  claim @player.timeline.drawing_edits_lost(old @player.timeline) == 0
   claim @has_drawing == old @has_drawing
 
   @player.run(seconds * speed.rate(@gear()))

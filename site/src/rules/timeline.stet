@@ -138,6 +138,11 @@ pub spec fn Timeline.has_kept(self, was: Timeline, until: Size) -> Bool {
   until <= @end and until <= was.end and every t in 0..=until { identical(@lived[t], was.lived[t]) }
 }
 
+// How many of the drawing edits in `was` are no longer here to be played again.
+pub spec fn Timeline.drawing_edits_lost(self, was: Timeline) -> Int {
+  was.edits.count((time, change) => change.is_drawing() and @edits.get(time) != change)
+}
+
 // How many events would have to be played again to get to this time.
 pub spec fn Timeline.distance_to(self, time: Size) -> Int {
   claim 0 <= result <= time
