@@ -16,7 +16,7 @@ left to chance, and the whole tangle can be run backward. Mathematicians call th
   tour, that's announced and drawn as a ribbon.
 - **Rewind,** step or scrub, all the way back to the start. That takes back edits too, so Rewind
   pauses just short of the latest *drawing edit*, which is any that changes a room. Pressed there, it
-  runs to the start.
+  runs to the start. The page asks before an edit or the scissors forgets ten or more of them.
 - **With no mouse,** Tab to the maze. The arrows move, + and - zoom, Enter uses the tool on the
   middle of the view, and the arrows drag it while Shift is held.
 
@@ -96,6 +96,10 @@ that the page makes.
   rewind works the past out again from a checkpoint. At most 96 are kept, however long it runs.
 - Playing after a rewind makes the same edits again. A new edit or the scissors forgets them. During
   a jump the scissors are disabled, and an edit is made to the maze that's still in view.
+- If that would forget ten or more drawing edits, it isn't carried out, whatever the answer. The
+  clock pauses, any jump or stroke ends, and shortcuts do nothing until the question is answered.
+- Rewind is judged from where a jump arrives. Pressing it during a rewind, or holding R, changes
+  nothing. The slider and the step buttons cross any edit.
 - Any edit starts the search for a tour again. One-way corridors can make a tour too long to wait
   for. A lone walker speeds up by itself until its tour is found, unless you pick a speed.
 - The clock stops while there are no walkers, or all of them are in dead ends.

@@ -3,6 +3,7 @@ import widgets/dialog { ConfirmDialog }
 import widgets/tooltips { Tooltips }
 import ./page/banner { Banner }
 import ./page/help { Help }
+import ./page/question { Question }
 import ./page/sidebar { Sidebar }
 import ./page/stage { Stage }
 import ./page/transport { Transport }
@@ -22,5 +23,6 @@ view Page() {
     <Transport/>
     <Tooltips/>
     <ConfirmDialog/>
+    if stage.report.question is some(count) { <Question drawing_edits={count}/> }
   </div>
 }

@@ -61,6 +61,9 @@ pub fn Player.jump(edit self, to: Size) {
   (@motion, @jumping_to) = (:paused, min(to, @timeline.end))
 }
 
+// Pauses at the maze that's in view, even if a jump is under way.
+pub fn Player.halt(edit self) { (@motion, @jumping_to) = (:paused, none) }
+
 // This does nothing during a jump, when the present isn't yet the time that was chosen.
 pub fn Player.forget_future(edit self) {
   if @jumping_to is none { @timeline.forget_future() }

@@ -10,6 +10,7 @@ import ./player { Motion, Player }
 import ./rules/counter { count_one }
 import ./rules/room { RoomId }
 import ./rules/state { Edit, room_at }
+import ./rules/timeline
 import ./rules/tour
 import ./scenes/scene { Scene }
 import ./speed { Gear, Gearbox }
@@ -22,6 +23,10 @@ const stroke_spacing: F32 = 0.1
 // Steps this long can bring the middle of the view within a stroke's reach of any door.
 const nudge_length: F32 = 0.5
 
+// A person is asked before this many drawing edits are forgotten at once.
+const edits_worth_asking_about = 10
+
+// `keep` and `forget` are the answers to that question.
 pub type Request =
   | open(Scene)
   | play
@@ -31,6 +36,8 @@ pub type Request =
   | step_back
   | jump(Size)
   | forget_future
+  | keep
+  | forget
   | shift(Gear)
   | pan(gestures.Motion)
   | show_all
@@ -48,6 +55,7 @@ spec fn Request.may_change_maze(self) -> Bool {
   self is :open(_) | :tap(_) | :drag(_) | :nudge(_, true) | :clear_walkers
 }
 
+// While a person is being asked whether to forget some drawing edits, `question` has their number.
 pub type World {
   pub readonly player: Player,
   pub readonly viewport: Viewport = Viewport(),
@@ -59,7 +67,15 @@ pub type World {
   opening_zoom: F32,
   changes: Size = 0,
   has_drawing: Bool = false,
+  question: Size? = none,
 }
+  // The number is true, and the clock stands still so that it stays true.
+  claim if @question is some(count) {
+    count == @player.timeline.drawing_edits_ahead()
+      and count >= 10
+      and @player.motion == :paused
+      and @player.jumping_to is none
+  }
 
 // `size` is the canvas's. The maze is framed from the start, since a person may be quicker than the
 // first frame.
@@ -90,12 +106,16 @@ spec fn World.has_noted_any_drawing(self, was: World) -> Bool {
 }
 
 // Whether the timeline is untouched, or else has gained edits and kept all that came before them.
+// They may only take the place of a future that wasn't worth asking about.
 spec fn World.has_only_added_edits(self, was: World) -> Bool {
   (now, before) = (@player.timeline, was.player.timeline)
   identical(now, before)
     or (now.time > before.time
       and now.present.edits > before.present.edits
-      and now.has_kept(before, before.time))
+      and now.has_kept(before, before.time)
+      and before.drawing_edits_ahead() < edits_worth_asking_about
+      and now.drawing_edits_ahead() == 0
+      and @question is none)
 }
 
 pub fn World.obey(edit self, request: Request) {
@@ -105,28 +125,39 @@ pub fn World.obey(edit self, request: Request) {
   // Only a new scene forgets the past, and only an edit or the scissors forgets what was rewound.
   claim match request {
     :open(_) => true
-    :forget_future => @player.timeline.has_kept(old @player.timeline, old @player.timeline.time)
+    :forget_future | :forget =>
+      @player.timeline.has_kept(old @player.timeline, old @player.timeline.time)
     _ if request.may_change_maze() => @has_only_added_edits(old self)
     else => identical(@player.timeline, old @player.timeline)
   }
 
-  // Short of opening a maze, ten drawing edits are never forgotten at once.
-  claim request is :open(_) or @player.timeline.drawing_edits_lost(old @player.timeline) < 10
+  // Short of opening a maze, ten drawing edits are never forgotten at once without agreement.
+  spec is_agreed = request is :forget and old @question is not none
+  claim request is :open(_)
+      or is_agreed
+      or @player.timeline.drawing_edits_lost(old @player.timeline) < 10 by {
+    timeline.loses_only_what_was_ahead(@player.timeline, old @player.timeline)
+  }
+
+  // Whatever raises the question isn't carried out, and either answer leaves the maze as it is.
+  claim if @question is not none { identical(@player.timeline, old @player.timeline) }
+  claim if request is :keep | :forget { @question is none }
+  claim if is_agreed { @player.timeline.end == old @player.timeline.time }
 
   // No other control moves the slider, so none gives up a jump or cuts off where it's going.
   claim request.may_change_maze() or match request {
-    :jump(time) => @player.chosen_time() == min(time, @player.timeline.end)
+    :jump(time) if old @question is none => @player.chosen_time() == min(time, @player.timeline.end)
     else => @player.chosen_time() == (old @player).chosen_time()
   }
 
   // Rewind heads for the end of the latest drawing edit, or from there for the start. Pressing it
   // on the way changes nothing.
-  claim if request is :rewind {
-    (timeline, from) = (@player.timeline, @player.chosen_time())
+  claim if request is :rewind and old @question is none {
+    (past, from) = (@player.timeline, @player.chosen_time())
     match (old @player.motion, @player.motion) {
       (:rewinding(_), _) => identical(self, old self)
-      (_, :rewinding(to)) if timeline.follows_drawing(from) => to == 0
-      (_, :rewinding(to)) => every time in to + 1..=from { not timeline.follows_drawing(time) }
+      (_, :rewinding(to)) if past.follows_drawing(from) => to == 0
+      (_, :rewinding(to)) => every time in to + 1..=from { not past.follows_drawing(time) }
       else => false
     }
   }
@@ -140,6 +171,8 @@ pub fn World.obey(edit self, request: Request) {
   // Whatever changes a room counts as drawing, which the page asks about before it's thrown away.
   claim request is :open(_) or @has_noted_any_drawing(old self)
 
+  // The rest of a stroke, or a shortcut, could change what the question is about.
+  if @question is not none and request is not :keep | :forget | :open(_) | :hover(_) { return }
   match request {
     :open(scene) => self = World { ..World(scene, @viewport.size), changes: @changes + 1 }
     :play => @player.play()
@@ -148,7 +181,11 @@ pub fn World.obey(edit self, request: Request) {
     :step_forward => @player.step_forward()
     :step_back => @player.step_back()
     :jump(time) => @player.jump(time)
-    :forget_future => @player.forget_future()
+    :forget_future => if @player.jumping_to is none and not @stop_to_ask() {
+      @player.forget_future()
+    }
+    :keep => @question = none
+    :forget => if @question.take() is not none { @player.forget_future() }
     :shift(gear) => @gearbox.shift(gear)
     :pan(motion) => @viewport.follow(motion)
     :show_all => {
@@ -176,16 +213,20 @@ pub fn World.obey(edit self, request: Request) {
 
 // A quick stroke is heard at just a few points, so this fills in the ones between.
 fn World.stroke(edit self, motion: gestures.Motion) {
+  proved require @question is none
   claim never panics except [count_one]
   claim @has_noted_any_drawing(old self) and @has_only_added_edits(old self)
 
   from = @viewport.point_under(vec2(F32(motion.x - motion.dx), F32(motion.y - motion.dy)))
   to = @viewport.point_under(vec2(F32(motion.x), F32(motion.y)))
   count = max(((to - from).length() / stroke_spacing).ceil().to_int_clamped(), 1)
-  for k in 0..=count { @touch(from.mix(to, F32(k) / F32(count))) }
+  for k in 0..=count {
+    if @question is none { @touch(from.mix(to, F32(k) / F32(count))) }
+  }
 }
 
 fn World.touch(edit self, point: Vec2) {
+  proved require @question is none
   claim never panics except [count_one]
   claim @has_noted_any_drawing(old self) and @has_only_added_edits(old self)
 
@@ -194,13 +235,26 @@ fn World.touch(edit self, point: Vec2) {
 }
 
 fn World.apply(edit self, change: Edit) {
+  proved require @question is none
   claim never panics except [count_one]
   claim @has_noted_any_drawing(old self) and @has_only_added_edits(old self)
 
+  if @stop_to_ask() { return }
   @player.apply(change)
   count_one(edit @changes)
   if change.is_drawing() { @has_drawing = true }
   if change is :release(_) { @gearbox.begin_search() }
+}
+
+// Raises the question if too much drawing would be forgotten with the future, and returns whether
+// it has.
+fn World.stop_to_ask(edit self) -> Bool {
+  count = @player.timeline.drawing_edits_ahead()
+  if count < edits_worth_asking_about { return false }
+  @player.halt()
+  @pen.lift()
+  @question = count
+  true
 }
 
 // The page calls this for each frame, with the canvas's size.
@@ -252,6 +306,7 @@ pub data Report {
   is_trapped: Bool = false,
   inspection: Inspection? = none,
   has_drawing: Bool = false,
+  question: Size? = none,
 }
 
 pub fn World.report(self) -> Report {
@@ -284,5 +339,6 @@ pub fn World.report(self) -> Report {
     is_trapped: state.is_trapped(),
     inspection: @hovered_room().map(id => inspect(state.maze, id)),
     has_drawing: @has_drawing,
+    question: @question,
   }
 }

@@ -294,6 +294,104 @@ test "a rewind doesn't pause for a pour" {
   expect world.report().time == 9
   rewind(edit world)
   expect world.report().time == 0
+  stroke(edit world, :pour, [(0, 0)])
+  expect (world.report().question, world.report().end) == (none, 1)
+}
+
+// A row of twelve rooms, a pour and twenty steps.
+fn watched_drawing() -> World {
+  var world = blank()
+  stroke(edit world, :draw, [(0, 0), (11, 0)])
+  stroke(edit world, :pour, [(0, 0)])
+  run_to_step(edit world, 20)
+  expect world.report().time == 33
+  world
+}
+
+test "a drawing that's kept plays just as it did" {
+  var world = watched_drawing()
+  album = album_of(world)
+  for _ in 0..2 { rewind(edit world) }
+  stroke(edit world, :draw, [(0, 2), (3, 2)])
+  expect world.report().question == 12
+  world.obey(:keep)
+  expect (world.report().rooms, world.report().end) == (0, 33)
+
+  world.obey(:play)
+  while world.report().time < 33 {
+    world.run(0.25, canvas_size)
+    expect world.player.state() == album[world.report().time]
+  }
+}
+
+test "an edit during a jump is judged from the maze in view, and the question ends the jump" {
+  var world = watched_drawing()
+  world.obey(:jump(1))
+  run_until_paused(edit world)
+  world.obey(:jump(33))
+  stroke(edit world, :draw, [(0, 2)])
+  world.run(1.0, canvas_size)
+  expect (world.report().question, world.report().time) == (11, 1)
+  world.obey(:forget)
+  expect (world.report().rooms, world.report().end) == (1, 1)
+}
+
+test "a stroke that was stopped by the question isn't joined to the next" {
+  var world = watched_drawing()
+  world.obey(:jump(1))
+  run_until_paused(edit world)
+
+  // It goes out of the one room, or into it.
+  (y, dy) = each((650.0, 200.0), (450.0, -200.0))
+  world.obey(:pick(:draw))
+  world.obey(:drag(gestures.Motion { x: 450.0, y, dy }))
+  world.obey(:forget)
+  world.obey(:tap(vec2(100, 100)))
+  expect plan(world) == [[], []]
+}
+
+test "any edit, or the scissors, asks just if ten or more drawing edits would be forgotten" (
+  scribbles: [Scribble; 4],
+  attempt: Scribble,
+  back: u8,
+  control: u8,
+  is_agreed: Bool,
+) {
+  set_time_limit(2m)
+  var world = scribbled(:garden, scribbles)
+  stroke(edit world, :draw, [(-9, 9), (9, 9)])
+  for scribble in scribbles { scribble_on(edit world, scribble) }
+  album = album_of(world)
+  (end, from) = (album.size - 1, album.size - 1 - Int(back) % album.size)
+  at_stake = List.filled_by(end - from, k => from + k).count(time => is_drawn_at(album, time))
+  world.obey(:jump(from))
+  run_until_paused(edit world)
+  world.obey([Request.pause, Request.play, Request.rewind][control % 3])
+
+  // With nothing ahead of it, the same attempt shows whether it's an edit at all.
+  var unopposed = copy world
+  unopposed.player.forget_future()
+  button = each(none, some(Request.clear_walkers), some(Request.forget_future))
+  if button is some(request) {
+    world.obey(request)
+    unopposed.obey(request)
+  } else {
+    scribble_on(edit world, attempt)
+    scribble_on(edit unopposed, attempt)
+  }
+
+  would_forget = button is not none or unopposed.report().time > from
+  if would_forget and at_stake >= 10 {
+    world.run(1.0, canvas_size)
+    expect world.report().question == at_stake and album_of(world) == album
+    world.obey(if is_agreed { :forget } else { :keep })
+    expect album_of(world) == (if is_agreed { album[..=from] } else { album[..] })
+    expect world.report().time == from and world.report().motion == :paused
+  } else {
+    expect album_of(world) == (if would_forget { album_of(unopposed) } else { album })
+  }
+
+  expect world.report().question is none
 }
 
 test "a lone walker hurries until its tour is found, unless a person has picked a speed" {

@@ -62,7 +62,7 @@ view Explanation() {
     <strong>"Time. "</strong>
     "Rewinding puts every door and walker back exactly, and takes back your edits too, though it "
     "pauses before it takes back a drawing. Playing makes them again, unless you first make a new "
-    "one or press the scissors."
+    "one or press the scissors. You're asked before ten or more drawing edits are forgotten."
   </p>
   <p>
     <strong>"Tours. "</strong>

@@ -33,6 +33,9 @@ pub fn cancel(event: PointerEvent) {
   ask(:lift)
 }
 
+// Nothing that's down now will draw or tap.
+pub fn let_go() { @pointers = gestures.Pointers.new() }
+
 // A finger can't hover, so the room that it last touched stays chosen.
 pub fn leave(event: PointerEvent) {
   if not event.touch { ask(:hover(none)) }

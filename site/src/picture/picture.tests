@@ -38,6 +38,10 @@ test "a picture that follows any session shows what a new one would" (seed: u64)
   var revision = world.revision(), picture = Picture(world.player.state(), :compass)
   for _ in 0..40 {
     for request in some_requests(edit dice, world.report().end) { world.obey(request) }
+    if world.report().question is not none {
+      world.obey(if dice.below(2) == 0 { :keep } else { :forget })
+    }
+
     world.run(0.25, canvas_size)
     state = world.player.state()
     if replace(edit revision, world.revision()) != revision { picture = Picture(state, :compass) }

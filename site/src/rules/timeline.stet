@@ -84,6 +84,11 @@ pub fn Timeline.end_of_drawing(self, before: Size) -> Size {
   latest
 }
 
+// How many drawing edits would be forgotten with the future.
+pub fn Timeline.drawing_edits_ahead(self) -> Size {
+  @edits.count((time, change) => time >= @time and change.is_drawing())
+}
+
 // After a rewind, this goes over the same ground, edits and all.
 pub fn Timeline.advance(edit self) {
   claim never panics except [count_one]
@@ -135,12 +140,20 @@ pub spec fn Timeline.has_history_of(self, other: Timeline) -> Bool {
 
 // Whether every time up to this one can still be gone back to, and is as it was.
 pub spec fn Timeline.has_kept(self, was: Timeline, until: Size) -> Bool {
-  until <= @end and until <= was.end and every t in 0..=until { identical(@lived[t], was.lived[t]) }
+  until <= @end
+    and until <= was.end
+    and (every t in 0..=until { identical(@lived[t], was.lived[t]) })
+    and every time, change in was.edits { time >= until or @edits.get(time) == change }
 }
 
 // How many of the drawing edits in `was` are no longer here to be played again.
 pub spec fn Timeline.drawing_edits_lost(self, was: Timeline) -> Int {
   was.edits.count((time, change) => change.is_drawing() and @edits.get(time) != change)
+}
+
+pub proof fn loses_only_what_was_ahead(now: Timeline, was: Timeline) {
+  claim if identical(now, was) { now.drawing_edits_lost(was) == 0 }
+  claim if now.has_kept(was, was.time) { now.drawing_edits_lost(was) <= was.drawing_edits_ahead() }
 }
 
 // How many events would have to be played again to get to this time.
