@@ -114,10 +114,40 @@ def zigzag(left, right, lines):
     return [(x, ROW + 12 * (k - lines // 2)) for k in range(lines) for x in ends[k % 2]]
 
 
-def strokes(page):
-    page.use("Weave", *zigzag(MIDDLE - 124, MIDDLE + 124, 22))
-    assert page.census() == "0 walkers in 4,000 rooms", page.census()
-    yield "Erase across a square", page.use("Erase", (LEFT, ROW), (RIGHT, ROW))
+ACROSS = [(LEFT, ROW), (RIGHT, ROW)]
+SQUARE = zigzag(MIDDLE - 124, MIDDLE + 124, 22)
+STRIP = zigzag(LEFT, RIGHT, 6)
+
+# What's woven first, whether 200,000 walkers are poured into it, and the stroke that's timed.
+TRIALS = {
+    "Erase across a square": (SQUARE, False, "Erase", ACROSS),
+    "Erase along a strip": (STRIP, False, "Erase", ACROSS),
+    "Erase along a crowded strip": (STRIP, True, "Erase", ACROSS),
+    "One way along a crowded strip": (STRIP, True, "One way", ACROSS),
+    "Draw over a strip": (STRIP, False, "Draw", STRIP),
+    "Weave a strip": (None, False, "Weave", STRIP),
+}
+
+
+def time_stroke(address, woven, is_crowded, tool, points):
+    with tempfile.TemporaryDirectory(ignore_cleanup_errors=True) as profile:
+        page = Page(profile)
+        try:
+            page.call("Page.navigate", url=address)
+            page.open_bare_floor()
+            if woven:
+                page.use("Weave", *woven)
+                assert page.census() == "0 walkers in 4,000 rooms", page.census()
+            if is_crowded:
+                page.press("Pour")
+                page.press("100,000")
+                for _ in range(2):
+                    page.use("Pour", (MIDDLE, ROW))
+                page.wait_for("document.querySelector('#steps').innerText > 'Step 1'")
+            return *page.use(tool, *points), page.census()
+        finally:
+            page.browser.terminate()
+            page.browser.wait()
 
 
 def main():
@@ -125,17 +155,10 @@ def main():
     server = http.server.ThreadingHTTPServer(("127.0.0.1", 0), files)
     threading.Thread(target=server.serve_forever, daemon=True).start()
     worst = 0
-    with tempfile.TemporaryDirectory(ignore_cleanup_errors=True) as profile:
-        page = Page(profile)
-        try:
-            page.call("Page.navigate", url=f"http://127.0.0.1:{server.server_port}/")
-            page.open_bare_floor()
-            for name, (freeze, whole) in strokes(page):
-                print(f"{name}: froze for {freeze:.0f} ms, took {whole:.0f} ms, left {page.census()}")
-                worst = max(worst, freeze)
-        finally:
-            page.browser.terminate()
-            page.browser.wait()
+    for name, trial in TRIALS.items():
+        freeze, whole, census = time_stroke(f"http://127.0.0.1:{server.server_port}/", *trial)
+        print(f"{name}: froze for {freeze:.0f} ms, took {whole:.0f} ms, left {census}")
+        worst = max(worst, freeze)
     sys.exit(f"A freeze was over {LONGEST_FREEZE_MS} ms." if worst > LONGEST_FREEZE_MS else 0)
 
 
