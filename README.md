@@ -7,6 +7,7 @@ left to chance, and the whole tangle can be run backward. Mathematicians call th
     stet run     # serves it at http://127.0.0.1:8080, for a browser that has WebGPU
     stet test    # runs the tests
     stet prove   # proves the claims
+    stet build && slow/long_strokes.py   # times the longest strokes in Chromium
 
 - **Watch** one of eight mazes: four symmetric quilts, a labyrinth, a whirlpool, Galton's board and
   a knot garden. Drag to move, scroll or pinch to zoom, and point at a room to see its counts.
@@ -100,6 +101,9 @@ that the page makes.
   clock pauses, any jump or stroke ends, and shortcuts do nothing until the question is answered.
 - Rewind is judged from where a jump arrives. Pressing it during a rewind, or holding R, changes
   nothing. The slider and the step buttons cross any edit.
+- A long stroke over a large maze is spread over several frames, and does just what it would all at
+  once. Moving the view, the colors, the speed, Play and Pause are heard meanwhile. The clock and
+  the other controls wait for it.
 - Any edit starts the search for a tour again. One-way corridors can make a tour too long to wait
   for. A lone walker speeds up by itself until its tour is found, unless you pick a speed.
 - The clock stops while there are no walkers, or all of them are in dead ends.
@@ -115,6 +119,7 @@ that the page makes.
 |-|-|
 | rules/ | The maze, the tours and the timeline, all in whole numbers. Start with room.stet. |
 | world.stet | Takes a person's requests, by way of player, pen, speed and viewport. |
+| inbox.stet | Gives the world as many of those as there's time for in a frame. |
 | scenes/ | The ready-made mazes. |
 | picture/ | The shaders. picture.stet draws them in order. |
 | page/ | The controls, the pointer and the keys, and in stage.stet the loop that runs each frame. |

@@ -11,15 +11,17 @@ import functools, http.server, json, os, subprocess, sys, tempfile, threading, t
 SITE = os.environ.get("SITE", "site/tmp/site")
 LONGEST_FREEZE_MS = 250
 
+# The page answers once in each frame, so a freeze is the gap between two.
 WATCH = """
 GPURenderPassEncoder.prototype.draw = GPURenderPassEncoder.prototype.drawIndexed = () => {};
 window.freeze = 0;
-let beat = performance.now();
-setInterval(() => {
+let last = performance.now();
+(function beat() {
   const now = performance.now();
-  freeze = Math.max(freeze, now - beat);
-  beat = now;
-}, 4);
+  freeze = Math.max(freeze, now - last);
+  last = now;
+  requestAnimationFrame(beat);
+})();
 """
 
 
@@ -104,6 +106,8 @@ class Page:
         self.wait_for("document.querySelector('#census').innerText.includes(' 0 rooms')")
         for _ in range(20):
             self.mouse("Wheel", MIDDLE, ROW, deltaX=0, deltaY=500)
+        # Chromium drops frames for its first few seconds, whatever the page does.
+        time.sleep(5)
 
 
 LEFT, MIDDLE, RIGHT, ROW = 276, 776, 1276, 400

@@ -3,7 +3,7 @@
 import shading { Vec2, saturate, vec2 }
 import ./floor { place_of, point_of }
 import ./rules/maze { Maze, most_walkers }
-import ./rules/place { Place }
+import ./rules/place { Coordinate, Place, pace }
 import ./rules/room { most_rooms }
 import ./rules/state { Edit, room_at }
 
@@ -111,9 +111,14 @@ fn erase(maze: Maze, point: Vec2) -> Edit? {
   // Walkers keep the last room from being erased.
   if maze.rooms.size == 1 and not maze.walkers.is_empty() { return none }
   if room_within(maze, door_reach, point) is some(place) { return :erase(place) }
+  here = place_of(point)
   for room in maze.rooms {
     for exit in room.exits {
       other = maze.rooms[exit.to].place
+      if is_aside(here.y, room.place.y, other.y) or is_aside(here.x, room.place.x, other.x) {
+        continue
+      }
+
       if distance_from_line(point, point_of(room.place), point_of(other)) <= corridor_reach {
         return :cut(room.place, other)
       }
@@ -121,6 +126,12 @@ fn erase(maze: Maze, point: Vec2) -> Edit? {
   }
 
   none
+}
+
+// Rules out most corridors at little cost, by one coordinate of their ends. The margin is well over
+// `corridor_reach`, so rounding can't matter.
+fn is_aside(here: Coordinate, from: Coordinate, to: Coordinate) -> Bool {
+  here < min(from, to) - pace / 4 or here > max(from, to) + pace / 4
 }
 
 fn distance_from_line(point: Vec2, from: Vec2, to: Vec2) -> F32 {

@@ -26,7 +26,8 @@ const nudge_length: F32 = 0.5
 // A person is asked before this many drawing edits are forgotten at once.
 const edits_worth_asking_about = 10
 
-// `keep` and `forget` are the answers to that question.
+// - `keep` and `forget` are the answers to that question.
+// - `touch` is one point of a stroke, on the floor.
 pub type Request =
   | open(Scene)
   | play
@@ -47,12 +48,16 @@ pub type Request =
   | hover(pixel: Vec2?)
   | tap(pixel: Vec2)
   | drag(gestures.Motion)
+  | touch(point: Vec2)
   | nudge(way: Vec2, is_drag: Bool)
   | lift
   | clear_walkers
 
+// Whether it only changes how the maze is watched.
+pub fn Request.is_about_view(self) -> Bool { self is :hover(_) | :pan(_) | :restyle(_) | :shift(_) }
+
 spec fn Request.may_change_maze(self) -> Bool {
-  self is :open(_) | :tap(_) | :drag(_) | :nudge(_, true) | :clear_walkers
+  self is :open(_) | :tap(_) | :drag(_) | :touch(_) | :nudge(_, true) | :clear_walkers
 }
 
 // While a person is being asked whether to forget some drawing edits, `question` has their number.
@@ -164,7 +169,7 @@ pub fn World.obey(edit self, request: Request) {
 
   // A tap makes at most one edit, and dragging a tool that's used by a tap makes none.
   claim if request is :tap(_) { @player.state().edits <= (old @player).state().edits + 1 }
-  claim if request is :drag(_) | :nudge(_, _) and not (old @pen).tool.makes_strokes {
+  claim if request is :drag(_) | :touch(_) | :nudge(_, _) and not (old @pen).tool.makes_strokes {
     identical(@player, old @player)
   }
 
@@ -172,7 +177,8 @@ pub fn World.obey(edit self, request: Request) {
   claim request is :open(_) or @has_noted_any_drawing(old self)
 
   // The rest of a stroke, or a shortcut, could change what the question is about.
-  if @question is not none and request is not :keep | :forget | :open(_) | :hover(_) { return }
+  is_harmless = request is :keep | :forget | :open(_) or request.is_about_view()
+  if @question is not none and not is_harmless { return }
   match request {
     :open(scene) => self = World { ..World(scene, @viewport.size), changes: @changes + 1 }
     :play => @player.play()
@@ -202,6 +208,7 @@ pub fn World.obey(edit self, request: Request) {
     } else {
       @viewport.follow(motion)
     }
+    :touch(point) => if @pen.tool.makes_strokes { @touch(point) }
     :nudge(way, is_drag) => {
       motion = @viewport.slide(way * nudge_length)
       if is_drag and @pen.tool.makes_strokes { @stroke(motion) }
@@ -211,17 +218,25 @@ pub fn World.obey(edit self, request: Request) {
   }
 }
 
+pub fn World.tool(self) -> Tool { @pen.tool }
+
 // A quick stroke is heard at just a few points, so this fills in the ones between.
+pub fn World.points_along(self, motion: gestures.Motion) -> List<Vec2> {
+  from = @viewport.point_under(vec2(F32(motion.x - motion.dx), F32(motion.y - motion.dy)))
+  to = @viewport.point_under(vec2(F32(motion.x), F32(motion.y)))
+  count = max(((to - from).length() / stroke_spacing).ceil().to_int_clamped(), 1)
+  var points = List<Vec2>()
+  for k in 0..=count { points.push(from.mix(to, F32(k) / F32(count))) }
+  points
+}
+
 fn World.stroke(edit self, motion: gestures.Motion) {
   proved require @question is none
   claim never panics except [count_one]
   claim @has_noted_any_drawing(old self) and @has_only_added_edits(old self)
 
-  from = @viewport.point_under(vec2(F32(motion.x - motion.dx), F32(motion.y - motion.dy)))
-  to = @viewport.point_under(vec2(F32(motion.x), F32(motion.y)))
-  count = max(((to - from).length() / stroke_spacing).ceil().to_int_clamped(), 1)
-  for k in 0..=count {
-    if @question is none { @touch(from.mix(to, F32(k) / F32(count))) }
+  for point in @points_along(motion) {
+    if @question is none { @touch(point) }
   }
 }
 
@@ -257,7 +272,7 @@ fn World.stop_to_ask(edit self) -> Bool {
   true
 }
 
-// The page calls this for each frame, with the canvas's size.
+// Moves on by one frame. `size` is the canvas's.
 pub fn World.run(edit self, seconds: F64, size: Vec2) {
   claim never panics except [count_one]
 

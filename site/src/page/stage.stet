@@ -4,6 +4,7 @@ import browser
 import gpu
 import graphics
 import shading { Vec2, vec2 }
+import ../inbox { Inbox }
 import ../picture/palette { Coloring }
 import ../picture/picture { Picture, Shot }
 import ../speed
@@ -67,16 +68,16 @@ fn size_of(canvas: HTMLCanvasElement) -> Vec2 {
   vec2(F32(max(canvas.client_width, 1)), F32(max(canvas.client_height, 1)))
 }
 
-fn hold_for_less_motion(edit world: World) {
-  if Window.matches_media("(prefers-reduced-motion: reduce)") { world.obey(:pause) }
+fn hold_for_less_motion(edit inbox: Inbox) {
+  if Window.matches_media("(prefers-reduced-motion: reduce)") { inbox.add(:pause) }
 }
 
 task play {
   run while @screen is some(canvas)
 
   var last_frame = await Window.next_frame()
-  var world = World(:rose, size_of(canvas)), easel = Easel {}
-  hold_for_less_motion(edit world)
+  var world = World(:rose, size_of(canvas)), inbox = Inbox(), easel = Easel {}
+  hold_for_less_motion(edit inbox)
   loop {
     now = await Window.next_frame()
 
@@ -86,11 +87,11 @@ task play {
     if @has_gpu != true { continue }
 
     for request in replace(edit @requests, []) {
-      world.obey(request)
-      if request is :open(_) { hold_for_less_motion(edit world) }
+      inbox.add(request)
+      if request is :open(_) { hold_for_less_motion(edit inbox) }
     }
 
-    world.run(seconds, size_of(canvas))
+    inbox.run(edit world, seconds, size_of(canvas))
     easel.paint(canvas, world, seconds)
     @report = world.report()
   }

@@ -1,0 +1,66 @@
+// Requests wait here for their turn. One drag over a large maze can be seconds of work, so a stroke
+// is made a point at a time, over as many frames as it needs.
+import shading { Vec2 }
+import ./rules/timeline { effort_of }
+import ./world { Request, World }
+
+// This takes about a twentieth of a second. Moving one walker of a crowd costs 1.
+const effort_per_frame = 5_000_000
+
+// `stroke` has what's left of the strokes that came before all of `requests`.
+pub type Inbox { stroke: Deque<Request> = Deque(), requests: Deque<Request> = Deque() }
+
+pub fn Inbox.new() -> Inbox { Inbox {} }
+
+pub fn Inbox.add(edit self, request: Request) { @requests.push_back(request) }
+
+pub fn Inbox.is_empty(self) -> Bool { @stroke.is_empty() and @requests.is_empty() }
+
+// The page calls this for each frame. The clock waits until every request has been obeyed, so that
+// a stroke does just what it would have done all at once.
+pub fn Inbox.run(edit self, edit world: World, seconds: F64, size: Vec2) {
+  var spent = 0
+  while spent < effort_per_frame and @next(world) is some(request) {
+    spent += obey(edit world, request)
+  }
+
+  if @is_empty() { world.run(seconds, size) }
+}
+
+// A stroke's points are fixed on the floor as soon as it's heard of, so whatever can't change its
+// edits goes ahead of it.
+fn Inbox.next(edit self, world: World) -> Request? {
+  while @requests.first() is some(request) {
+    match request {
+      :drag(motion) if world.tool().makes_strokes => for point in world.points_along(motion) {
+        @stroke.push_back(:touch(point))
+      }
+      :lift => @stroke.push_back(:lift)
+      _ if request.is_about_view() or request is :play | :pause => return @requests.pop_front()
+      else => break
+    }
+
+    @requests.pop_front()
+  }
+
+  if @stroke.is_empty() { @requests.pop_front() } else { @stroke.pop_front() }
+}
+
+// Obeys a request, and returns roughly the most that it can have cost.
+fn obey(edit world: World, request: Request) -> Int {
+  (rooms, edits) = (world.player.state().maze.rooms.size, world.player.state().edits)
+  world.obey(request)
+  state = world.player.state()
+
+  // A tool looks through all the rooms, and the eraser through the corridors too. Erasing a room
+  // renumbers every exit, walker and footprint.
+  searching = 200 + rooms * (if world.tool() == :erase { 8 } else { 3 })
+  editing = if state.edits != edits { effort_of(state, true) } else { 0 }
+  renumbering = if state.maze.rooms.size < rooms {
+    30 * rooms + 2 * state.maze.walkers.size
+  } else {
+    0
+  }
+
+  searching + editing + renumbering
+}
