@@ -1,0 +1,41 @@
+// What lies where on the page.
+import shading { vec2 }
+import test_tabs { BoundingBox, BrowserTab, css }
+import ./browsing { choose, open_page }
+import ./floor { point_of }
+import ./picture/patches
+import ./scenes/scene { Scene }
+import ./world { World }
+
+with test_tabs
+
+fn controls(tab: BrowserTab) -> List<BoundingBox> {
+  tab.bounding_boxes(css("button, input, select"))
+}
+
+// Where each room of a scene is on the page, once it has been opened.
+fn rooms(tab: BrowserTab, scene: Scene) -> List<BoundingBox> {
+  canvas = tab.bounding_box(css("canvas"))
+  world = World(scene, vec2(F32(canvas.width), F32(canvas.height)))
+  camera = world.viewport.camera()
+  scale = F32(canvas.width) / camera.size.x
+  side = F64(2 * patches.reach * scale)
+  world.player.state().maze.rooms.map(room => {
+    corner = (point_of(room.place) - patches.reach - camera.top_left) * scale
+    BoundingBox {
+      x: canvas.x + F64(corner.x),
+      y: canvas.y + F64(corner.y),
+      width: side,
+      height: side,
+    }
+  })
+}
+
+test "no control covers a room of the labyrinth" {
+  set_time_limit(20m)
+  (width, height) = each((1280, 800), (390, 844))
+  tab = open_page(width: width, height: height)
+  choose(tab, "Labyrinth")
+  boxes = controls(tab)
+  expect rooms(tab, :labyrinth).count(room => boxes.any(box => box.overlaps(room))) == 0
+}
