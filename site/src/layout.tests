@@ -39,3 +39,17 @@ test "no control covers a room of the labyrinth" {
   boxes = controls(tab)
   expect rooms(tab, :labyrinth).count(room => boxes.any(box => box.overlaps(room))) == 0
 }
+
+// Framing may put a room anywhere on the canvas, and viewport.tests checks that it puts none
+// outside.
+test "no control lies over any of the canvas, whatever the window's size" {
+  set_time_limit(20m)
+  tab = open_page()
+  for (width, height) in [
+    (1280, 800), (1920, 600), (720, 900), (719, 900), (844, 390), (390, 844), (320, 568),
+  ] {
+    tab.resize(width, height)
+    canvas = tab.bounding_box(css("canvas"))
+    expect canvas.height > 150.0 and not controls(tab).any(box => box.overlaps(canvas))
+  }
+}
