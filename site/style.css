@@ -20,7 +20,7 @@ html, body { height: 100%; margin: 0; overflow: hidden; background: var(--night)
   --muted: var(--seam);
   --accent: var(--seam);
   display: grid;
-  grid-template: "sidebar stage" minmax(0, 1fr) "sidebar transport" auto / 272px minmax(0, 1fr);
+  grid-template: "sidebar viewbar" auto "sidebar stage" minmax(0, 1fr) "sidebar transport" auto / 272px minmax(0, 1fr);
   height: 100dvh;
 }
 
@@ -85,7 +85,7 @@ canvas:focus-visible + .sight { display: block; }
 .stage canvas.drawing { cursor: crosshair; }
 
 /* News of a rewind or a lone walker. */
-.banner { position: absolute; inset: 10px 56px auto; display: grid; gap: 6px; justify-items: center; pointer-events: none; }
+.banner { position: absolute; inset: 10px 10px auto; display: grid; gap: 6px; justify-items: center; pointer-events: none; }
 .banner p { padding: 5px 16px; text-align: center; background: #151226e6; border: 1px solid var(--seam); border-radius: 16px; }
 .banner .found { border-color: var(--gold); }
 .banner strong { color: var(--gold); }
@@ -97,8 +97,9 @@ canvas:focus-visible + .sight { display: block; }
 .inspector .arrow { display: flex; }
 .inspector .next, .inspector .next small { color: var(--gold); }
 
-.corner { position: absolute; inset: 10px 10px auto auto; display: grid; gap: 6px; }
-.corner button.icon { background: #151226e6; border: 1px solid var(--seam); }
+/* The buttons for the view have a row to themselves, so that they never cover a room. */
+.viewbar { grid-area: viewbar; display: flex; align-items: center; justify-content: end; gap: 6px; padding: 6px 10px 0; }
+.viewbar button.icon { background: var(--panel); border: 1px solid var(--seam); }
 
 /* The help. */
 .help { width: 40rem; background: var(--panel); }
@@ -110,7 +111,7 @@ canvas:focus-visible + .sight { display: block; }
 
 /* On a phone, the sidebar's parts go above and below the maze, and a room's counts float over it. */
 @media (width < 720px) {
-  .app { grid-template: "scene" auto "stage" minmax(0, 1fr) "toolbox" auto "transport" auto / minmax(0, 1fr); }
+  .app { grid-template: "scene" auto "viewbar" auto "stage" minmax(0, 1fr) "toolbox" auto "transport" auto / minmax(0, 1fr); }
   .sidebar { display: contents; }
   .sidebar h1, .sidebar .caption, .sidebar .inspector.idle { display: none; }
   .sidebar section { gap: 4px; padding: 8px 10px; font-size: 12px; background: var(--panel); }
@@ -121,5 +122,5 @@ canvas:focus-visible + .sight { display: block; }
   .sidebar .inspector { grid-area: stage; z-index: 1; place-self: end start; pointer-events: none; }
   .transport { padding-inline: 10px; }
   .transport .buttons { flex: 1 0 100%; justify-content: center; }
-  .banner { left: 10px; font-size: 12px; }
+  .banner { font-size: 12px; }
 }

@@ -15,11 +15,11 @@ view Page() {
     <main class="stage">
       <Stage/>
       <Banner/>
-      <div class="corner">
-        <ViewButtons/>
-        <Help/>
-      </div>
     </main>
+    <div class="viewbar">
+      <ViewButtons/>
+      <Help/>
+    </div>
     <Transport/>
     <Tooltips/>
     <ConfirmDialog/>
