@@ -1,6 +1,10 @@
 // The key to the colors.
+import shading { vec2 }
 import test_tabs { BrowserTab, css }
 import ./browsing { choose, click, open_page, text }
+import ./floor { angle_of, place_of }
+import ./picture/palette { Coloring }
+import ./rules/room { Room, Spin }
 
 with test_tabs
 
@@ -32,4 +36,28 @@ test "a key says what the colors mean, and follows the coloring" {
   click(tab, "Color by in, out and round")
   expect text(tab, ".key li") == "in | out | round"
   expect swatches(tab, "out") == [gold] and swatches(tab, "in") == [dark_blue]
+}
+
+// What a person would call the ways north, east, south and west from a room that's north of the
+// middle.
+table words(coloring: Coloring) -> [Str; 4] {
+  :compass      => ["north", "east", "south", "west"]
+  :kaleidoscope => ["out", "round", "in", "round"]
+}
+
+test "in every coloring, a room has a color that the key gives for the way its door points" {
+  set_time_limit(20m)
+  tab = open_page()
+  choose(tab, "Cascade")
+  for coloring in Coloring.all {
+    click(tab, "Colors")
+    click(tab, coloring.label)
+    for k, way in [vec2(0, -1), vec2(1, 0), vec2(0, 1), vec2(-1, 0)] {
+      shown = swatches(tab, words(coloring)[k])
+      for spin in Spin.all {
+        cloth = coloring.cloth(Room(place_of(vec2(0, -3)), spin), angle_of(way)).to_srgb() * 255
+        expect shown.has("{cloth.r.to_fixed(0)}, {cloth.g.to_fixed(0)}, {cloth.b.to_fixed(0)}")
+      }
+    }
+  }
 }

@@ -42,14 +42,20 @@ test "no control covers a room of the labyrinth" {
 
 // Framing may put a room anywhere on the canvas, and viewport.tests checks that it puts none
 // outside.
-test "no control lies over any of the canvas, whatever the window's size" {
+test "whatever the window's size, no control lies over the canvas, and the key is in sight" {
   set_time_limit(20m)
   tab = open_page()
+  choose(tab, "Labyrinth")
   for (width, height) in [
     (1280, 800), (1920, 600), (720, 900), (719, 900), (844, 390), (390, 844), (320, 568),
   ] {
     tab.resize(width, height)
     canvas = tab.bounding_box(css("canvas"))
     expect canvas.height > 150.0 and not controls(tab).any(box => box.overlaps(canvas))
+
+    key = tab.bounding_box(css(".key"))
+    expect 0.0 <= key.x <= F64(width) - key.width and 0.0 <= key.y <= F64(height) - key.height
+    expect not (controls(tab) + [canvas]).any(box => box.overlaps(key))
+    expect not tab.overflows_horizontally(css(".key"))
   }
 }
