@@ -11,6 +11,7 @@ left to chance, and the whole tangle can be run backward. Mathematicians call th
 
 - **Watch** one of eight mazes: four symmetric quilts, a labyrinth, a whirlpool, Galton's board and
   a knot garden. Drag to move, scroll or pinch to zoom, and point at a room to see its counts.
+  The key above the maze says what the colors mean.
 - **Draw** rooms and corridors, which can go one way or both, on any of those or on a bare floor.
   Weave a grid, erase, or turn a door by hand.
 - **Pour** in more crowds, each with a color, or **release a lone walker.** When it settles into a

@@ -97,9 +97,14 @@ canvas:focus-visible + .sight { display: block; }
 .inspector .arrow { display: flex; }
 .inspector .next, .inspector .next small { color: var(--gold); }
 
-/* The buttons for the view have a row to themselves, so that they never cover a room. */
-.viewbar { grid-area: viewbar; display: flex; align-items: center; justify-content: end; gap: 6px; padding: 6px 10px 0; }
+/* The key and the buttons for the view have a row to themselves, so that they never cover a room. */
+.viewbar { grid-area: viewbar; display: flex; align-items: center; gap: 6px; padding: 6px 10px 0; }
 .viewbar button.icon { background: var(--panel); border: 1px solid var(--seam); }
+.key, .key ul, .key li { display: flex; align-items: center; margin: 0; padding: 0; }
+.key { flex: 1; gap: 10px; font-size: 12px; white-space: nowrap; }
+.key ul { flex-wrap: wrap; gap: 0 10px; }
+.key li { gap: 4px; }
+.swatch { width: 12px; height: 12px; border: 1px solid #ffffff40; border-radius: 3px; forced-color-adjust: none; }
 
 /* The help. */
 .help { width: 40rem; background: var(--panel); }

@@ -2,6 +2,7 @@
 import widgets/dialog { ConfirmDialog }
 import widgets/tooltips { Tooltips }
 import ./page/banner { Banner }
+import ./page/color_key { ColorKey }
 import ./page/help { Help }
 import ./page/question { Question }
 import ./page/sidebar { Sidebar }
@@ -17,6 +18,7 @@ view Page() {
       <Banner/>
     </main>
     <div class="viewbar">
+      <ColorKey/>
       <ViewButtons/>
       <Help/>
     </div>

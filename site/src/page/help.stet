@@ -59,6 +59,11 @@ view Explanation() {
     "starts its counts again, and it's dim until someone goes through."
   </p>
   <p>
+    <strong>"Colors. "</strong>
+    "A room's color shows the way that its door points, either by the compass, or in toward the "
+    "middle of the floor, out from it and round it. A way that's in between has a color in between."
+  </p>
+  <p>
     <strong>"Time. "</strong>
     "Rewinding puts every door and walker back exactly, and takes back your edits too, though it "
     "pauses before it takes back a drawing. Playing makes them again, unless you first make a new "

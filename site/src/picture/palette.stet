@@ -33,6 +33,26 @@ pub fn Coloring.cloth(self, room: Room, angle: F32) -> Rgb {
   blend_round(wheel, turned / tau)
 }
 
+// The colors of the rooms whose doors point some way.
+pub data Meaning { key way: Text, colors: List<Rgb> }
+
+// Round has two, and which of them is clockwise depends on the way that the room's door turns.
+pub fn Coloring.meanings(self) -> List<Meaning> {
+  match self {
+    :kaleidoscope => [meaning("in", [0.5]), meaning("out", [0]), meaning("round", [0.25, 0.75])]
+    :compass => [
+      meaning("north", [0.75]),
+      meaning("east", [0]),
+      meaning("south", [0.25]),
+      meaning("west", [0.5]),
+    ]
+  }
+}
+
+fn meaning(way: Str, turns: [F32]) -> Meaning {
+  Meaning { way, colors: turns.map(part => blend_round(wheel, part)) }
+}
+
 const dyes: List<Rgb> = [
   0xffc247, 0x47dcff, 0xff5c9d, 0xa8ff60, 0xb98cff, 0xff8440, 0x4dffc3, 0x709cff,
 ].map(hex => srgb(u32(hex)))
