@@ -85,7 +85,7 @@ canvas:focus-visible + .sight { display: block; }
 .stage canvas.drawing { cursor: crosshair; }
 
 /* News of a rewind or a lone walker. */
-.banner { position: absolute; inset: 10px 10px auto; display: grid; gap: 6px; justify-items: center; pointer-events: none; }
+.banner { position: absolute; inset: 10px 10px auto; display: flex; justify-content: center; pointer-events: none; }
 .banner p { padding: 5px 16px; text-align: center; background: #151226e6; border: 1px solid var(--seam); border-radius: 16px; }
 .banner .found { border-color: var(--gold); }
 .banner strong { color: var(--gold); }
@@ -98,8 +98,7 @@ canvas:focus-visible + .sight { display: block; }
 .inspector .next, .inspector .next small { color: var(--gold); }
 
 /* The key and the buttons for the view have a row to themselves, so that they never cover a room. */
-.viewbar { grid-area: viewbar; display: flex; align-items: center; gap: 6px; padding: 6px 10px 0; }
-.viewbar button.icon { background: var(--panel); border: 1px solid var(--seam); }
+.viewbar { grid-area: viewbar; display: flex; align-items: center; gap: 2px; padding: 3px 10px; background: var(--panel); border-bottom: 1px solid var(--seam); }
 .key, .key ul, .key li { display: flex; align-items: center; margin: 0; padding: 0; }
 .key { flex: 1; gap: 10px; font-size: 12px; white-space: nowrap; }
 .key ul { flex-wrap: wrap; gap: 0 10px; }

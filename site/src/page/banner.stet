@@ -1,12 +1,13 @@
-// Says why a rewind has paused, and how a lone walker is getting on.
+// Says why a rewind has paused, or else how a lone walker is getting on.
 import ./stage
 
 pub view Banner() {
   report = stage.report
 
   <div class="banner" role="status">
-    if report.motion == :paused_at_drawing { <p>"Press Rewind again to take back the drawing."</p> }
-    if report.is_trapped {
+    if report.motion == :paused_at_drawing {
+      <p>"Press Rewind again to take back the drawing."</p>
+    } else if report.is_trapped {
       <p>"The walker is in a room that has no way out."</p>
     } else if report.walkers == 1 {
       match report.tour_length {

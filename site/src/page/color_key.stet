@@ -9,7 +9,10 @@ pub view ColorKey() {
         <li>
           for k, color in meaning.colors key k {
             level = color.to_srgb().map(part => (part * 255).round())
-            <span class="swatch" style.background-color="rgb({level.r}, {level.g}, {level.b})"></span>
+            <span
+              class="swatch"
+              style.background-color="rgb({level.r}, {level.g}, {level.b})"
+            ></span>
           }
           {meaning.way}
         </li>

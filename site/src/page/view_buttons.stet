@@ -8,7 +8,7 @@ import ./stage { ask }
 pub view ViewButtons() {
   <StyleMenu current={stage.report.style}/>
   <button
-    class="icon"
+    class="ghost icon"
     aria-label="Show the whole maze"
     data-tip="Show the whole maze"
     on.click={ask(:show_all)}
@@ -18,7 +18,7 @@ pub view ViewButtons() {
 }
 
 view StyleMenu(current: Style) {
-  <menus.Menu class="icon" aria-label="Colors" data-tip="Colors">
+  <menus.Menu class="ghost icon" aria-label="Colors" data-tip="Colors">
     view label() { <Icon name={icons.palette}/> }
     for emphasis in Emphasis.all {
       <menus.RadioItem
