@@ -17,27 +17,25 @@ left to chance, and the whole tangle can be run backward. Mathematicians call th
 - **Pour** in more crowds, each with a color, or **release a lone walker.** When it settles into a
   tour, that's announced and drawn as a ribbon.
 - **Rewind,** step or scrub, all the way back to the start. That takes back edits too, so Rewind
-  pauses just short of the latest *drawing edit*, which is any that changes a room. Pressed there, it
-  runs to the start. The page asks before an edit or the scissors forgets ten or more of them.
+  pauses just short of the latest *drawing edit*, which is any that changes a room. Pressed there,
+  it runs to the start. The page asks before an edit or the scissors forgets ten or more of them.
 - **With no mouse,** Tab to the maze. The arrows move, + and - zoom, Enter uses the tool on the
   middle of the view, and the arrows drag it while Shift is held.
 
-## Questions for the owner
+## Limits
 
-- **Should Rewind undo drawing?** It runs on through the edits to the start, and any new edit then
-  forgets them all, without asking. So Rewind and one stray click can lose a whole drawing. It could
-  pause at the last stroke until it's pressed again, or ask before many strokes are forgotten.
-- **Should drawings be saved?** The page only asks before it loses one, and a phone's browser may
-  close it without asking. It could keep the rooms and doors in the browser's storage.
-- **Is a rewind smooth enough after a long run?** It has to replay from a checkpoint. After ten
+- **Nothing is saved.** If any room has been edited, the page asks before it's closed, reloaded or
+  given another maze. A phone's browser may close it without asking.
+- **A very long rewind halts on the way,** since it has to replay from a checkpoint. After ten
   minutes of 100,000 walkers at top speed, it halts for up to 3.5 seconds at a time, and a jump
-  takes up to a second. More checkpoints would shorten both, but at 200,000 walkers the page already
-  holds about 150 MB.
+  takes up to a second. More checkpoints aren't worth their memory: at 200,000 walkers the page
+  already holds about 150 MB.
+- **A maze holds up to 4,000 rooms and 200,000 walkers.**
 
 ## The rules that are proved
 
-Most of these claims are in site/src/rules. player.stet and world.stet carry them on to the calls
-that the page makes.
+Most of these claims are in site/src/rules. player.stet and world.stet carry them on to each
+request and each frame.
 
 - **Doors deal in turn.** In a step, the walkers go in order. Each leaves by the exit that its
   room's door points at, and the door moves on to the next. A walker in a room with no exits stays.
@@ -56,8 +54,15 @@ that the page makes.
   is in a room of the maze, and every corridor leads to another one.
 - **Rewinding is exact.** At any time that's gone back to, every door, count and walker is just as
   it was, and the same goes for playing forward again.
-- **The past is kept.** Only opening a maze forgets it, and only that, an edit or the scissors
-  forgets what was rewound. Any edit to a room is noted as drawing until another maze is opened.
+- **The past is kept.** Only opening a maze forgets it, and only that, an edit, the scissors or
+  Forget loses what was rewound. Any edit to a room is noted as drawing until another maze is opened.
+- **Ten drawing edits are never forgotten at once,** short of opening a maze, except by the answer
+  Forget. The question is only about ten or more, and while it's open the clock stands still.
+  Whatever raised it isn't carried out. Keep forgets nothing, and Forget all that comes after the
+  maze in view.
+- **Rewind stops short of a drawing.** It heads for the time just after the latest drawing edit, or
+  for the start if there's none or it's pressed there. So a second press heads for the start, and
+  one on the way changes nothing.
 - **A jump arrives.** Each frame of a jump ends, and either gets there or has less left to replay.
   Play, Pause, Rewind, the step buttons and the scissors don't call it off. A rewind gets to the
   time that it wants for a frame, or nearer to it, and it stops by itself only where it was asked
@@ -74,6 +79,11 @@ that the page makes.
 - How soon a jump arrives, since the proof would allow one event a frame, and that a rewind gets all
   the way, since the time that it wants moves with the clock. Both are tried on runs that have
   outgrown the 96 checkpoints.
+- That pouring, releasing and removing walkers don't count as drawing, that the question has the
+  true number, and that an edit goes ahead when there are nine or fewer.
+- That a stroke that's spread over frames does what it would all at once. How long a frame takes is
+  only measured, by slow/long_strokes.py, where the longest was under a fifth of a second.
+- That no control lies over the maze, and that the key is in sight and has the rooms' own colors.
 - Where new rooms are made and what they're joined to, how far apart places are, and that the order
   of a room's exits is their order round it. rules/model.tests compares every kind of edit, and the
   steps between them, with a plain model.
@@ -86,8 +96,8 @@ that the page makes.
 - That the ready-made quilts stay symmetric, and that Galton's board makes its bell curve.
 - All that's shown: the controls, the text, and the picture, in which site/src/app.tests looks for
   rooms, doors, corridors, crowds, the lone walker and the ribbon. It has only been drawn by
-  Chromium's software GPU. No proof rules out a panic there, in moving the view, or in building a
-  scene.
+  Chromium's software GPU. No proof rules out a panic there, in moving the view, in the inbox, or in
+  building a scene.
 
 ## Choices that the brief left open
 
@@ -111,8 +121,7 @@ that the page makes.
 - Each maze opens paused for someone whose system asks for less motion.
 - A busy door turns far too fast to see, so the picture shows where it was at most about twice a
   second. The counts beside the maze are always current.
-- A maze holds up to 4,000 rooms and 200,000 walkers. Nothing is saved, so the page asks before
-  it's closed, reloaded or given another maze, if any room has been edited.
+- Round has two colors in the key. Which is clockwise depends on the way that a room's door turns.
 
 ## The code
 

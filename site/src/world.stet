@@ -26,8 +26,8 @@ const nudge_length: F32 = 0.5
 // A person is asked before this many drawing edits are forgotten at once.
 const edits_worth_asking_about = 10
 
-// - `keep` and `forget` are the answers to that question.
-// - `touch` is one point of a stroke, on the floor.
+// - `keep` and `forget` answer the question of whether to forget rewound drawing.
+// - `touch` is one point of a stroke, on the floor. The inbox splits a drag into these.
 pub type Request =
   | open(Scene)
   | play
