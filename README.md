@@ -55,7 +55,8 @@ request and each frame.
 - **Rewinding is exact.** At any time that's gone back to, every door, count and walker is just as
   it was, and the same goes for playing forward again.
 - **The past is kept.** Only opening a maze forgets it, and only that, an edit, the scissors or
-  Forget loses what was rewound. Any edit to a room is noted as drawing until another maze is opened.
+  Forget loses what was rewound. Any edit to a room is noted as drawing until another maze is
+  opened.
 - **Ten drawing edits are never forgotten at once,** short of opening a maze, except by the answer
   Forget. The question is only about ten or more, and while it's open the clock stands still.
   Whatever raised it isn't carried out. Keep forgets nothing, and Forget all that comes after the

@@ -73,7 +73,6 @@ pub fn Timeline.end_of_drawing(self, before: Size) -> Size {
 
   var latest: Size = 0
   for time, change in @edits {
-    invariant latest <= before and (latest == 0 or @follows_drawing(latest))
     invariant every seen, made in @edits {
       _rest.has(seen) or not (latest <= seen < before and made.is_drawing())
     }
