@@ -19,13 +19,34 @@ left to chance, and the whole tangle can be run backward. Mathematicians call th
 - **Rewind,** step or scrub, all the way back to the start. That takes back edits too, so Rewind
   pauses just short of the latest *drawing edit*, which is any that changes a room. Pressed there,
   it runs to the start. The page asks before an edit or the scissors forgets ten or more of them.
+- **Save** downloads the maze with its whole past, and **Copy link** puts the same in an address.
+  To bring it back, choose the file with **Open**, drop it on the page, or follow the link.
 - **With no mouse,** Tab to the maze. The arrows move, + and - zoom, Enter uses the tool on the
   middle of the view, and the arrows drag it while Shift is held.
 
+## Saves
+
+- **A save** has the maze that you began from, every edit at its time, the slider's time and end,
+  and your choices under Colors. That includes whatever is rewound, but not the view, the tool or
+  the speed. Its file has a name such as `bare-floor-step-20.maze`.
+- **Saving and copying** don't change the maze or stop the clock. During a jump they take the time
+  where it arrives, and during a long stroke they wait for its end. If the browser won't copy, the
+  page shows the link for you to select.
+- **A save opens exactly,** paused at the saved time. If that takes over half a second, the page
+  shows how far it has got, with Cancel. Until then your maze stays, paused, and can't be edited.
+  Opening something else abandons it. A link stays in the address until another maze is opened.
+- **A bad save is refused whole,** with no question, if it's damaged, incomplete, not a save, or
+  one that this version can't bring back exactly. A save that's refused, declined or canceled costs
+  you nothing of the maze that you had.
+- **The page asks about unsaved drawing** before it's closed, reloaded or given another maze or a
+  save. That's a drawing edit that you've made since you last pressed Save or opened a maze. Playing
+  saved edits again doesn't count, and copying a link isn't saving.
+
 ## Limits
 
-- **Nothing is saved.** If any room has been edited, the page asks before it's closed, reloaded or
-  given another maze. A phone's browser may close it without asking.
+- **Nothing is kept unless you save it.** A phone's browser may close the page without asking.
+- **A link has at most 8,000 characters,** which is enough for any starting maze with 200 Draw edits
+  and ten pours. Beyond that, save a file.
 - **A very long rewind halts on the way,** since it has to replay from a checkpoint. After ten
   minutes of 100,000 walkers at top speed, it halts for up to 3.5 seconds at a time, and a jump
   takes up to a second. More checkpoints aren't worth their memory: at 200,000 walkers the page
