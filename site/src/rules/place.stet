@@ -9,6 +9,15 @@ pub type Coordinate = Int where -farthest <= it <= farthest
 // As on the screen, y runs down.
 pub data Place { x: Coordinate, y: Coordinate }
 
+// A link has no room for the names of the fields.
+pub Place is StandIn {
+  is_lossless = true
+
+  fn stand_in(self) -> (Coordinate, Coordinate) { (@x, @y) }
+
+  fn from_stand_in(take pair: (Coordinate, Coordinate)) -> Place? { Place { x: pair.0, y: pair.1 } }
+}
+
 pub fn Place.distance_squared(self, other: Place) -> Int {
   (across, down) = (other.x - @x, other.y - @y)
   across * across + down * down
