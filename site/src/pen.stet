@@ -19,7 +19,9 @@ pub table Tool | label: Str    | makes_strokes: Bool {
   look         | "Look"        | false
 }
 
+pub const pour_sizes: List<Size> = [100, 10_000, 100_000]
 pub const weave_radius: F32 = 1.6
+const most_woven_at_once = 25
 
 // A stroke has to come this close to a room's door to take it in.
 const door_reach: F32 = 0.36
@@ -36,12 +38,22 @@ pub fn Pen.lift(edit self) { @last_room = none }
 // along its edge.
 pub fn Pen.touch(edit self, maze: Maze, point: Vec2) -> Edit? {
   claim never panics
+  claim if result is some(change) and pour_sizes.has(@pour_size) { is_within_reach(change, maze) }
 
   match @tool {
     :draw | :one_way => @draw(maze, point_of(place_of(point)))
     :weave => weave(maze, point)
     :erase => erase(maze, point)
     else => @tap(maze, place_of(point))
+  }
+}
+
+// Whether an edit keeps within what a tool can do at once. One from a file may not.
+pub fn is_within_reach(change: Edit, maze: Maze) -> Bool {
+  match change {
+    :weave(places) => places.size <= most_woven_at_once
+    :pour(_, count) => pour_sizes.has(count) and maze.walkers.size < most_walkers
+    else => true
   }
 }
 

@@ -1,12 +1,10 @@
 // The tools that a person can use on the maze.
 import icons { Icon }
-import ../pen { Tool }
+import ../pen { Tool, pour_sizes }
 import ../rules/maze { most_walkers }
 import ../rules/room { most_rooms }
 import ../world { Report }
 import ./stage { ask }
-
-const pour_sizes: List<Size> = [100, 10_000, 100_000]
 
 table instructions(tool: Tool) -> Str {
   :pour    => "Click a room to pour a crowd into it."

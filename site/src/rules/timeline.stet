@@ -20,7 +20,7 @@ pub type Timeline {
   pub readonly time: Size = 0,
   pub readonly end: Size = 0,
   pub readonly lived: ProofOnly<List<State>>,
-  edits: Map<Size, Edit> = Map(),
+  pub readonly edits: Map<Size, Edit>,
   checkpoints: List<Checkpoint>,
   unsaved_effort: Int = 0,
 }
@@ -49,14 +49,22 @@ pub spec fn leads_to(earlier: State, change: Edit?, later: State) -> Bool {
   if after_event(earlier, change) returns next { identical(next, later) }
 }
 
-pub fn Timeline.new(start: State) -> Timeline {
+// Any `edits` are made as their times are reached.
+pub fn Timeline.new(start: State, take edits: Map<Size, Edit> = Map()) -> Timeline {
   claim identical(result.lived, [start])
 
   Timeline {
     present: start,
     lived: proof_only([start]),
+    edits,
     checkpoints: [Checkpoint { time: 0, state: start }],
   }
+}
+
+pub fn Timeline.start(self) -> read State {
+  claim identical(result, @lived[0])
+
+  @checkpoints[0].state
 }
 
 pub fn Timeline.has_edit_at(self, time: Size) -> Bool { @edits.has(time) }

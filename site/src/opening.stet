@@ -1,0 +1,81 @@
+// Brings a save back by playing the whole of it again, a frame's worth at a time. Anyone can write
+// a file, so each event is checked before it's played.
+import ./pen
+import ./rules/counter { count_one }
+import ./rules/state { Edit, State }
+import ./rules/timeline { Timeline, effort_of }
+import ./save { Save, fingerprint_of }
+
+// This takes about a twentieth of a second. Moving one walker of a crowd costs 1.
+const effort_per_frame = 5_000_000
+
+// Every checkpoint has a copy of every exit, so a file with far more could use up the memory.
+// That's 25 for each room of a full maze, and straight strokes over a weave can't make more
+// than 16.
+const most_exits = 100_000
+
+pub type Opening { pub readonly save: Save, pub readonly timeline: Timeline }
+  claim @timeline.edits == @save.edits and @timeline.end <= @save.end
+
+// Returns none if the file is refused at sight.
+pub fn Opening.of(file: [u8]) -> Opening? {
+  claim if result is some(opening) { save.from_file(file) == opening.save }
+
+  saved = try save.from_file(file)
+  start = saved.scene.start()
+  is_whole = saved.edits.all((time, _) => time < saved.end)
+  if not is_whole or fingerprint_of(start) != saved.fingerprint { return none }
+  Opening { save: saved, timeline: Timeline(start, saved.edits) }
+}
+
+pub fn Opening.is_ready(self) -> Bool {
+  @timeline.end == @save.end and @timeline.time == @save.time
+}
+
+pub fn Opening.percent_done(self) -> Int {
+  if @is_ready() { 100 } else { Int(i128(@timeline.end) * 99 / max(@save.end, 1)) }
+}
+
+// Does a frame's work. Returns false if the save turns out to have something that the page could
+// never have done.
+pub fn Opening.run(edit self) -> Bool {
+  claim never panics except [count_one]
+  claim terminates
+  claim @save == old @save and identical(@timeline.start(), (old @timeline).start())
+
+  // The last stretch is a jump back to the saved time.
+  if @timeline.end == @save.end {
+    if not @is_ready() { _ = @timeline.go_to(@save.time, effort_per_frame / 5) }
+    return true
+  }
+
+  var spent = 0
+  while spent < effort_per_frame and @timeline.end < @save.end {
+    spent += (play_event(edit @timeline) else return false)
+  }
+
+  true
+}
+
+// Returns roughly the most that the event can have cost, or none if it's refused.
+fn play_event(edit timeline: Timeline) -> Int? {
+  change = copy timeline.edits.get(timeline.time) else {
+    // The clock stops once nobody can move.
+    if timeline.present.is_at_rest() { return none }
+    timeline.advance()
+    return effort_of(timeline.present, false)
+  }
+
+  if not pen.is_within_reach(change, timeline.present.maze) { return none }
+  timeline.advance()
+  maze = timeline.present.maze
+  exits = maze.rooms.sum(room => room.exits.size)
+  if exits > most_exits { return none }
+
+  // Each place is looked for among all the rooms, and erasing renumbers every exit and walker.
+  effort_of(timeline.present, true) + match change {
+    :weave(places) => 2 * places.size * maze.rooms.size
+    :erase(_) => 8 * exits + 2 * maze.walkers.size
+    else => exits
+  }
+}

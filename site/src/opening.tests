@@ -1,0 +1,92 @@
+import ./rules/maze { most_walkers }
+import ./rules/place { Place, pace }
+import ./rules/room { most_rooms }
+import ./scenes/scene { Scene }
+
+fn at(x: Int, y: Int) -> Place { Place { x: x * pace, y: y * pace } }
+
+// The edits come first, one after another, and then the steps.
+fn forged(scene: Scene, edits: [Edit], steps: Size) -> Save {
+  Save {
+    scene,
+    fingerprint: fingerprint_of(scene.start()),
+    style: scene.style(),
+    edits: Map.of(List.filled_by(edits.size, k => Size(k)), time => (time, edits[time])),
+    time: edits.size + steps,
+    end: edits.size + steps,
+  }
+}
+
+fn opened(saved: Save) -> Timeline? {
+  var opening = try Opening.of(saved.to_file())
+  while not opening.is_ready() {
+    if not opening.run() { return none }
+  }
+
+  opening.timeline
+}
+
+const two_rooms = Edit.corridor(at(0, 0), at(1, 0))
+
+test "a save opens at its time, with the rest still to come" {
+  saved = forged(:blank, [two_rooms, :pour(at(0, 0), 100)], 3)
+  timeline = opened(Save { ..saved, time: each(0..=5) }) else panic("it was refused")
+  expect timeline.end == 5
+    and timeline.present.maze.walkers.first()
+      == [none, none, some(0), some(1), some(0), some(1)][timeline.time]
+}
+
+test "a save is refused if this version would start it from another maze" {
+  saved = forged(:garden, [], 5)
+  expect opened(saved) is not none
+  expect opened(Save { ..saved, fingerprint: saved.fingerprint ^ 1 }) is none
+  expect opened(Save { ..saved, scene: :cascade }) is none
+}
+
+test "a save is refused if it has an edit beyond the slider's end" {
+  expect opened(Save { ..forged(:blank, [two_rooms], 0), time: 0, end: 0 }) is none
+}
+
+test "a save is refused if its clock runs when nobody can move, even in what's rewound" {
+  expect opened(forged(:blank, [two_rooms], 1)) is none
+  expect opened(Save { ..forged(:cascade, [], 18), time: 0 }) is not none
+  expect opened(Save { ..forged(:cascade, [], 19), time: 0 }) is none
+}
+
+test "a save is refused if it pours or weaves as no tool can" {
+  half = Edit.pour(at(0, 0), 100_000)
+  expect opened(forged(:blank, [two_rooms, half, half], 1)) is not none
+  expect opened(forged(:blank, [two_rooms, half, half, half], 1)) is none
+  for count in [0, 1, 300_000] {
+    expect opened(forged(:blank, [two_rooms, :pour(at(0, 0), count)], 0)) is none
+  }
+
+  expect opened(forged(:blank, [:weave(List.filled_by(26, k => at(k, 0)))], 0)) is none
+}
+
+test "a save is refused if it has over 100,000 exits" {
+  set_time_limit(2m)
+  var edits = List<Edit>()
+  for one in 0..320 {
+    for other in 0..one { edits.push(:corridor(at(one, 0), at(other, 0))) }
+  }
+
+  expect opened(forged(:blank, edits[..50_000], 0)) is not none
+  expect opened(forged(:blank, edits[..50_001], 0)) is none
+}
+
+test "a save that would take years to open does a frame's work at a time" {
+  saved = forged(:rose, [], Size.largest())
+  var opening = Opening.of(saved.to_file()) else panic("it was refused")
+  expect opening.run() and opening.timeline.end == 50 and opening.percent_done() == 0
+}
+
+test "whatever a file holds, it's refused or opens within the limits" (
+  edits: List<Edit>,
+  steps: u8,
+) {
+  timeline = opened(forged(:garden, edits, steps)) else return
+  maze = timeline.present.maze
+  expect timeline.end == edits.size + steps
+  expect maze.rooms.size <= most_rooms and maze.walkers.size <= most_walkers
+}
