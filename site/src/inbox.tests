@@ -115,3 +115,21 @@ test "requests that wait their turn do just what they would all at once" (bursts
     expect world.report() == at_once.report() and world.player.state() == at_once.player.state()
   }
 }
+
+test "Save and Copy link wait for the end of a long stroke" {
+  var world = woven(4), inbox = Inbox(), frames = 0
+  erase = drag((-126.0, 0.0), (126.0, 0.0))
+  for request in [Request.pause, :pick(:erase), erase, :lift, :copy_link, :save] {
+    inbox.add(request)
+  }
+
+  while not inbox.is_empty() {
+    inbox.run(edit world, 0.25, canvas_size)
+    frames += 1
+  }
+
+  [:copy_link(copied), :download(saved)] =
+    world.take_notices() else panic("something else was sent")
+  expect frames > 1 and copied == saved
+  expect saved.end == world.report().end and not world.report().has_drawing
+}

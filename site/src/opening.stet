@@ -14,7 +14,10 @@ const effort_per_frame = 5_000_000
 // than 16.
 const most_exits = 100_000
 
-pub type Opening { pub readonly save: Save, pub readonly timeline: Timeline }
+// Progress is shown after this long, so that it's in sight by half a second.
+const seconds_unseen = 0.45
+
+pub type Opening { pub readonly save: Save, pub readonly timeline: Timeline, seconds: F64 = 0.0 }
   claim @timeline.edits == @save.edits and @timeline.end <= @save.end
 
 // Returns none if the file is refused at sight.
@@ -32,20 +35,24 @@ pub fn Opening.is_ready(self) -> Bool {
   @timeline.end == @save.end and @timeline.time == @save.time
 }
 
-pub fn Opening.percent_done(self) -> Int {
+// How far it has got, once it has taken long enough to be worth showing.
+pub fn Opening.percent_to_show(self) -> Int? {
+  if @seconds < seconds_unseen { return none }
   if @is_ready() { 100 } else { Int(i128(@timeline.end) * 99 / max(@save.end, 1)) }
 }
 
-// Does a frame's work. Returns false if the save turns out to have something that the page could
-// never have done.
-pub fn Opening.run(edit self) -> Bool {
+// Does a frame's work. `seconds` is the time since the last. Returns false if the save turns out to
+// have something that the page could never have done.
+pub fn Opening.run(edit self, seconds: F64) -> Bool {
   claim never panics except [count_one]
   claim terminates
   claim @save == old @save and identical(@timeline.start(), (old @timeline).start())
 
+  @seconds += seconds
+
   // The last stretch is a jump back to the saved time.
   if @timeline.end == @save.end {
-    if not @is_ready() { _ = @timeline.go_to(@save.time, effort_per_frame / 5) }
+    _ = @timeline.go_to(@save.time, effort_per_frame / 5)
     return true
   }
 

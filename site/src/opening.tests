@@ -20,7 +20,7 @@ fn forged(scene: Scene, edits: [Edit], steps: Size) -> Save {
 fn opened(saved: Save) -> Timeline? {
   var opening = try Opening.of(saved.to_file())
   while not opening.is_ready() {
-    if not opening.run() { return none }
+    if not opening.run(0.1) { return none }
   }
 
   opening.timeline
@@ -78,7 +78,8 @@ test "a save is refused if it has over 100,000 exits" {
 test "a save that would take years to open does a frame's work at a time" {
   saved = forged(:rose, [], Size.largest())
   var opening = Opening.of(saved.to_file()) else panic("it was refused")
-  expect opening.run() and opening.timeline.end == 50 and opening.percent_done() == 0
+  expect opening.run(0.25) and opening.timeline.end == 50 and opening.percent_to_show() is none
+  expect opening.run(0.25) and opening.timeline.end == 100 and opening.percent_to_show() == 0
 }
 
 test "whatever a file holds, it's refused or opens within the limits" (

@@ -30,6 +30,8 @@ pub type Player {
 
 pub fn Player.new(start: State) -> Player { Player { timeline: Timeline(start) } }
 
+pub fn Player.paused_in(take timeline: Timeline) -> Player { Player { timeline, motion: :paused } }
+
 pub fn Player.state(self) -> read State { @timeline.present }
 
 // The time on the slider, which a jump may take many frames to get to.

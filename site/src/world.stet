@@ -3,6 +3,7 @@ import shading { Vec2, mix, smoothstep, vec2 }
 import extra/gestures
 import ./floor { center, place_of }
 import ./inspection { Inspection, inspect }
+import ./opening { Opening }
 import ./pen { Pen, Tool, weave_radius }
 import ./picture/guides { Ring }
 import ./picture/style { Style }
@@ -12,6 +13,7 @@ import ./rules/room { RoomId }
 import ./rules/state { Edit, room_at }
 import ./rules/timeline
 import ./rules/tour
+import ./save { Save, fingerprint_of }
 import ./scenes/scene { Scene }
 import ./speed { Gear, Gearbox }
 import ./viewport { Viewport }
@@ -28,8 +30,14 @@ const edits_worth_asking_about = 10
 
 // - `keep` and `forget` answer the question of whether to forget rewound drawing.
 // - `touch` is one point of a stroke, on the floor. The inbox splits a drag into these.
+// - `begin_opening` gets a save ready, and only `finish_opening` puts it in the maze's place.
 pub type Request =
   | open(Scene)
+  | save
+  | copy_link
+  | begin_opening(file: List<u8>)
+  | finish_opening
+  | abandon_opening
   | play
   | pause
   | rewind
@@ -56,11 +64,21 @@ pub type Request =
 // Whether it only changes how the maze is watched.
 pub fn Request.is_about_view(self) -> Bool { self is :hover(_) | :pan(_) | :restyle(_) | :shift(_) }
 
-spec fn Request.may_change_maze(self) -> Bool {
-  self is :open(_) | :tap(_) | :drag(_) | :touch(_) | :nudge(_, true) | :clear_walkers
+pub fn Request.is_about_saves(self) -> Bool {
+  self is :save | :copy_link | :begin_opening(_) | :finish_opening | :abandon_opening
 }
 
-// While a person is being asked whether to forget some drawing edits, `question` has their number.
+spec fn Request.may_edit(self) -> Bool {
+  self is :tap(_) | :drag(_) | :touch(_) | :nudge(_, true) | :clear_walkers
+}
+
+// Something for the page to act on once. `refused` and `ready` are about the save that's opening.
+pub type Notice = download(Save) | copy_link(Save) | refused | ready
+
+// - While a person is being asked whether to forget some drawing edits, `question` has their
+//   number.
+// - `has_drawing` is whether a drawing edit has been made since the maze was opened or saved.
+// - While there's an `opening`, the player is held just as it was.
 pub type World {
   pub readonly player: Player,
   pub readonly viewport: Viewport = Viewport(),
@@ -73,7 +91,10 @@ pub type World {
   changes: Size = 0,
   has_drawing: Bool = false,
   question: Size? = none,
+  opening: Opening? = none,
+  notices: List<Notice> = [],
 }
+  claim @opening is none or @question is none
   // The number is true, and the clock stands still so that it stays true.
   claim if @question is some(count) {
     count == @player.timeline.drawing_edits_ahead()
@@ -85,12 +106,16 @@ pub type World {
 // `size` is the canvas's. The maze is framed from the start, since a person may be quicker than the
 // first frame.
 pub fn World.new(scene: Scene, size: Vec2) -> World {
+  World.around(Player(scene.start()), scene, scene.style(), size)
+}
+
+fn World.around(take player: Player, scene: Scene, style: Style, size: Vec2) -> World {
   pen = Pen(if scene == :blank { :draw } else { :pour }, 10_000)
   var world = World {
-    player: Player(scene.start()),
+    player,
     scene,
     pen,
-    style: scene.style(),
+    style,
     gearbox: Gearbox(scene.gear),
     opening_zoom: scene.zoom,
   }
@@ -123,22 +148,36 @@ spec fn World.has_only_added_edits(self, was: World) -> Bool {
       and @question is none)
 }
 
-pub fn World.obey(edit self, request: Request) {
-  // Only a tool, or a new scene, changes a door or a walker.
-  claim request.may_change_maze() or identical(@player.state(), (old @player).state())
+// Whether a save has all that's needed to bring this world's maze back, at the time on the slider.
+spec fn World.is_held_in(self, saved: Save) -> Bool {
+  saved.scene == @scene
+    and saved.style == @style
+    and saved.edits == @player.timeline.edits
+    and saved.time == @player.chosen_time()
+    and saved.end == @player.timeline.end
+}
 
-  // Only a new scene forgets the past, and only an edit or the scissors forgets what was rewound.
+pub fn World.obey(edit self, request: Request) {
+  spec is_finished = request is :finish_opening and old @opening is some(next) and next.is_ready()
+  spec is_replaced = request is :open(_) or is_finished
+  spec is_free = old @question is none and old @opening is none
+
+  // Only a tool, or opening a maze, changes a door or a walker.
+  claim is_replaced or request.may_edit() or identical(@player.state(), (old @player).state())
+
+  // Only opening a maze forgets the past, and only an edit or the scissors forgets what was
+  // rewound.
   claim match request {
-    :open(_) => true
+    _ if is_replaced => true
     :forget_future | :forget =>
       @player.timeline.has_kept(old @player.timeline, old @player.timeline.time)
-    _ if request.may_change_maze() => @has_only_added_edits(old self)
+    _ if request.may_edit() => @has_only_added_edits(old self)
     else => identical(@player.timeline, old @player.timeline)
   }
 
   // Short of opening a maze, ten drawing edits are never forgotten at once without agreement.
   spec is_agreed = request is :forget and old @question is not none
-  claim request is :open(_)
+  claim is_replaced
       or is_agreed
       or @player.timeline.drawing_edits_lost(old @player.timeline) < 10 by {
     timeline.loses_only_what_was_ahead(@player.timeline, old @player.timeline)
@@ -150,14 +189,14 @@ pub fn World.obey(edit self, request: Request) {
   claim if is_agreed { @player.timeline.end == old @player.timeline.time }
 
   // No other control moves the slider, so none gives up a jump or cuts off where it's going.
-  claim request.may_change_maze() or match request {
-    :jump(time) if old @question is none => @player.chosen_time() == min(time, @player.timeline.end)
+  claim is_replaced or request.may_edit() or match request {
+    :jump(time) if is_free => @player.chosen_time() == min(time, @player.timeline.end)
     else => @player.chosen_time() == (old @player).chosen_time()
   }
 
   // Rewind heads for the end of the latest drawing edit, or from there for the start. Pressing it
   // on the way changes nothing.
-  claim if request is :rewind and old @question is none {
+  claim if request is :rewind and is_free {
     (past, from) = (@player.timeline, @player.chosen_time())
     match (old @player.motion, @player.motion) {
       (:rewinding(_), _) => identical(self, old self)
@@ -173,14 +212,44 @@ pub fn World.obey(edit self, request: Request) {
     identical(@player, old @player)
   }
 
-  // Whatever changes a room counts as drawing, which the page asks about before it's thrown away.
-  claim request is :open(_) or @has_noted_any_drawing(old self)
+  // Whatever changes a room counts as drawing, which the page asks about before it's thrown away,
+  // until the page has been given it to download.
+  claim if is_replaced or request is :save {
+    not @has_drawing
+  } else {
+    @has_noted_any_drawing(old self)
+  }
 
-  // The rest of a stroke, or a shortcut, could change what the question is about.
-  is_harmless = request is :keep | :forget | :open(_) or request.is_about_view()
-  if @question is not none and not is_harmless { return }
+  // What's saved is the whole of this maze, and a save that's opened is paused at its time.
+  claim if request is :save {
+    @notices.last() is some(:download(saved)) and @is_held_in(saved)
+  }
+
+  claim if request is :copy_link {
+    @notices.last() is some(:copy_link(saved)) and @is_held_in(saved)
+  }
+
+  claim if is_finished and old @opening is some(next) {
+    @is_held_in(next.save) and @player.motion == :paused and @player.jumping_to is none
+  }
+
+  // Saving doesn't change the maze or stop the clock. Nor does trying a save, whatever is asked for
+  // meanwhile, unless it takes the maze's place.
+  claim if not is_replaced and (request.is_about_saves() or old @opening is not none) {
+    identical(@player, old @player) and @scene == old @scene
+  }
+
+  if not @hears(request) { return }
   match request {
-    :open(scene) => self = World { ..World(scene, @viewport.size), changes: @changes + 1 }
+    :open(scene) => @replace_with(World(scene, @viewport.size))
+    :save => {
+      @has_drawing = false
+      @notices.push(:download(@to_save()))
+    }
+    :copy_link => @notices.push(:copy_link(@to_save()))
+    :begin_opening(file) => @begin_opening(file)
+    :finish_opening => @finish_opening()
+    :abandon_opening => @opening = none
     :play => @player.play()
     :pause => @player.pause()
     :rewind => @player.rewind()
@@ -215,6 +284,53 @@ pub fn World.obey(edit self, request: Request) {
     }
     :lift => @pen.lift()
     :clear_walkers => @apply(:clear_walkers)
+  }
+}
+
+pub fn World.take_notices(edit self) -> List<Notice> { replace(edit @notices, []) }
+
+fn World.replace_with(edit self, take next: World) {
+  self = World { ..next, changes: @changes + 1, notices: @notices }
+}
+
+// The rest of a stroke, or a shortcut, could change what the question is about. While a save is
+// opening, a person can still look round.
+fn World.hears(self, request: Request) -> Bool {
+  match request {
+    :keep | :forget | :open(_) => true
+    _ if request.is_about_view() or request.is_about_saves() => true
+    _ if @question is not none => false
+    :show_all | :nudge(_, false) | :pick(_) | :measure(_) | :lift => true
+    :drag(_) if not @pen.tool.makes_strokes => true
+    else => @opening is none
+  }
+}
+
+fn World.to_save(self) -> Save {
+  Save {
+    scene: @scene,
+    fingerprint: fingerprint_of(@player.timeline.start()),
+    style: @style,
+    edits: @player.timeline.edits,
+    time: @player.chosen_time(),
+    end: @player.timeline.end,
+  }
+}
+
+fn World.begin_opening(edit self, file: [u8]) {
+  @opening = Opening.of(file)
+  opening = @opening else return @notices.push(:refused)
+
+  // A link or a dropped file can come while the question is open, and that's as good as Keep.
+  @question = none
+  if opening.is_ready() { @notices.push(:ready) }
+}
+
+fn World.finish_opening(edit self) {
+  if @opening is some(opening) and opening.is_ready() {
+    (scene, style) = (opening.save.scene, opening.save.style)
+    player = Player.paused_in(opening.timeline)
+    @replace_with(World.around(player, scene, style, @viewport.size))
   }
 }
 
@@ -281,9 +397,28 @@ pub fn World.run(edit self, seconds: F64, size: Vec2) {
   claim @player.timeline.drawing_edits_lost(old @player.timeline) == 0
   claim @has_drawing == old @has_drawing
 
-  @player.run(seconds * speed.rate(@gear()))
-  @gearbox.run(@player, seconds)
+  // The maze stands still while a save is opening, and is just as it was if that's refused.
+  claim if old @opening is not none { identical(@player, old @player) }
+
+  if @opening is none {
+    @player.run(seconds * speed.rate(@gear()))
+    @gearbox.run(@player, seconds)
+  } else {
+    @go_on_opening(seconds)
+  }
+
   @frame(size)
+}
+
+fn World.go_on_opening(edit self, seconds: F64) {
+  edit opening = @opening else return
+  if opening.is_ready() { return }
+  if not opening.run(seconds) {
+    @opening = none
+    @notices.push(:refused)
+  } else if opening.is_ready() {
+    @notices.push(:ready)
+  }
 }
 
 fn World.frame(edit self, size: Vec2) {
@@ -322,6 +457,7 @@ pub data Report {
   inspection: Inspection? = none,
   has_drawing: Bool = false,
   question: Size? = none,
+  percent_opened: Int? = none,
 }
 
 pub fn World.report(self) -> Report {
@@ -339,7 +475,7 @@ pub fn World.report(self) -> Report {
   state = @player.state()
   Report {
     scene: @scene,
-    motion: @player.motion,
+    motion: if @opening is none { @player.motion } else { :paused },
     gear: @gear(),
     style: @style,
     tool: @pen.tool,
@@ -355,5 +491,6 @@ pub fn World.report(self) -> Report {
     inspection: @hovered_room().map(id => inspect(state.maze, id)),
     has_drawing: @has_drawing,
     question: @question,
+    percent_opened: @opening?.percent_to_show(),
   }
 }
