@@ -55,6 +55,11 @@ canvas:focus-visible + .sight { display: block; }
 .sidebar section { display: grid; gap: 10px; }
 .picker { display: flex; gap: 4px; }
 .picker select { flex: 1; min-width: 0; }
+.saves { display: flex; gap: 4px; }
+.saves button { flex: auto; gap: 4px; padding-inline: 4px; white-space: nowrap; }
+
+/* Toasts show at the foot of the sidebar, clear of the maze. */
+.toasts { --toasts-inset: auto auto 10px 10px; width: 252px; }
 
 /* The controls for time. */
 .transport {
@@ -120,6 +125,8 @@ canvas:focus-visible + .sight { display: block; }
   .sidebar h1, .sidebar .caption, .sidebar .inspector.idle { display: none; }
   .sidebar section { gap: 4px; padding: 8px 10px; font-size: 12px; background: var(--panel); }
   .scene { grid-area: scene; grid-template-columns: 1fr auto; align-items: center; }
+  .saves { order: 1; grid-column: 1 / -1; }
+  .toasts { width: calc(100% - 20px); }
   .toolbox { grid-area: toolbox; }
   .tools { grid-template-columns: repeat(4, auto); }
   .tools button { gap: 4px; padding-inline: 4px; font-size: 12px; }

@@ -1,10 +1,12 @@
 // The page: a maze, with its controls round it.
 import widgets/dialog { ConfirmDialog }
+import widgets/toasts { ToastList }
 import widgets/tooltips { Tooltips }
 import ./page/banner { Banner }
 import ./page/color_key { ColorKey }
 import ./page/help { Help }
 import ./page/question { Question }
+import ./page/sharing { LinkToSelect }
 import ./page/sidebar { Sidebar }
 import ./page/stage { Stage }
 import ./page/transport { Transport }
@@ -24,7 +26,9 @@ view Page() {
     </div>
     <Transport/>
     <Tooltips/>
+    <ToastList/>
     <ConfirmDialog/>
+    <LinkToSelect/>
     if stage.report.question is some(count) { <Question drawing_edits={count}/> }
   </div>
 }

@@ -67,3 +67,36 @@ pub fn color_at(tab: BrowserTab, x: F64, y: F64) -> TestColor {
 }
 
 pub fn brightness(color: TestColor) -> Int { color.r + color.g + color.b }
+
+// Time is stopped.
+pub fn twelve_rooms() -> BrowserTab {
+  tab = open_page(width: 1280)
+  choose(tab, "Bare floor")
+  click(tab, "Pause")
+  use_tool(tab, "Draw", [(-5.5, 0.0), (5.6, 0.0)])
+  expect figures(tab) == "12 | Step 0 | 0 walkers in 12 rooms"
+  tab
+}
+
+pub fn figures(tab: BrowserTab) -> Text {
+  "{tab.value("Time")} | {text(tab, "#steps")} | {text(tab, "#census")}"
+}
+
+pub fn watch_a_crowd(tab: BrowserTab) {
+  use_tool(tab, "Pour", [(-5.5, 0.0)])
+  tab.type("Speed", "8")
+  for _ in 0..20 { tab.press(".") }
+  wait(1s)
+  expect figures(tab) == "33 | Step 20 | 10,000 walkers in 12 rooms"
+}
+
+pub fn end_of_slider(tab: BrowserTab) -> Text? { tab.attribute("Time", "max") }
+
+pub fn question(tab: BrowserTab) -> Text { text(tab, "dialog h2") }
+
+pub fn click_floor(tab: BrowserTab) {
+  point_at(tab, 0.0, 2.0)
+  tab.pointer_down()
+  tab.pointer_up()
+  wait(frame)
+}

@@ -57,5 +57,8 @@ test "whatever the window's size, no control lies over the canvas, and the key i
     expect 0.0 <= key.x <= F64(width) - key.width and 0.0 <= key.y <= F64(height) - key.height
     expect not (controls(tab) + [canvas]).any(box => box.overlaps(key))
     expect not tab.overflows_horizontally(css(".key"))
+    for box in tab.bounding_boxes(css(".saves button")) {
+      expect 0.0 <= box.x <= F64(width) - box.width and 0.0 <= box.y <= F64(height) - box.height
+    }
   }
 }

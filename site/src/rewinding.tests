@@ -1,30 +1,11 @@
 // Rewinding past a drawing, as a person sees it.
 import test_tabs { BrowserTab, css, wait }
-import ./browsing { choose, click, frame, open_page, point_at, text, use_tool }
+import ./browsing {
+  click, click_floor, end_of_slider, figures, frame, point_at, question, text, twelve_rooms,
+  use_tool, watch_a_crowd,
+}
 
 with test_tabs
-
-// Time is stopped.
-fn twelve_rooms() -> BrowserTab {
-  tab = open_page(width: 1280)
-  choose(tab, "Bare floor")
-  click(tab, "Pause")
-  use_tool(tab, "Draw", [(-5.5, 0.0), (5.6, 0.0)])
-  expect figures(tab) == "12 | Step 0 | 0 walkers in 12 rooms"
-  tab
-}
-
-fn figures(tab: BrowserTab) -> Text {
-  "{tab.value("Time")} | {text(tab, "#steps")} | {text(tab, "#census")}"
-}
-
-fn watch_a_crowd(tab: BrowserTab) {
-  use_tool(tab, "Pour", [(-5.5, 0.0)])
-  tab.type("Speed", "8")
-  for _ in 0..20 { tab.press(".") }
-  wait(1s)
-  expect figures(tab) == "33 | Step 20 | 10,000 walkers in 12 rooms"
-}
 
 const press_again = "Press Rewind again to take back the drawing."
 
@@ -67,17 +48,6 @@ fn rewound_drawing() -> BrowserTab {
 
   expect figures(tab) == "0 | Step 0 | 0 walkers in 0 rooms"
   tab
-}
-
-fn end_of_slider(tab: BrowserTab) -> Text? { tab.attribute("Time", "max") }
-
-fn question(tab: BrowserTab) -> Text { text(tab, "dialog h2") }
-
-fn click_floor(tab: BrowserTab) {
-  point_at(tab, 0.0, 2.0)
-  tab.pointer_down()
-  tab.pointer_up()
-  wait(frame)
 }
 
 test "a click after a rewind doesn't forget the drawing unasked" {

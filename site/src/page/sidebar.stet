@@ -4,6 +4,7 @@ import router
 import widgets/dialog
 import ../scenes/scene { Scene }
 import ./inspector { Inspector }
+import ./sharing { CopyLinkButton, SaveButton }
 import ./stage { ask }
 import ./toolbox { Toolbox }
 
@@ -16,7 +17,6 @@ pub view Sidebar() {
   </aside>
 }
 
-// Nothing is saved.
 task ask_before_losing_drawing {
   run while stage.report.has_drawing
 
@@ -55,6 +55,10 @@ view ScenePicker() {
       >
         <Icon name={icons.rotate_ccw}/>
       </button>
+    </div>
+    <div class="saves">
+      <SaveButton/>
+      <CopyLinkButton/>
     </div>
     <p class="muted caption">{report.scene.caption()}</p>
     <p id="census">

@@ -8,9 +8,10 @@ import ../inbox { Inbox }
 import ../picture/palette { Coloring }
 import ../picture/picture { Picture, Shot }
 import ../speed
-import ../world { Report, Request, World }
+import ../world { Notice, Report, Request, World }
 import ./keys
 import ./pointer
+import ./sharing
 
 pub var report = Report {}
 var requests: List<Request> = []
@@ -19,7 +20,7 @@ var has_gpu: Bool? = none
 var gpus_lost = 0
 
 pub fn ask(request: Request) {
-  if @has_gpu != false { @requests.push(request) }
+  if @has_gpu != false or request.is_about_saves() { @requests.push(request) }
 }
 
 // A browser may take its GPU away, as after a long sleep, and then have none for a while.
@@ -84,7 +85,10 @@ task play {
     // A hidden tab gets no frames, so the gap is limited.
     seconds = min(now - last_frame, 250.0) / 1000.0
     last_frame = now
-    if @has_gpu != true { continue }
+
+    // The world waits for its GPU, but a drawing can still be saved if that never comes back.
+    has_work = @requests.any(request => request.is_about_saves()) or not inbox.is_empty()
+    if @has_gpu != true and not has_work { continue }
 
     for request in replace(edit @requests, []) {
       inbox.add(request)
@@ -92,8 +96,17 @@ task play {
     }
 
     inbox.run(edit world, seconds, size_of(canvas))
-    easel.paint(canvas, world, seconds)
+    if @has_gpu == true { easel.paint(canvas, world, seconds) }
     @report = world.report()
+    for notice in world.take_notices() { pass_on(notice) }
+  }
+}
+
+fn pass_on(notice: Notice) {
+  match notice {
+    :download(saved) => sharing.download(saved)
+    :copy_link(saved) => sharing.copy_link(saved)
+    :refused | :ready => {}
   }
 }
 

@@ -1,0 +1,49 @@
+// Save and Copy link, which send a maze out of the page.
+import browser
+import icons { Icon }
+import widgets/dialog { Dialog }
+import widgets/toasts
+import ../save { Save, link_to }
+import ./stage { ask }
+
+// A link that the browser wouldn't copy.
+var link_to_select: Text? = none
+
+pub fn download(saved: Save) {
+  Files.download(Files.from_bytes(saved.file_name(), "application/octet-stream", saved.to_file()))
+}
+
+pub action copy_link(saved: Save) {
+  restart if running
+
+  link = link_to(window.location.href.cut('#').0, saved.to_file()) else {
+    toasts.show("Too big for a link. Save a file instead.", kind: :warning)
+    return
+  }
+
+  if await Clipboard.write(link) {
+    toasts.show("Link copied.", kind: :success)
+  } else {
+    @link_to_select = link
+  }
+}
+
+pub view SaveButton() {
+  <button class="small" on.click={ask(:save)}><Icon name={icons.download}/>"Save"</button>
+}
+
+pub view CopyLinkButton() {
+  <button class="small" on.click={ask(:copy_link)}><Icon name={icons.link}/>"Copy link"</button>
+}
+
+pub view LinkToSelect() {
+  link = @link_to_select else return
+
+  <Dialog aria-label="Link to this maze" on.close={@link_to_select = none}>
+    <label>
+      "This browser wouldn't copy the link, so copy it from here."
+      <input readonly autofocus value={link} on.mount={element.select()}/>
+    </label>
+    <footer><button on.click={@link_to_select = none}>"Close"</button></footer>
+  </Dialog>
+}
