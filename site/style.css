@@ -110,6 +110,12 @@ canvas:focus-visible + .sight { display: block; }
 .key li { gap: 4px; }
 .swatch { width: 12px; height: 12px; border: 1px solid #ffffff40; border-radius: 3px; forced-color-adjust: none; }
 
+/* While a save is opening, its progress takes the key's place. */
+.opening { flex: 1; display: flex; align-items: center; gap: 8px; min-width: 0; }
+.opening label { flex: none; font-size: 12px; font-variant-numeric: tabular-nums; white-space: nowrap; }
+.opening progress { flex: 0 1 240px; min-width: 0; }
+.app.dropping::after { content: ""; position: fixed; inset: 0; border: 3px dashed var(--gold); pointer-events: none; }
+
 /* The help. */
 .help { width: 40rem; background: var(--panel); }
 .help header { display: flex; align-items: center; justify-content: space-between; }

@@ -4,13 +4,18 @@ import test_tabs { BrowserTab, TestColor, css, open_blank_tab, wait }
 
 pub const frame = 200ms
 
-pub fn open_page(width: Int = 960, height: Int = 640, reduces_motion: Bool = false) -> BrowserTab {
+pub fn open_page(
+  width: Int = 960,
+  height: Int = 640,
+  reduces_motion: Bool = false,
+  address: Str = "/",
+) -> BrowserTab {
   tab = open_blank_tab()
   tab.add_gpu()
   tab.resize(width, height)
   tab.set_reduced_motion(reduces_motion)
   tab.set_frame_rate(5)
-  tab.visit("/")
+  tab.visit(address)
   tab.set_gpu_drawing(false)
   wait(frame * 2)
   tab

@@ -17,8 +17,14 @@ const most_exits = 100_000
 // Progress is shown after this long, so that it's in sight by half a second.
 const seconds_unseen = 0.45
 
-pub type Opening { pub readonly save: Save, pub readonly timeline: Timeline, seconds: F64 = 0.0 }
+pub type Opening {
+  pub readonly save: Save,
+  pub readonly timeline: Timeline,
+  pub readonly is_ready: Bool = false,
+  seconds: F64 = 0.0,
+}
   claim @timeline.edits == @save.edits and @timeline.end <= @save.end
+  claim if @is_ready { @timeline.end == @save.end and @timeline.time == @save.time }
 
 // Returns none if the file is refused at sight.
 pub fn Opening.of(file: [u8]) -> Opening? {
@@ -31,14 +37,10 @@ pub fn Opening.of(file: [u8]) -> Opening? {
   Opening { save: saved, timeline: Timeline(start, saved.edits) }
 }
 
-pub fn Opening.is_ready(self) -> Bool {
-  @timeline.end == @save.end and @timeline.time == @save.time
-}
-
 // How far it has got, once it has taken long enough to be worth showing.
 pub fn Opening.percent_to_show(self) -> Int? {
-  if @seconds < seconds_unseen { return none }
-  if @is_ready() { 100 } else { Int(i128(@timeline.end) * 99 / max(@save.end, 1)) }
+  if @is_ready or @seconds < seconds_unseen { return none }
+  Int(i128(@timeline.end) * 99 / max(@save.end, 1))
 }
 
 // Does a frame's work. `seconds` is the time since the last. Returns false if the save turns out to
@@ -49,16 +51,14 @@ pub fn Opening.run(edit self, seconds: F64) -> Bool {
   claim @save == old @save and identical(@timeline.start(), (old @timeline).start())
 
   @seconds += seconds
-
-  // The last stretch is a jump back to the saved time.
-  if @timeline.end == @save.end {
-    _ = @timeline.go_to(@save.time, effort_per_frame / 5)
-    return true
-  }
-
   var spent = 0
   while spent < effort_per_frame and @timeline.end < @save.end {
     spent += (play_event(edit @timeline) else return false)
+  }
+
+  // The last stretch is a jump back to the saved time.
+  if @timeline.end == @save.end {
+    @is_ready = @timeline.time == @save.time or @timeline.go_to(@save.time, effort_per_frame / 5)
   }
 
   true

@@ -19,7 +19,7 @@ fn forged(scene: Scene, edits: [Edit], steps: Size) -> Save {
 
 fn opened(saved: Save) -> Timeline? {
   var opening = try Opening.of(saved.to_file())
-  while not opening.is_ready() {
+  while not opening.is_ready {
     if not opening.run(0.1) { return none }
   }
 

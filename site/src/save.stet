@@ -13,6 +13,9 @@ const signature: List<u8> = ['m', 'a', 'z', 'e', 1]
 const checksum_size = 4
 const longest_link = 8000
 
+// A file is read all at once, so a much larger one could stop the page from answering.
+pub const largest_file = 4_000_000
+
 // - `fingerprint` is of the scene's start, which another version may build differently.
 // - `edits`, `time` and `end` are as in a timeline.
 pub data Save {
@@ -70,5 +73,6 @@ pub fn link_to(page: Str, file: [u8]) -> Text? {
 
 // `fragment` is what follows a link's #.
 pub fn file_in(fragment: [u8]) -> List<u8>? {
+  if fragment.size > longest_link { return none }
   codec.from_base64_exact(fragment, codec.base64_url_safe)
 }

@@ -1,8 +1,13 @@
 // Saving, sharing and opening, as a person sees them.
 import test_tabs { BrowserTab, css, wait }
-import ./browsing { click, figures, frame, text, twelve_rooms, use_tool, watch_a_crowd }
+import ./browsing {
+  choose, click, click_floor, end_of_slider, figures, frame, open_page, point_at, question, text,
+  twelve_rooms, use_tool, watch_a_crowd,
+}
 
-import ./save
+import ./rules/place { Place }
+import ./save { Save, fingerprint_of }
+import ./scenes/scene { Scene }
 
 with test_tabs
 
@@ -37,4 +42,180 @@ test "a maze that's too big for a link isn't copied" {
   wait(1s)
   click(tab, "Copy link")
   expect latest_toast(tab) == "Too big for a link. Save a file instead." and tab.copied() is none
+}
+
+const refusal = "That isn't a saved maze, or it's damaged."
+const throw_away = "Throw away what you've drawn?"
+
+fn add_save(tab: BrowserTab, name: Str, file: [u8]) {
+  tab.add_file(name, "application/octet-stream", file)
+}
+
+// The world takes a frame to get a small save ready, and another to change to it.
+fn open_file(tab: BrowserTab, name: Str) {
+  tab.type(css("input[type=file]"), name)
+  wait(2 * frame)
+}
+
+fn follow(tab: BrowserTab, link: Str) {
+  tab.visit(link)
+  wait(2 * frame)
+}
+
+fn untouched(scene: Scene, steps: Size) -> Save {
+  fingerprint = fingerprint_of(scene.start())
+  Save { scene, fingerprint, style: scene.style(), edits: Map(), time: steps, end: steps }
+}
+
+fn link_for(saved: Save) -> Text {
+  save.link_to("/", saved.to_file()) else panic("it's too big")
+}
+
+test "a file that's saved opens paused in a fresh page, when it's chosen or dropped" {
+  set_time_limit(20m)
+  tab = twelve_rooms()
+  watch_a_crowd(tab)
+  click(tab, "Save")
+  add_save(tab, "row.maze", tab.downloads()[0].body)
+  tab.reload()
+  wait(2 * frame)
+  expect tab.browser_messages().is_empty() and tab.value("Maze") == "rose"
+
+  open_file(tab, "row.maze")
+  expect figures(tab) == "33 | Step 20 | 10,000 walkers in 12 rooms" and end_of_slider(tab) == "33"
+  expect tab.value("Maze") == "blank" and tab.is_visible("Play")
+  click(tab, "Start over")
+  expect figures(tab) == "0 | Step 0 | 0 walkers in 0 rooms" and end_of_slider(tab) == "0"
+
+  tab.drop_files(css("canvas"), ["row.maze"])
+  wait(2 * frame)
+  expect figures(tab) == "33 | Step 20 | 10,000 walkers in 12 rooms"
+}
+
+test "a link opens in a fresh page or this one, and stays in the address until another maze" {
+  set_time_limit(20m)
+  var patchwork = Save { ..untouched(:patchwork, 16), time: 8 }
+  patchwork.style.emphasis = :quilt
+  patchwork.style.coloring = :compass
+  patchwork.edits[5] = :turn(Place { x: 500, y: 500 })
+  patchwork.edits[10] = :turn(Place { x: 1500, y: 500 })
+  link = link_for(patchwork)
+  at_time_8 = "8 | Step 7 | 100,000 walkers in 1,232 rooms"
+
+  tab = open_page(address: link)
+  wait(2 * frame)
+  expect figures(tab) == at_time_8 and end_of_slider(tab) == "16" and tab.is_visible("Play")
+  expect text(tab, ".key li") == "north | east | south | west"
+  click(tab, "Copy link")
+  expect (tab.copied() else "").ends_with(link)
+
+  click(tab, "Step forward")
+  tab.reload()
+  wait(4 * frame)
+  expect figures(tab) == at_time_8 and tab.address() == link
+  follow(tab, link[..link.size - 10])
+  expect latest_toast(tab) == refusal and figures(tab) == at_time_8 and tab.address() == link
+
+  choose(tab, "Labyrinth")
+  expect tab.address() == "/"
+  for _ in 0..2 {
+    follow(tab, link)
+    expect figures(tab) == at_time_8 and tab.address() == link
+    click(tab, "Step forward")
+  }
+}
+
+test "a link that's cut short gives a fresh page the message and Rose window" {
+  set_time_limit(20m)
+  link = link_for(untouched(:garden, 9))
+  tab = open_page(address: link[..link.size - 10])
+  expect latest_toast(tab) == refusal and tab.value("Maze") == "rose" and tab.is_visible("Pause")
+}
+
+test "a bad save is refused with no question, and a good one asks only about unsaved drawing" {
+  set_time_limit(20m)
+  tab = twelve_rooms()
+  twelve = figures(tab)
+  good = untouched(:garden, 9).to_file()
+  var changed = copy good
+  changed[good.size / 2] ^= 1
+  picture: List<u8> = [0x89, 'P', 'N', 'G', 13, 10, 26, 10]
+  bad: List<List<u8>> = [
+    [],
+    picture,
+    good[..good.size / 2],
+    changed,
+    untouched(:cascade, 19).to_file(),
+    good + List.filled(save.largest_file, u8(0)),
+  ]
+  for k, file in bad {
+    add_save(tab, "bad-{k}.maze", file)
+    open_file(tab, "bad-{k}.maze")
+    expect latest_toast(tab) == refusal and question(tab) == ""
+    expect figures(tab) == twelve and end_of_slider(tab) == "12"
+    tab.click("Dismiss")
+  }
+
+  add_save(tab, "good.maze", good)
+  click(tab, "Copy link")
+  click(tab, "Play")
+  for way in ["list", "file", "link"] {
+    match way {
+      "list" => choose(tab, "Penrose")
+      "file" => open_file(tab, "good.maze")
+      else => follow(tab, link_for(untouched(:garden, 9)))
+    }
+
+    expect question(tab) == throw_away
+    click(tab, "Cancel")
+    expect figures(tab) == twelve and tab.is_visible("Pause") and tab.address() == "/"
+  }
+
+  click(tab, "Save")
+  use_tool(tab, "Pour", [(-5.5, 0.0)])
+  open_file(tab, "good.maze")
+  expect figures(tab) == "9 | Step 9 | 1 walker in 84 rooms"
+
+  use_tool(tab, "Turn door", [(0.4, 0.4)])
+  open_file(tab, "good.maze")
+  click(tab, "Throw away")
+  expect figures(tab) == "9 | Step 9 | 1 walker in 84 rooms" and end_of_slider(tab) == "9"
+}
+
+// The test's browser adds frames of its own while the page is changing, so only world.tests can say
+// just how far a save should have got.
+fn percent_opened(tab: BrowserTab) -> Int {
+  percent = tab.attribute(css("progress"), "value") else ""
+  expect text(tab, ".opening") == "Opening… {percent}% Cancel"
+  percent.to_int() else panic("there's no progress")
+}
+
+test "a long save shows its progress, and Cancel leaves the maze paused as it was" {
+  set_time_limit(20m)
+  tab = twelve_rooms()
+  twelve = figures(tab)
+  click(tab, "Save")
+  click(tab, "Play")
+  add_save(tab, "rose.maze", untouched(:rose, 5000).to_file())
+  open_file(tab, "rose.maze")
+  wait(frame)
+  early = percent_opened(tab)
+  click_floor(tab)
+  expect 0 < early < percent_opened(tab) < 100 and tab.is_disabled("Play")
+  expect not tab.bounding_box("Cancel").overlaps(tab.bounding_box(css("canvas")))
+
+  tab.press_in("Cancel", "enter")
+  wait(2 * frame)
+  expect figures(tab) == twelve and end_of_slider(tab) == "12"
+  expect tab.is_enabled("Play") and not tab.is_visible(css(".opening"))
+
+  // A stroke that began while it was opening doesn't go on into the new maze.
+  open_file(tab, "rose.maze")
+  point_at(tab, 0.0, 2.0)
+  tab.pointer_down()
+  follow(tab, link_for(untouched(:blank, 0)))
+  point_at(tab, 3.0, 2.0)
+  tab.pointer_up()
+  wait(2 * frame)
+  expect figures(tab) == "0 | Step 0 | 0 walkers in 0 rooms" and not tab.is_visible(css(".opening"))
 }

@@ -158,7 +158,7 @@ spec fn World.is_held_in(self, saved: Save) -> Bool {
 }
 
 pub fn World.obey(edit self, request: Request) {
-  spec is_finished = request is :finish_opening and old @opening is some(next) and next.is_ready()
+  spec is_finished = request is :finish_opening and old @opening is some(next) and next.is_ready
   spec is_replaced = request is :open(_) or is_finished
   spec is_free = old @question is none and old @opening is none
 
@@ -319,15 +319,14 @@ fn World.to_save(self) -> Save {
 
 fn World.begin_opening(edit self, file: [u8]) {
   @opening = Opening.of(file)
-  opening = @opening else return @notices.push(:refused)
+  if @opening is none { return @notices.push(:refused) }
 
   // A link or a dropped file can come while the question is open, and that's as good as Keep.
   @question = none
-  if opening.is_ready() { @notices.push(:ready) }
 }
 
 fn World.finish_opening(edit self) {
-  if @opening is some(opening) and opening.is_ready() {
+  if @opening is some(opening) and opening.is_ready {
     (scene, style) = (opening.save.scene, opening.save.style)
     player = Player.paused_in(opening.timeline)
     @replace_with(World.around(player, scene, style, @viewport.size))
@@ -412,11 +411,11 @@ pub fn World.run(edit self, seconds: F64, size: Vec2) {
 
 fn World.go_on_opening(edit self, seconds: F64) {
   edit opening = @opening else return
-  if opening.is_ready() { return }
+  if opening.is_ready { return }
   if not opening.run(seconds) {
     @opening = none
     @notices.push(:refused)
-  } else if opening.is_ready() {
+  } else if opening.is_ready {
     @notices.push(:ready)
   }
 }

@@ -544,7 +544,7 @@ test "a long run makes a small file, whose opening shows its progress" {
     shown.push(world.report().percent_opened)
   }
 
-  expect shown[0] is none and shown[1..].all(percent => percent is not none) and shown[50] == 50
+  expect shown.filter_map(percent => percent).size == shown.size - 2 and shown[50] == 50
 
   world.obey(:finish_opening)
   expect world.report().steps == 5000 and world.player.state() == first.player.state()
@@ -624,7 +624,7 @@ test "a save that's refused or abandoned costs nothing, whatever is tried while 
   scribble_on(edit world, attempt)
   world.obey(controls[control % controls.size])
   expect world.report().motion == :paused
-  while world.opening is some(next) and not next.is_ready() { world.run(1.0, canvas_size) }
+  while world.opening is some(next) and not next.is_ready { world.run(1.0, canvas_size) }
   expect (world.opening is none) == (end == 19)
 
   world.obey(:abandon_opening)

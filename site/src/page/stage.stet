@@ -10,6 +10,7 @@ import ../picture/picture { Picture, Shot }
 import ../speed
 import ../world { Notice, Report, Request, World }
 import ./keys
+import ./opener
 import ./pointer
 import ./sharing
 
@@ -106,7 +107,8 @@ fn pass_on(notice: Notice) {
   match notice {
     :download(saved) => sharing.download(saved)
     :copy_link(saved) => sharing.copy_link(saved)
-    :refused | :ready => {}
+    :refused => opener.refuse()
+    :ready => opener.offer_save()
   }
 }
 

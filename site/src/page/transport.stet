@@ -6,6 +6,9 @@ import ./stage { ask }
 
 live is_running = stage.report.motion is :playing | :rewinding(_)
 
+// The maze is held still while a save is opening.
+live is_held = stage.report.percent_opened is not none
+
 pub live play_or_pause: Request = if @is_running { :pause } else { :play }
 
 pub view Transport() {
@@ -20,6 +23,7 @@ pub view Transport() {
         aria-label="Time"
         min="0"
         max={report.end}
+        disabled={@is_held}
         value={report.time}
         on.input={ask(:jump(value))}
       />
@@ -28,7 +32,7 @@ pub view Transport() {
       class="ghost icon"
       aria-label="Forget the rest"
       data-tip="Forget the steps and edits that were rewound"
-      disabled={report.time == report.end or report.is_jumping}
+      disabled={report.time == report.end or report.is_jumping or @is_held}
       on.click={ask(:forget_future)}
     >
       <Icon name={icons.scissors}/>
@@ -55,22 +59,22 @@ fn describe(gear: Gear) -> Text {
 
 view Buttons() {
   motion = stage.report.motion
-  is_at_start = stage.report.time == 0
+  is_stuck = stage.report.time == 0 or @is_held
 
   <div class="buttons">
-    <button aria-pressed={motion is :rewinding(_)} disabled={is_at_start} on.click={ask(:rewind)}>
+    <button aria-pressed={motion is :rewinding(_)} disabled={is_stuck} on.click={ask(:rewind)}>
       <Icon name={icons.rewind}/>"Rewind"
     </button>
     <button
       class="ghost icon"
       aria-label="Step back"
       data-tip="Step back, or undo an edit"
-      disabled={is_at_start}
+      disabled={is_stuck}
       on.click={ask(:step_back)}
     >
       <Icon name={icons.step_back}/>
     </button>
-    <button class="primary" on.click={ask(@play_or_pause)}>
+    <button class="primary" disabled={@is_held} on.click={ask(@play_or_pause)}>
       if @is_running {
         <Icon name={icons.pause}/> "Pause"
       } else {
@@ -81,6 +85,7 @@ view Buttons() {
       class="ghost icon"
       aria-label="Step forward"
       data-tip="Step forward"
+      disabled={@is_held}
       on.click={ask(:step_forward)}
     >
       <Icon name={icons.step_forward}/>
