@@ -128,7 +128,7 @@ test "Save and Copy link wait for the end of a long stroke" {
     frames += 1
   }
 
-  [:copy_link(copied), :download(saved)] =
+  [:copy_link(copied), :download(_, saved)] =
     world.take_notices() else panic("something else was sent")
   expect frames > 1 and copied == saved
   expect saved.end == world.report().end and not world.report().has_drawing

@@ -6,13 +6,12 @@ import ./rules/state { Edit, State }
 import ./rules/timeline { Timeline, effort_of }
 import ./save { Save, fingerprint_of }
 
-// This takes about a twentieth of a second. Moving one walker of a crowd costs 1.
-const effort_per_frame = 5_000_000
+// This takes about a thirtieth of a second. Moving one walker of a crowd costs 1.
+const effort_per_frame = 1_250_000
 
-// Every checkpoint has a copy of every exit, so a file with far more could use up the memory.
-// That's 25 for each room of a full maze, and straight strokes over a weave can't make more
-// than 16.
-const most_exits = 100_000
+// Every checkpoint has a copy of every exit, so a file with far more could use up the memory. This
+// is 16 for each room of a full maze, which is all that straight strokes over a weave can make.
+const most_exits = 64_000
 
 // Progress is shown after this long, so that it's in sight by half a second.
 const seconds_unseen = 0.45
@@ -21,9 +20,11 @@ pub type Opening {
   pub readonly save: Save,
   pub readonly timeline: Timeline,
   pub readonly is_ready: Bool = false,
+  batches_read: Size = 0,
   seconds: F64 = 0.0,
 }
-  claim @timeline.edits == @save.edits and @timeline.end <= @save.end
+  claim @timeline.end <= @save.end and @batches_read <= @save.batches.size
+  claim @timeline.end == 0 or @batches_read == @save.batches.size
   claim if @is_ready { @timeline.end == @save.end and @timeline.time == @save.time }
 
 // Returns none if the file is refused at sight.
@@ -32,10 +33,11 @@ pub fn Opening.of(file: [u8]) -> Opening? {
 
   saved = try save.from_file(file)
   start = saved.scene.start()
-  is_whole = saved.edits.all((time, _) => time < saved.end)
-  if not is_whole or fingerprint_of(start) != saved.fingerprint { return none }
-  Opening { save: saved, timeline: Timeline(start, saved.edits) }
+  if fingerprint_of(start) != saved.fingerprint { return none }
+  Opening { save: saved, timeline: Timeline(start) }
 }
+
+pub fn Opening.into_timeline(take self) -> Timeline { take @timeline }
 
 // How far it has got, once it has taken long enough to be worth showing.
 pub fn Opening.percent_to_show(self) -> Int? {
@@ -52,13 +54,33 @@ pub fn Opening.run(edit self, seconds: F64) -> Bool {
 
   @seconds += seconds
   var spent = 0
+  while @batches_read < @save.batches.size {
+    if spent >= effort_per_frame { return true }
+    batch = @save.batches[@batches_read]
+    if not plan_edits(edit @timeline, batch, @save.end) { return false }
+    spent += 4 * batch.size
+    @batches_read += 1
+  }
+
   while spent < effort_per_frame and @timeline.end < @save.end {
     spent += (play_event(edit @timeline) else return false)
   }
 
   // The last stretch is a jump back to the saved time.
   if @timeline.end == @save.end {
-    @is_ready = @timeline.time == @save.time or @timeline.go_to(@save.time, effort_per_frame / 5)
+    @is_ready = @timeline.time == @save.time or @timeline.go_to(@save.time, effort_per_frame / 2)
+  }
+
+  true
+}
+
+fn plan_edits(edit timeline: Timeline, batch: [u8], end: Size) -> Bool {
+  proved require timeline.end == 0
+
+  edits = save.edits_in(batch) else return false
+  for time, change in edits {
+    if time >= end or timeline.has_edit_at(time) { return false }
+    timeline.plan(time, change)
   }
 
   true
@@ -70,7 +92,9 @@ fn play_event(edit timeline: Timeline) -> Int? {
     // The clock stops once nobody can move.
     if timeline.present.is_at_rest() { return none }
     timeline.advance()
-    return effort_of(timeline.present, false)
+
+    // A lone walker's watch may look at every door.
+    return 50 + timeline.present.maze.walkers.size + timeline.present.maze.rooms.size / 10
   }
 
   if not pen.is_within_reach(change, timeline.present.maze) { return none }

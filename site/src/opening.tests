@@ -7,11 +7,12 @@ fn at(x: Int, y: Int) -> Place { Place { x: x * pace, y: y * pace } }
 
 // The edits come first, one after another, and then the steps.
 fn forged(scene: Scene, edits: [Edit], steps: Size) -> Save {
+  times = List.filled_by(edits.size, k => Size(k))
   Save {
     scene,
     fingerprint: fingerprint_of(scene.start()),
     style: scene.style(),
-    edits: Map.of(List.filled_by(edits.size, k => Size(k)), time => (time, edits[time])),
+    batches: save.batches_of(Map.of(times, time => (time, edits[time]))),
     time: edits.size + steps,
     end: edits.size + steps,
   }
@@ -43,8 +44,11 @@ test "a save is refused if this version would start it from another maze" {
   expect opened(Save { ..saved, scene: :cascade }) is none
 }
 
-test "a save is refused if it has an edit beyond the slider's end" {
-  expect opened(Save { ..forged(:blank, [two_rooms], 0), time: 0, end: 0 }) is none
+test "a save is refused if it has an edit beyond the slider's end, two at once, or one that's garbled" {
+  saved = forged(:blank, [two_rooms], 0)
+  expect opened(saved) is not none and opened(Save { ..saved, time: 0, end: 0 }) is none
+  expect opened(Save { ..saved, batches: saved.batches + saved.batches }) is none
+  expect opened(Save { ..saved, batches: [saved.batches[0][1..]] }) is none
 }
 
 test "a save is refused if its clock runs when nobody can move, even in what's rewound" {
@@ -64,22 +68,22 @@ test "a save is refused if it pours or weaves as no tool can" {
   expect opened(forged(:blank, [:weave(List.filled_by(26, k => at(k, 0)))], 0)) is none
 }
 
-test "a save is refused if it has over 100,000 exits" {
+test "a save is refused if it has over 64,000 exits" {
   set_time_limit(2m)
   var edits = List<Edit>()
-  for one in 0..320 {
+  for one in 0..260 {
     for other in 0..one { edits.push(:corridor(at(one, 0), at(other, 0))) }
   }
 
-  expect opened(forged(:blank, edits[..50_000], 0)) is not none
-  expect opened(forged(:blank, edits[..50_001], 0)) is none
+  expect opened(forged(:blank, edits[..32_000], 0)) is not none
+  expect opened(forged(:blank, edits[..32_001], 0)) is none
 }
 
 test "a save that would take years to open does a frame's work at a time" {
   saved = forged(:rose, [], Size.largest())
   var opening = Opening.of(saved.to_file()) else panic("it was refused")
-  expect opening.run(0.25) and opening.timeline.end == 50 and opening.percent_to_show() is none
-  expect opening.run(0.25) and opening.timeline.end == 100 and opening.percent_to_show() == 0
+  expect opening.run(0.25) and opening.timeline.end == 13 and opening.percent_to_show() is none
+  expect opening.run(0.25) and opening.timeline.end == 26 and opening.percent_to_show() == 0
 }
 
 test "whatever a file holds, it's refused or opens within the limits" (

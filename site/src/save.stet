@@ -13,21 +13,27 @@ const signature: List<u8> = ['m', 'a', 'z', 'e', 1]
 const checksum_size = 4
 const longest_link = 8000
 
-// A file is read all at once, so a much larger one could stop the page from answering.
-pub const largest_file = 4_000_000
+// Nothing else would stop a file from using up the memory. This holds about 350,000 Draw edits.
+pub const largest_file = 8_000_000
+
+// Edits are written in batches, so that a long history can be read over many frames.
+const edits_per_batch = 1000
+const largest_batch = 250 * edits_per_batch
 
 // - `fingerprint` is of the scene's start, which another version may build differently.
-// - `edits`, `time` and `end` are as in a timeline.
+// - `time` and `end` are as in a timeline.
 pub data Save {
   scene: Scene,
   fingerprint: u32,
   style: Style,
-  edits: Map<Size, Edit>,
+  batches: List<List<u8>>,
   time: Size,
   end: Size,
-} where time <= end
+} where time <= end and batches.size <= 10_000
 
 Save is Bytes
+
+data Batch is Bytes { edits: Map<Size, Edit> = Map() }
 
 pub fn fingerprint_of(start: State) -> u32 {
   rooms = start.maze.rooms.map(room => {
@@ -37,9 +43,51 @@ pub fn fingerprint_of(start: State) -> u32 {
   crc.crc32(0, bytes.encode((rooms, start.maze.walkers[..], start.pours[..])))
 }
 
-pub fn Save.file_name(self) -> Text {
-  steps = @time - @edits.count((time, _) => time < @time)
-  "{@scene.title.lower_ascii().replace(" ", "-")}-step-{steps}.maze"
+pub spec fn is_in(batch: [u8], time: Size, change: Edit) -> Bool {
+  any written: Batch {
+    bytes.spells(batch, written) and written.edits.get(time) == change
+  }
+}
+
+spec fn has_only(batch: [u8], edits: Map<Size, Edit>) -> Bool {
+  any written: Batch {
+    bytes.spells(batch, written) and is_part_of(written.edits, edits)
+  }
+}
+
+pub spec fn is_part_of(part: Map<Size, Edit>, whole: Map<Size, Edit>) -> Bool {
+  every time, change in part { whole.get(time) == change }
+}
+
+// Whether the batches have all of these edits, each at its time, and no others.
+pub spec fn hold(batches: [List<u8>], edits: Map<Size, Edit>) -> Bool {
+  (every batch in batches { has_only(batch, edits) }) and every time, change in edits {
+    any batch in batches { is_in(batch, time, change) }
+  }
+}
+
+pub fn batches_of(edits: Map<Size, Edit>) -> List<List<u8>> {
+  claim hold(result, edits)
+
+  var batches = List<List<u8>>(), batch = Batch {}
+  for time, change in edits {
+    if batch.edits.size == edits_per_batch {
+      batches.push(bytes.encode(batch))
+      batch = Batch {}
+    }
+
+    batch.edits[time] = change
+  }
+
+  batches + [bytes.encode(batch)]
+}
+
+pub fn edits_in(batch: [u8]) -> Map<Size, Edit>? {
+  if batch.size > largest_batch { none } else { bytes.try_decode<Batch>(batch)?.edits }
+}
+
+pub fn file_name(scene: Scene, steps: Size) -> Text {
+  "{scene.title.lower_ascii().replace(" ", "-")}-step-{steps}.maze"
 }
 
 pub fn Save.to_file(self) -> List<u8> {

@@ -9,20 +9,29 @@ fn save_of(scene: Scene, edits: [(Size, Edit)], time: Size, end: Size) -> Save {
     scene,
     fingerprint: fingerprint_of(scene.start()),
     style: Style { emphasis: :quilt, coloring: :compass },
-    edits: Map.of(edits, pair => pair),
+    batches: batches_of(Map.of(edits, pair => pair)),
     time,
     end,
   }
 }
 
-fn two_rooms(time: Size = 22) -> Save {
-  save_of(:blank, [(0, :corridor(at(0, 0), at(1000, 0))), (1, :pour(at(0, 0), 100))], time, 22)
+fn two_rooms() -> Save {
+  save_of(:blank, [(0, :corridor(at(0, 0), at(1000, 0))), (1, :pour(at(0, 0), 100))], 22, 22)
 }
 
-test "a file is named for the starting maze and the step, which doesn't count edits" {
-  expect [0, 1, 2, 3, 22].map(time => two_rooms(time: time).file_name())
-    == [0, 0, 0, 1, 20].map(step => "bare-floor-step-{step}.maze")
-  expect save_of(:rose, [], 5000, 6000).file_name() == "rose-window-step-5000.maze"
+expect file_name(:rose, 5000) == "rose-window-step-5000.maze"
+
+test "the largest edits are all read back, however they fall into batches" {
+  count = each(0, 1, 1000, 1001, 2500)
+  corner = at(-farthest, -farthest)
+  times = List.filled_by(count, k => Size(Size.largest() - k))
+  edits = Map.of(times, time => (time, Edit.weave(List.filled(25, corner))))
+  var found = Map<Size, Edit>()
+  for batch in batches_of(edits) {
+    for time, change in edits_in(batch) else panic("it was refused") { found[time] = change }
+  }
+
+  expect found == edits
 }
 
 test "running for longer adds only a few bytes" {

@@ -6,6 +6,7 @@ import ./browsing {
 }
 
 import ./rules/place { Place }
+import ./rules/state { Edit }
 import ./save { Save, fingerprint_of }
 import ./scenes/scene { Scene }
 
@@ -64,7 +65,7 @@ fn follow(tab: BrowserTab, link: Str) {
 
 fn untouched(scene: Scene, steps: Size) -> Save {
   fingerprint = fingerprint_of(scene.start())
-  Save { scene, fingerprint, style: scene.style(), edits: Map(), time: steps, end: steps }
+  Save { scene, fingerprint, style: scene.style(), batches: [], time: steps, end: steps }
 }
 
 fn link_for(saved: Save) -> Text {
@@ -97,8 +98,10 @@ test "a link opens in a fresh page or this one, and stays in the address until a
   var patchwork = Save { ..untouched(:patchwork, 16), time: 8 }
   patchwork.style.emphasis = :quilt
   patchwork.style.coloring = :compass
-  patchwork.edits[5] = :turn(Place { x: 500, y: 500 })
-  patchwork.edits[10] = :turn(Place { x: 1500, y: 500 })
+  var turns = Map<Size, Edit>()
+  turns[5] = :turn(Place { x: 500, y: 500 })
+  turns[10] = :turn(Place { x: 1500, y: 500 })
+  patchwork.batches = save.batches_of(turns)
   link = link_for(patchwork)
   at_time_8 = "8 | Step 7 | 100,000 walkers in 1,232 rooms"
 

@@ -73,7 +73,7 @@ spec fn Request.may_edit(self) -> Bool {
 }
 
 // Something for the page to act on once. `refused` and `ready` are about the save that's opening.
-pub type Notice = download(Save) | copy_link(Save) | refused | ready
+pub type Notice = download(name: Text, Save) | copy_link(Save) | refused | ready
 
 // - While a person is being asked whether to forget some drawing edits, `question` has their
 //   number.
@@ -152,7 +152,7 @@ spec fn World.has_only_added_edits(self, was: World) -> Bool {
 spec fn World.is_held_in(self, saved: Save) -> Bool {
   saved.scene == @scene
     and saved.style == @style
-    and saved.edits == @player.timeline.edits
+    and save.hold(saved.batches, @player.timeline.edits)
     and saved.time == @player.chosen_time()
     and saved.end == @player.timeline.end
 }
@@ -222,7 +222,7 @@ pub fn World.obey(edit self, request: Request) {
 
   // What's saved is the whole of this maze, and a save that's opened is paused at its time.
   claim if request is :save {
-    @notices.last() is some(:download(saved)) and @is_held_in(saved)
+    @notices.last() is some(:download(_, saved)) and @is_held_in(saved)
   }
 
   claim if request is :copy_link {
@@ -244,7 +244,8 @@ pub fn World.obey(edit self, request: Request) {
     :open(scene) => @replace_with(World(scene, @viewport.size))
     :save => {
       @has_drawing = false
-      @notices.push(:download(@to_save()))
+      steps = @player.timeline.steps_before(@player.chosen_time())
+      @notices.push(:download(save.file_name(@scene, steps), @to_save()))
     }
     :copy_link => @notices.push(:copy_link(@to_save()))
     :begin_opening(file) => @begin_opening(file)
@@ -311,7 +312,7 @@ fn World.to_save(self) -> Save {
     scene: @scene,
     fingerprint: fingerprint_of(@player.timeline.start()),
     style: @style,
-    edits: @player.timeline.edits,
+    batches: save.batches_of(@player.timeline.edits),
     time: @player.chosen_time(),
     end: @player.timeline.end,
   }
@@ -326,11 +327,12 @@ fn World.begin_opening(edit self, file: [u8]) {
 }
 
 fn World.finish_opening(edit self) {
-  if @opening is some(opening) and opening.is_ready {
-    (scene, style) = (opening.save.scene, opening.save.style)
-    player = Player.paused_in(opening.timeline)
-    @replace_with(World.around(player, scene, style, @viewport.size))
-  }
+  if @opening?.is_ready != true { return }
+  opening = @opening.take() else never
+  (scene, style) = (opening.save.scene, opening.save.style)
+  @replace_with(
+    World.around(Player.paused_in(opening.into_timeline()), scene, style, @viewport.size)
+  )
 }
 
 pub fn World.tool(self) -> Tool { @pen.tool }

@@ -416,11 +416,13 @@ test "a lone walker hurries until its tour is found, unless a person has picked 
 
 // ## Saves
 
-fn saved(edit world: World) -> Save {
+fn download(edit world: World) -> (Text, Save) {
   world.obey(:save)
-  [:download(made)] = world.take_notices() else panic("nothing was saved")
-  made
+  [:download(name, made)] = world.take_notices() else panic("nothing was saved")
+  (name, made)
 }
+
+fn saved(edit world: World) -> Save { download(edit world).1 }
 
 // Runs until the save is ready or refused.
 fn try_file(edit world: World, file: [u8]) -> Notice {
@@ -456,8 +458,8 @@ const crowds_at_step_20: List<Int> = [1762, 0, 3204, 0, 2403, 0, 1482, 0, 761, 0
 
 test "a saved row of rooms opens with its crowds and counts, and rewinds as it did" {
   var first = watched_drawing()
-  made = saved(edit first)
-  expect made.file_name() == "bare-floor-step-20.maze"
+  (name, made) = download(edit first)
+  expect name == "bare-floor-step-20.maze"
 
   var world = reopened(made)
   report = world.report()
@@ -497,8 +499,8 @@ test "a save that's made during a jump has the time where it arrives, and the co
 
   run_to_step(edit first, 14)
   first.obey(:jump(8))
-  made = saved(edit first)
-  expect first.report().is_jumping and made.file_name() == "patchwork-step-7.maze"
+  (name, made) = download(edit first)
+  expect first.report().is_jumping and name == "patchwork-step-7.maze"
 
   world = reopened(made)
   report = world.report()
@@ -544,7 +546,7 @@ test "a long run makes a small file, whose opening shows its progress" {
     shown.push(world.report().percent_opened)
   }
 
-  expect shown.filter_map(percent => percent).size == shown.size - 2 and shown[50] == 50
+  expect shown.filter_map(percent => percent).size == shown.size - 2 and shown[192] == 49
 
   world.obey(:finish_opening)
   expect world.report().steps == 5000 and world.player.state() == first.player.state()

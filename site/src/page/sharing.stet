@@ -9,8 +9,12 @@ import ./stage { ask }
 // A link that the browser wouldn't copy.
 var link_to_select: Text? = none
 
-pub fn download(saved: Save) {
-  Files.download(Files.from_bytes(saved.file_name(), "application/octet-stream", saved.to_file()))
+pub fn download(name: Str, saved: Save) {
+  file = saved.to_file()
+  Files.download(Files.from_bytes(name, "application/octet-stream", file))
+  if file.size > save.largest_file {
+    toasts.show("This maze has too many edits to be opened again.", kind: :error, duration: 0s)
+  }
 }
 
 pub action copy_link(saved: Save) {

@@ -105,7 +105,7 @@ task play {
 
 fn pass_on(notice: Notice) {
   match notice {
-    :download(saved) => sharing.download(saved)
+    :download(name, saved) => sharing.download(name, saved)
     :copy_link(saved) => sharing.copy_link(saved)
     :refused => opener.refuse()
     :ready => opener.offer_save()

@@ -20,7 +20,7 @@ pub type Timeline {
   pub readonly time: Size = 0,
   pub readonly end: Size = 0,
   pub readonly lived: ProofOnly<List<State>>,
-  pub readonly edits: Map<Size, Edit>,
+  pub readonly edits: Map<Size, Edit> = Map(),
   checkpoints: List<Checkpoint>,
   unsaved_effort: Int = 0,
 }
@@ -49,14 +49,12 @@ pub spec fn leads_to(earlier: State, change: Edit?, later: State) -> Bool {
   if after_event(earlier, change) returns next { identical(next, later) }
 }
 
-// Any `edits` are made as their times are reached.
-pub fn Timeline.new(start: State, take edits: Map<Size, Edit> = Map()) -> Timeline {
+pub fn Timeline.new(start: State) -> Timeline {
   claim identical(result.lived, [start])
 
   Timeline {
     present: start,
     lived: proof_only([start]),
-    edits,
     checkpoints: [Checkpoint { time: 0, state: start }],
   }
 }
@@ -68,6 +66,11 @@ pub fn Timeline.start(self) -> read State {
 }
 
 pub fn Timeline.has_edit_at(self, time: Size) -> Bool { @edits.has(time) }
+
+// How many of the events before this time are steps.
+pub fn Timeline.steps_before(self, time: Size) -> Size {
+  time - @edits.count((made, _) => made < time)
+}
 
 // Whether the event that led to this time was a drawing edit.
 pub fn Timeline.follows_drawing(self, time: Size) -> Bool {
@@ -124,6 +127,13 @@ pub fn Timeline.apply(edit self, change: Edit) {
   @forget_future()
   @edits[@time] = change
   @advance()
+}
+
+// Has an edit be made when its time is first reached.
+pub fn Timeline.plan(edit self, time: Size, take change: Edit) {
+  proved require time >= @end
+
+  @edits[time] = change
 }
 
 spec fn Timeline.has_no_edits_ahead(self) -> Bool {
