@@ -1,8 +1,8 @@
 // Saving, sharing and opening, as a person sees them.
-import test_tabs { BrowserTab, css, wait }
+import test_tabs { BrowserTab, TestColor, css, wait }
 import ./browsing {
-  choose, click, click_floor, end_of_slider, figures, frame, open_page, point_at, question, text,
-  twelve_rooms, use_tool, watch_a_crowd,
+  choose, click, click_floor, color_at, draw, end_of_slider, figures, frame, open_page, point_at,
+  question, text, twelve_rooms, use_tool, watch_a_crowd,
 }
 
 import ./rules/place { Place }
@@ -126,6 +126,27 @@ test "a link opens in a fresh page or this one, and stays in the address until a
     expect figures(tab) == at_time_8 and tab.address() == link
     click(tab, "Step forward")
   }
+}
+
+test "a tour that was saved opens with its news, and its ribbon all there at once" {
+  set_time_limit(20m)
+  tab = open_page(address: link_for(untouched(:garden, 1388)))
+  wait(2 * frame)
+  expect text(tab, ".banner") == "The walker is wandering. No repeat has been seen yet."
+  wandering = across_the_middle(tab)
+  click(tab, "Step forward")
+  expect text(tab, ".banner strong") == "A tour of 288 steps."
+
+  follow(tab, link_for(untouched(:garden, 1500)))
+  expect text(tab, ".banner strong") == "A tour of 288 steps."
+  at_first = across_the_middle(tab)
+  wait(4s)
+  expect across_the_middle(tab) == at_first and at_first != wandering
+}
+
+fn across_the_middle(tab: BrowserTab) -> List<TestColor> {
+  draw(tab)
+  List.filled_by(12, k => color_at(tab, F64(k) * 0.37 - 2.0, 0.2))
 }
 
 test "a link that's cut short gives a fresh page the message and Rose window" {

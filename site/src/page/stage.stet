@@ -41,13 +41,14 @@ task find_gpu {
 // What a picture was made from. It's made again when any of that changes.
 data Source { revision: (Int, Int), coloring: Coloring, gpus_lost: Int }
 
-type Easel { source: Source? = none, picture: Picture? = none }
+type Easel { source: Source? = none, picture: Picture? = none, expects_save: Bool = false }
 
 fn Easel.paint(edit self, canvas: HTMLCanvasElement, world: World, seconds: F64) {
   state = world.player.state()
   source = current_source(world)
   if @source != source {
-    (@source, @picture) = (source, Picture(state, source.coloring))
+    is_from_save = replace(edit @expects_save, false)
+    (@source, @picture) = (source, Picture(state, source.coloring, is_from_save: is_from_save))
   }
 
   if edit @picture is some(picture) {
@@ -94,6 +95,7 @@ task play {
     for request in replace(edit @requests, []) {
       inbox.add(request)
       if request is :open(_) { hold_for_less_motion(edit inbox) }
+      if request is :finish_opening { easel.expects_save = true }
     }
 
     inbox.run(edit world, seconds, size_of(canvas))

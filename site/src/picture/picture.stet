@@ -22,18 +22,21 @@ pub type Picture {
   patches: gpu.Buffer<Patch>,
   grooves: gpu.Buffer<Groove>,
   crowd: Crowd?,
-  ribbon: Ribbon? = none,
+  ribbon: Ribbon?,
 }
 
-// A picture follows steps, but has to be made again after an edit.
-pub fn Picture.new(state: State, coloring: Coloring) -> Picture {
+// A picture follows steps, but has to be made again after an edit. If the state has just come from
+// a save, any ribbon is there from the start.
+pub fn Picture.new(state: State, coloring: Coloring, is_from_save: Bool = false) -> Picture {
   maze = state.maze
+  has_ribbon = is_from_save and state.tour_length() is not none
   Picture {
     coloring,
     dials: maze.rooms.map(room => Dial(maze, room, coloring)),
     patches: gpu.Buffer.of(patches.cut(maze)),
     grooves: gpu.Buffer.of(corridors.grooves(maze)),
     crowd: if maze.walkers.size > 1 { Crowd(state) } else { none },
+    ribbon: if has_ribbon { Ribbon(maze, is_laid: true) } else { none },
   }
 }
 
@@ -53,11 +56,8 @@ fn Picture.follow_tour(edit self, state: State, seconds: F32) {
     return
   }
 
-  if edit @ribbon is some(laid) {
-    laid.unroll(seconds)
-  } else {
-    @ribbon = Ribbon(state.maze, length)
-  }
+  if @ribbon is none { @ribbon = Ribbon(state.maze) }
+  if edit @ribbon is some(laid) { laid.follow(state.maze, length, seconds) }
 }
 
 // `progress` is how much of the state's latest step to show.

@@ -4,7 +4,7 @@ import graphics { RenderPass }
 import shading { Rgba, mix, smoothstep, transparent }
 import ../floor { center }
 import ../rules/maze { Maze }
-import ../rules/tour { Passage }
+import ../rules/tour { Passage, Survey }
 import ./bends { Bend, Thread }
 import ./brush { coverage }
 import ./palette
@@ -13,16 +13,34 @@ const half_width: F32 = 0.095
 const shadow_width: F32 = 0.06
 const seconds_to_unroll: F32 = 3
 
-// `unrolled` is the part of the ribbon that's been laid so far.
-pub type Ribbon { bends: gpu.Buffer<Bend>, pub readonly unrolled: F32 = 0 }
+// A tour that's longer than this is followed over several frames.
+const steps_per_frame = 100_000
 
-pub fn Ribbon.new(maze: Maze, length: Size) -> Ribbon {
-  Ribbon { bends: gpu.Buffer.of(tour_bends(maze, length)) }
+// There are no `bends` until the survey has been right round. `unrolled` is the part of the ribbon
+// that's been laid so far.
+pub type Ribbon { survey: Survey, bends: gpu.Buffer<Bend>? = none, pub readonly unrolled: F32 }
+
+pub fn Ribbon.new(maze: Maze, is_laid: Bool = false) -> Ribbon {
+  Ribbon { survey: Survey(maze), unrolled: if is_laid { 1 } else { 0 } }
+}
+
+// `length` is the tour's, and `seconds` is the time since the last frame.
+pub fn Ribbon.follow(edit self, maze: Maze, length: Size, seconds: F32) {
+  if @bends is not none {
+    @unrolled = min(@unrolled + seconds / seconds_to_unroll, 1)
+  } else if go_round(edit @survey, length) {
+    @bends = gpu.Buffer.of(bends_along(maze, @survey.passages))
+  }
+}
+
+// Does a frame's work, and returns whether the survey has been round.
+fn go_round(edit survey: Survey, length: Size) -> Bool {
+  for _ in 0..min(length - survey.steps, steps_per_frame) { survey.step() }
+  survey.steps == length
 }
 
 // With one-way corridors, a tour may take the same bend thousands of times. It's drawn only once.
-fn tour_bends(maze: Maze, length: Size) -> List<Bend> {
-  passages = tour.passages(maze, length)
+fn bends_along(maze: Maze, passages: [Passage]) -> List<Bend> {
   List.filled_by(passages.size, k => {
     Passage { from, through, to } = passages[k]
     span = (F32(k) / F32(passages.size), F32(k + 1) / F32(passages.size))
@@ -30,13 +48,10 @@ fn tour_bends(maze: Maze, length: Size) -> List<Bend> {
   })
 }
 
-pub fn Ribbon.unroll(edit self, seconds: F32) {
-  @unrolled = min(@unrolled + seconds / seconds_to_unroll, 1)
-}
-
 pub fn Ribbon.draw(self, edit pass: RenderPass, pixel_size: F32) {
+  path = @bends else return
   (reach, unrolled) = (half_width + shadow_width, @unrolled)
-  bends.draw_band(edit pass, @bends, reach, thread => {
+  bends.draw_band(edit pass, path, reach, thread => {
     if thread.along > unrolled {
       transparent
     } else {

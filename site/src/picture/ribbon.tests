@@ -1,5 +1,19 @@
 import ../rules/samples { row_of, tangle, Corridor, OneOfSix }
 
+fn tour_bends(maze: Maze, length: Size) -> List<Bend> {
+  var survey = Survey(maze)
+  while not go_round(edit survey, length) {}
+  bends_along(maze, survey.passages)
+}
+
+test "a very long tour is followed over several frames, and no further than its length" {
+  var maze = row_of(2)
+  maze.pour(0, 1)
+  var survey = Survey(maze)
+  expect List.filled_by(4, _ => go_round(edit survey, 250_000)) == [false, false, true, true]
+  expect survey.steps == 250_000 and survey.passages.size == 2
+}
+
 test "a ribbon is one unbroken loop" {
   var maze = row_of(4)
   maze.join(0, 2)

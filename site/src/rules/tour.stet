@@ -137,22 +137,6 @@ spec fn room_after(maze: Maze, steps: Int) -> Int {
   pose_after(plan_of(maze), pose_of(maze), steps).at
 }
 
-// The next rooms whose doors a lone walker will go through, in order.
-fn route(maze: Maze, length: Size) -> List<RoomId> {
-  require maze.walkers.size == 1
-  claim result.size == length and every k, at in result { at == room_after(maze, k) }
-
-  var rehearsal = copy maze, rooms = List<RoomId>()
-  for steps in 0..length {
-    invariant pose_of(rehearsal) == pose_after(plan_of(maze), pose_of(maze), steps)
-
-    rooms.push(rehearsal.walkers[0])
-    step_alone(edit rehearsal)
-  }
-
-  rooms
-}
-
 // A way through a room, in by one corridor and out by another or the same.
 pub data Passage { from: RoomId, through: RoomId, to: RoomId }
 
@@ -165,35 +149,50 @@ spec fn Passage.begins_after(self, maze: Maze, steps: Int) -> Bool {
 // A long tour has millions of passages to look up, and a number is quicker for that than a record.
 fn Passage.key(self) -> Int { (Int(@from) * most_rooms + @through) * most_rooms + @to }
 
-// The passages that a lone walker will begin in this many steps, in the order that it first comes
-// to them. With one-way corridors, a tour may make the same one thousands of times.
-pub fn passages(maze: Maze, length: Size) -> List<Passage> {
-  require maze.walkers.size == 1
-
+// `passages` has those that a lone walker in `maze` will begin in this many `steps`, in the order
+// that it first comes to them. With one-way corridors, a tour may make the same one thousands of
+// times, and be too long to follow all at once.
+pub type Survey {
+  pub readonly maze: ProofOnly<Maze>,
+  pub readonly steps: Size = 0,
+  pub readonly passages: List<Passage> = [],
+  seen: Set<Int> = Set(),
+  next: Passage,
+  rehearsal: Maze,
+}
   // None is left out, made up or listed twice.
-  claim every k in 0..length {
-    any passage in result { passage.begins_after(maze, k) }
+  claim every k in 0..@steps {
+    any passage in @passages { passage.begins_after(@maze, k) }
   }
-
-  claim every passage in result {
-    any k in 0..length { passage.begins_after(maze, k) }
+  claim every passage in @passages {
+    any k in 0..@steps { passage.begins_after(@maze, k) }
   }
-
-  claim every later in 0..result.size {
-    every earlier in 0..later { result[earlier] != result[later] }
+  claim every later in 0..@passages.size {
+    every earlier in 0..later { @passages[earlier] != @passages[later] }
   }
+  claim every made: Passage { @seen.has(made.key()) == @passages.has(made) }
+  // The rehearsal's walker is at the far end of the next passage.
+  claim @next.begins_after(@maze, @steps)
+  claim @rehearsal.walkers.size == 1 and plan_of(@rehearsal) == plan_of(@maze)
+  claim pose_of(@rehearsal) == pose_after(plan_of(@maze), pose_of(@maze), @steps + 2)
 
-  rooms = route(maze, length + 2)
-  var seen = Set<Int>(), firsts = List<Passage>()
-  for k in 0..length {
-    invariant every made: Passage { seen.has(made.key()) == firsts.has(made) }
-    invariant every j in 0..k {
-      firsts.has(Passage { from: rooms[j], through: rooms[j + 1], to: rooms[j + 2] })
-    }
+pub fn Survey.new(maze: Maze) -> Survey {
+  require maze.walkers.size == 1
+  claim identical(result.maze, maze) and result.steps == 0
 
-    passage = Passage { from: rooms[k], through: rooms[k + 1], to: rooms[k + 2] }
-    if seen.add(passage.key()) { firsts.push(passage) }
-  }
+  var rehearsal = copy maze
+  step_alone(edit rehearsal)
+  through = rehearsal.walkers[0]
+  step_alone(edit rehearsal)
+  next = Passage { from: maze.walkers[0], through, to: rehearsal.walkers[0] }
+  Survey { maze: proof_only(maze), next, rehearsal }
+}
 
-  firsts
+pub fn Survey.step(edit self) {
+  claim identical(@maze, old @maze) and @steps == old @steps + 1
+
+  if @seen.add(@next.key()) { @passages.push(@next) }
+  step_alone(edit @rehearsal)
+  @next = Passage { from: @next.through, through: @next.to, to: @rehearsal.walkers[0] }
+  count_one(edit @steps)
 }

@@ -12,6 +12,17 @@ fn walk_until_tour(edit maze: Maze) -> Size {
   panic("no tour was found")
 }
 
+// The next rooms whose doors a lone walker will go through, in order.
+fn route(start: Maze, length: Size) -> List<RoomId> {
+  var maze = copy start, rooms = List<RoomId>()
+  for _ in 0..length {
+    rooms.push(maze.walkers[0])
+    maze.step()
+  }
+
+  rooms
+}
+
 data Repeat { time: Int, length: Int }
 
 // The slow way to find a tour, which remembers everything.
