@@ -166,4 +166,5 @@ def main():
     sys.exit(f"A freeze was over {LONGEST_FREEZE_MS} ms." if worst > LONGEST_FREEZE_MS else 0)
 
 
-main()
+if __name__ == "__main__":
+    main()
