@@ -14,6 +14,8 @@ import ./page/stage { Stage }
 import ./page/transport { Transport }
 import ./page/view_buttons { ViewButtons }
 
+with sharing.Copier = sharing.BrowserCopier {}
+
 view Page() {
   <DropZone class="app dark" on.keydown={help.press(event)} on.files={opener.open_first(value)}>
     <Sidebar/>

@@ -5,6 +5,7 @@ import ./browsing {
   question, text, twelve_rooms, use_tool, watch_a_crowd,
 }
 
+import ./page/sharing { Copier }
 import ./rules/place { Place }
 import ./rules/state { Edit }
 import ./save { Save, fingerprint_of }
@@ -33,6 +34,25 @@ test "Save and Copy link give the same maze, by keys or touch, and even once the
   [file] = tab.downloads() else panic("there wasn't just one file")
   expect file.name == "bare-floor-step-20.maze" and file.body == save.file_in(fragment)
   expect figures(tab) == "33 | Step 20 | 10,000 walkers in 12 rooms"
+}
+
+data StubbornClipboard {}
+
+StubbornClipboard is Copier {
+  fn put(self, _text: Text) -> Copier.put { :refused }
+}
+
+test "the link is shown if the browser won't copy it" with Copier = StubbornClipboard {} {
+  set_time_limit(20m)
+  tab = open_page(reduces_motion: true)
+  click(tab, "Copy link")
+  field = css("dialog input")
+  expect tab.value(field)
+    .ends_with(link_for(Save { ..untouched(:rose, 0), batches: save.batches_of(Map()) }))
+  expect tab.is_focused(field) and latest_toast(tab) == ""
+  click(tab, "Close")
+  tab.click("How it works")
+  expect tab.has_text(css("dialog"), "Nothing is kept unless you save it.")
 }
 
 test "a maze that's too big for a link isn't copied" {

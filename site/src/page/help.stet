@@ -50,6 +50,7 @@ pub view Help() {
         <button on.click={@is_open = false}>"Close"</button>
       </header>
       <Explanation/>
+      <AboutSaves/>
       <p><strong>"Keys. "</strong>"Tab to the maze. {keys.instructions}"</p>
       <shortcuts.Sheet commands={@commands}/>
     </Dialog>
@@ -79,5 +80,22 @@ view Explanation() {
     "Once a lone walker is back in a room with every door as it was, it must repeat itself for "
     "ever, and its tour is drawn as a ribbon. Two-way corridors soon lead to that. One-way "
     "corridors can make a tour too long to wait for."
+  </p>
+}
+
+view AboutSaves() {
+  <p>
+    <strong>"Saving. "</strong>
+    "Nothing is kept unless you save it. Save downloads the maze with its whole past, even what's "
+    "rewound, and your colors, but not the view, the tool or the speed. Copy link puts the same in "
+    "an address to share, unless that would be over 8,000 characters. You're asked before drawing "
+    "is thrown away, if you've done it since you last pressed Save or opened a maze. Copying a "
+    "link isn't saving."
+  </p>
+  <p>
+    <strong>"Opening. "</strong>
+    "Choose a file with Open, drop it on the page, or follow a link. It opens paused where it was "
+    "saved. A long past takes a while to work out, and until then your maze stays, paused, and you "
+    "can cancel. A save that's damaged or cut short is refused, and costs you nothing."
   </p>
 }

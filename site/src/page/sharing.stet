@@ -6,6 +6,19 @@ import widgets/toasts
 import ../save { Save, link_to }
 import ./stage { ask }
 
+// The clipboard has a port of its own, so that a test can have it refuse.
+pub port Copier {
+  put(text: Text) within 10s -> copied | refused
+}
+
+pub data BrowserCopier {}
+
+pub BrowserCopier is Copier {
+  fn put(self, text: Text) -> Copier.put {
+    if await Clipboard.write(text) { :copied } else { :refused }
+  }
+}
+
 // A link that the browser wouldn't copy.
 var link_to_select: Text? = none
 
@@ -25,7 +38,7 @@ pub action copy_link(saved: Save) {
     return
   }
 
-  if await Clipboard.write(link) {
+  if await Copier.put(link) is :copied {
     toasts.show("Link copied.", kind: :success)
   } else {
     @link_to_select = link
