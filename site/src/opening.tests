@@ -37,6 +37,25 @@ test "a save opens at its time, with the rest still to come" {
       == [none, none, some(0), some(1), some(0), some(1)][timeline.time]
 }
 
+// If this fails, people's saves no longer open as they were made. Mend the code, or else raise the
+// version in save.stet, so that they're refused.
+test "a link from the first version, with every kind of edit, opens as it did then" {
+  fragment = "bWF6ZQGGJB_YxubSD91w6_f-GGQYX4LtjQT2wLgMwKSSYViMgTM9dADACwYBwUi-Yhn0ARn0AQrBhwViGVgb"
+    + "ABTCAhpiGXwVGfQBYhlYGwAYHsLwomIZ9AEZ9AFiGdwFGfQBGCjBLVxiYhlYGxnoA2IZQB8Z6AMYMsILD2I5"
+    + "8wEZ9AEYZBg8wZThYjnbBRn0ARhGwpXbYjnzATnzAWIZ9AE58wEYUMExQ2IZ9AEZ3AXAo28b8lxiOXnB_9E"
+  saved = save.from_file(save.file_in(fragment) else []) else panic("it was refused")
+  timeline = opened(saved) else panic("it was refused")
+  expect (timeline.time, timeline.end, saved.style.emphasis) == (95, 100, :crowd)
+  expect fingerprint_of(timeline.present) == 3947924044
+}
+
+test "the starting mazes are those that the first version's saves begin from" {
+  expect Scene.all.map(scene => fingerprint_of(scene.start())) == [
+    1077114183, 1561928814, 2098697011, 3072765143, 86298049, 1752142788, 1285879449, 962747634,
+    3332719172,
+  ]
+}
+
 test "a save is refused if this version would start it from another maze" {
   saved = forged(:garden, [], 5)
   expect opened(saved) is not none
