@@ -53,8 +53,8 @@ fn obey(edit world: World, request: Request) -> Int {
   state = world.player.state()
 
   // A tool looks through all the rooms, and the eraser through the corridors too. An edit looks
-  // through the earlier ones, of which a save can have a million. Erasing a room renumbers every exit,
-  // walker and footprint.
+  // through the earlier ones, of which a save can have a million. Erasing a room renumbers every
+  // exit, walker and footprint.
   searching = 200 + rooms * (if world.tool() == :erase { 8 } else { 3 })
   editing = if state.edits != edits { effort_of(state, true) + 2 * edits } else { 0 }
   renumbering = if state.maze.rooms.size < rooms {

@@ -25,11 +25,28 @@ pub type Opening {
 }
   claim @timeline.end <= @save.end and @batches_read <= @save.batches.size
   claim @timeline.end == 0 or @batches_read == @save.batches.size
+  // If the page wrote these batches, the timeline comes to have just the edits that it wrote.
+  claim every written: Map<Size, Edit> {
+    if save.hold(@save.batches, written) {
+      save.is_part_of(@timeline.edits, written)
+        and every batch in @save.batches[..@batches_read] { has_planned(@timeline, batch, written) }
+    }
+  }
+  claim if @is_ready { @batches_read == @save.batches.size }
   claim if @is_ready { @timeline.end == @save.end and @timeline.time == @save.time }
+
+spec fn has_planned(timeline: Timeline, batch: [u8], written: Map<Size, Edit>) -> Bool {
+  every time, change in written {
+    if save.is_in(batch, time, change) { timeline.edits.get(time) == change }
+  }
+}
 
 // Returns none if the file is refused at sight.
 pub fn Opening.of(file: [u8]) -> Opening? {
-  claim if result is some(opening) { save.from_file(file) == opening.save }
+  claim if result is some(opening) {
+    save.from_file(file) == opening.save
+      and fingerprint_of(opening.timeline.start()) == opening.save.fingerprint
+  }
 
   saved = try save.from_file(file)
   start = saved.scene.start()
@@ -37,7 +54,15 @@ pub fn Opening.of(file: [u8]) -> Opening? {
   Opening { save: saved, timeline: Timeline(start) }
 }
 
-pub fn Opening.into_timeline(take self) -> Timeline { take @timeline }
+pub fn Opening.into_timeline(take self) -> Timeline {
+  proved require @is_ready
+  claim identical(result, @timeline)
+  claim every written: Map<Size, Edit> {
+    if save.hold(@save.batches, written) { result.edits == written }
+  }
+
+  take @timeline
+}
 
 // How far it has got, once it has taken long enough to be worth showing.
 pub fn Opening.percent_to_show(self) -> Int? {
@@ -76,6 +101,14 @@ pub fn Opening.run(edit self, seconds: F64) -> Bool {
 
 fn plan_edits(edit timeline: Timeline, batch: [u8], end: Size) -> Bool {
   proved require timeline.end == 0
+  claim timeline.end == 0 and identical(timeline.start(), (old timeline).start())
+  claim save.is_part_of(old timeline.edits, timeline.edits)
+  claim every written: Map<Size, Edit> {
+    if save.has_only(batch, written) and save.is_part_of(old timeline.edits, written) {
+      save.is_part_of(timeline.edits, written)
+        and (not result or has_planned(timeline, batch, written))
+    }
+  }
 
   edits = save.edits_in(batch) else return false
   for time, change in edits {
@@ -88,6 +121,8 @@ fn plan_edits(edit timeline: Timeline, batch: [u8], end: Size) -> Bool {
 
 // Returns roughly the most that the event can have cost, or none if it's refused.
 fn play_event(edit timeline: Timeline) -> Int? {
+  claim identical(timeline.edits, old timeline.edits) and timeline.end <= old timeline.end + 1
+
   change = copy timeline.edits.get(timeline.time) else {
     // The clock stops once nobody can move.
     if timeline.present.is_at_rest() { return none }

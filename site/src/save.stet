@@ -49,7 +49,7 @@ pub spec fn is_in(batch: [u8], time: Size, change: Edit) -> Bool {
   }
 }
 
-spec fn has_only(batch: [u8], edits: Map<Size, Edit>) -> Bool {
+pub spec fn has_only(batch: [u8], edits: Map<Size, Edit>) -> Bool {
   any written: Batch {
     bytes.spells(batch, written) and is_part_of(written.edits, edits)
   }
@@ -71,6 +71,13 @@ pub fn batches_of(edits: Map<Size, Edit>) -> List<List<u8>> {
 
   var batches = List<List<u8>>(), batch = Batch {}
   for time, change in edits {
+    invariant is_part_of(batch.edits, edits) and every full in batches { has_only(full, edits) }
+    invariant every seen, made in edits {
+      _rest.has(seen)
+        or batch.edits.get(seen) == made
+        or any full in batches { is_in(full, seen, made) }
+    }
+
     if batch.edits.size == edits_per_batch {
       batches.push(bytes.encode(batch))
       batch = Batch {}
@@ -83,6 +90,12 @@ pub fn batches_of(edits: Map<Size, Edit>) -> List<List<u8>> {
 }
 
 pub fn edits_in(batch: [u8]) -> Map<Size, Edit>? {
+  claim if result is some(edits) {
+    every written: Batch {
+      if bytes.spells(batch, written) { edits == written.edits }
+    }
+  }
+
   if batch.size > largest_batch { none } else { bytes.try_decode<Batch>(batch)?.edits }
 }
 

@@ -148,13 +148,26 @@ spec fn World.has_only_added_edits(self, was: World) -> Bool {
       and @question is none)
 }
 
-// Whether a save has all that's needed to bring this world's maze back, at the time on the slider.
-spec fn World.is_held_in(self, saved: Save) -> Bool {
+// Whether a save has this world's starting maze, its colors, and the slider's time and end.
+spec fn World.is_set_like(self, saved: Save) -> Bool {
   saved.scene == @scene
     and saved.style == @style
-    and save.hold(saved.batches, @player.timeline.edits)
     and saved.time == @player.chosen_time()
     and saved.end == @player.timeline.end
+}
+
+spec fn World.is_held_in(self, saved: Save) -> Bool {
+  @is_set_like(saved) and save.hold(saved.batches, @player.timeline.edits)
+}
+
+spec fn World.is_opened_from(self, opening: Opening) -> Bool {
+  @is_set_like(opening.save)
+    and @player.motion == :paused
+    and @player.jumping_to is none
+    and identical(@player.timeline, opening.timeline)
+    and every written: Map<Size, Edit> {
+      if save.hold(opening.save.batches, written) { @player.timeline.edits == written }
+    }
 }
 
 pub fn World.obey(edit self, request: Request) {
@@ -229,9 +242,7 @@ pub fn World.obey(edit self, request: Request) {
     @notices.last() is some(:copy_link(saved)) and @is_held_in(saved)
   }
 
-  claim if is_finished and old @opening is some(next) {
-    @is_held_in(next.save) and @player.motion == :paused and @player.jumping_to is none
-  }
+  claim if is_finished and old @opening is some(next) { @is_opened_from(next) }
 
   // Saving doesn't change the maze or stop the clock. Nor does trying a save, whatever is asked for
   // meanwhile, unless it takes the maze's place.
@@ -348,7 +359,7 @@ pub fn World.points_along(self, motion: gestures.Motion) -> List<Vec2> {
 }
 
 fn World.stroke(edit self, motion: gestures.Motion) {
-  proved require @question is none
+  proved require @question is none and @opening is none
   claim never panics except [count_one]
   claim @has_noted_any_drawing(old self) and @has_only_added_edits(old self)
 
@@ -358,7 +369,7 @@ fn World.stroke(edit self, motion: gestures.Motion) {
 }
 
 fn World.touch(edit self, point: Vec2) {
-  proved require @question is none
+  proved require @question is none and @opening is none
   claim never panics except [count_one]
   claim @has_noted_any_drawing(old self) and @has_only_added_edits(old self)
 
@@ -367,7 +378,7 @@ fn World.touch(edit self, point: Vec2) {
 }
 
 fn World.apply(edit self, change: Edit) {
-  proved require @question is none
+  proved require @question is none and @opening is none
   claim never panics except [count_one]
   claim @has_noted_any_drawing(old self) and @has_only_added_edits(old self)
 
@@ -381,6 +392,8 @@ fn World.apply(edit self, change: Edit) {
 // Raises the question if too much drawing would be forgotten with the future, and returns whether
 // it has.
 fn World.stop_to_ask(edit self) -> Bool {
+  proved require @opening is none
+
   count = @player.timeline.drawing_edits_ahead()
   if count < edits_worth_asking_about { return false }
   @player.halt()

@@ -173,6 +173,16 @@ pub proof fn loses_only_what_was_ahead(now: Timeline, was: Timeline) {
   claim if now.has_kept(was, was.time) { now.drawing_edits_lost(was) <= was.drawing_edits_ahead() }
 }
 
+// This is why a save needs only a start and the edits. It leaves out an event that would panic.
+pub proof fn has_one_past(one: Timeline, other: Timeline, time: Size) {
+  require identical(one.start(), other.start()) and one.edits == other.edits
+  require time <= one.end and time <= other.end
+  require every t in 0..time { after_event(one.lived[t], one.edits.get(t)) returns _ }
+  claim identical(one.lived[time], other.lived[time])
+
+  if time > 0 { has_one_past(one, other, time - 1) }
+}
+
 // How many events would have to be played again to get to this time.
 pub spec fn Timeline.distance_to(self, time: Size) -> Int {
   claim 0 <= result <= time
