@@ -242,6 +242,11 @@ pub fn World.obey(edit self, request: Request) {
     @notices.last() is some(:copy_link(saved)) and @is_held_in(saved)
   }
 
+  claim if @opening is some(next) {
+    next.save
+      == (if request is :begin_opening(file) { save.from_file(file) } else { (old @opening)?.save })
+  }
+
   claim if is_finished and old @opening is some(next) { @is_opened_from(next) }
 
   // Saving doesn't change the maze or stop the clock. Nor does trying a save, whatever is asked for
@@ -413,6 +418,7 @@ pub fn World.run(edit self, seconds: F64, size: Vec2) {
 
   // The maze stands still while a save is opening, and is just as it was if that's refused.
   claim if old @opening is not none { identical(@player, old @player) }
+  claim if @opening is some(next) { next.save == (old @opening)?.save }
 
   if @opening is none {
     @player.run(seconds * speed.rate(@gear()))
