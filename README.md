@@ -8,6 +8,7 @@ left to chance, and the whole tangle can be run backward. Mathematicians call th
     stet test    # runs the tests
     stet prove   # proves the claims
     stet build && slow/long_strokes.py   # times the longest strokes in Chromium
+    stet build && slow/long_openings.py  # and the heaviest saves
 
 - **Watch** one of eight mazes: four symmetric quilts, a labyrinth, a whirlpool, Galton's board and
   a knot garden. Drag to move, scroll or pinch to zoom, and point at a room to see its counts.
@@ -47,6 +48,10 @@ left to chance, and the whole tangle can be run backward. Mathematicians call th
 - **Nothing is kept unless you save it.** A phone's browser may close the page without asking.
 - **A link has at most 8,000 characters,** which is enough for any starting maze with 200 Draw edits
   and ten pours. Beyond that, save a file.
+- **Opening plays the whole past again,** so Rose window at step 5,000 takes about 15 seconds.
+- **A save is refused if it's over 8 MB, or its maze ever has over 64,000 exits,** since a forged one
+  could otherwise use up the memory. That's about 350,000 Draw edits, or 16 exits for every room of
+  a full maze. Save warns of the first, but not of the second.
 - **A very long rewind halts on the way,** since it has to replay from a checkpoint. After ten
   minutes of 100,000 walkers at top speed, it halts for up to 3.5 seconds at a time, and a jump
   takes up to a second. More checkpoints aren't worth their memory: at 200,000 walkers the page
@@ -56,7 +61,7 @@ left to chance, and the whole tangle can be run backward. Mathematicians call th
 ## The rules that are proved
 
 Most of these claims are in site/src/rules. player.stet and world.stet carry them on to each
-request and each frame.
+request and each frame. Those about saves begin in save.stet and opening.stet.
 
 - **Doors deal in turn.** In a step, the walkers go in order. Each leaves by the exit that its
   room's door points at, and the door moves on to the next. A walker in a room with no exits stays.
@@ -76,8 +81,8 @@ request and each frame.
 - **Rewinding is exact.** At any time that's gone back to, every door, count and walker is just as
   it was, and the same goes for playing forward again.
 - **The past is kept.** Only opening a maze forgets it, and only that, an edit, the scissors or
-  Forget loses what was rewound. Any edit to a room is noted as drawing until another maze is
-  opened.
+  Forget loses what was rewound. Any edit to a room is noted as drawing until Save is
+  pressed or another maze is opened.
 - **Ten drawing edits are never forgotten at once,** short of opening a maze, except by the answer
   Forget. The question is only about ten or more, and while it's open the clock stands still.
   Whatever raised it isn't carried out. Keep forgets nothing, and Forget all that comes after the
@@ -95,6 +100,17 @@ request and each frame.
   *n* more steps it and every door are as they are now. A walker in a dead end has none.
 - **A ribbon leaves nothing out.** It's made from a list that has each way that the tour goes
   through a room just once, and no others, even if the tour takes a corridor many times.
+- **A save has the whole past.** It names the starting maze, and has every edit at its time, the
+  slider's time and end, and the colors. Its file and its link read back as they were written, and
+  a link is never over 8,000 characters.
+- **If a save opens, it's exact.** It has just those edits and colors, and is paused at that time
+  with that end. Two mazes with the same start and the same edits are the same at every time. That
+  the start is the same is checked on every opening, by a fingerprint.
+- **Saving, or trying a save, costs nothing.** Neither changes the maze, its past, its future or the
+  slider. Nor does any request or frame while a save is opening, until it or another maze takes the
+  present one's place.
+- **No file makes reading or replaying it panic,** short of a count overflowing or memory running
+  out, and each frame of the replay ends.
 
 ## What's only tested
 
@@ -105,12 +121,18 @@ request and each frame.
   true number, and that an edit goes ahead when there are nine or fewer.
 - That a stroke that's spread over frames does what it would all at once. How long a frame takes is
   only measured, by slow/long_strokes.py, where the longest was under a fifth of a second.
+- That a save which the page made is accepted and gets ready, and that a damaged or forged one is
+  refused. Every cut and every changed byte of a sample is tried. How long a frame of opening takes
+  is only measured, by slow/long_openings.py, where the longest was about a quarter of a second.
+- That 200 Draw edits and ten pours fit in a link, the file's name, what's in the address, and that
+  the page asks before a save replaces unsaved drawing.
 - That no control lies over the maze, and that the key is in sight and has the rooms' own colors.
 - Where new rooms are made and what they're joined to, how far apart places are, and that the order
   of a room's exits is their order round it. rules/model.tests compares every kind of edit, and the
   steps between them, with a plain model.
 - That a tour is found, and is the shortest, by comparison with a search that remembers everything.
-- That the ribbon's curves follow that list in the walker's order, and have no loose ends.
+- That the ribbon's curves follow that list in the walker's order, and have no loose ends, and that
+  the list is of the whole tour.
 - Which edits a stroke makes, which room is under the pointer, and that keys do what a mouse does.
 - That each button asks for the right thing, that every press of a step button counts, and that the
   page asks before it throws away what's been noted as drawing.
@@ -144,6 +166,16 @@ request and each frame.
 - A busy door turns far too fast to see, so the picture shows where it was at most about twice a
   second. The counts beside the maze are always current.
 - Round has two colors in the key. Which is clockwise depends on the way that a room's door turns.
+- A save is played right through before the question about unsaved drawing, so that a bad one never
+  asks. If it's refused or declined, a clock that was running goes on. Cancel leaves it paused.
+- A save is also refused if it has what the page could never do: a step when nobody can move, or a
+  pour or a weave that no tool makes. So is one from a version with other rules or starting mazes.
+- While a save is opening, you can move the view, change the colors, and save the present maze.
+  Choosing anything else abandons it, even if that's then refused or declined. Opening a save
+  answers any question about rewound edits with Keep.
+- The address has the link of the maze that's in view, so a link that's refused, declined or
+  canceled is taken out of it.
+- A tour of over 100,000 steps takes several frames to follow, so its ribbon comes after its news.
 
 ## The code
 
@@ -152,11 +184,13 @@ request and each frame.
 | rules/ | The maze, the tours and the timeline, all in whole numbers. Start with room.stet. |
 | world.stet | Takes a person's requests, by way of player, pen, speed and viewport. |
 | inbox.stet | Gives the world as many of those as there's time for in a frame. |
+| save.stet, opening.stet | What's in a file or a link, and playing it again. saved/ records its layout. |
 | scenes/ | The ready-made mazes. |
 | picture/ | The shaders. picture.stet draws them in order. |
 | page/ | The controls, the pointer and the keys, and in stage.stet the loop that runs each frame. |
 
-The page uses Stet's look, icons, dialog, menus, tooltips, shortcuts and extra/gestures. It leaves
+The page uses Stet's look, icons, dialog, menus, tooltips, shortcuts, toasts, extra/gestures, and the
+button and drop zone of uploads. It leaves uploads' list, since nothing is sent anywhere. It leaves
 extra/zoomable, which is for a picture with edges, and this floor has none in sight. It leaves
-extra/data_table, since a room's counts are a short list with nothing to sort, and toasts, since
-news of a tour has to stay for just as long as it's true.
+extra/data_table, since a room's counts are a short list with nothing to sort. News of a tour isn't
+a toast, since it has to stay for just as long as it's true.
