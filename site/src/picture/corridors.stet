@@ -4,7 +4,7 @@ import graphics { RenderPass }
 import shading { Quad, Rgba, Vec2, mix, smoothstep }
 import ../floor { center }
 import ../rules/maze { Maze }
-import ../rules/room { RoomId }
+import ../rules/room { most_rooms }
 import ./brush { coverage, line_coverage, seen_facing }
 import ./palette
 
@@ -13,10 +13,16 @@ const half_width: F32 = 0.05
 pub data Groove { from: Vec2, to: Vec2, is_one_way: Bool }
 
 pub fn grooves(maze: Maze) -> List<Groove> {
+  // A room in a save can have thousands of exits, which is too many to look through for each.
+  var ways = Set<Int>()
+  for id, room in maze.rooms {
+    for exit in room.exits { _ = ways.add(id * most_rooms + exit.to) }
+  }
+
   var found = List<Groove>()
   for id, room in maze.rooms {
     for exit in room.exits {
-      is_one_way = not maze.rooms[exit.to].leads_to(RoomId(id))
+      is_one_way = not ways.has(Int(exit.to) * most_rooms + id)
       if is_one_way or id < exit.to {
         found.push(Groove { from: center(maze, id), to: center(maze, exit.to), is_one_way })
       }
