@@ -120,10 +120,11 @@ request and each frame. Those about saves begin in save.stet and opening.stet.
 - That pouring, releasing and removing walkers don't count as drawing, that the question has the
   true number, and that an edit goes ahead when there are nine or fewer.
 - That a stroke that's spread over frames does what it would all at once. How long a frame takes is
-  only measured, by slow/long_strokes.py, where the longest was under a fifth of a second.
+  only measured, by slow/long_strokes.py, where the longest was about a fifth of a second.
 - That a save which the page made is accepted and gets ready, and that a damaged or forged one is
   refused. Every cut and every changed byte of a sample is tried. How long a frame of opening takes
   is only measured, by slow/long_openings.py, where the longest was about a quarter of a second.
+  But with a forged maze near 64,000 exits, one run paused for 0.6 seconds, with 640 MB in use.
 - That 200 Draw edits and ten pours fit in a link, the file's name, what's in the address, and that
   the page asks before a save replaces unsaved drawing.
 - That no control lies over the maze, and that the key is in sight and has the rooms' own colors.
