@@ -15,8 +15,10 @@ left to chance, and the whole tangle can be run backward. Mathematicians call th
   The key above the maze says what the colors mean.
 - **Draw** rooms and corridors, which can go one way or both, on any of those or on a bare floor.
   Weave a grid, erase, or turn a door by hand.
-- **Pour** in more crowds, each with a color, or **release a lone walker.** When it settles into a
-  tour, that's announced and drawn as a ribbon.
+- **Pour** in more crowds, each with a color. Type how many in the **Walkers** box, or press one of
+  the three sizes to fill it in.
+- **Release a lone walker,** or pour 1 into a maze that has none. When it settles into a tour,
+  that's announced and drawn as a ribbon.
 - **Rewind,** step or scrub, all the way back to the start. That takes back edits too, so Rewind
   pauses just short of the latest *drawing edit*, which is any that changes a room. Pressed there,
   it runs to the start. The page asks before an edit or the scissors forgets ten or more of them.
@@ -24,6 +26,15 @@ left to chance, and the whole tangle can be run backward. Mathematicians call th
   To bring it back, choose the file with **Open**, drop it on the page, or follow the link.
 - **With no mouse,** Tab to the maze. The arrows move, + and - zoom, Enter uses the tool on the
   middle of the view, and the arrows drag it while Shift is held.
+
+## The Walkers box
+
+- **It takes a whole number from 1 to 200,000,** in digits, with or without commas between the
+  thousands. Spaces at either end don't matter. While it holds anything else, the hint says so, and
+  a click pours nobody.
+- **The next pour uses it,** with no need for Enter, and adds just that many, or as many as there's
+  room for. Typing isn't an edit, and sets off no shortcut.
+- **It stays when you change tools,** and goes back to 10,000 when a maze or a save is opened.
 
 ## Saves
 
@@ -176,6 +187,9 @@ request and each frame. Those about saves begin in save.stet and opening.stet.
   answers any question about rewound edits with Keep.
 - The address has the link of the maze that's in view, so a link that's refused, declined or
   canceled is taken out of it.
+- The Walkers box takes 007 as 7, but refuses 0,007, which could be meant as a fraction. If the maze
+  is full and the box is wrong too, the hint is about the box.
+- On a phone, upright or on its side, a passing message lies over the maze and covers no control.
 - A tour of over 100,000 steps takes several frames to follow, so its ribbon comes after its news.
 
 ## The code
