@@ -80,7 +80,7 @@ test "a save is refused if it pours or weaves as no tool can" {
   half = Edit.pour(at(0, 0), 100_000)
   expect opened(forged(:blank, [two_rooms, half, half], 1)) is not none
   expect opened(forged(:blank, [two_rooms, half, half, half], 1)) is none
-  for count in [0, 1, 300_000] {
+  for count in [0, 200_001, 300_000] {
     expect opened(forged(:blank, [two_rooms, :pour(at(0, 0), count)], 0)) is none
   }
 

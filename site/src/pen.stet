@@ -19,7 +19,10 @@ pub table Tool | label: Str    | makes_strokes: Bool {
   look         | "Look"        | false
 }
 
-pub const pour_sizes: List<Size> = [100, 10_000, 100_000]
+pub type PourSize = Int where 1 <= it <= most_walkers
+
+pub const pour_sizes: List<PourSize> = [100, 10_000, 100_000]
+pub const first_pour_size: PourSize = 10_000
 pub const weave_radius: F32 = 1.6
 const most_woven_at_once = 25
 
@@ -27,10 +30,11 @@ const most_woven_at_once = 25
 const door_reach: F32 = 0.36
 const corridor_reach: F32 = 0.14
 
-// `last_room` is the latest room in the stroke that's being drawn.
-pub type Pen { pub readonly tool: Tool, pub readonly pour_size: Size, last_room: Place? = none }
+// - There's no `pour_size` while what a person has typed for it isn't one.
+// - `last_room` is the latest room in the stroke that's being drawn.
+pub type Pen { pub readonly tool: Tool, pub readonly pour_size: PourSize?, last_room: Place? = none }
 
-pub fn Pen.new(tool: Tool, pour_size: Size) -> Pen { Pen { tool, pour_size } }
+pub fn Pen.new(tool: Tool, pour_size: PourSize?) -> Pen { Pen { tool, pour_size } }
 
 pub fn Pen.lift(edit self) { @last_room = none }
 
@@ -38,7 +42,7 @@ pub fn Pen.lift(edit self) { @last_room = none }
 // along its edge.
 pub fn Pen.touch(edit self, maze: Maze, point: Vec2) -> Edit? {
   claim never panics
-  claim if result is some(change) and pour_sizes.has(@pour_size) { is_within_reach(change, maze) }
+  claim if result is some(change) { is_within_reach(change, maze) }
 
   match @tool {
     :draw | :one_way => @draw(maze, point_of(place_of(point)))
@@ -52,7 +56,7 @@ pub fn Pen.touch(edit self, maze: Maze, point: Vec2) -> Edit? {
 pub fn is_within_reach(change: Edit, maze: Maze) -> Bool {
   match change {
     :weave(places) => places.size <= most_woven_at_once
-    :pour(_, count) => pour_sizes.has(count) and maze.walkers.size < most_walkers
+    :pour(_, count) => PourSize.of(count) is not none and maze.walkers.size < most_walkers
     else => true
   }
 }
@@ -60,7 +64,8 @@ pub fn is_within_reach(change: Edit, maze: Maze) -> Bool {
 fn Pen.tap(self, maze: Maze, place: Place) -> Edit? {
   id = try room_at(maze, place)
   match @tool {
-    :pour if maze.walkers.size < most_walkers => :pour(place, @pour_size)
+    :pour if @pour_size == 1 and maze.walkers.is_empty() => :release(place)
+    :pour if maze.walkers.size < most_walkers => :pour(place, try @pour_size)
     :release => :release(place)
     :turn if maze.rooms[id].exits.size > 1 => :turn(place)
     else => none

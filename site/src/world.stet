@@ -4,7 +4,7 @@ import extra/gestures
 import ./floor { center, place_of }
 import ./inspection { Inspection, inspect }
 import ./opening { Opening }
-import ./pen { Pen, Tool, weave_radius }
+import ./pen { Pen, PourSize, Tool, first_pour_size, weave_radius }
 import ./picture/guides { Ring }
 import ./picture/style { Style }
 import ./player { Motion, Player }
@@ -52,7 +52,7 @@ pub type Request =
   | show_all
   | restyle(Style)
   | pick(Tool)
-  | measure(pour_size: Size)
+  | measure(PourSize?)
   | hover(pixel: Vec2?)
   | tap(pixel: Vec2)
   | drag(gestures.Motion)
@@ -110,7 +110,7 @@ pub fn World.new(scene: Scene, size: Vec2) -> World {
 }
 
 fn World.around(take player: Player, scene: Scene, style: Style, size: Vec2) -> World {
-  pen = Pen(if scene == :blank { :draw } else { :pour }, 10_000)
+  pen = Pen(if scene == :blank { :draw } else { :pour }, first_pour_size)
   var world = World {
     player,
     scene,
@@ -311,13 +311,14 @@ fn World.replace_with(edit self, take next: World) {
 }
 
 // The rest of a stroke, or a shortcut, could change what the question is about. While a save is
-// opening, a person can still look round.
+// opening, a person can still look round. The pour's size is always heard, or it could come to
+// differ from what's been typed.
 fn World.hears(self, request: Request) -> Bool {
   match request {
-    :keep | :forget | :open(_) => true
+    :keep | :forget | :open(_) | :measure(_) => true
     _ if request.is_about_view() or request.is_about_saves() => true
     _ if @question is not none => false
-    :show_all | :nudge(_, false) | :pick(_) | :measure(_) | :lift => true
+    :show_all | :nudge(_, false) | :pick(_) | :lift => true
     :drag(_) if not @pen.tool.makes_strokes => true
     else => @opening is none
   }
@@ -465,7 +466,7 @@ pub data Report {
   gear: Gear = 2,
   style: Style = Style {},
   tool: Tool = :pour,
-  pour_size: Size = 0,
+  pour_size: PourSize? = none,
   time: Size = 0,
   end: Size = 0,
   is_jumping: Bool = false,
