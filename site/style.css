@@ -85,7 +85,9 @@ canvas:focus-visible + .sight { display: block; }
 .tools { display: grid; grid-template-columns: 1fr 1fr; gap: 2px; }
 .tools button { justify-content: start; padding-inline: 8px; white-space: nowrap; }
 .app button[aria-pressed="true"] { color: var(--gold); background: #e9b44c24; }
-.pouring { display: flex; align-items: center; justify-content: space-between; }
+.pouring { display: grid; grid-template: "box ." "sizes remove" / auto auto; align-items: center; justify-content: space-between; gap: 6px; }
+.pouring label { grid-area: box; display: flex; align-items: center; gap: 6px; font-size: inherit; }
+.pouring input { flex: 1; width: 0; min-width: calc(7ch + 12px); padding-inline: 6px; font-variant-numeric: tabular-nums; }
 .stage canvas { cursor: pointer; }
 .stage canvas.drawing { cursor: crosshair; }
 
@@ -136,8 +138,15 @@ canvas:focus-visible + .sight { display: block; }
   .toolbox { grid-area: toolbox; }
   .tools { grid-template-columns: repeat(4, auto); }
   .tools button { gap: 4px; padding-inline: 4px; font-size: 12px; }
+  .pouring { grid-template: "box sizes remove" / 1fr auto auto; }
+  .pouring .segmented button { padding-inline: 6px; }
   .sidebar .inspector { grid-area: stage; z-index: 1; place-self: end start; pointer-events: none; }
   .transport { padding-inline: 10px; }
   .transport .buttons { flex: 1 0 100%; justify-content: center; }
   .banner { font-size: 12px; }
+}
+
+/* The narrowest phones have room for the Walkers box, but not for its name. */
+@media (width < 375px) {
+  .pouring label span { display: none; }
 }

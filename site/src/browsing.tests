@@ -9,9 +9,11 @@ pub fn open_page(
   height: Int = 640,
   reduces_motion: Bool = false,
   address: Str = "/",
+  has_touch_screen: Bool = false,
 ) -> BrowserTab {
   tab = open_blank_tab()
   tab.add_gpu()
+  if has_touch_screen { tab.add_touch_screen() }
   tab.resize(width, height)
   tab.set_reduced_motion(reduces_motion)
   tab.set_frame_rate(5)

@@ -62,3 +62,27 @@ test "whatever the window's size, no control lies over the canvas, and the key i
     }
   }
 }
+
+fn is_within(box: BoundingBox, width: Int, height: Int) -> Bool {
+  0.0 <= box.x <= F64(width) - box.width and 0.0 <= box.y <= F64(height) - box.height
+}
+
+test "on a phone, the Walkers box and its buttons are in sight, apart, and clear of the maze" {
+  set_time_limit(20m)
+  tab = open_page(
+    width: 390,
+    height: 844,
+    reduces_motion: true,
+    has_touch_screen: each(true, false),
+  )
+  tab.type("Walkers", "200,000")
+  for (width, height) in [(390, 844), (375, 667), (360, 740), (320, 568)] {
+    tab.resize(width, height)
+    boxes = tab.bounding_boxes(css(".pouring input, .pouring button"))
+    expect boxes.size == 5 and not tab.overflows_horizontally("Walkers")
+    for box in boxes {
+      expect is_within(box, width, height) and not box.overlaps(tab.bounding_box(css("canvas")))
+      expect controls(tab).count(other => other.overlaps(box)) == 1
+    }
+  }
+}

@@ -1,6 +1,7 @@
 // Turns a person's strokes into edits. It leaves out any edit that would change nothing, since that
 // would still have to be rewound.
 import shading { Vec2, saturate, vec2 }
+import unicode
 import ./floor { place_of, point_of }
 import ./rules/maze { Maze, most_walkers }
 import ./rules/place { Coordinate, Place, pace }
@@ -30,9 +31,20 @@ const most_woven_at_once = 25
 const door_reach: F32 = 0.36
 const corridor_reach: F32 = 0.14
 
+// Commas are optional, but they have to be just where the number would be printed with them.
+pub fn read_pour_size(typed: Str) -> PourSize? {
+  text = unicode.trim(typed)
+  size = try PourSize.of(try text.replace(",", "").parse_digits(10))
+  if text.has(',') and text != size.with_commas() { none } else { size }
+}
+
 // - There's no `pour_size` while what a person has typed for it isn't one.
 // - `last_room` is the latest room in the stroke that's being drawn.
-pub type Pen { pub readonly tool: Tool, pub readonly pour_size: PourSize?, last_room: Place? = none }
+pub type Pen {
+  pub readonly tool: Tool,
+  pub readonly pour_size: PourSize?,
+  last_room: Place? = none,
+}
 
 pub fn Pen.new(tool: Tool, pour_size: PourSize?) -> Pen { Pen { tool, pour_size } }
 

@@ -33,3 +33,25 @@ test "the eraser takes the door that it's on, or else the first corridor, howeve
     expect erase(maze, point) == erase_plainly(maze, point)
   }
 }
+
+test "every size is read, with or without its commas" {
+  for size in 1..=200_000 {
+    expect read_pour_size("{size}") == size and read_pour_size(size.with_commas()) == size
+  }
+}
+
+test "spaces at either end don't matter, and nor do zeros in front" {
+  for typed in [" 1200", "1,200  ", "\t1200\u{a0}", "001200"] {
+    expect read_pour_size(typed) == 1200
+  }
+}
+
+test "nothing else is a size" {
+  for typed in [
+    "", " ", ",", "0", "200001", "200,001", "-3", "+3", "2.5", "2.0", "1e3", "0x10", "ten", "1,5",
+    "1,0000", "1,00,000", "1,,000", ",100", "100,", "0,007", "1 000", "1_000",
+    "18446744073709551623",
+  ] {
+    expect read_pour_size(typed) is none
+  }
+}

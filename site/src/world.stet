@@ -466,7 +466,6 @@ pub data Report {
   gear: Gear = 2,
   style: Style = Style {},
   tool: Tool = :pour,
-  pour_size: PourSize? = none,
   time: Size = 0,
   end: Size = 0,
   is_jumping: Bool = false,
@@ -500,7 +499,6 @@ pub fn World.report(self) -> Report {
     gear: @gear(),
     style: @style,
     tool: @pen.tool,
-    pour_size: @pen.pour_size,
     time: @player.chosen_time(),
     end: @player.timeline.end,
     is_jumping: @player.jumping_to is not none,

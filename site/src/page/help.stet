@@ -24,8 +24,8 @@ live commands: List<Command<Request>> = [
 var listener = shortcuts.Listener()
 
 pub fn press(event: KeyEvent) {
-  // The page has nothing to type in, but the list of mazes would take P for Penrose.
-  key = KeyEvent { ..event, in_text_field: false }
+  // Only a box with a caret keeps its keys. The list of mazes would take P for Penrose.
+  key = KeyEvent { ..event, in_text_field: event.selection is not none }
   request = @listener.press(key, @commands) else return
 
   // Holding R isn't the second press that takes back a drawing.

@@ -5,11 +5,13 @@ import router
 import uploads { FileButton }
 import widgets/dialog
 import widgets/toasts
+import ../pen { first_pour_size }
 import ../save
 import ../scenes/scene { Scene }
 import ../world { Request }
 import ./pointer
 import ./stage { ask }
+import ./toolbox
 
 // A link is known by what follows its #.
 pub type Choice = scene(Scene) | file(File) | link(Text)
@@ -80,6 +82,7 @@ fn replace_maze(request: Request) {
   // A button or a finger may still be down, and mustn't draw on the new maze.
   pointer.let_go()
   ask(request)
+  toolbox.fill_box(first_pour_size)
   @link = @next_link
   show_link()
 }

@@ -1,10 +1,21 @@
 // The tools that a person can use on the maze.
 import icons { Icon }
-import ../pen { Tool, pour_sizes }
+import ../pen { PourSize, Tool, first_pour_size, pour_sizes, read_pour_size }
 import ../rules/maze { most_walkers }
 import ../rules/room { most_rooms }
 import ../world { Report }
 import ./stage { ask }
+
+// What's in the Walkers box. It's kept here since the world's report is a frame behind the keys.
+var typed = first_pour_size.with_commas()
+live pour_size = read_pour_size(@typed)
+
+fn type_in_box(text: Str) {
+  @typed = text
+  ask(:measure(@pour_size))
+}
+
+pub fn fill_box(size: PourSize) { type_in_box(size.with_commas()) }
 
 table instructions(tool: Tool) -> Str {
   :pour    => "Click a room to pour a crowd into it."
@@ -19,6 +30,7 @@ table instructions(tool: Tool) -> Str {
 
 fn hint(report: Report) -> Str {
   match report.tool {
+    :pour if @pour_size is none => "Type a whole number from 1 to 200,000."
     :pour if report.walkers == most_walkers => "The maze can't hold any more walkers."
     :draw | :one_way | :weave if report.rooms == most_rooms => "The maze can't have any more rooms."
     else => instructions(report.tool)
@@ -36,20 +48,29 @@ pub view Toolbox() {
         </button>
       }
     </div>
-    <p id="hint" class="muted">{hint(report)}</p>
+    // The hint comes last, so that a longer one doesn't move the box that's being typed in.
     if report.tool == :pour { <PourOptions/> }
+    <p id="hint" class="muted">{hint(report)}</p>
   </section>
 }
 
 view PourOptions() {
   <div class="pouring">
+    <label>
+      <span>"Walkers"</span>
+      <input
+        aria-label="Walkers"
+        inputmode="numeric"
+        autocomplete="off"
+        aria-describedby="hint"
+        aria-invalid={@pour_size is none}
+        value={@typed}
+        on.input={type_in_box(value)}
+      />
+    </label>
     <div class="segmented" role="group" aria-label="Walkers to pour">
       for size in pour_sizes {
-        <button
-          class="small"
-          aria-pressed={stage.report.pour_size == size}
-          on.click={ask(:measure(size))}
-        >
+        <button class="small" aria-pressed={@pour_size == size} on.click={fill_box(size)}>
           {size.with_commas()}
         </button>
       }
