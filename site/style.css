@@ -28,7 +28,7 @@ html, body { height: 100%; margin: 0; overflow: hidden; background: var(--night)
 #census, .transport { font-variant-numeric: tabular-nums; }
 
 /* The maze, and what floats over it. */
-.stage { grid-area: stage; position: relative; background: var(--night); }
+.stage { grid-area: stage; anchor-name: --stage; position: relative; background: var(--night); }
 .stage canvas { position: absolute; inset: 0; width: 100%; height: 100%; touch-action: none; }
 .notice { position: absolute; inset: 45% 1rem auto; text-align: center; pointer-events: none; }
 
@@ -88,6 +88,8 @@ canvas:focus-visible + .sight { display: block; }
 .pouring { display: grid; grid-template: "box ." "sizes remove" / auto auto; align-items: center; justify-content: space-between; gap: 6px; }
 .pouring label { grid-area: box; display: flex; align-items: center; gap: 6px; font-size: inherit; }
 .pouring input { flex: 1; width: 0; min-width: calc(7ch + 12px); padding-inline: 6px; font-variant-numeric: tabular-nums; }
+.pouring .segmented { grid-area: sizes; }
+.pouring .icon { grid-area: remove; }
 .stage canvas { cursor: pointer; }
 .stage canvas.drawing { cursor: crosshair; }
 
@@ -134,7 +136,6 @@ canvas:focus-visible + .sight { display: block; }
   .sidebar section { gap: 4px; padding: 8px 10px; font-size: 12px; background: var(--panel); }
   .scene { grid-area: scene; grid-template-columns: 1fr auto; align-items: center; }
   .saves { order: 1; grid-column: 1 / -1; }
-  .toasts { width: calc(100% - 20px); }
   .toolbox { grid-area: toolbox; }
   .tools { grid-template-columns: repeat(4, auto); }
   .tools button { gap: 4px; padding-inline: 4px; font-size: 12px; }
@@ -144,6 +145,23 @@ canvas:focus-visible + .sight { display: block; }
   .transport { padding-inline: 10px; }
   .transport .buttons { flex: 1 0 100%; justify-content: center; }
   .banner { font-size: 12px; }
+}
+
+/* On a phone, upright or on its side, the maze is the only place with no controls. So toasts lie over
+   its foot, and scroll if there are more than it has room for, though one line always shows. The
+   list sets its own max-height inline. */
+@media (width < 720px) or (height < 600px) {
+  .toasts {
+    --toasts-inset: auto auto calc(anchor(--stage bottom) + 10px) calc(anchor(--stage left) + 10px);
+    width: calc(anchor-size(--stage width) - 20px);
+    max-height: max(anchor-size(--stage height) - 20px, 54px) !important;
+    overflow-y: auto;
+  }
+}
+
+/* Safari on a phone zooms in on a box whose text is any smaller. */
+@media (pointer: coarse) {
+  .pouring input { font-size: 16px; }
 }
 
 /* The narrowest phones have room for the Walkers box, but not for its name. */

@@ -1,7 +1,7 @@
 // What lies where on the page.
 import shading { vec2 }
-import test_tabs { BoundingBox, BrowserTab, css }
-import ./browsing { choose, open_page }
+import test_tabs { BoundingBox, BrowserTab, css, wait }
+import ./browsing { choose, click, frame, open_page }
 import ./floor { point_of }
 import ./picture/patches
 import ./scenes/scene { Scene }
@@ -67,7 +67,7 @@ fn is_within(box: BoundingBox, width: Int, height: Int) -> Bool {
   0.0 <= box.x <= F64(width) - box.width and 0.0 <= box.y <= F64(height) - box.height
 }
 
-test "on a phone, the Walkers box and its buttons are in sight, apart, and clear of the maze" {
+test "on a phone or a desktop, the Walkers box and its buttons are in sight, and overlap nothing" {
   set_time_limit(20m)
   tab = open_page(
     width: 390,
@@ -76,7 +76,7 @@ test "on a phone, the Walkers box and its buttons are in sight, apart, and clear
     has_touch_screen: each(true, false),
   )
   tab.type("Walkers", "200,000")
-  for (width, height) in [(390, 844), (375, 667), (360, 740), (320, 568)] {
+  for (width, height) in [(390, 844), (375, 667), (360, 740), (320, 568), (1280, 800)] {
     tab.resize(width, height)
     boxes = tab.bounding_boxes(css(".pouring input, .pouring button"))
     expect boxes.size == 5 and not tab.overflows_horizontally("Walkers")
@@ -85,4 +85,40 @@ test "on a phone, the Walkers box and its buttons are in sight, apart, and clear
       expect controls(tab).count(other => other.overlaps(box)) == 1
     }
   }
+}
+
+// A message's own button doesn't count.
+fn controls_under(tab: BrowserTab, selector: Str) -> Int {
+  cover = tab.bounding_box(css(selector))
+  tab.bounding_boxes(css(":is(button, input, select):not(.toast *)"))
+    .count(box => box.overlaps(cover))
+}
+
+test "on a phone, messages cover no control, however many there are" {
+  set_time_limit(20m)
+  tab = open_page(width: 390, height: 844, reduces_motion: true, has_touch_screen: true)
+  click(tab, "Copy link")
+  expect tab.is_visible("Link copied.")
+  expect controls_under(tab, ".toast") == 0
+
+  for k in 0..6 {
+    tab.add_file("{k}.maze", "application/octet-stream", [1, 2, 3])
+    tab.drop_files(css("canvas"), ["{k}.maze"])
+    wait(frame)
+  }
+
+  for (width, height) in [(390, 844), (320, 568), (844, 390)] {
+    tab.resize(width, height)
+    (list, canvas) = (tab.bounding_box(css(".toasts")), tab.bounding_box(css("canvas")))
+    expect tab.count(css(".toast")) > 1 and list.overlaps(canvas)
+    expect controls_under(tab, ".toasts") == 0
+
+    // None has spilled out of the list, or it would get this click.
+    click(tab, "Play")
+    click(tab, "Pause")
+  }
+
+  // This is too low to have any room for the maze, but a message can still be read.
+  tab.resize(667, 375)
+  expect tab.bounding_box(css(".toasts")).height > 50.0
 }
