@@ -103,6 +103,8 @@ TRIALS = {
     "Six hubs": (lambda: save("blank", WEAVE + HUBS + CROWD, 20), "200,000 walkers in 4,000"),
     "Six hubs, erased": (lambda: save("blank", WEAVE + HUBS + ERASURES, 0), "in 1 room"),
     "2,000 pours": (lambda: save("blank", WEAVE + [case("pour", at(0), 100)] * 2000, 9), "Step 9"),
+    "40,000 pours of one": (
+        lambda: save("blank", WEAVE[:1] + [case("pour", at(0), 1)] * 40_000, 9), "Step 9"),
     "A very long tour": (lambda: save("blank", counter(21), 30_000_000), "A tour of"),
     "A search among 4,000 doors": (
         lambda: save("blank", WEAVE[:-2] + counter(40), 1_000_000), "Step 1,000,000"),

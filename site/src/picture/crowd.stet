@@ -69,7 +69,10 @@ fn tickets_for(pours: [Int]) -> List<u32> {
   var tickets = List<u32>()
   for pour, count in pours {
     start = tickets.size
-    for part in 0..255 {
+
+    // A small pour has nobody in most of its 255 parts, and there may be 200,000 such pours.
+    while tickets.size < start + count {
+      part = (tickets.size - start) * 255 / count
       ticket = palette.dye(pour).with_alpha(F32(part) / 255).to_bytes()
       tickets.grow_by(start + (count * (part + 1)).ceil_div(255) - tickets.size, ticket)
     }

@@ -29,3 +29,17 @@ test "nobody jumps between one step and the next" {
     for walker, point in before { expect (crowd.position(walker, 0) - point).length() < 0.001 }
   }
 }
+
+test "each walker of any pour has that pour's color, and its own place in the line" (
+  sizes: List<u8>,
+) {
+  pours = sizes.map(size => Int(size) + 1) + [1, 7, 1000]
+  var expected = List<u32>()
+  for pour, count in pours {
+    for k in 0..count {
+      expected.push(palette.dye(pour).with_alpha(F32(k * 255 / count) / 255).to_bytes())
+    }
+  }
+
+  expect tickets_for(pours) == expected
+}
