@@ -110,7 +110,9 @@ request and each frame. Those about saves begin in save.stet and opening.stet.
 - **A tour is real.** If the page is told of a tour of *n* steps, there's just one walker, and after
   *n* more steps it and every door are as they are now. A walker in a dead end has none.
 - **A ribbon leaves nothing out.** It's made from a list that has each way that the tour goes
-  through a room just once, and no others, even if the tour takes a corridor many times.
+  through a room just once, and no others, even if the tour takes a corridor many times. The list
+  is of the whole tour: there's nothing to draw until it has every way that the walker will ever go,
+  and each frame brings that nearer.
 - **A save has the whole past.** It names the starting maze, and has every edit at its time, the
   slider's time and end, and the colors. Its file and its link read back as they were written, and
   a link is never over 8,000 characters.
@@ -143,8 +145,7 @@ request and each frame. Those about saves begin in save.stet and opening.stet.
   of a room's exits is their order round it. rules/model.tests compares every kind of edit, and the
   steps between them, with a plain model.
 - That a tour is found, and is the shortest, by comparison with a search that remembers everything.
-- That the ribbon's curves follow that list in the walker's order, and have no loose ends, and that
-  the list is of the whole tour.
+- That the ribbon's curves follow that list in the walker's order, and have no loose ends.
 - Which edits a stroke makes, which room is under the pointer, and that keys do what a mouse does.
 - That each button asks for the right thing, that every press of a step button counts, and that the
   page asks before it throws away what's been noted as drawing.

@@ -28,15 +28,20 @@ pub type Picture {
 // A picture follows steps, but has to be made again after an edit. If the state has just come from
 // a save, any ribbon is there from the start.
 pub fn Picture.new(state: State, coloring: Coloring, is_from_save: Bool = false) -> Picture {
+  claim if result.ribbon is some(laid) { identical(laid.survey.maze, state.maze) }
+
   maze = state.maze
-  has_ribbon = is_from_save and state.tour_length() is not none
   Picture {
     coloring,
     dials: maze.rooms.map(room => Dial(maze, room, coloring)),
     patches: gpu.Buffer.of(patches.cut(maze)),
     grooves: gpu.Buffer.of(corridors.grooves(maze)),
     crowd: if maze.walkers.size > 1 { Crowd(state) } else { none },
-    ribbon: if has_ribbon { Ribbon(maze, is_laid: true) } else { none },
+    ribbon: if is_from_save and state.tour_length() is some(length) {
+      Ribbon(maze, length, is_laid: true)
+    } else {
+      none
+    },
   }
 }
 
@@ -51,13 +56,17 @@ pub fn Picture.follow(edit self, state: State, seconds: F32, seconds_per_swing: 
 }
 
 fn Picture.follow_tour(edit self, state: State, seconds: F32) {
+  // There's a ribbon just when there's a tour, and a new one is of the tour that's in view.
+  claim (@ribbon is none) == (state.tour_length() is none)
+  claim if old @ribbon is none and @ribbon is some(laid) { identical(laid.survey.maze, state.maze) }
+
   length = state.tour_length() else {
     @ribbon = none
     return
   }
 
-  if @ribbon is none { @ribbon = Ribbon(state.maze) }
-  if edit @ribbon is some(laid) { laid.follow(state.maze, length, seconds) }
+  if @ribbon is none { @ribbon = Ribbon(state.maze, length) }
+  if edit @ribbon is some(laid) { laid.follow(state.maze, seconds) }
 }
 
 // `progress` is how much of the state's latest step to show.

@@ -18,17 +18,34 @@ const steps_per_frame = 100_000
 
 // There are no `bends` until the survey has been right round. `unrolled` is the part of the ribbon
 // that's been laid so far.
-pub type Ribbon { survey: Survey, bends: gpu.Buffer<Bend>? = none, pub readonly unrolled: F32 }
+pub type Ribbon {
+  pub readonly survey: Survey,
+  length: Size,
+  bends: gpu.Buffer<Bend>? = none,
+  pub readonly unrolled: F32,
+}
+  claim tour.repeats_after(@survey.maze, @length) and @survey.steps <= @length
+  claim (@bends is not none) == (@survey.steps == @length)
+  // Whatever is drawn has a bend for each passage of the whole tour.
+  claim if @bends is some(path) { @survey.is_complete() and path.size == @survey.passages.size }
 
-pub fn Ribbon.new(maze: Maze, is_laid: Bool = false) -> Ribbon {
-  Ribbon { survey: Survey(maze), unrolled: if is_laid { 1 } else { 0 } }
+// `length` is the tour's.
+pub fn Ribbon.new(maze: Maze, length: Size, is_laid: Bool = false) -> Ribbon {
+  proved require tour.repeats_after(maze, length)
+  claim identical(result.survey.maze, maze)
+
+  Ribbon { survey: Survey(maze), length, unrolled: if is_laid { 1 } else { 0 } }
 }
 
-// `length` is the tour's, and `seconds` is the time since the last frame.
-pub fn Ribbon.follow(edit self, maze: Maze, length: Size, seconds: F32) {
+// `seconds` is the time since the last frame.
+pub fn Ribbon.follow(edit self, maze: Maze, seconds: F32) {
+  claim identical(@survey.maze, old @survey.maze) and @length == old @length
+  claim @bends is not none or @survey.steps > old @survey.steps
+
   if @bends is not none {
     @unrolled = min(@unrolled + seconds / seconds_to_unroll, 1)
-  } else if go_round(edit @survey, length) {
+  } else if go_round(edit @survey, @length) {
+    proof tour.once_round_is_enough(@survey)
     @bends = gpu.Buffer.of(bends_along(maze, @survey.passages))
   }
 }

@@ -196,3 +196,43 @@ pub fn Survey.step(edit self) {
   @next = Passage { from: @next.through, through: @next.to, to: @rehearsal.walkers[0] }
   count_one(edit @steps)
 }
+
+// Whether it has every passage that the walker will ever make, however long it goes on.
+pub spec fn Survey.is_complete(self) -> Bool {
+  every k: Int {
+    k < 0 or any passage in @passages { passage.begins_after(@maze, k) }
+  }
+}
+
+pub proof fn once_round_is_enough(survey: Survey) {
+  require repeats_after(survey.maze, survey.steps)
+  claim survey.is_complete()
+
+  prove every k: Int {
+    k < 0 or any passage in survey.passages { passage.begins_after(survey.maze, k) }
+  } by {
+    if k >= 0 { lists_passage(survey, k) }
+  }
+}
+
+proof fn lists_passage(survey: Survey, k: Int) {
+  require repeats_after(survey.maze, survey.steps) and k >= 0
+  decreases k
+  claim any passage in survey.passages { passage.begins_after(survey.maze, k) }
+
+  if k >= survey.steps {
+    lists_passage(survey, k - survey.steps)
+    comes_round(survey.maze, survey.steps, k)
+    comes_round(survey.maze, survey.steps, k + 1)
+    comes_round(survey.maze, survey.steps, k + 2)
+  }
+}
+
+proof fn comes_round(maze: Maze, length: Int, steps: Int) {
+  require repeats_after(maze, length) and steps >= length
+  decreases steps
+  claim pose_after(plan_of(maze), pose_of(maze), steps)
+    == pose_after(plan_of(maze), pose_of(maze), steps - length)
+
+  if steps > length { comes_round(maze, length, steps - 1) }
+}
