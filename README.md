@@ -67,6 +67,8 @@ left to chance, and the whole tangle can be run backward. Mathematicians call th
   minutes of 100,000 walkers at top speed, it halts for up to 3.5 seconds at a time, and a jump
   takes up to a second. More checkpoints aren't worth their memory: at 200,000 walkers the page
   already holds about 150 MB.
+- **A small phone on its side has no room for the maze,** as at 667 by 375, and there a message has
+  to cover controls. Wider ones get the sidebar.
 - **A maze holds up to 4,000 rooms and 200,000 walkers.**
 
 ## The rules that are proved
@@ -87,6 +89,11 @@ request and each frame. Those about saves begin in save.stet and opening.stet.
   Drawing or weaving new rooms takes no corridor from the old ones, and turns none of their doors.
   Turning moves a door one notch. Erasing takes away one room and its corridors, and moves its
   walkers to the nearest. A pour adds as many as there's room for, and changes no room.
+- **A click with Pour adds just the number that was last given,** or as many as there's room for,
+  to the room that's clicked. It's one edit, and changes no room. With no number it changes nothing
+  of the maze. That's unless a save is opening, or the question about rewound drawing is open or
+  comes up. Only a new number, or opening a maze, changes the number, and text is only ever read
+  as the number that it spells. That the box passes on what it holds is only tested.
 - **Nobody is lost.** Steps, drawing and erasing never change the number of walkers. Every walker
   is in a room of the maze, and every corridor leads to another one.
 - **Rewinding is exact.** At any time that's gone back to, every door, count and walker is just as
@@ -140,7 +147,11 @@ request and each frame. Those about saves begin in save.stet and opening.stet.
   But with a forged maze near 64,000 exits, one run paused for 0.6 seconds, with 640 MB in use.
 - That 200 Draw edits and ten pours fit in a link, the file's name, what's in the address, and that
   the page asks before a save replaces unsaved drawing.
-- That no control lies over the maze, and that the key is in sight and has the rooms' own colors.
+- That the Walkers box accepts every number from 1 to 200,000, which are all tried, and that it,
+  the hint and the three sizes agree with what's poured. That typing sets off no shortcut, and that
+  pouring 1 into a maze with no walkers is a release.
+- That no control lies over the maze, or under a message on a phone, and that the key is in sight
+  and has the rooms' own colors.
 - Where new rooms are made and what they're joined to, how far apart places are, and that the order
   of a room's exits is their order round it. rules/model.tests compares every kind of edit, and the
   steps between them, with a plain model.

@@ -33,6 +33,10 @@ const corridor_reach: F32 = 0.14
 
 // Commas are optional, but they have to be just where the number would be printed with them.
 pub fn read_pour_size(typed: Str) -> PourSize? {
+  claim if result is some(read_as) {
+    unicode.trim(typed).parse_digits(10) == read_as or unicode.trim(typed) == read_as.with_commas()
+  }
+
   text = unicode.trim(typed)
   size = try PourSize.of(try text.replace(",", "").parse_digits(10))
   if text.has(',') and text != size.with_commas() { none } else { size }

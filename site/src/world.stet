@@ -10,7 +10,7 @@ import ./picture/style { Style }
 import ./player { Motion, Player }
 import ./rules/counter { count_one }
 import ./rules/room { RoomId }
-import ./rules/state { Edit, room_at }
+import ./rules/state { Edit, is_poured, room_at }
 import ./rules/timeline
 import ./rules/tour
 import ./save { Save, fingerprint_of }
@@ -148,6 +148,17 @@ spec fn World.has_only_added_edits(self, was: World) -> Bool {
       and @question is none)
 }
 
+// Whether the pen's number of walkers, or as many as there was room for, have joined the others in
+// the room at `point`, and no room has changed. If any have, that's one edit.
+spec fn World.has_poured(self, was: World, point: Vec2) -> Bool {
+  (now, before) = (@player.state().maze, was.player.state().maze)
+  count = was.pen.pour_size else return identical(@player, was.player)
+  is_poured(now.walkers, before.walkers, room_at(before, place_of(point)), count)
+    and identical(now.rooms, before.rooms)
+    and @player.state().edits
+      == was.player.state().edits + Int(now.walkers.size > before.walkers.size)
+}
+
 // Whether a save has this world's starting maze, its colors, and the slider's time and end.
 spec fn World.is_set_like(self, saved: Save) -> Bool {
   saved.scene == @scene
@@ -223,6 +234,18 @@ pub fn World.obey(edit self, request: Request) {
   claim if request is :tap(_) { @player.state().edits <= (old @player).state().edits + 1 }
   claim if request is :drag(_) | :touch(_) | :nudge(_, _) and not (old @pen).tool.makes_strokes {
     identical(@player, old @player)
+  }
+
+  // The number to pour is the last that was typed, until another maze is opened.
+  claim match request {
+    _ if is_replaced => @pen.pour_size == 10_000
+    :measure(size) => @pen.pour_size == size
+    else => @pen.pour_size == old @pen.pour_size
+  }
+
+  // A tap with Pour adds just that many, unless it raises the question.
+  claim if request is :tap(pixel) and (old @pen).tool == :pour and is_free and @question is none {
+    @has_poured(old self, (old @viewport).point_under(pixel))
   }
 
   // Whatever changes a room counts as drawing, which the page asks about before it's thrown away,
@@ -378,6 +401,7 @@ fn World.touch(edit self, point: Vec2) {
   proved require @question is none and @opening is none
   claim never panics except [count_one]
   claim @has_noted_any_drawing(old self) and @has_only_added_edits(old self)
+  claim if (old @pen).tool == :pour and @question is none { @has_poured(old self, point) }
 
   if @pen.tool.makes_strokes { @viewport.hold_still() }
   if @pen.touch(@player.state().maze, point) is some(change) { @apply(change) }

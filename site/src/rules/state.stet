@@ -182,7 +182,7 @@ spec fn is_closed(maze: Maze, was: Maze, from: Place, to: Place) -> Bool {
 }
 
 // The walkers that were there stay where they were, and as many as there's room for join them.
-spec fn is_poured(walkers: [RoomId], were: [RoomId], room: RoomId?, count: Size) -> Bool {
+pub spec fn is_poured(walkers: [RoomId], were: [RoomId], room: RoomId?, count: Size) -> Bool {
   into = room else return walkers == were
   walkers.size == min(were.size + count, most_walkers)
     and every k, at in walkers { at == (were.get(k) else into) }
