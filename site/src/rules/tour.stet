@@ -223,8 +223,6 @@ proof fn lists_passage(survey: Survey, k: Int) {
   if k >= survey.steps {
     lists_passage(survey, k - survey.steps)
     comes_round(survey.maze, survey.steps, k)
-    comes_round(survey.maze, survey.steps, k + 1)
-    comes_round(survey.maze, survey.steps, k + 2)
   }
 }
 
