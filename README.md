@@ -60,6 +60,7 @@ left to chance, and the whole tangle can be run backward. Mathematicians call th
 - **A link has at most 8,000 characters,** which is enough for any starting maze with 200 Draw edits
   and ten pours. Beyond that, save a file.
 - **Opening plays the whole past again,** so Rose window at step 5,000 takes about 15 seconds.
+  A save with 200,000 separate pours of one takes five minutes, and about 600 MB.
 - **A save is refused if it's over 8 MB, or its maze ever has over 64,000 exits,** since a forged one
   could otherwise use up the memory. That's about 350,000 Draw edits, or 16 exits for every room of
   a full maze. Save warns of the first, but not of the second.
