@@ -74,14 +74,16 @@ left to chance, and the whole tangle can be run backward. Mathematicians call th
 
 ## The rules that are proved
 
-Most of these claims are in site/src/rules. player.stet and world.stet carry them on to each
-request and each frame. Those about saves begin in save.stet and opening.stet.
+The proofs are about the maze, its past, and what each request does to them. That the page passes on
+every click and key, keeps the clock going and shows the result is only tested. Most of the claims
+are in site/src/rules, and the rest in player.stet, world.stet, pen.stet, save.stet, opening.stet,
+inspection.stet and picture/.
 
 - **Doors deal in turn.** In a step, the walkers go in order. Each leaves by the exit that its
   room's door points at, and the door moves on to the next. A walker in a room with no exits stays.
-  Each tick of the clock that isn't an edit is exactly one such step.
-- **Doors are fair.** The counts sent down a room's exits never differ by more than one, and a step
-  counts every walker that leaves. The counts that the page is given for a room are that room's own.
+  Each notch of the time slider is one such step, or one edit.
+- **Doors are fair.** The counts sent down a room's exits never differ by more than one, and every
+  walker that leaves is counted. Those are the counts that the page is given for that room.
 - **An edit leaves the rest alone.** A room keeps its door and its counts unless it gains or loses
   an exit, or its own door is turned by hand. Only the rooms that an edit is aimed at can change,
   and those that led to an erased one.
@@ -90,54 +92,52 @@ request and each frame. Those about saves begin in save.stet and opening.stet.
   Drawing or weaving new rooms takes no corridor from the old ones, and turns none of their doors.
   Turning moves a door one notch. Erasing takes away one room and its corridors, and moves its
   walkers to the nearest. A pour adds as many as there's room for, and changes no room.
-- **A click with Pour adds just the number that was last given,** or as many as there's room for,
-  to the room that's clicked. It's one edit, and changes no room. With no number it changes nothing
-  of the maze. That's unless a save is opening, or the question about rewound drawing is open or
-  comes up. Only a new number, or opening a maze, changes the number, and text is only ever read
-  as the number that it spells. That the box passes on what it holds is only tested.
+- **A click with Pour adds just the number in the Walkers box,** or as many as there's room for.
+  It's one edit, and with no number it does nothing. Text is never read as the wrong number, and the
+  number stays until you change it or open a maze. This leaves out a click while a save is opening,
+  or one that's stopped by the question about forgetting, below. That the box passes on what it
+  holds is only tested.
 - **Nobody is lost.** Steps, drawing and erasing never change the number of walkers. Every walker
   is in a room of the maze, and every corridor leads to another one.
 - **Rewinding is exact.** At any time that's gone back to, every door, count and walker is just as
   it was, and the same goes for playing forward again.
-- **The past is kept.** Only opening a maze forgets it, and only that, an edit, the scissors or
-  Forget loses what was rewound. Any edit to a room is noted as drawing until Save is
-  pressed or another maze is opened.
-- **Ten drawing edits are never forgotten at once,** short of opening a maze, except by the answer
-  Forget. The question is only about ten or more, and while it's open the clock stands still.
-  Whatever raised it isn't carried out. Keep forgets nothing, and Forget all that comes after the
-  maze in view.
-- **Rewind stops short of a drawing.** It heads for the time just after the latest drawing edit, or
-  for the start if there's none or it's pressed there. So a second press heads for the start, and
-  one on the way changes nothing.
-- **A jump arrives.** Each frame of a jump ends, and either gets there or has less left to replay.
-  Play, Pause, Rewind, the step buttons and the scissors don't call it off. A rewind gets to the
-  time that it wants for a frame, or nearer to it, and it stops by itself only where it was asked
-  to.
-- **Steps, tools, jumps, rewinds and the page's report don't panic,** unless a count overflows,
-  which would take years, or memory runs out.
+- **The past is kept.** Only opening a maze forgets it. What was rewound is kept too, until you open
+  a maze, make an edit, use the scissors or answer Forget.
+- **Unsaved drawing is noticed.** Any edit that you make to a room counts, until you press Save or
+  open another maze.
+- **You're asked before ten or more rewound drawing edits are forgotten at once,** unless you're
+  opening a maze. You're never asked about fewer. Whatever raised the question isn't carried out,
+  and the clock stands still until you answer. Keep forgets nothing, and Forget drops everything
+  after the moment in view.
+- **Rewind stops short of a drawing.** It heads for the moment just after the latest drawing edit.
+  If it's already there, or there's no such edit, it heads for the start. It doesn't overshoot or
+  pause early, and pressing it again on the way changes nothing.
+- **A jump along the slider arrives.** Each frame of it either gets there or leaves less to do. Play,
+  Pause, Rewind, the step buttons and the scissors don't call it off.
+- **Nothing panics in a step, an edit, a frame of a jump or a rewind, or the replay of any file,**
+  unless memory runs out or a count overflows, which would take years. Nor does reading a file, or
+  working out the figures for the page. This isn't proved of the rest, such as saving, the scissors,
+  pressing the buttons for time, moving the view, building a starting maze or drawing the picture.
 - **A tour is real.** If the page is told of a tour of *n* steps, there's just one walker, and after
   *n* more steps it and every door are as they are now. A walker in a dead end has none.
-- **A ribbon leaves nothing out.** It's made from a list that has each way that the tour goes
-  through a room just once, and no others, even if the tour takes a corridor many times. The list
-  is of the whole tour: there's nothing to draw until it has every way that the walker will ever go,
-  and each frame brings that nearer.
+- **A ribbon is made from the whole tour.** It begins as a list of every way that the walker will
+  ever go through a room, each just once, and no others. There's no ribbon to draw until that list
+  is complete. The drawing itself is only tested.
 - **A save has the whole past.** It names the starting maze, and has every edit at its time, the
   slider's time and end, and the colors. Its file and its link read back as they were written, and
-  a link is never over 8,000 characters.
+  a link is never over 8,000 characters. That it will open again is only tested, and it won't if
+  it's over 8 MB or 64,000 exits.
 - **If a save opens, it's exact.** It has just those edits and colors, and is paused at that time
-  with that end. Two mazes with the same start and the same edits are the same at every time. That
-  the start is the same is checked on every opening, by a fingerprint.
-- **Saving, or trying a save, costs nothing.** Neither changes the maze, its past, its future or the
-  slider. Nor does any request or frame while a save is opening, until it or another maze takes the
-  present one's place.
-- **No file makes reading or replaying it panic,** short of a count overflowing or memory running
-  out, and each frame of the replay ends.
+  with that end. The same starting maze, with the same edits at the same times, always has the same
+  past. That the starting maze is the same is checked on every opening, by a fingerprint.
+- **Saving, or trying a save, costs nothing.** Neither changes the maze, its past, what was rewound
+  or the slider. While a save is opening, nothing changes them until it or another maze takes over.
+  Each frame of its replay ends, whatever the file holds.
 
 ## What's only tested
 
-- How soon a jump arrives, since the proof would allow one event a frame, and that a rewind gets all
-  the way, since the time that it wants moves with the clock. Both are tried on runs that have
-  outgrown the 96 checkpoints.
+- How soon a jump arrives, since the proof would allow one event a frame, and that a rewind keeps
+  moving until it gets there. Both are tried on runs that have outgrown the 96 checkpoints.
 - That pouring, releasing and removing walkers don't count as drawing, that the question has the
   true number, and that an edit goes ahead when there are nine or fewer.
 - That a stroke that's spread over frames does what it would all at once. How long a frame takes is
@@ -152,21 +152,23 @@ request and each frame. Those about saves begin in save.stet and opening.stet.
   the hint and the three sizes agree with what's poured. That typing sets off no shortcut, and that
   pouring 1 into a maze with no walkers is a release.
 - That no control lies over the maze, or under a message on a phone, and that the key is in sight
-  and has the rooms' own colors.
+  and has the rooms' own colors. A dialog's buttons aren't tested, and a message can cover them, as
+  REVIEWS.md says.
 - Where new rooms are made and what they're joined to, how far apart places are, and that the order
   of a room's exits is their order round it. rules/model.tests compares every kind of edit, and the
   steps between them, with a plain model.
 - That a tour is found, and is the shortest, by comparison with a search that remembers everything.
-- That the ribbon's curves follow that list in the walker's order, and have no loose ends.
-- Which edits a stroke makes, which room is under the pointer, and that keys do what a mouse does.
+- That the ribbon appears, and that its curves follow the tour in order, with no loose ends.
+- Which edits a stroke makes, or a click with any tool but Pour. Which room is under the pointer,
+  and that keys do what a mouse does.
+- How many walkers the page says that a room holds, and which arrow goes with each of its counts.
 - That each button asks for the right thing, that every press of a step button counts, and that the
   page asks before it throws away what's been noted as drawing.
 - That the picture keeps up with edits, rewinds and jumps.
 - That the ready-made quilts stay symmetric, and that Galton's board makes its bell curve.
 - All that's shown: the controls, the text, and the picture, in which site/src/app.tests looks for
   rooms, doors, corridors, crowds, the lone walker and the ribbon. It has only been drawn by
-  Chromium's software GPU. No proof rules out a panic there, in moving the view, in the inbox, or in
-  building a scene.
+  Chromium's software GPU.
 
 ## Choices that the brief left open
 
