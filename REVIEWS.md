@@ -54,3 +54,74 @@ README.md names or allows each of these, so they aren't counted as bugs. Each wa
    five other ready-made mazes had theirs within 31,000. The page says only that it's wandering.
 7. **Pouring 1 into a maze with no walkers drops the speed that was picked,** as a release does.
    "1 step in 4 seconds" became "4 steps a second". A speed only holds if it's picked afterward.
+
+## 2027-01-08, of 6b37f69
+
+This looked where the review above didn't: the picture, the GPU, a room's counts on the screen, and
+controls that are interrupted. Three small bugs were found. No wrong step, wrong tour or panic was.
+The code hasn't changed since that review, so its bug is still open.
+
+### What was tried
+
+All of it was on the built page in Chromium, with a software GPU. Phones were emulated.
+
+- The picture at seven moments of a run with pours, erasing and a lone walker. It was the same
+  whether reached by a save, a jump, steps forward or steps back. Also a tour in the floor's corner.
+- Crashing the GPU once and twice, and starting with none.
+- Several thousand random actions, mostly with no wait between them: up to three fingers, keys in
+  the middle of a stroke, wild zooms, resizing, and opening files. At 18 points the maze was saved,
+  opened and saved again, as the same bytes.
+- A drag that ends off the maze or under a question. The time slider dragged there and back,
+  canceled, disabled on the way, and worked by keys over 3,000,000 steps.
+- Dropping two files, and dropping on the Walkers box, the help and a question. A refused clipboard,
+  an address with a query, odd text after the #, and leaving the page and coming back.
+- A room's counts on laptops, a tablet and phones.
+
+### Bugs
+
+1. **On a small laptop, a room's counts are cut off, and the mouse can't scroll to them.**
+   - *Input:* In a window of 1366 by 657, which is about what a 1366 by 768 laptop leaves, open the
+     page and point at the middle room. Scroll the sidebar down, and point at the room again.
+   - *Right answer:* All 16 counts can be read, at least after scrolling. README.md says "point at
+     a room to see its counts", and they're how a person sees that a door is fair.
+   - *What it did:* It showed 4 of the 16, and 4 of the 5 for an ordinary room nearby. A scrollbar
+     appeared, but it and the counts went as soon as the pointer left the maze to use it.
+   - *Also seen:* At 1280 by 585, no count was in sight for any of six rooms. Scrolling first, or
+     choosing Look, brought in only two for each. At 1536 by 730 the middle room showed 10 of 16.
+     Aiming at the room by keys, with the mouse on the sidebar, does let it scroll.
+2. **If the GPU goes while the page is asking about rewound edits, the question can't be answered,
+   and the drawing can't be saved.**
+   - *Input:* On Bare floor, draw 13 rooms, press Rewind, and click the floor, which brings "Forget
+     the 13 drawing edits that were rewound?" Crash the GPU twice, seven seconds apart, by DevTools'
+     `Browser.crashGpuProcess`. The page says "This page needs WebGPU." Press Keep, and then Save.
+   - *Right answer:* Keep closes the question, and Save downloads the drawing. With no question open,
+     Save does work after the same two crashes, and the tests promise it "even once the GPU has gone".
+   - *What it did:* Keep, Forget, Escape and a click outside all left the question open, and Save
+     couldn't be reached by mouse or Tab. That lasted until Chromium gave the GPU back, about two
+     minutes later. Someone who reloads to get out of it loses the drawing.
+3. **On a touch screen, the counts change to other rooms' without another touch.**
+   - *Input:* At 390 by 664, open Rose window and pause at once. With Look, tap a room about 50
+     pixels right of the middle. Press Play, and watch its counts.
+   - *Right answer:* They stay that room's, and only go up, since it isn't edited. The note in
+     page/pointer.stet says that the room which a finger last touched stays chosen.
+   - *What it did:* As the view pulled back, it showed one room after another. "Sent so far" went
+     from about 3,899 down each of four exits at step 5, to 2,118 down each of five at step 9, and
+     791 at step 29.
+   - *Also seen:* At 360 by 640, tapping the middle room with Look and then choosing Pour showed the
+     counts of a room with four exits, in place of its 16.
+
+### For the owner to decide
+
+These could be deliberate, so they aren't counted as bugs.
+
+1. **On a phone, the counts hide rooms, and a tap on them goes through.** At 390 by 664 in Cascade,
+   they hide over half of the bottom row, which the caption says to point at. In Rose window with
+   Pour chosen, a tap on the counts poured 10,000 walkers into a room behind them.
+2. **A small pour can't be seen until it moves.** With the clock paused, 7 or 100 walkers poured into
+   the middle of three rooms are hidden under its door, and the room looks empty.
+3. **Shift+R or Shift+P just after choosing a maze opens another.** The list still has the focus, so
+   it picks Rose window or Penrose, and the run is lost. The help shows those keys as capitals.
+   Without Shift, they work as shortcuts.
+4. **Jumps in a long run took longer here than README.md says.** In Rose window with 36,000 steps,
+   the slowest of 40 took 2.2 seconds, against "up to a second". A rewind halted for 4.4 seconds,
+   against 3.5. That may only be this machine.
