@@ -1,0 +1,94 @@
+// Whose counts are on show, as a person sees them.
+import shading { vec2 }
+import test_tabs { BrowserTab, css, wait }
+import ./browsing { choose, click, frame, open_page, text, use_tool }
+import ./floor { center }
+import ./world { World }
+
+with test_tabs
+
+fn counts(tab: BrowserTab) -> List<Int> {
+  tab.texts(css(".inspector li"))
+    .map(count => count.replace(",", "").replace(" next", "").to_int() else panic("it's no number"))
+}
+
+// The place is in paces from the middle of the canvas, each of which is `scale` pixels.
+fn touch(tab: BrowserTab, x: F64, y: F64, scale: F64) {
+  box = tab.bounding_box(css("canvas"))
+  tab.finger_down(css("canvas"), box.width / 2.0 + x * scale, box.height / 2.0 + y * scale)
+  tab.finger_up()
+  wait(frame)
+}
+
+fn rose_in_step_1(width: Int, height: Int, has_touch_screen: Bool = false) -> BrowserTab {
+  tab = open_page(
+    width: width,
+    height: height,
+    reduces_motion: true,
+    has_touch_screen: has_touch_screen,
+  )
+  click(tab, "Play")
+  click(tab, "Pause")
+  expect text(tab, "#steps") == "Step 1"
+  tab
+}
+
+test "the room that a finger chose stays chosen as the view pulls back, and when the tool changes" {
+  set_time_limit(20m)
+  tab = rose_in_step_1(390, 664, has_touch_screen: true)
+  click(tab, "Look")
+  box = tab.bounding_box(css("canvas"))
+  rose = World(:rose, vec2(F32(box.width), F32(box.height)))
+  maze = rose.player.state().maze
+  hub = maze.rooms.max_by(room => room.exits.size) else panic("there are no rooms")
+  beside = center(maze, hub.exits[0].to)
+  touch(tab, F64(beside.x), F64(beside.y), box.width / F64(rose.viewport.camera().size.x))
+  expect text(tab, ".inspector p") == "6,250 walkers coming. Sent so far:"
+
+  click(tab, "Step forward")
+  wait(2s)
+  var before = counts(tab)
+  expect text(tab, "#steps") == "Step 2" and before.size == 4 and before.sum() == 6250
+  tab.type("Speed", "4")
+  click(tab, "Play")
+  while (tab.value("Time").to_int() else 0) < 30 {
+    wait(frame)
+    now = counts(tab)
+    expect now.size == 4
+    for k, count in now { expect count >= before[k] }
+    before = now
+  }
+
+  click(tab, "Pause")
+  touch(tab, 0.0, 0.0, 1.0)
+  expect counts(tab).size == 16
+  click(tab, "Pour")
+  expect counts(tab).size == 16
+}
+
+test "the room that a finger chose stays chosen when an erasure is undone, and shows while it exists" {
+  set_time_limit(20m)
+  tab = open_page(reduces_motion: true, has_touch_screen: true)
+  choose(tab, "Bare floor")
+  use_tool(tab, "Draw", [(-2.0, 0.0), (2.1, 0.0)])
+  use_tool(tab, "Erase", [(-2.0, 0.0)])
+  click(tab, "Look")
+  touch(tab, 2.0, 0.0, tab.bounding_box(css("canvas")).height / 9.0)
+  expect text(tab, "#census") == "0 walkers in 4 rooms" and counts(tab) == [0]
+
+  // This moves the floor, too.
+  for button in ["Step back", "Show the whole maze"] {
+    click(tab, button)
+    tab.resize(800, 700)
+    wait(frame)
+    expect text(tab, "#census") == "0 walkers in 5 rooms" and counts(tab) == [0]
+    expect tab.attribute(css(".inspector .arrow"), "aria-label") == "west"
+  }
+
+  tab.type("Time", "0")
+  wait(frame)
+  expect counts(tab).is_empty()
+  tab.type("Time", "6")
+  wait(frame)
+  expect counts(tab) == [0]
+}
