@@ -29,6 +29,7 @@ const nudge_length: F32 = 0.5
 const edits_worth_asking_about = 10
 
 // - `keep` and `forget` answer the question of whether to forget rewound drawing.
+// - A mouse or the keys `hover`. A finger can't, so it has to `choose` a room.
 // - `touch` is one point of a stroke, on the floor. The inbox splits a drag into these.
 // - `begin_opening` gets a save ready, and only `finish_opening` puts it in the maze's place.
 pub type Request =
@@ -54,6 +55,7 @@ pub type Request =
   | pick(Tool)
   | measure(PourSize?)
   | hover(pixel: Vec2?)
+  | choose(pixel: Vec2)
   | tap(pixel: Vec2)
   | drag(gestures.Motion)
   | touch(point: Vec2)
@@ -62,7 +64,9 @@ pub type Request =
   | clear_walkers
 
 // Whether it only changes how the maze is watched.
-pub fn Request.is_about_view(self) -> Bool { self is :hover(_) | :pan(_) | :restyle(_) | :shift(_) }
+pub fn Request.is_about_view(self) -> Bool {
+  self is :hover(_) | :choose(_) | :pan(_) | :restyle(_) | :shift(_)
+}
 
 pub fn Request.is_about_saves(self) -> Bool {
   self is :save | :copy_link | :begin_opening(_) | :finish_opening | :abandon_opening
@@ -311,6 +315,7 @@ pub fn World.obey(edit self, request: Request) {
     :pick(tool) => @pen = Pen(tool, @pen.pour_size)
     :measure(size) => @pen = Pen(@pen.tool, size)
     :hover(pixel) => @pointer = pixel
+    :choose(pixel) => @pointer = pixel
     :tap(pixel) => @touch(@viewport.point_under(pixel))
     :drag(motion) => if @pen.tool.makes_strokes {
       @stroke(motion)

@@ -746,3 +746,78 @@ test "pours of any size are saved, and open the same" {
   world = reopened(saved(edit first))
   expect world.report().walkers == 200_000 and album_of(world) == album_of(first)
 }
+
+// ## The room that's chosen
+
+fn pixel_over(world: World, point: Vec2) -> Vec2 {
+  camera = world.viewport.camera()
+  (point - camera.top_left) / camera.size * world.viewport.size
+}
+
+// Follows a room from one time to another, an event at a time. Once it has gone, it's lost.
+fn traced(album: [State], id: Size, from: Size, to: Size) -> RoomId? {
+  place = album[from].maze.rooms[id].place
+  for time in min(from, to)..=max(from, to) {
+    if not album[time].maze.rooms.any(room => room.place == place) { return none }
+  }
+
+  RoomId(try album[to].maze.rooms.find_where(room => room.place == place))
+}
+
+type Distraction =
+  | pan(dx: i8, dy: i8, is_closer: Bool)
+  | show_all
+  | pick(Tool)
+  | resize(u8)
+  | jump(u8)
+  | play
+  | rewind
+  | step_back
+
+test "whatever happens but another touch, the counts are of the room that a finger chose, or none" (
+  scribbles: [Scribble; 3],
+  back: u8,
+  which: u8,
+  distractions: [Distraction; 8],
+) {
+  set_time_limit(2m)
+
+  // Erasing renumbers the rooms, and weaving again makes new ones just where the old ones were.
+  var world = blank(), size = canvas_size
+  for tool in [Tool.weave, :pour, :erase, :weave] {
+    stroke(edit world, tool, [(-1, 0), (1, 0)])
+    world.run(1.0, size)
+  }
+
+  for scribble in scribbles { scribble_on(edit world, scribble) }
+  chosen_at = world.report().end - Int(back) % world.report().end
+  jump(edit world, chosen_at)
+  maze = copy world.player.state().maze
+  if maze.rooms.is_empty() { return }
+  id = which % maze.rooms.size
+  world.obey(:choose(pixel_over(world, center(maze, id))))
+
+  for distraction in distractions {
+    match distraction {
+      :pan(dx, dy, is_closer) => {
+        scale = if is_closer { 1.5 } else { 0.7 }
+        world.obey(:pan(gestures.Motion { x: 0.0, y: 0.0, dx: F64(dx), dy: F64(dy), scale }))
+      }
+      :show_all => world.obey(:show_all)
+      :pick(tool) => world.obey(:pick(tool))
+      :resize(less) => size = canvas_size - vec2(0, 2 * F32(less))
+      :jump(time) => world.obey(:jump(time % (world.report().end + 1)))
+      :play => world.obey(:play)
+      :rewind => world.obey(:rewind)
+      :step_back => world.obey(:step_back)
+    }
+
+    world.run(1.0, size)
+    now = world.player.state().maze
+    room = traced(album_of(world), id, chosen_at, world.player.timeline.time)
+    expect world.report().inspection == room.map(found => inspect(now, found))
+    if world.tool() != :weave {
+      expect world.cursor()?.center == room.map(found => center(now, found))
+    }
+  }
+}

@@ -10,14 +10,18 @@ var uses_tool = false
 
 fn pixel(x: F64, y: F64) -> Vec2 { vec2(F32(x), F32(y)) }
 
+fn aim(event: PointerEvent) {
+  ask(if event.touch { :choose(pixel(event.x, event.y)) } else { :hover(pixel(event.x, event.y)) })
+}
+
 pub fn press(event: PointerEvent) {
   @pointers.press(event)
-  ask(:hover(pixel(event.x, event.y)))
+  aim(event)
   @uses_tool = event.button == 0 and @pointers.count() == 1
 }
 
 pub fn move(event: PointerEvent) {
-  ask(:hover(pixel(event.x, event.y)))
+  aim(event)
   motion = @pointers.move(event) else return
   ask(if @uses_tool { :drag(motion) } else { :pan(motion) })
 }
