@@ -27,6 +27,14 @@ left to chance, and the whole tangle can be run backward. Mathematicians call th
 - **With no mouse,** Tab to the maze. The arrows move, + and - zoom, Enter uses the tool on the
   middle of the view, and the arrows drag it while Shift is held.
 
+## A room's counts
+
+- **A mouse shows the room that's under it.**
+- **A finger chooses the room that it touches,** or that it draws. That stays chosen until you touch
+  the maze again or open another, however the view, the tool, the window or the time changes.
+- **While the chosen room doesn't exist, no counts show.** A room that's made after it was erased is
+  another room, even in the very same place.
+
 ## The Walkers box
 
 - **It takes a whole number from 1 to 200,000,** in digits, with or without commas between the

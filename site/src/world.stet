@@ -8,6 +8,7 @@ import ./pen { Pen, PourSize, Tool, first_pour_size, weave_radius }
 import ./picture/guides { Ring }
 import ./picture/style { Style }
 import ./player { Motion, Player }
+import ./room_name { RoomName }
 import ./rules/counter { count_one }
 import ./rules/room { RoomId }
 import ./rules/state { Edit, is_poured, room_at }
@@ -79,6 +80,10 @@ spec fn Request.may_edit(self) -> Bool {
 // Something for the page to act on once. `refused` and `ready` are about the save that's opening.
 pub type Notice = download(name: Text, Save) | copy_link(Save) | refused | ready
 
+// A mouse stays at its pixel when the view moves, but a finger leaves its mark on the floor.
+type Pointer = mouse(pixel: Vec2) | finger(point: Vec2)
+
+// - The counts on show are those of the `chosen` room, unless a mouse is over the maze.
 // - While a person is being asked whether to forget some drawing edits, `question` has their
 //   number.
 // - `has_drawing` is whether a drawing edit has been made since the maze was opened or saved.
@@ -90,7 +95,8 @@ pub type World {
   pub readonly style: Style,
   gearbox: Gearbox,
   pen: Pen,
-  pointer: Vec2? = none,
+  pointer: Pointer? = none,
+  chosen: RoomName? = none,
   opening_zoom: F32,
   changes: Size = 0,
   has_drawing: Bool = false,
@@ -132,6 +138,8 @@ fn World.around(take player: Player, scene: Scene, style: Style, size: Vec2) -> 
 pub fn World.revision(self) -> (Int, Int) { (@changes, @player.state().edits) }
 
 pub fn World.gear(self) -> Gear { @gearbox.gear(@player.state().maze.walkers.size) }
+
+spec fn World.is_hovering(self) -> Bool { @pointer is some(:mouse(_)) }
 
 spec fn World.has_noted_any_drawing(self, was: World) -> Bool {
   @has_drawing
@@ -252,6 +260,19 @@ pub fn World.obey(edit self, request: Request) {
     @has_poured(old self, (old @viewport).point_under(pixel))
   }
 
+  // A room stays chosen until the maze is touched again or another is opened, and only a mouse that
+  // comes over the maze takes its counts away.
+  claim match request {
+    _ if is_replaced => @chosen is none
+    :choose(pixel) => @chosen
+        == RoomName.at(@player.timeline, place_of(@viewport.point_under(pixel)))
+      and not @is_hovering()
+    :tap(_) | :drag(_) | :touch(_) | :nudge(_, true) => true
+    else => @chosen == old @chosen
+  }
+
+  claim not @is_hovering() or (old self).is_hovering() or request is :hover(some(_))
+
   // Whatever changes a room counts as drawing, which the page asks about before it's thrown away,
   // until the page has been given it to download.
   claim if is_replaced or request is :save {
@@ -314,8 +335,8 @@ pub fn World.obey(edit self, request: Request) {
     :restyle(chosen) => @style = chosen
     :pick(tool) => @pen = Pen(tool, @pen.pour_size)
     :measure(size) => @pen = Pen(@pen.tool, size)
-    :hover(pixel) => @pointer = pixel
-    :choose(pixel) => @pointer = pixel
+    :hover(pixel) => @pointer = pixel.map(at => Pointer.mouse(at))
+    :choose(pixel) => @choose(@viewport.point_under(pixel))
     :tap(pixel) => @touch(@viewport.point_under(pixel))
     :drag(motion) => if @pen.tool.makes_strokes {
       @stroke(motion)
@@ -409,7 +430,16 @@ fn World.touch(edit self, point: Vec2) {
   claim if (old @pen).tool == :pour and @question is none { @has_poured(old self, point) }
 
   if @pen.tool.makes_strokes { @viewport.hold_still() }
+  rooms = @player.state().maze.rooms.size
   if @pen.touch(@player.state().maze, point) is some(change) { @apply(change) }
+
+  // A finger that's drawing gets to its room before the room is made.
+  if @player.state().maze.rooms.size > rooms and @pointer is some(:finger(tip)) { @choose(tip) }
+}
+
+fn World.choose(edit self, point: Vec2) {
+  @pointer = :finger(point)
+  @chosen = RoomName.at(@player.timeline, place_of(point))
 }
 
 fn World.apply(edit self, change: Edit) {
@@ -446,6 +476,9 @@ pub fn World.run(edit self, seconds: F64, size: Vec2) {
   claim @player.timeline.drawing_edits_lost(old @player.timeline) == 0
   claim @has_drawing == old @has_drawing
 
+  // Neither the clock nor the window changes which room is chosen.
+  claim @chosen == old @chosen and @is_hovering() == (old self).is_hovering()
+
   // The maze stands still while a save is opening, and is just as it was if that's refused.
   claim if old @opening is not none { identical(@player, old @player) }
   claim if @opening is some(next) { next.save == (old @opening)?.save }
@@ -477,16 +510,23 @@ fn World.frame(edit self, size: Vec2) {
   @viewport.frame(@player.state().maze, 1 / mix(1 / @opening_zoom, 1, opened))
 }
 
-fn World.hovered_room(self) -> RoomId? {
-  room_at(@player.state().maze, place_of(@viewport.point_under(try @pointer)))
+fn World.inspected_room(self) -> RoomId? {
+  if @pointer is some(:mouse(pixel)) {
+    room_at(@player.state().maze, place_of(@viewport.point_under(pixel)))
+  } else {
+    (try @chosen).find_in(@player.timeline)
+  }
 }
 
 pub fn World.cursor(self) -> Ring? {
-  if @pen.tool == :weave {
-    return Ring { center: @viewport.point_under(try @pointer), radius: weave_radius }
+  match (@pen.tool, @pointer) {
+    (:weave, some(:mouse(pixel))) => Ring {
+      center: @viewport.point_under(pixel),
+      radius: weave_radius,
+    }
+    (:weave, some(:finger(point))) => Ring { center: point, radius: weave_radius }
+    else => Ring { center: center(@player.state().maze, try @inspected_room()), radius: 0.4 }
   }
-
-  Ring { center: center(@player.state().maze, try @hovered_room()), radius: 0.4 }
 }
 
 pub data Report {
@@ -514,11 +554,16 @@ pub fn World.report(self) -> Report {
 
   // The tour that's announced is real, and the counts that are shown are the room's own, and fair.
   claim if result.tour_length is some(length) { tour.repeats_after(@player.state().maze, length) }
-  claim if @hovered_room() is some(id) { result.inspection == inspect(@player.state().maze, id) }
+  claim if @inspected_room() is some(id) { result.inspection == inspect(@player.state().maze, id) }
   claim if result.inspection is some(room) {
     every one in room.tallies {
       every other in room.tallies { one.sent <= other.sent + 1 }
     }
+  }
+
+  // With no mouse over the maze, any counts are of a room that's just where the chosen one stood.
+  claim if not @is_hovering() and result.inspection is not none {
+    @inspected_room() is some(id) and @player.state().maze.rooms[id].place == @chosen?.place
   }
 
   state = @player.state()
@@ -536,7 +581,7 @@ pub fn World.report(self) -> Report {
     walkers: state.maze.walkers.size,
     tour_length: state.tour_length(),
     is_trapped: state.is_trapped(),
-    inspection: @hovered_room().map(id => inspect(state.maze, id)),
+    inspection: @inspected_room().map(id => inspect(state.maze, id)),
     has_drawing: @has_drawing,
     question: @question,
     percent_opened: @opening?.percent_to_show(),

@@ -794,7 +794,7 @@ test "whatever happens but another touch, the counts are of the room that a fing
   jump(edit world, chosen_at)
   maze = copy world.player.state().maze
   if maze.rooms.is_empty() { return }
-  id = which % maze.rooms.size
+  (id, album) = (which % maze.rooms.size, album_of(world))
   world.obey(:choose(pixel_over(world, center(maze, id))))
 
   for distraction in distractions {
@@ -814,10 +814,58 @@ test "whatever happens but another touch, the counts are of the room that a fing
 
     world.run(1.0, size)
     now = world.player.state().maze
-    room = traced(album_of(world), id, chosen_at, world.player.timeline.time)
+
+    // Only steps come after the album's end, and they change no room's number.
+    room = traced(album, id, chosen_at, min(world.player.timeline.time, album.size - 1))
     expect world.report().inspection == room.map(found => inspect(now, found))
     if world.tool() != :weave {
       expect world.cursor()?.center == room.map(found => center(now, found))
     }
+  }
+}
+
+test "a room that's made where the chosen one was erased is another room" {
+  var world = blank()
+  for tool in [Tool.weave, :erase, :weave] { stroke(edit world, tool, [(0, 0)]) }
+  (chosen_at, shown) = each((1, [false, true, false, false]), (3, [false, false, false, true]))
+  jump(edit world, chosen_at)
+  world.obey(:choose(canvas_size / 2))
+  for time in 0..=3 {
+    jump(edit world, time)
+    expect (world.report().inspection is not none) == shown[time]
+  }
+}
+
+test "a finger chooses the room that it draws, and not the neighbor of one that it erases" {
+  var world = blank()
+  world.obey(:choose(canvas_size / 2))
+  stroke(edit world, :draw, [(0, 0)])
+  expect world.report().inspection == Inspection { walkers: 0, tallies: [] }
+
+  // Once the first room has gone, the finger is near enough to be in the second.
+  stroke(edit world, :draw, [(0, 0), (1, 0)])
+  world.obey(:choose(vec2(483, 450)))
+  stroke(edit world, :erase, [(0.33, 0)])
+  expect world.report().rooms == 1 and world.report().inspection is none
+}
+
+test "a mouse shows what's under it, and a finger's room comes back when it leaves" {
+  var world = paused_row()
+  world.obey(:choose(canvas_size / 2))
+  moves: List<(Vec2?, Int?)> = [(vec2(350, 450), 1), (vec2(9, 9), none), (none, 2)]
+  for (pixel, exits) in moves {
+    world.obey(:hover(pixel))
+    expect world.report().inspection.map(room => Int(room.tallies.size)) == exits
+  }
+
+  world.obey(:open(:patchwork))
+  expect world.report().inspection is none
+}
+
+test "no two rooms of a ready-made maze have the same name" {
+  world = World(each(Scene.all), canvas_size)
+  timeline = world.player.timeline
+  for id, room in timeline.present.maze.rooms {
+    expect RoomName.at(timeline, room.place)?.find_in(timeline) == RoomId(id)
   }
 }

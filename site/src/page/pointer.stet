@@ -21,14 +21,22 @@ pub fn press(event: PointerEvent) {
 }
 
 pub fn move(event: PointerEvent) {
-  aim(event)
+  if not event.touch { aim(event) }
   motion = @pointers.move(event) else return
   ask(if @uses_tool { :drag(motion) } else { :pan(motion) })
+
+  // This comes second, since the floor may have moved with the finger.
+  if event.touch and @uses_tool { aim(event) }
 }
 
 pub fn lift(event: PointerEvent) {
   is_tap = @pointers.lift(event)
-  if is_tap and @uses_tool { ask(:tap(pixel(event.x, event.y))) }
+  if is_tap and @uses_tool {
+    // The tool is used where the finger is now, and the view may have moved since it came down.
+    if event.touch and stage.report.tool != :look { aim(event) }
+    ask(:tap(pixel(event.x, event.y)))
+  }
+
   ask(:lift)
 }
 
