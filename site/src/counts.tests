@@ -92,3 +92,19 @@ test "the room that a finger chose stays chosen when an erasure is undone, and s
   wait(frame)
   expect counts(tab) == [0]
 }
+
+fn point_at_the_middle(tab: BrowserTab) {
+  box = tab.bounding_box(css("canvas"))
+  tab.point_at(css("canvas"), box.width / 2.0, box.height / 2.0)
+  wait(frame)
+}
+
+test "on a small laptop, all 16 counts of the rose's middle room are in sight" {
+  set_time_limit(20m)
+  (width, height) = each((1366, 657), (1280, 585))
+  tab = rose_in_step_1(width, height)
+  point_at_the_middle(tab)
+  expect counts(tab) == List.filled(16, 6250)
+  for box in tab.bounding_boxes(css(".inspector li")) { expect box.y + box.height <= F64(height) }
+  expect text(tab, "#census") == "100,000 walkers in 1,025 rooms"
+}

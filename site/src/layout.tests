@@ -1,8 +1,9 @@
 // What lies where on the page.
 import shading { vec2 }
 import test_tabs { BoundingBox, BrowserTab, css, wait }
-import ./browsing { choose, click, frame, open_page }
+import ./browsing { choose, click, frame, open_page, text }
 import ./floor { point_of }
+import ./pen { Tool }
 import ./picture/patches
 import ./scenes/scene { Scene }
 import ./world { World }
@@ -121,4 +122,24 @@ test "on a phone, messages cover no control, however many there are" {
   // This is too low to have any room for the maze, but a message can still be read.
   tab.resize(667, 375)
   expect tab.bounding_box(css(".toasts")).height > 50.0
+}
+
+test "a short window has room for the maze, Play and the time slider, whatever the tool" {
+  set_time_limit(20m)
+  (width, height, is_phone) = each((683, 330, false), (640, 320, false), (667, 375, true))
+  tab = open_page(width: width, height: height, reduces_motion: true, has_touch_screen: is_phone)
+  for tool in reverse Tool.all {
+    click(tab, tool.label)
+    canvas = tab.bounding_box(css("canvas"))
+    expect canvas.width >= 300.0 and canvas.height >= 150.0 and is_within(canvas, width, height)
+    for control in ["Play", "Time"] { expect is_within(tab.bounding_box(control), width, height) }
+  }
+
+  tab.click("Walkers")
+  tab.type("Walkers", "7")
+  tab.click(css("canvas"))
+  tab.type("Speed", "0")
+  click(tab, "Save")
+  expect text(tab, "#census") == "100,007 walkers in 1,025 rooms" and tab.downloads().size == 1
+  expect text(tab, "#speed") == "1 step in 4 seconds"
 }
