@@ -1,6 +1,7 @@
 // Helpers for the tests that open the page. The GPU is drawn in software, so they only draw when
 // they're about to look.
-import test_tabs { BrowserTab, TestColor, css, open_blank_tab, wait }
+import random
+import test_tabs { BoundingBox, BrowserTab, TestColor, css, open_blank_tab, wait }
 
 pub const frame = 200ms
 
@@ -106,4 +107,21 @@ pub fn click_floor(tab: BrowserTab) {
   tab.pointer_down()
   tab.pointer_up()
   wait(frame)
+}
+
+pub fn is_inside(box: BoundingBox, outer: BoundingBox) -> Bool {
+  outer.x <= box.x <= outer.x + outer.width - box.width
+    and outer.y <= box.y <= outer.y + outer.height - box.height
+}
+
+// Windows from 640 by 320 up. Some are on each side of every size where the layout changes, and the
+// rest are drawn at random.
+pub fn windows() -> List<(Int, Int)> {
+  var dice = random.new(26), sizes = List<(Int, Int)>()
+  for width in [640, 719, 720, 1366] {
+    for height in [320, 479, 480, 599, 600, 650] { sizes.push((width, height)) }
+  }
+
+  for _ in 0..12 { sizes.push((640 + dice.below(500), 320 + dice.below(500))) }
+  sizes
 }

@@ -1,8 +1,12 @@
 // Whose counts are on show, as a person sees them.
-import shading { vec2 }
+import math { tau }
+import shading { direction, vec2 }
 import test_tabs { BrowserTab, css, wait }
-import ./browsing { choose, click, frame, open_page, text, use_tool }
-import ./floor { center }
+import ./browsing { choose, click, frame, is_inside, open_page, text, use_tool, windows }
+import ./floor { center, place_of }
+import ./rules/state { Edit }
+import ./save { Save, fingerprint_of }
+import ./scenes/scene { Scene }
 import ./world { World }
 
 with test_tabs
@@ -107,4 +111,80 @@ test "on a small laptop, all 16 counts of the rose's middle room are in sight" {
   expect counts(tab) == List.filled(16, 6250)
   for box in tab.bounding_boxes(css(".inspector li")) { expect box.y + box.height <= F64(height) }
   expect text(tab, "#census") == "100,000 walkers in 1,025 rooms"
+}
+
+// Which of the counts are neither off the screen nor scrolled out of their panel.
+fn counts_in_sight(tab: BrowserTab) -> List<Size> {
+  (page, panel) = (tab.bounding_box(css(".app")), tab.bounding_box(css(".inspector")))
+  var seen = List<Size>()
+  for k, box in tab.bounding_boxes(css(".inspector li")) {
+    if is_inside(box, page) and is_inside(box, panel) { seen.push(k) }
+  }
+
+  seen
+}
+
+test "in any window, 16 counts need no scrolling" {
+  set_time_limit(20m)
+  tab = rose_in_step_1(1280, 800)
+  for (width, height) in windows() + [(320, 568), (390, 664)] {
+    tab.resize(width, height)
+    point_at_the_middle(tab)
+    expect counts_in_sight(tab).size == 16
+  }
+}
+
+// A hub in the middle of a ring of rooms, which has dealt out one walker less than two to each.
+fn link_to_hub(exits: Size) -> Text {
+  var edits = Map<Size, Edit>()
+  hub = place_of(vec2(0, 0))
+  for k in 0..exits {
+    edits[k] = :corridor(hub, place_of(direction(F32(k) / F32(exits) * tau) * F32(exits) / 6))
+  }
+
+  edits[exits] = :pour(hub, 2 * exits - 1)
+  saved = Save {
+    scene: :blank,
+    fingerprint: fingerprint_of(Scene.blank.start()),
+    style: Scene.blank.style(),
+    batches: save.batches_of(edits),
+    time: exits + 2,
+    end: exits + 2,
+  }
+
+  save.link_to("/", saved.to_file()) else panic("it's too big")
+}
+
+test "in any window, the mouse alone can scroll through a hub's counts, past other rooms" {
+  set_time_limit(20m)
+  exits: Size = each(17, 90)
+  tab = open_page(address: link_to_hub(exits))
+  wait(3 * frame)
+  click(tab, "Look")
+  for (width, height) in [(1366, 657), (1280, 585), (640, 320), (700, 650), (390, 664)] {
+    tab.resize(width, height)
+    point_at_the_middle(tab)
+    tab.pointer_down()
+    tab.pointer_up()
+
+    // The mouse leaves by way of the room that's due east.
+    box = tab.bounding_box(css("canvas"))
+    scale = min(box.width, box.height) / (F64(exits) / 3.0 + 2.5)
+    east = F64(exits) / 6.0 * min(scale, min(box.width, box.height) / 9.0)
+    tab.point_at(css("canvas"), box.width / 2.0 + east, box.height / 2.0)
+    wait(frame)
+    expect counts(tab) == [0]
+    tab.hover("Play")
+    wait(frame)
+    expect counts(tab).size == exits and counts(tab).sum() == 2 * exits - 1
+
+    var seen = Set<Size>()
+    for _ in 0..12 {
+      for k in counts_in_sight(tab) { seen.add(k) }
+      tab.point_at(css(".inspector"), 60.0, 60.0)
+      tab.scroll_by(css(".inspector"), 0.0, 100.0)
+    }
+
+    expect seen.size == exits and tab.bounding_box(css("canvas")) == box
+  }
 }

@@ -1,7 +1,7 @@
 // What lies where on the page.
 import shading { vec2 }
 import test_tabs { BoundingBox, BrowserTab, css, wait }
-import ./browsing { choose, click, frame, open_page, text }
+import ./browsing { choose, click, frame, is_inside, open_page, text, windows }
 import ./floor { point_of }
 import ./pen { Tool }
 import ./picture/patches
@@ -142,4 +142,36 @@ test "a short window has room for the maze, Play and the time slider, whatever t
   click(tab, "Save")
   expect text(tab, "#census") == "100,007 walkers in 1,025 rooms" and tab.downloads().size == 1
   expect text(tab, "#speed") == "1 step in 4 seconds"
+}
+
+test "from 640 by 320 up, the maze has room, and the wheel brings every control into sight" {
+  set_time_limit(20m)
+  tab = open_page(reduces_motion: true, has_touch_screen: each(false, true))
+
+  // Pour has the most controls, and a room's counts take space from them.
+  click(tab, "Look")
+  tab.tap(css("canvas"))
+  click(tab, "Pour")
+  expect tab.count(css(".inspector li")) == 16
+  for (width, height) in windows() {
+    tab.resize(width, height)
+    (page, canvas) = (tab.bounding_box(css(".app")), tab.bounding_box(css("canvas")))
+    expect canvas.width >= 300.0 and canvas.height >= 150.0 and is_within(page, width, height)
+    for box in [canvas] + tab.bounding_boxes(css(".transport :is(button, input)")) {
+      expect is_inside(box, page)
+    }
+
+    counts = tab.bounding_box(css(".inspector"))
+    var seen = Set<Size>()
+    tab.scroll_by(css(".scene"), 0.0, -1000.0)
+    for _ in 0..10 {
+      for k, box in controls(tab) {
+        if is_inside(box, page) and not box.overlaps(counts) { seen.add(k) }
+      }
+
+      if seen.size < controls(tab).size { tab.scroll_by(css(".controls"), 0.0, 55.0) }
+    }
+
+    expect seen.size == controls(tab).size
+  }
 }
