@@ -29,7 +29,9 @@ left to chance, and the whole tangle can be run backward. Mathematicians call th
 
 ## A room's counts
 
-- **A mouse shows the room that's under it.**
+- **A mouse shows the room that's under it.** Up to 16 counts are in sight at once. To scroll
+  through more, click the room with Look. That chooses it, and its counts show whenever the mouse is
+  off the maze. A click on bare floor with Look lets it go.
 - **A finger chooses the room that it touches,** or that it draws. That stays chosen until you touch
   the maze again or open another, however the view, the tool, the window or the time changes.
 - **While the chosen room doesn't exist, no counts show.** A room that's made after it was erased is
@@ -76,8 +78,10 @@ left to chance, and the whole tangle can be run backward. Mathematicians call th
   minutes of 100,000 walkers at top speed, it halts for up to 3.5 seconds at a time, and a jump
   takes up to a second. More checkpoints aren't worth their memory: at 200,000 walkers the page
   already holds about 150 MB.
-- **A small phone on its side has no room for the maze,** as at 667 by 375, and there a message has
-  to cover controls. Wider ones get the sidebar.
+- **The smallest window is 640 by 320.** From there up, the maze is at least 300 by 150, and the
+  controls for time are in sight, though the sidebar may have to be scrolled. A narrower window has
+  to be upright, as a phone is. One that's smaller both ways, such as 568 by 320, has no room for
+  the maze, and there a message has to cover controls.
 - **A maze holds up to 4,000 rooms and 200,000 walkers.**
 
 ## The rules that are proved

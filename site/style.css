@@ -39,17 +39,18 @@ canvas:focus-visible + .sight { display: block; }
 .sight::before { content: ""; position: absolute; inset: 0; width: 10px; height: 10px; margin: auto; border: 2px solid white; border-radius: 50%; box-shadow: 0 0 0 2px var(--night); }
 .app .sight p { position: absolute; inset: auto 10px 10px; width: fit-content; margin-inline: auto; padding: 5px 16px; font-size: 12px; background: #151226e6; border-radius: 16px; }
 
-/* The sidebar. */
+/* The sidebar. A room's counts take the space that they need, and the controls scroll in the rest. */
 .sidebar {
   grid-area: sidebar;
   display: flex;
   flex-direction: column;
-  gap: 16px;
-  padding: 18px;
-  overflow-y: auto;
+  min-height: 0;
   background: var(--panel);
   border-right: 1px solid var(--seam);
 }
+
+/* The column has a width of its own, so that nothing moves when a scrollbar comes. */
+.controls { display: grid; grid-template-columns: 235px; gap: 16px; padding: 18px 0 16px 18px; overflow-y: auto; }
 
 .sidebar h1 { margin: 0; font-size: 21px; font-weight: 500; color: var(--gold); }
 .sidebar section { display: grid; gap: 10px; }
@@ -99,8 +100,8 @@ canvas:focus-visible + .sight { display: block; }
 .banner .found { border-color: var(--gold); }
 .banner strong { color: var(--gold); }
 
-/* The counts of the room under the pointer. */
-.inspector { padding-top: 16px; border-top: 1px dashed var(--seam); font-variant-numeric: tabular-nums; }
+/* A room's counts. There's always space for 16. */
+.inspector { flex: none; max-height: max(60%, 210px); margin-left: 18px; padding: 16px 18px 12px 0; overflow-y: auto; border-top: 1px dashed var(--seam); font-variant-numeric: tabular-nums; }
 .inspector ul { display: grid; grid-template-columns: 1fr 1fr; gap: 2px 8px; margin: 0; padding: 0; }
 .inspector li { display: flex; align-items: center; gap: 6px; margin: 0; }
 .inspector .arrow { display: flex; }
@@ -128,10 +129,19 @@ canvas:focus-visible + .sight { display: block; }
 .help dl.shortcuts > * { break-inside: avoid; }
 .help strong { color: var(--gold); }
 
-/* On a phone, the sidebar's parts go above and below the maze, and a room's counts float over it. */
-@media (width < 720px) {
+/* In a very short window, the controls for time close up so as to need only two rows. The counts are
+   smaller, and take no space until there are some. */
+@media (height < 480px) {
+  .transport { column-gap: 8px; padding: 4px 10px; }
+  .sidebar .inspector { gap: 4px; padding-block: 8px; font-size: 12px; }
+  .sidebar .inspector.idle { display: none; }
+}
+
+/* On an upright phone, the sidebar's parts go above and below the maze, and a room's counts float
+   over it. In a short window, that would leave no room for the maze. */
+@media (width < 640px) or ((width < 720px) and (height >= 600px)) {
   .app { grid-template: "scene" auto "viewbar" auto "stage" minmax(0, 1fr) "toolbox" auto "transport" auto / minmax(0, 1fr); }
-  .sidebar { display: contents; }
+  .sidebar, .controls { display: contents; }
   .sidebar h1, .sidebar .caption, .sidebar .inspector.idle { display: none; }
   .sidebar section { gap: 4px; padding: 8px 10px; font-size: 12px; background: var(--panel); }
   .scene { grid-area: scene; grid-template-columns: 1fr auto; align-items: center; }
@@ -141,10 +151,21 @@ canvas:focus-visible + .sight { display: block; }
   .tools button { gap: 4px; padding-inline: 4px; font-size: 12px; }
   .pouring { grid-template: "box sizes remove" / 1fr auto auto; }
   .pouring .segmented button { padding-inline: 6px; }
-  .sidebar .inspector { grid-area: stage; z-index: 1; place-self: end start; pointer-events: none; }
+  .sidebar .inspector { grid-area: stage; z-index: 1; place-self: end start; max-height: none; margin: 0; pointer-events: none; }
+  .sidebar .inspector.long { max-height: 100%; pointer-events: auto; }
   .transport { padding-inline: 10px; }
   .transport .buttons { flex: 1 0 100%; justify-content: center; }
   .banner { font-size: 12px; }
+}
+
+/* A long list can be scrolled, but doesn't come between a mouse and the room that it's on. */
+@media (hover: hover) {
+  .app:has(canvas:hover) .inspector { pointer-events: none; }
+}
+
+/* A finger's room is kept anyway. */
+@media (hover: none) {
+  .inspector .advice { display: none; }
 }
 
 /* On a phone, upright or on its side, the maze is the only place with no controls. So toasts lie over

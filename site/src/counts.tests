@@ -163,12 +163,13 @@ test "in any window, the mouse alone can scroll through a hub's counts, past oth
   click(tab, "Look")
   for (width, height) in [(1366, 657), (1280, 585), (640, 320), (700, 650), (390, 664)] {
     tab.resize(width, height)
+    box = tab.bounding_box(css("canvas"))
+
+    // The mouse comes in at a corner, and leaves by way of the room that's due east.
+    tab.point_at(css("canvas"), box.width - 2.0, 2.0)
     point_at_the_middle(tab)
     tab.pointer_down()
     tab.pointer_up()
-
-    // The mouse leaves by way of the room that's due east.
-    box = tab.bounding_box(css("canvas"))
     scale = min(box.width, box.height) / (F64(exits) / 3.0 + 2.5)
     east = F64(exits) / 6.0 * min(scale, min(box.width, box.height) / 9.0)
     tab.point_at(css("canvas"), box.width / 2.0 + east, box.height / 2.0)

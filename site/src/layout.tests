@@ -108,7 +108,7 @@ test "on a phone, messages cover no control, however many there are" {
     wait(frame)
   }
 
-  for (width, height) in [(390, 844), (320, 568), (844, 390)] {
+  for (width, height) in [(390, 844), (320, 568), (844, 390), (667, 375)] {
     tab.resize(width, height)
     (list, canvas) = (tab.bounding_box(css(".toasts")), tab.bounding_box(css("canvas")))
     expect tab.count(css(".toast")) > 1 and list.overlaps(canvas)
@@ -120,7 +120,7 @@ test "on a phone, messages cover no control, however many there are" {
   }
 
   // This is too low to have any room for the maze, but a message can still be read.
-  tab.resize(667, 375)
+  tab.resize(568, 320)
   expect tab.bounding_box(css(".toasts")).height > 50.0
 }
 
@@ -164,7 +164,7 @@ test "from 640 by 320 up, the maze has room, and the wheel brings every control 
     counts = tab.bounding_box(css(".inspector"))
     var seen = Set<Size>()
     tab.scroll_by(css(".scene"), 0.0, -1000.0)
-    for _ in 0..10 {
+    for _ in 0..14 {
       for k, box in controls(tab) {
         if is_inside(box, page) and not box.overlaps(counts) { seen.add(k) }
       }

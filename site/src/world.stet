@@ -337,7 +337,7 @@ pub fn World.obey(edit self, request: Request) {
     :measure(size) => @pen = Pen(@pen.tool, size)
     :hover(pixel) => @pointer = pixel.map(at => Pointer.mouse(at))
     :choose(pixel) => @choose(@viewport.point_under(pixel))
-    :tap(pixel) => @touch(@viewport.point_under(pixel))
+    :tap(pixel) => @tap(@viewport.point_under(pixel))
     :drag(motion) => if @pen.tool.makes_strokes {
       @stroke(motion)
     } else {
@@ -411,6 +411,17 @@ pub fn World.points_along(self, motion: gestures.Motion) -> List<Vec2> {
   var points = List<Vec2>()
   for k in 0..=count { points.push(from.mix(to, F32(k) / F32(count))) }
   points
+}
+
+// A mouse has to leave a room to scroll its counts, so it can choose one too.
+fn World.tap(edit self, point: Vec2) {
+  proved require @question is none and @opening is none
+
+  if @pen.tool != :look {
+    @touch(point)
+  } else if @pointer is not some(:finger(_)) {
+    @chosen = RoomName.at(@player.timeline, place_of(point))
+  }
 }
 
 fn World.stroke(edit self, motion: gestures.Motion) {

@@ -869,3 +869,23 @@ test "no two rooms of a ready-made maze have the same name" {
     expect RoomName.at(timeline, room.place)?.find_in(timeline) == RoomId(id)
   }
 }
+
+test "a mouse chooses a room only with Look, and a finger that's held on one keeps it" {
+  var world = paused_row()
+  for (tool, x, exits) in [
+    (Tool.pour, 0, 0),
+    (:look, 0, 2),
+    (:pour, 1, 2),
+    (:look, 1, 1),
+    (:look, 3, 0),
+  ] {
+    stroke(edit world, tool, [(F32(x), 0)])
+    expect (world.report().inspection?.tallies.size else 0) == exits
+  }
+
+  // The floor slips a pace before the finger is lifted.
+  world.obey(:choose(canvas_size / 2))
+  world.obey(:pan(gestures.Motion { x: 0.0, y: 0.0, dx: 100.0 }))
+  world.obey(:tap(canvas_size / 2))
+  expect world.report().inspection?.tallies.size == 2
+}

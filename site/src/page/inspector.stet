@@ -1,10 +1,18 @@
-// Shows how evenly the room under the pointer has dealt out its visitors.
+// Shows how evenly the room that's pointed at, or chosen, has dealt out its visitors.
 import icons { Icon }
 import ../inspection { Inspection }
 import ./stage
 
+// Any more than this may have to be scrolled.
+const counts_in_sight = 16
+
+live is_long = stage.report.inspection is some(room) and room.tallies.size > counts_in_sight
+
 pub view Inspector() {
-  <section class="inspector" class.idle={stage.report.inspection is none}>
+  <section class="inspector" class.idle={stage.report.inspection is none} class.long={@is_long}>
+    if @is_long {
+      <p class="muted advice">"Click the room with Look to keep its counts here, and scroll them."</p>
+    }
     if stage.report.inspection is some(room) {
       <RoomCounts room={room}/>
     } else {

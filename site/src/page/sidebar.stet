@@ -9,9 +9,11 @@ import ./toolbox { Toolbox }
 
 pub view Sidebar() {
   <aside class="sidebar">
-    <h1>"Revolving Door Maze"</h1>
-    <ScenePicker/>
-    <Toolbox/>
+    <div class="controls">
+      <h1>"Revolving Door Maze"</h1>
+      <ScenePicker/>
+      <Toolbox/>
+    </div>
     <Inspector/>
   </aside>
 }
