@@ -4,6 +4,9 @@ import ./browsing {
   choose, click, click_floor, figures, frame, open_page, question, text, use_tool,
 }
 
+import ./save { Save, fingerprint_of }
+import ./scenes/scene { Scene }
+
 with test_tabs
 
 // The rooms have been drawn and not saved, and the slider is at the start.
@@ -15,6 +18,10 @@ fn thirteen_rewound(has_touch_screen: Bool = false) -> BrowserTab {
   tab.type("Time", "0")
   wait(frame)
   tab
+}
+
+fn latest_download(tab: BrowserTab) -> List<u8> {
+  tab.downloads().last()?.body else panic("nothing was saved")
 }
 
 fn lose_gpu_for_good(tab: BrowserTab) {
@@ -33,7 +40,7 @@ test "with the GPU gone, Keep and Forget are heard, and the drawing can be saved
   click(tab, answer)
   expect question(tab) == ""
   click(tab, "Save")
-  file = tab.downloads()[0].body
+  file = latest_download(tab)
   tab.close()
 
   working = open_page()
@@ -43,4 +50,75 @@ test "with the GPU gone, Keep and Forget are heard, and the drawing can be saved
   click(working, "Play")
   wait(4s)
   expect text(working, "#census") == "0 walkers in {rooms} rooms"
+}
+
+table Cause | accept: Str  | decline: Str {
+  edit      | "Forget"     | "Keep"
+  new_maze  | "Throw away" | "Cancel"
+  file      | "Throw away" | "Cancel"
+}
+
+fn raise(tab: BrowserTab, cause: Cause) {
+  match cause {
+    :edit => click(tab, "Forget the rest")
+    :new_maze => choose(tab, "Knot garden")
+    :file => {
+      start = Scene.cascade.start()
+      saved = Save {
+        scene: :cascade,
+        fingerprint: fingerprint_of(start),
+        style: Scene.cascade.style(),
+        batches: [],
+        time: 0,
+        end: 0,
+      }
+
+      drop(tab, saved.to_file())
+    }
+  }
+
+  expect question(tab) != ""
+}
+
+fn drop(tab: BrowserTab, file: [u8]) {
+  tab.add_file("dropped.maze", "application/octet-stream", file)
+  tab.drop_files(css(if question(tab) == "" { "canvas" } else { "dialog" }), ["dropped.maze"])
+  wait(2 * frame)
+}
+
+// A browser takes two seconds to find that a GPU which was `just_lost` has `gone`.
+type Gpu = working | just_lost | gone
+
+// What the page shows, and what it saves, after each answer.
+fn outcomes(cause: Cause, gpu: Gpu) -> List<(Text, List<u8>)> {
+  var seen = List<(Text, List<u8>)>()
+  for answer in [cause.decline, "escape", cause.accept] {
+    tab = thirteen_rewound()
+    raise(tab, cause)
+    match gpu {
+      :working => {}
+      :just_lost => tab.lose_gpu(missing_for: 1h)
+      :gone => lose_gpu_for_good(tab)
+    }
+
+    if answer == "escape" { tab.press(answer) } else { tab.click(answer) }
+    wait(frame)
+    expect question(tab) == ""
+    shown = figures(tab)
+    files = tab.downloads().size
+    click(tab, "Save")
+    expect tab.downloads().size == files + 1
+    seen.push((shown, latest_download(tab)))
+    tab.close()
+  }
+
+  seen
+}
+
+test "every answer to every question does with no GPU just what it does with one" {
+  set_time_limit(20m)
+  cause = each(Cause.all)
+  expected = outcomes(cause, :working)
+  expect expected[0] == expected[1] and expected[0] != expected[2]
+  for gpu in [Gpu.just_lost, :gone] { expect outcomes(cause, gpu) == expected }
 }

@@ -73,6 +73,10 @@ pub fn Request.is_about_saves(self) -> Bool {
   self is :save | :copy_link | :begin_opening(_) | :finish_opening | :abandon_opening
 }
 
+// With no GPU, the page drops these. The world still has to hear what's typed in the Walkers box, in
+// case one comes back.
+pub fn Request.needs_gpu(self) -> Bool { not @is_about_saves() and self is not :measure(_) }
+
 spec fn Request.may_edit(self) -> Bool {
   self is :tap(_) | :drag(_) | :touch(_) | :nudge(_, true) | :clear_walkers
 }
@@ -363,6 +367,9 @@ fn World.replace_with(edit self, take next: World) {
 // opening, a person can still look round. The pour's size is always heard, or it could come to
 // differ from what's been typed.
 fn World.hears(self, request: Request) -> Bool {
+  // Whatever could answer a question, or save the drawing, gets through with no GPU.
+  claim if result and @question is not none { request.is_about_view() or not request.needs_gpu() }
+
   match request {
     :keep | :forget | :open(_) | :measure(_) => true
     _ if request.is_about_view() or request.is_about_saves() => true

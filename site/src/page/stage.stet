@@ -20,11 +20,8 @@ var screen: HTMLCanvasElement? = none
 var has_gpu: Bool? = none
 var gpus_lost = 0
 
-// With no GPU, the world still has to hear what's typed in the Walkers box, in case one comes back.
 pub fn ask(request: Request) {
-  if @has_gpu != false or request.is_about_saves() or request is :measure(_) {
-    @requests.push(request)
-  }
+  if @has_gpu != false or not request.needs_gpu() { @requests.push(request) }
 }
 
 // A browser may take its GPU away, as after a long sleep, and then have none for a while.
