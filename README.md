@@ -63,6 +63,8 @@ left to chance, and the whole tangle can be run backward. Mathematicians call th
 - **The page asks about unsaved drawing** before it's closed, reloaded or given another maze or a
   save. That's a drawing edit that you've made since you last pressed Save or opened a maze. Playing
   saved edits again doesn't count, and copying a link isn't saving.
+- **If the GPU goes,** the clock waits for it to come back. Every question still takes its answers,
+  and Save and Copy link still work.
 
 ## Limits
 

@@ -24,8 +24,16 @@ fn latest_download(tab: BrowserTab) -> List<u8> {
   tab.downloads().last()?.body else panic("nothing was saved")
 }
 
+const outage = 1m
+
+// The next tab is in the same browser, so it has to wait for the GPU.
+fn close(tab: BrowserTab) {
+  tab.close()
+  wait(outage)
+}
+
 fn lose_gpu_for_good(tab: BrowserTab) {
-  tab.lose_gpu(missing_for: 1h)
+  tab.lose_gpu(missing_for: outage)
   wait(3s)
   expect text(tab, ".notice") == "This page needs WebGPU."
 }
@@ -41,7 +49,7 @@ test "with the GPU gone, Keep and Forget are heard, and the drawing can be saved
   expect question(tab) == ""
   click(tab, "Save")
   file = latest_download(tab)
-  tab.close()
+  close(tab)
 
   working = open_page()
   working.add_file("row.maze", "application/octet-stream", file)
@@ -97,7 +105,7 @@ fn outcomes(cause: Cause, gpu: Gpu) -> List<(Text, List<u8>)> {
     raise(tab, cause)
     match gpu {
       :working => {}
-      :just_lost => tab.lose_gpu(missing_for: 1h)
+      :just_lost => tab.lose_gpu(missing_for: outage)
       :gone => lose_gpu_for_good(tab)
     }
 
@@ -109,7 +117,7 @@ fn outcomes(cause: Cause, gpu: Gpu) -> List<(Text, List<u8>)> {
     click(tab, "Save")
     expect tab.downloads().size == files + 1
     seen.push((shown, latest_download(tab)))
-    tab.close()
+    close(tab)
   }
 
   seen

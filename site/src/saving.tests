@@ -253,6 +253,16 @@ test "a long save shows its progress, and Cancel leaves the maze paused as it wa
   expect figures(tab) == twelve and end_of_slider(tab) == "12"
   expect tab.is_enabled("Play") and not tab.is_visible(css(".opening"))
 
+  // Cancel does the same with no GPU.
+  click(tab, "Play")
+  open_file(tab, "rose.maze")
+  wait(frame)
+  tab.lose_gpu(missing_for: 5s)
+  wait(3s)
+  click(tab, "Cancel")
+  wait(5s)
+  expect tab.is_enabled("Play") and not tab.is_visible(css(".opening"))
+
   // A stroke that began while it was opening doesn't go on into the new maze.
   open_file(tab, "rose.maze")
   point_at(tab, 0.0, 2.0)

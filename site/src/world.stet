@@ -73,9 +73,11 @@ pub fn Request.is_about_saves(self) -> Bool {
   self is :save | :copy_link | :begin_opening(_) | :finish_opening | :abandon_opening
 }
 
-// With no GPU, the page drops these. The world still has to hear what's typed in the Walkers box, in
-// case one comes back.
-pub fn Request.needs_gpu(self) -> Bool { not @is_about_saves() and self is not :measure(_) }
+// With no GPU, the page drops these. The rest are saves, the answers to questions, the pause that
+// comes with canceling a save, and what's typed in the Walkers box, in case a GPU comes back.
+pub fn Request.needs_gpu(self) -> Bool {
+  not @is_about_saves() and self is not :keep | :forget | :open(_) | :pause | :measure(_)
+}
 
 spec fn Request.may_edit(self) -> Bool {
   self is :tap(_) | :drag(_) | :touch(_) | :nudge(_, true) | :clear_walkers

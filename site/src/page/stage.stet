@@ -88,8 +88,9 @@ task play {
     seconds = min(now - last_frame, 250.0) / 1000.0
     last_frame = now
 
-    // The world waits for its GPU, but a drawing can still be saved if that never comes back.
-    has_work = @requests.any(request => request.is_about_saves()) or not inbox.is_empty()
+    // The clock waits for the GPU, but a question can still be answered and a drawing saved if that
+    // never comes back.
+    has_work = @requests.any(request => not request.needs_gpu()) or not inbox.is_empty()
     if @has_gpu != true and not has_work { continue }
 
     for request in replace(edit @requests, []) {
@@ -98,7 +99,7 @@ task play {
       if request is :finish_opening { easel.expects_save = true }
     }
 
-    inbox.run(edit world, seconds, size_of(canvas))
+    inbox.run(edit world, if @has_gpu == true { seconds } else { 0.0 }, size_of(canvas))
     if @has_gpu == true { easel.paint(canvas, world, seconds) }
     @report = world.report()
     for notice in world.take_notices() { pass_on(notice) }
