@@ -130,3 +130,20 @@ test "every answer to every question does with no GPU just what it does with one
   expect expected[0] == expected[1] and expected[0] != expected[2]
   for gpu in [Gpu.just_lost, :gone] { expect outcomes(cause, gpu) == expected }
 }
+
+test "on a phone, Link copied doesn't cover a question, and one tap answers it" {
+  set_time_limit(20m)
+  tab = thirteen_rewound(has_touch_screen: true)
+  for (width, height) in [(360, 640), (375, 667), (390, 664), (844, 390)] {
+    tab.resize(width, height)
+    for (button, answer) in [("Start over", "Cancel"), ("Forget the rest", "Keep")] {
+      for pressed in ["Copy link", "Copy link", button] { click(tab, pressed) }
+      expect tab.count(css(".toast")) >= 2
+      dialog = tab.bounding_box(css("dialog"))
+      expect not tab.bounding_boxes(css(".toast")).any(box => box.overlaps(dialog))
+      tab.tap(answer)
+      wait(frame)
+      expect question(tab) == "" and tab.attribute("Time", "max") == "13"
+    }
+  }
+}
