@@ -1,7 +1,8 @@
 // Answering the page's questions, whatever else is going on.
 import test_tabs { BrowserTab, css, wait }
 import ./browsing {
-  choose, click, click_floor, figures, frame, open_page, question, text, use_tool,
+  choose, click, click_floor, figures, frame, is_inside, open_page, question, text, use_tool,
+  windows,
 }
 
 import ./save { Save, fingerprint_of }
@@ -145,5 +146,27 @@ test "on a phone, Link copied doesn't cover a question, and one tap answers it" 
       wait(frame)
       expect question(tab) == "" and tab.attribute("Time", "max") == "13"
     }
+  }
+}
+
+test "in any window, no number of messages covers a question, and a refused save is told of" {
+  set_time_limit(20m)
+  tab = thirteen_rewound(has_touch_screen: each(false, true))
+  cause = each(Cause.edit, Cause.new_maze)
+
+  // Later messages mustn't push the refusals out of sight.
+  for _ in 0..12 { drop(tab, [1, 2, 3]) }
+  for _ in 0..3 { click(tab, "Copy link") }
+  raise(tab, cause)
+  for (width, height) in windows() + [(320, 568), (360, 640), (390, 844)] {
+    tab.resize(width, height)
+    (page, dialog) = (tab.bounding_box(css(".app")), tab.bounding_box(css("dialog")))
+    expect tab.count(css(".toast")) == 15 and is_inside(dialog, page)
+    expect not tab.bounding_boxes(css(".toasts, .toast")).any(box => box.overlaps(dialog))
+    expect tab.bounding_boxes(css("dialog :is(h2, button)")).all(box => is_inside(box, dialog))
+
+    list = tab.bounding_box(css(".toasts"))
+    refusals = tab.bounding_boxes(css(".toast", showing: "That isn't a saved maze"))
+    expect refusals.any(box => is_inside(box, list) and is_inside(box, page))
   }
 }
