@@ -166,8 +166,9 @@ inspection.stet and picture/.
   the hint and the three sizes agree with what's poured. That typing sets off no shortcut, and that
   pouring 1 into a maze with no walkers is a release.
 - That no control lies over the maze, or under a message on a phone, and that the key is in sight
-  and has the rooms' own colors. A dialog's buttons aren't tested, and a message can cover them, as
-  REVIEWS.md says.
+  and has the rooms' own colors.
+- That the maze has room, that every control and count can be reached, and that no message covers a
+  question. Those are tried in 36 windows from 640 by 320 up, and a few of them on upright phones.
 - Where new rooms are made and what they're joined to, how far apart places are, and that the order
   of a room's exits is their order round it. rules/model.tests compares every kind of edit, and the
   steps between them, with a plain model.
@@ -219,6 +220,7 @@ inspection.stet and picture/.
 - The Walkers box takes 007 as 7, but refuses 0,007, which could be meant as a fraction. If the maze
   is full and the box is wrong too, the hint is about the box.
 - On a phone, upright or on its side, a passing message lies over the maze and covers no control.
+  While a question is open, in any window, messages go below it instead, with any refusal first.
 - A tour of over 100,000 steps takes several frames to follow, so its ribbon comes after its news.
 
 ## The code

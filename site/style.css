@@ -180,6 +180,22 @@ canvas:focus-visible + .sight { display: block; }
   }
 }
 
+/* While a question is open, it keeps out of the window's last quarter, and toasts keep within that,
+   in any window. They scroll if they have to, with errors first. */
+.app dialog:not(.help) { inset-block: 0 25dvh; max-height: 72dvh; margin-block: auto; overflow-y: auto; }
+
+.app:has(dialog:not(.help)) .toasts {
+  --toasts-inset: 75dvh 0 auto;
+  display: flex;
+  flex-direction: column;
+  width: min(100vw - 20px, 28rem);
+  max-height: 25dvh !important;
+  margin-inline: auto;
+  overflow-y: auto;
+}
+
+.toast[data-kind="error"] { order: -1; }
+
 /* Safari on a phone zooms in on a box whose text is any smaller. */
 @media (pointer: coarse) {
   .pouring input { font-size: 16px; }

@@ -163,7 +163,8 @@ test "in any window, no number of messages covers a question, and a refused save
     (page, dialog) = (tab.bounding_box(css(".app")), tab.bounding_box(css("dialog")))
     expect tab.count(css(".toast")) == 15 and is_inside(dialog, page)
     expect not tab.bounding_boxes(css(".toasts, .toast")).any(box => box.overlaps(dialog))
-    expect tab.bounding_boxes(css("dialog :is(h2, button)")).all(box => is_inside(box, dialog))
+    parts = tab.bounding_boxes(css("dialog :is(h2, button):not(.toast *)"))
+    expect parts.size == 3 and parts.all(box => is_inside(box, dialog))
 
     list = tab.bounding_box(css(".toasts"))
     refusals = tab.bounding_boxes(css(".toast", showing: "That isn't a saved maze"))
