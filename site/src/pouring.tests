@@ -175,3 +175,35 @@ test "the box works by keys alone, and by touch" {
   wait(frame)
   expect figures(tab) == "5 | Step 0 | 65,543 walkers in 3 rooms"
 }
+
+test "a pour during a slow step comes after it" {
+  set_time_limit(20m)
+  tab = row()
+  tab.type("Speed", "0")
+  pour(tab, "100", 0.0)
+  for button in ["Play", "Pause", "Step forward"] {
+    tab.click(button)
+    wait(1s)
+  }
+
+  pour(tab, "100", 0.0)
+  wait(10s)
+  expect figures(tab) == "7 | Step 2 | 200 walkers in 3 rooms" and tab.is_visible("Play")
+  expect counts_at(tab, 0.0) == "200 walkers coming. Sent so far: | 50 | 50 next"
+  for x in [-1.0, 1.0] {
+    expect counts_at(tab, x) == "0 walkers coming. Sent so far: | 50 next"
+  }
+}
+
+test "a pour comes after five quick presses of Step forward, and one Step back takes it away" {
+  set_time_limit(20m)
+  tab = row()
+  pour(tab, "7", 0.0)
+  for _ in 0..5 { tab.click("Step forward") }
+  pour(tab, "7", 0.0)
+  wait(3s)
+  expect figures(tab) == "10 | Step 5 | 14 walkers in 3 rooms" and tab.is_visible("Play")
+  expect counts_at(tab, 0.0) == "7 walkers coming. Sent so far: | 10 next | 11"
+  click(tab, "Step back")
+  expect figures(tab) == "9 | Step 5 | 7 walkers in 3 rooms"
+}
