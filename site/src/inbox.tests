@@ -133,3 +133,73 @@ test "Save and Copy link wait for the end of a long stroke" {
   expect frames > 1 and copied == saved
   expect saved.end == world.report().end and not world.report().has_drawing
 }
+
+fn settle(edit inbox: Inbox, edit world: World) {
+  inbox.run(edit world, 0.25, canvas_size)
+  while not inbox.is_empty() or world.report().motion is :stepping(_) or world.report().is_jumping {
+    inbox.run(edit world, 0.25, canvas_size)
+  }
+}
+
+// Whatever could make an edit, or forget one.
+type Attempt = tap(Tool) | stroke(Tool, to: i8) | keys(Tool) | clear_walkers | scissors
+
+fn requests_of(attempt: Attempt) -> List<Request> {
+  match attempt {
+    :tap(tool) => [:pick(tool), :tap(canvas_size / 2), :lift]
+    :stroke(tool, to) => [:pick(tool), drag((0.0, 0.0), (F64(to) / 40.0, 2.0)), :lift]
+    :keys(tool) => [:pick(tool), :nudge(vec2(0, 4), true), :lift]
+    :clear_walkers => [:clear_walkers]
+    :scissors => [:forget_future]
+  }
+}
+
+// A press of a step button, and whether there's a frame before whatever comes next.
+data Press { is_back: Bool, has_frame: Bool }
+
+test "an edit that follows presses of the step buttons does just what it would after a wait" (
+  start: u8,
+  presses: [Press; 5],
+  attempt: Attempt,
+  is_jumping: Bool,
+  is_then_played: Bool,
+) {
+  // The past has twelve drawing edits, a pour and four steps. The room in the middle of the view is
+  // the third, so the presses can make it, take it away, or cross the line for the question.
+  var world = zoomed_right_out(), inbox = Inbox()
+  for request in [drag((-2.0, 0.0), (9.1, 0.0)), :pick(:pour), :measure(7), :tap(canvas_size / 2)] {
+    world.obey(request)
+  }
+
+  for _ in 0..4 { world.run(0.5, canvas_size) }
+  for request in [Request.shift(0), :jump(start % 18)] { world.obey(request) }
+  if not is_jumping { settle(edit inbox, edit world) }
+
+  var waited = copy world, patient = Inbox()
+  for press in presses {
+    request: Request = if press.is_back { :step_back } else { :step_forward }
+    inbox.add(request)
+    patient.add(request)
+    if press.has_frame {
+      inbox.run(edit world, 0.25, canvas_size)
+      patient.run(edit waited, 0.25, canvas_size)
+    }
+  }
+
+  settle(edit patient, edit waited)
+  edits = waited.player.state().edits
+  for request in requests_of(attempt) {
+    inbox.add(request)
+    waited.obey(request)
+  }
+
+  // Play can go ahead of a stroke, but mustn't call off the steps that the stroke is waiting for.
+  if is_then_played and waited.player.state().edits > edits {
+    inbox.add(:play)
+    inbox.add(:pause)
+  }
+
+  settle(edit inbox, edit world)
+  expect world.report() == waited.report() and world.player.state() == waited.player.state()
+  expect world.player.timeline.edits == waited.player.timeline.edits
+}

@@ -41,6 +41,9 @@ pub fn Player.chosen_time(self) -> Size {
   @jumping_to else @timeline.time
 }
 
+// Whether a press of a step button has still to take effect. An edit, or a halt, would lose it.
+pub fn Player.is_stepping(self) -> Bool { @motion is :stepping(_) }
+
 pub fn Player.play(edit self) { @motion = :playing }
 pub fn Player.pause(edit self) { @motion = :paused }
 pub fn Player.step_forward(edit self) { @motion = :stepping(@time_after_steps() + 1) }
@@ -64,7 +67,11 @@ pub fn Player.jump(edit self, to: Size) {
 }
 
 // Pauses at the maze that's in view, even if a jump is under way.
-pub fn Player.halt(edit self) { (@motion, @jumping_to) = (:paused, none) }
+pub fn Player.halt(edit self) {
+  proved require not @is_stepping()
+
+  (@motion, @jumping_to) = (:paused, none)
+}
 
 // This does nothing during a jump, when the present isn't yet the time that was chosen.
 pub fn Player.forget_future(edit self) {
@@ -74,6 +81,7 @@ pub fn Player.forget_future(edit self) {
 // An edit is made to the maze that's in view, so it ends a jump. It also stops a rewind, which
 // would only undo it.
 pub fn Player.apply(edit self, change: Edit) {
+  proved require not @is_stepping()
   claim never panics except [count_one]
   claim leads_to((old self).state(), change, @state())
   claim @timeline.has_kept(old @timeline, old @timeline.time)
