@@ -196,6 +196,9 @@ inspection.stet and picture/.
   a jump the scissors are disabled, and an edit is made to the maze that's still in view.
 - If that would forget ten or more drawing edits, it isn't carried out, whatever the answer. The
   clock pauses, any jump or stroke ends, and shortcuts do nothing until the question is answered.
+- An edit, or the scissors, comes after any presses of the step buttons that came before it, even
+  those made during a jump. Their steps are hurried, whatever the speed, and a click lands on the
+  part of the floor that it was aimed at. Any question about forgetting is judged after them.
 - Rewind is judged from where a jump arrives. Pressing it during a rewind, or holding R, changes
   nothing. The slider and the step buttons cross any edit.
 - A long stroke over a large maze is spread over several frames, and does just what it would all at

@@ -7,6 +7,9 @@ import ./world { Request, World }
 // This takes about a twentieth of a second. Moving one walker of a crowd costs 1.
 const effort_per_frame = 5_000_000
 
+// Roughly the most that the player does at once, which is in a jump.
+const effort_of_hurrying = 1_000_000
+
 // `stroke` has what's left of the strokes that came before all of `requests`.
 pub type Inbox { stroke: Deque<Request> = Deque(), requests: Deque<Request> = Deque() }
 
@@ -17,18 +20,25 @@ pub fn Inbox.add(edit self, request: Request) { @requests.push_back(request) }
 pub fn Inbox.is_empty(self) -> Bool { @stroke.is_empty() and @requests.is_empty() }
 
 // The page calls this for each frame. The clock waits until every request has been obeyed, so that
-// a stroke does just what it would have done all at once.
+// a stroke does just what it would have done all at once. But an edit waits for the steps that were
+// asked for before it.
 pub fn Inbox.run(edit self, edit world: World, seconds: F64, size: Vec2) {
   var spent = 0
   while spent < effort_per_frame and @next(world) is some(request) {
-    spent += obey(edit world, request)
+    if world.waits_for_steps(request) {
+      if request is :touch(_) { @stroke.push_front(request) } else { @requests.push_front(request) }
+      world.hurry_steps()
+      spent += effort_of_hurrying
+    } else {
+      spent += obey(edit world, request)
+    }
   }
 
   if @is_empty() { world.run(seconds, size) }
 }
 
 // A stroke's points are fixed on the floor as soon as it's heard of, so whatever can't change its
-// edits goes ahead of it.
+// edits goes ahead of it. Play and Pause could, by calling off the steps that it's waiting for.
 fn Inbox.next(edit self, world: World) -> Request? {
   while @requests.first() is some(request) {
     match request {
@@ -36,7 +46,8 @@ fn Inbox.next(edit self, world: World) -> Request? {
         @stroke.push_back(:touch(point))
       }
       :lift => @stroke.push_back(:lift)
-      _ if request.is_about_view() or request is :play | :pause => return @requests.pop_front()
+      :play | :pause if not world.player.is_stepping() => return @requests.pop_front()
+      _ if request.is_about_view() => return @requests.pop_front()
       else => break
     }
 
@@ -48,6 +59,8 @@ fn Inbox.next(edit self, world: World) -> Request? {
 
 // Obeys a request, and returns roughly the most that it can have cost.
 fn obey(edit world: World, request: Request) -> Int {
+  proved require not world.waits_for_steps(request)
+
   (rooms, edits) = (world.player.state().maze.rooms.size, world.player.state().edits)
   world.obey(request)
   state = world.player.state()

@@ -1,6 +1,8 @@
 import shading { vec2 }
 import extra/gestures { Motion }
+import ./floor { place_of }
 import ./pen { Tool }
+import ./rules/state { Edit }
 
 const canvas_size = vec2(1008, 700)
 
@@ -200,6 +202,38 @@ test "an edit that follows presses of the step buttons does just what it would a
   }
 
   settle(edit inbox, edit world)
-  expect world.report() == waited.report() and world.player.state() == waited.player.state()
+
+  // A click with Look is no edit, and chooses from the rooms that are in view at the time.
+  var expected = waited.report()
+  if attempt == :tap(:look) { expected.inspection = world.report().inspection }
+  expect world.report() == expected and world.player.state() == waited.player.state()
   expect world.player.timeline.edits == waited.player.timeline.edits
+}
+
+test "looking round, or an edit that's ignored while a save opens, doesn't hurry a step" {
+  var world = woven(1), inbox = Inbox()
+  for request in [Request.shift(0), :pause, :save, :step_forward] { world.obey(request) }
+  [:download(_, saved)] = world.take_notices() else panic("nothing was saved")
+  requests: List<Request> = each(
+    [:pick(:look), :tap(canvas_size / 2), drag((0.0, 0.0), (3.0, 0.0)), :lift],
+    [:begin_opening(saved.to_file()), :tap(canvas_size / 2), :abandon_opening],
+  )
+  for request in requests { inbox.add(request) }
+  inbox.run(edit world, 0.25, canvas_size)
+  expect inbox.is_empty() and world.player.is_stepping() and world.player.progress < 0.1
+}
+
+test "a click that waits some frames for a crowd's steps lands where it was aimed, before Play" {
+  var world = World(:rose, canvas_size), inbox = Inbox(), frames = 0
+  pixel = vec2(700, 350)
+  aimed_at = place_of(world.viewport.point_under(pixel))
+  for _ in 0..30 { inbox.add(:step_forward) }
+  for request in [Request.tap(pixel), :lift, :play] { inbox.add(request) }
+  while not inbox.is_empty() {
+    inbox.run(edit world, 0.0, canvas_size)
+    frames += 1
+  }
+
+  expect frames > 1 and world.report().motion == :playing
+  expect world.player.timeline.edits.get(30) == Edit.pour(aimed_at, 10_000)
 }

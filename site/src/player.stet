@@ -128,6 +128,11 @@ pub fn Player.run(edit self, steps: F64) {
     }
   }
 
+  // Steps end only where they were heading, or where nobody is left to take them.
+  claim if old @motion is :stepping(to) and not @is_stepping() {
+    @timeline.time == to or @is_idle()
+  }
+
   // The page is told of a pause at a drawing just when a rewind stops short of the start.
   claim (@motion == :paused_at_drawing) == match old @motion {
     :rewinding(_) => @motion.is_paused() and @timeline.time > 0

@@ -89,6 +89,7 @@ test "a held step key leaves no queue, and nor do steps that nobody can take" {
   }
 
   expect player.timeline.time >= 59
+  run_until_paused(edit player, 0.1)
   player.apply(:clear_walkers)
   end = player.timeline.time
   for _ in 0..3 { player.step_forward() }

@@ -199,7 +199,30 @@ spec fn World.is_opened_from(self, opening: Opening) -> Bool {
     }
 }
 
+// Whether the request has to wait for `hurry_steps`. That's judged by the tool alone, since what it
+// will do depends on the maze that the steps lead to.
+pub fn World.waits_for_steps(self, request: Request) -> Bool {
+  @player.is_stepping() and @opening is none and match request {
+    :tap(_) => @pen.tool != :look
+    :drag(_) | :touch(_) | :nudge(_, true) => @pen.tool.makes_strokes
+    :clear_walkers | :forget_future => true
+    else => false
+  }
+}
+
+// Takes a frame's worth of the steps that have been asked for, whatever the speed. The view stays
+// still, so that a click which is waiting lands where it was aimed.
+pub fn World.hurry_steps(edit self) {
+  proved require @player.is_stepping() and @opening is none
+  claim never panics except [count_one]
+  claim identical(self, World { ..old self, player: @player })
+  claim @player.timeline.has_kept(old @player.timeline, old @player.timeline.end)
+
+  @player.run(speed.rate(speed.top_gear(@player.state().maze.walkers.size)))
+}
+
 pub fn World.obey(edit self, request: Request) {
+  proved require not @waits_for_steps(request)
   spec is_finished = request is :finish_opening and old @opening is some(next) and next.is_ready
   spec is_replaced = request is :open(_) or is_finished
   spec is_free = old @question is none and old @opening is none
@@ -229,6 +252,12 @@ pub fn World.obey(edit self, request: Request) {
   claim if @question is not none { identical(@player.timeline, old @player.timeline) }
   claim if request is :keep | :forget { @question is none }
   claim if is_agreed { @player.timeline.end == old @player.timeline.time }
+
+  // Only another control for time, or opening a maze, does away with a press of a step button.
+  claim if (old @player).is_stepping() and not is_replaced {
+    request is :play | :pause | :rewind | :step_forward | :step_back | :jump(_)
+      or identical(@player, old @player)
+  }
 
   // No other control moves the slider, so none gives up a jump or cuts off where it's going.
   claim is_replaced or request.may_edit() or match request {
@@ -425,6 +454,7 @@ pub fn World.points_along(self, motion: gestures.Motion) -> List<Vec2> {
 // A mouse has to leave a room to scroll its counts, so it can choose one too.
 fn World.tap(edit self, point: Vec2) {
   proved require @question is none and @opening is none
+  proved require @pen.tool == :look or not @player.is_stepping()
 
   if @pen.tool != :look {
     @touch(point)
@@ -434,7 +464,7 @@ fn World.tap(edit self, point: Vec2) {
 }
 
 fn World.stroke(edit self, motion: gestures.Motion) {
-  proved require @question is none and @opening is none
+  proved require @question is none and @opening is none and not @player.is_stepping()
   claim never panics except [count_one]
   claim @has_noted_any_drawing(old self) and @has_only_added_edits(old self)
 
@@ -444,7 +474,7 @@ fn World.stroke(edit self, motion: gestures.Motion) {
 }
 
 fn World.touch(edit self, point: Vec2) {
-  proved require @question is none and @opening is none
+  proved require @question is none and @opening is none and not @player.is_stepping()
   claim never panics except [count_one]
   claim @has_noted_any_drawing(old self) and @has_only_added_edits(old self)
   claim if (old @pen).tool == :pour and @question is none { @has_poured(old self, point) }
@@ -463,7 +493,7 @@ fn World.choose(edit self, point: Vec2) {
 }
 
 fn World.apply(edit self, change: Edit) {
-  proved require @question is none and @opening is none
+  proved require @question is none and @opening is none and not @player.is_stepping()
   claim never panics except [count_one]
   claim @has_noted_any_drawing(old self) and @has_only_added_edits(old self)
 
@@ -477,7 +507,7 @@ fn World.apply(edit self, change: Edit) {
 // Raises the question if too much drawing would be forgotten with the future, and returns whether
 // it has.
 fn World.stop_to_ask(edit self) -> Bool {
-  proved require @opening is none
+  proved require @opening is none and not @player.is_stepping()
 
   count = @player.timeline.drawing_edits_ahead()
   if count < edits_worth_asking_about { return false }

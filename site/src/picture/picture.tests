@@ -37,7 +37,11 @@ test "a picture that follows any session shows what a new one would" (seed: u64)
   world.obey(:measure(100))
   var revision = world.revision(), picture = Picture(world.player.state(), :compass)
   for _ in 0..40 {
-    for request in some_requests(edit dice, world.report().end) { world.obey(request) }
+    for request in some_requests(edit dice, world.report().end) {
+      while world.waits_for_steps(request) { world.hurry_steps() }
+      world.obey(request)
+    }
+
     if world.report().question is not none {
       world.obey(if dice.below(2) == 0 { :keep } else { :forget })
     }
