@@ -467,6 +467,7 @@ fn World.stroke(edit self, motion: gestures.Motion) {
   proved require @question is none and @opening is none and not @player.is_stepping()
   claim never panics except [count_one]
   claim @has_noted_any_drawing(old self) and @has_only_added_edits(old self)
+  claim @is_hovering() == (old self).is_hovering()
 
   for point in @points_along(motion) {
     if @question is none { @touch(point) }
@@ -478,6 +479,7 @@ fn World.touch(edit self, point: Vec2) {
   claim never panics except [count_one]
   claim @has_noted_any_drawing(old self) and @has_only_added_edits(old self)
   claim if (old @pen).tool == :pour and @question is none { @has_poured(old self, point) }
+  claim @is_hovering() == (old self).is_hovering()
 
   if @pen.tool.makes_strokes { @viewport.hold_still() }
   rooms = @player.state().maze.rooms.size
