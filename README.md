@@ -82,8 +82,8 @@ left to chance, and the whole tangle can be run backward. Mathematicians call th
   already holds about 150 MB.
 - **The smallest window is 640 by 320.** From there up, the maze is at least 300 by 150, and the
   controls for time are in sight, though the sidebar may have to be scrolled. A narrower window has
-  to be upright, as a phone is. One that's smaller both ways, such as 568 by 320, has no room for
-  the maze, and there a message has to cover controls.
+  to be tall, as an upright phone is. One that's narrower and short, such as 568 by 320, has no room
+  for the maze, and there a message has to cover controls.
 - **A maze holds up to 4,000 rooms and 200,000 walkers.**
 
 ## The rules that are proved
@@ -98,6 +98,10 @@ inspection.stet and picture/.
   Each notch of the time slider is one such step, or one edit.
 - **Doors are fair.** The counts sent down a room's exits never differ by more than one, and every
   walker that leaves is counted. Those are the counts that the page is given for that room.
+- **A chosen room stays chosen.** Only a finger, a click, a drag or a key on the maze changes which
+  it is, or opening a maze. The clock, the window and the other controls never do. Unless a mouse or
+  the keys are aiming at the maze, any counts are of a room that stands just where the chosen one
+  did. That they show while it exists, and not for another room in its place, is only tested.
 - **An edit leaves the rest alone.** A room keeps its door and its counts unless it gains or loses
   an exit, or its own door is turned by hand. Only the rooms that an edit is aimed at can change,
   and those that led to an erased one.
@@ -126,6 +130,10 @@ inspection.stet and picture/.
 - **Rewind stops short of a drawing.** It heads for the moment just after the latest drawing edit.
   If it's already there, or there's no such edit, it heads for the start. It doesn't overshoot or
   pause early, and pressing it again on the way changes nothing.
+- **No edit loses a press of a step button.** No edit is made, and no question about forgetting is
+  raised, while a press has still to take effect. Its steps end only where they were heading, or
+  where nobody can move, unless you use another control for time or open a maze. That the edit is
+  then made, just as if you had waited, is only tested.
 - **A jump along the slider arrives.** Each frame of it either gets there or leaves less to do. Play,
   Pause, Rewind, the step buttons and the scissors don't call it off.
 - **Nothing panics in a step, an edit, a frame of a jump or a rewind, or the replay of any file,**
@@ -168,17 +176,19 @@ inspection.stet and picture/.
 - That no control lies over the maze, or under a message on a phone, and that the key is in sight
   and has the rooms' own colors.
 - That the maze has room, that every control and count can be reached, and that no message covers a
-  question. Those are tried in 36 windows from 640 by 320 up, and a few of them on upright phones.
+  question. Those are tried in up to 36 windows from 640 by 320 up.
 - Where new rooms are made and what they're joined to, how far apart places are, and that the order
   of a room's exits is their order round it. rules/model.tests compares every kind of edit, and the
   steps between them, with a plain model.
 - That a tour is found, and is the shortest, by comparison with a search that remembers everything.
 - That the ribbon appears, and that its curves follow the tour in order, with no loose ends.
 - Which edits a stroke makes, or a click with any tool but Pour. Which room is under the pointer,
-  and that keys do what a mouse does.
+  and that keys do what a mouse does. That a finger, or a click with Look, chooses the right room.
 - How many walkers the page says that a room holds, and which arrow goes with each of its counts.
 - That each button asks for the right thing, that every press of a step button counts, and that the
   page asks before it throws away what's been noted as drawing.
+- That every question takes its answers with no GPU, and that Save then works. It's proved just that
+  no request which could answer the question about forgetting, or save, is marked as needing one.
 - That the picture keeps up with edits, rewinds and jumps.
 - That the ready-made quilts stay symmetric, and that Galton's board makes its bell curve.
 - All that's shown: the controls, the text, and the picture, in which site/src/app.tests looks for
@@ -193,7 +203,8 @@ inspection.stet and picture/.
 - A step can't be undone from the maze alone, since different crowds can lead to the same one. So a
   rewind works the past out again from a checkpoint. At most 96 are kept, however long it runs.
 - Playing after a rewind makes the same edits again. A new edit or the scissors forgets them. During
-  a jump the scissors are disabled, and an edit is made to the maze that's still in view.
+  a jump the scissors are disabled, and an edit is made to the maze that's still in view, unless a
+  step button has been pressed.
 - If that would forget ten or more drawing edits, it isn't carried out, whatever the answer. The
   clock pauses, any jump or stroke ends, and shortcuts do nothing until the question is answered.
 - An edit, or the scissors, comes after any presses of the step buttons that came before it, even
@@ -232,7 +243,8 @@ inspection.stet and picture/.
 |-|-|
 | rules/ | The maze, the tours and the timeline, all in whole numbers. Start with room.stet. |
 | world.stet | Takes a person's requests, by way of player, pen, speed and viewport. |
-| inbox.stet | Gives the world as many of those as there's time for in a frame. |
+| inbox.stet | Gives the world as many of those as there's time for in a frame, after any steps. |
+| room_name.stet | Finds the chosen room again at any time. |
 | save.stet, opening.stet | What's in a file or a link, and playing it again. saved/ records its layout. |
 | scenes/ | The ready-made mazes. |
 | picture/ | The shaders. picture.stet draws them in order. |
