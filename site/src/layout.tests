@@ -161,7 +161,7 @@ test "from 640 by 320 up, the maze has room, and the wheel brings every control 
       expect is_inside(box, page)
     }
 
-    counts = tab.bounding_box(css(".inspector"))
+    (counts, total) = (tab.bounding_box(css(".inspector")), controls(tab).size)
     var seen = Set<Size>()
     tab.scroll_by(css(".scene"), 0.0, -1000.0)
     for _ in 0..14 {
@@ -169,9 +169,12 @@ test "from 640 by 320 up, the maze has room, and the wheel brings every control 
         if is_inside(box, page) and not box.overlaps(counts) { seen.add(k) }
       }
 
-      if seen.size < controls(tab).size { tab.scroll_by(css(".controls"), 0.0, 55.0) }
+      if seen.size == total { break }
+
+      // Each turn is as far as it can be without passing over a control, which is up to 44 high.
+      tab.scroll_by(css(".controls"), 0.0, tab.bounding_box(css(".controls")).height - 50.0)
     }
 
-    expect seen.size == controls(tab).size
+    expect seen.size == total
   }
 }

@@ -11,7 +11,9 @@ live is_long = stage.report.inspection is some(room) and room.tallies.size > cou
 pub view Inspector() {
   <section class="inspector" class.idle={stage.report.inspection is none} class.long={@is_long}>
     if @is_long {
-      <p class="muted advice">"Click the room with Look to keep its counts here, and scroll them."</p>
+      <p class="muted advice">
+        "Click the room with Look to keep its counts here, and scroll them."
+      </p>
     }
     if stage.report.inspection is some(room) {
       <RoomCounts room={room}/>
