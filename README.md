@@ -75,7 +75,8 @@ left to chance, and the whole tangle can be run backward. Mathematicians call th
   A save with 200,000 separate pours of one takes five minutes, and about 600 MB.
 - **A save is refused if it's over 8 MB, or its maze ever has over 64,000 exits,** since a forged one
   could otherwise use up the memory. That's about 350,000 Draw edits, or 16 exits for every room of
-  a full maze. Save warns of the first, but not of the second.
+  a full maze. Save warns of the first, but not of the second. A save with too many exits is called
+  damaged.
 - **A very long rewind halts on the way,** since it has to replay from a checkpoint. After ten
   minutes of 100,000 walkers at top speed, it halts for up to 3.5 seconds at a time, and a jump
   takes up to a second. More checkpoints aren't worth their memory: at 200,000 walkers the page
@@ -85,6 +86,13 @@ left to chance, and the whole tangle can be run backward. Mathematicians call th
   to be tall, as an upright phone is. One that's narrower and short, such as 568 by 320, has no room
   for the maze, and there a message has to cover controls.
 - **A maze holds up to 4,000 rooms and 200,000 walkers.**
+- **On an upright phone the counts hide rooms,** and a tap on a list of 16 or fewer uses the tool on
+  a room behind it. At 320 by 568 with Pour, the maze is under 90 pixels high.
+- **Shift+R or Shift+P opens another maze** while the list of mazes has the focus.
+- **Nine rewound drawing edits go with no question,** however large they are.
+- **Pressing Save counts as saving,** even if the browser refuses the download.
+- **Whirlpool's lone walker had no tour after 935,000 steps.**
+- **A release, or pouring 1 into a maze with no walkers, drops the speed that was picked.**
 
 ## The rules that are proved
 
