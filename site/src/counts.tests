@@ -4,9 +4,9 @@ import shading { direction, vec2 }
 import test_tabs { BrowserTab, css, wait }
 import ./browsing { choose, click, frame, is_inside, open_page, text, use_tool, windows }
 import ./floor { center, place_of }
+import ./forging { forged, link_for }
 import ./rules/state { Edit }
-import ./save { Save, fingerprint_of }
-import ./scenes/scene { Scene }
+import ./save { Save }
 import ./world { World }
 
 with test_tabs
@@ -135,30 +135,19 @@ test "in any window, 16 counts need no scrolling" {
 }
 
 // A hub in the middle of a ring of rooms, which has dealt out one walker less than two to each.
-fn link_to_hub(exits: Size) -> Text {
-  var edits = Map<Size, Edit>()
+fn busy_hub(exits: Size) -> Save {
   hub = place_of(vec2(0, 0))
-  for k in 0..exits {
-    edits[k] = :corridor(hub, place_of(direction(F32(k) / F32(exits) * tau) * F32(exits) / 6))
-  }
+  spokes = List.filled_by(exits, k => {
+    Edit.corridor(hub, place_of(direction(F32(k) / F32(exits) * tau) * F32(exits) / 6))
+  })
 
-  edits[exits] = :pour(hub, 2 * exits - 1)
-  saved = Save {
-    scene: :blank,
-    fingerprint: fingerprint_of(Scene.blank.start()),
-    style: Scene.blank.style(),
-    batches: save.batches_of(edits),
-    time: exits + 2,
-    end: exits + 2,
-  }
-
-  save.link_to("/", saved.to_file()) else panic("it's too big")
+  forged(:blank, spokes + [:pour(hub, 2 * exits - 1)], 1)
 }
 
 test "in any window, the mouse alone can scroll through a hub's counts, past other rooms" {
   set_time_limit(20m)
   exits: Size = each(17, 90)
-  tab = open_page(address: link_to_hub(exits))
+  tab = open_page(address: link_for(busy_hub(exits)))
   wait(3 * frame)
   click(tab, "Look")
   for (width, height) in [(1366, 657), (1280, 585), (640, 320), (700, 650), (390, 664)] {

@@ -1,22 +1,10 @@
+import ./forging { forged }
 import ./rules/maze { most_walkers }
 import ./rules/place { Place, pace }
 import ./rules/room { most_rooms }
 import ./scenes/scene { Scene }
 
 fn at(x: Int, y: Int) -> Place { Place { x: x * pace, y: y * pace } }
-
-// The edits come first, one after another, and then the steps.
-fn forged(scene: Scene, edits: [Edit], steps: Size) -> Save {
-  times = List.filled_by(edits.size, k => Size(k))
-  Save {
-    scene,
-    fingerprint: fingerprint_of(scene.start()),
-    style: scene.style(),
-    batches: save.batches_of(Map.of(times, time => (time, edits[time]))),
-    time: edits.size + steps,
-    end: edits.size + steps,
-  }
-}
 
 fn opened(saved: Save) -> Timeline? {
   var opening = try Opening.of(saved.to_file())
@@ -35,6 +23,12 @@ test "a save opens at its time, with the rest still to come" {
   expect timeline.end == 5
     and timeline.present.maze.walkers.first()
       == [none, none, some(0), some(1), some(0), some(1)][timeline.time]
+}
+
+test "a save with no edits opens, whether it has an empty batch or none" {
+  saved = forged(:garden, [], 5)
+  expect saved.batches.size == 1 and opened(saved)?.end == 5
+  expect opened(Save { ..saved, batches: [] })?.end == 5
 }
 
 // If this fails, people's saves no longer open as they were made. Mend the code, or else raise the

@@ -5,8 +5,7 @@ import ./browsing {
   windows,
 }
 
-import ./save { Save, fingerprint_of }
-import ./scenes/scene { Scene }
+import ./forging { forged }
 
 with test_tabs
 
@@ -71,19 +70,7 @@ fn raise(tab: BrowserTab, cause: Cause) {
   match cause {
     :edit => click(tab, "Forget the rest")
     :new_maze => choose(tab, "Knot garden")
-    :file => {
-      start = Scene.cascade.start()
-      saved = Save {
-        scene: :cascade,
-        fingerprint: fingerprint_of(start),
-        style: Scene.cascade.style(),
-        batches: [],
-        time: 0,
-        end: 0,
-      }
-
-      drop(tab, saved.to_file())
-    }
+    :file => drop(tab, forged(:cascade, [], 0).to_file())
   }
 
   expect question(tab) != ""

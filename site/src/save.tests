@@ -1,22 +1,16 @@
+import ./forging { forged, forged_at }
 import ./rules/place { Place, farthest }
 
 const page = "https://example.org/toys/revolving-door-maze/"
 
 fn at(x: Int, y: Int) -> Place { Place { x, y } }
 
-fn save_of(scene: Scene, edits: [(Size, Edit)], time: Size, end: Size) -> Save {
-  Save {
-    scene,
-    fingerprint: fingerprint_of(scene.start()),
-    style: Style { emphasis: :quilt, coloring: :compass },
-    batches: batches_of(Map.of(edits, pair => pair)),
-    time,
-    end,
-  }
-}
+// These aren't any maze's own colors, so a file has to spell them out.
+const picked = Style { emphasis: :quilt, coloring: :compass }
 
 fn two_rooms() -> Save {
-  save_of(:blank, [(0, :corridor(at(0, 0), at(1000, 0))), (1, :pour(at(0, 0), 100))], 22, 22)
+  saved = forged(:blank, [:corridor(at(0, 0), at(1000, 0)), :pour(at(0, 0), 100)], 20)
+  Save { ..saved, style: picked }
 }
 
 expect file_name(:rose, 5000) == "rose-window-step-5000.maze"
@@ -35,7 +29,8 @@ test "the largest edits are all read back, however they fall into batches" {
 }
 
 test "running for longer adds only a few bytes" {
-  (short, long) = (save_of(:rose, [], 0, 0), save_of(:rose, [], 1_000_000_000, 1_000_000_000))
+  short = Save { ..forged(:rose, [], 0), style: picked }
+  long = Save { ..short, time: 1_000_000_000, end: 1_000_000_000 }
   expect short.to_file().size < 100 and long.to_file().size <= short.to_file().size + 8
 }
 
@@ -76,7 +71,8 @@ test "any starting maze fits in a link with 200 Draw edits and ten pours, howeve
   })
 
   for scene in Scene.all {
-    expect link_to(page, save_of(scene, edits, 2 * late, 2 * late).to_file()) is not none
+    saved = Save { ..forged_at(scene, edits, 2 * late), style: picked }
+    expect link_to(page, saved.to_file()) is not none
   }
 }
 

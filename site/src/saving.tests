@@ -5,11 +5,12 @@ import ./browsing {
   question, text, twelve_rooms, use_tool, watch_a_crowd,
 }
 
+import ./forging { forged, forged_at, link_for }
 import ./page/sharing { Copier }
+import ./picture/style { Style }
 import ./rules/place { Place }
 import ./rules/state { Edit }
-import ./save { Save, fingerprint_of }
-import ./scenes/scene { Scene }
+import ./save { Save }
 
 with test_tabs
 
@@ -47,8 +48,7 @@ test "the link is shown if the browser won't copy it" with Copier = StubbornClip
   tab = open_page(reduces_motion: true)
   click(tab, "Copy link")
   field = css("dialog input")
-  expect tab.value(field)
-    .ends_with(link_for(Save { ..untouched(:rose, 0), batches: save.batches_of(Map()) }))
+  expect tab.value(field).ends_with(link_for(forged(:rose, [], 0)))
   expect tab.is_focused(field) and latest_toast(tab) == ""
   click(tab, "Close")
   tab.click("How it works")
@@ -83,15 +83,6 @@ fn follow(tab: BrowserTab, link: Str) {
   wait(2 * frame)
 }
 
-fn untouched(scene: Scene, steps: Size) -> Save {
-  fingerprint = fingerprint_of(scene.start())
-  Save { scene, fingerprint, style: scene.style(), batches: [], time: steps, end: steps }
-}
-
-fn link_for(saved: Save) -> Text {
-  save.link_to("/", saved.to_file()) else panic("it's too big")
-}
-
 test "a file that's saved opens paused in a fresh page, when it's chosen or dropped" {
   set_time_limit(20m)
   tab = twelve_rooms()
@@ -115,14 +106,12 @@ test "a file that's saved opens paused in a fresh page, when it's chosen or drop
 
 test "a link opens in a fresh page or this one, and stays in the address until another maze" {
   set_time_limit(20m)
-  var patchwork = Save { ..untouched(:patchwork, 16), time: 8 }
-  patchwork.style.emphasis = :quilt
-  patchwork.style.coloring = :compass
-  var turns = Map<Size, Edit>()
-  turns[5] = :turn(Place { x: 500, y: 500 })
-  turns[10] = :turn(Place { x: 1500, y: 500 })
-  patchwork.batches = save.batches_of(turns)
-  link = link_for(patchwork)
+  turns: List<(Size, Edit)> = [
+    (5, :turn(Place { x: 500, y: 500 })),
+    (10, :turn(Place { x: 1500, y: 500 })),
+  ]
+  style = Style { emphasis: :quilt, coloring: :compass }
+  link = link_for(Save { ..forged_at(:patchwork, turns, 16), time: 8, style })
   at_time_8 = "8 | Step 7 | 100,000 walkers in 1,232 rooms"
 
   tab = open_page(address: link)
@@ -150,14 +139,14 @@ test "a link opens in a fresh page or this one, and stays in the address until a
 
 test "a tour that was saved opens with its news, and its ribbon all there at once" {
   set_time_limit(20m)
-  tab = open_page(address: link_for(untouched(:garden, 1388)))
+  tab = open_page(address: link_for(forged(:garden, [], 1388)))
   wait(2 * frame)
   expect text(tab, ".banner") == "The walker is wandering. No repeat has been seen yet."
   wandering = across_the_middle(tab)
   click(tab, "Step forward")
   expect text(tab, ".banner strong") == "A tour of 288 steps."
 
-  follow(tab, link_for(untouched(:garden, 1500)))
+  follow(tab, link_for(forged(:garden, [], 1500)))
   expect text(tab, ".banner strong") == "A tour of 288 steps."
   at_first = across_the_middle(tab)
   wait(4s)
@@ -171,7 +160,7 @@ fn across_the_middle(tab: BrowserTab) -> List<TestColor> {
 
 test "a link that's cut short gives a fresh page the message and Rose window" {
   set_time_limit(20m)
-  link = link_for(untouched(:garden, 9))
+  link = link_for(forged(:garden, [], 9))
   tab = open_page(address: link[..link.size - 10])
   expect latest_toast(tab) == refusal and tab.value("Maze") == "rose" and tab.is_visible("Pause")
 }
@@ -180,7 +169,7 @@ test "a bad save is refused with no question, and a good one asks only about uns
   set_time_limit(20m)
   tab = twelve_rooms()
   twelve = figures(tab)
-  good = untouched(:garden, 9).to_file()
+  good = forged(:garden, [], 9).to_file()
   var changed = copy good
   changed[good.size / 2] ^= 1
   picture: List<u8> = [0x89, 'P', 'N', 'G', 13, 10, 26, 10]
@@ -189,7 +178,7 @@ test "a bad save is refused with no question, and a good one asks only about uns
     picture,
     good[..good.size / 2],
     changed,
-    untouched(:cascade, 19).to_file(),
+    forged(:cascade, [], 19).to_file(),
     good + List.filled(save.largest_file, u8(0)),
   ]
   for k, file in bad {
@@ -207,7 +196,7 @@ test "a bad save is refused with no question, and a good one asks only about uns
     match way {
       "list" => choose(tab, "Penrose")
       "file" => open_file(tab, "good.maze")
-      else => follow(tab, link_for(untouched(:garden, 9)))
+      else => follow(tab, link_for(forged(:garden, [], 9)))
     }
 
     expect question(tab) == throw_away
@@ -240,7 +229,7 @@ test "a long save shows its progress, and Cancel leaves the maze paused as it wa
   twelve = figures(tab)
   click(tab, "Save")
   click(tab, "Play")
-  add_save(tab, "rose.maze", untouched(:rose, 5000).to_file())
+  add_save(tab, "rose.maze", forged(:rose, [], 5000).to_file())
   open_file(tab, "rose.maze")
   wait(frame)
   early = percent_opened(tab)
@@ -267,7 +256,7 @@ test "a long save shows its progress, and Cancel leaves the maze paused as it wa
   open_file(tab, "rose.maze")
   point_at(tab, 0.0, 2.0)
   tab.pointer_down()
-  follow(tab, link_for(untouched(:blank, 0)))
+  follow(tab, link_for(forged(:blank, [], 0)))
   point_at(tab, 3.0, 2.0)
   tab.pointer_up()
   wait(2 * frame)
