@@ -1,5 +1,7 @@
 import test_tabs { BrowserTab, TestColor, css, open_tab, wait }
-import ./browsing { brightness, choose, click, color_at, draw, open_page, point_at, text, use_tool }
+import ./browsing {
+  bare_floor, brightness, choose, click, color_at, draw, open_page, point_at, text, use_tool,
+}
 import ./scenes/scene { Scene }
 
 with test_tabs
@@ -76,14 +78,11 @@ test "a browser that has no GPU is told so" {
   expect open_tab("/").is_visible("This page needs WebGPU.")
 }
 
-// Three rooms from west to east, with time stopped. The middle one's door points west.
+// Rooms at just 1, 2 and 3 paces east, so that the picture can be probed to a hundredth of a pace.
+// The middle one's door points west.
 fn three_rooms() -> BrowserTab {
-  tab = open_page()
-  choose(tab, "Bare floor")
-  click(tab, "Pause")
-  use_tool(tab, "Draw", [(1.0, 0.0)])
-  use_tool(tab, "Draw", [(2.0, 0.0)])
-  use_tool(tab, "Draw", [(3.0, 0.0)])
+  tab = bare_floor()
+  for x in [1.0, 2.0, 3.0] { use_tool(tab, "Draw", [(x, 0.0)]) }
   use_tool(tab, "Draw", [(1.0, 0.0), (3.0, 0.0)])
   tab
 }

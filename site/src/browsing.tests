@@ -76,20 +76,37 @@ pub fn color_at(tab: BrowserTab, x: F64, y: F64) -> TestColor {
 
 pub fn brightness(color: TestColor) -> Int { color.r + color.g + color.b }
 
-// Time is stopped.
-pub fn twelve_rooms() -> BrowserTab {
-  tab = open_page(width: 1280)
+// Time is stopped, as it is from the start for someone who has asked for less motion.
+pub fn bare_floor(
+  width: Int = 960,
+  reduces_motion: Bool = false,
+  has_touch_screen: Bool = false,
+) -> BrowserTab {
+  tab = open_page(width: width, reduces_motion: reduces_motion, has_touch_screen: has_touch_screen)
   choose(tab, "Bare floor")
-  click(tab, "Pause")
-  use_tool(tab, "Draw", [(-5.5, 0.0), (5.6, 0.0)])
-  expect figures(tab) == "12 | Step 0 | 0 walkers in 12 rooms"
+  if not reduces_motion { click(tab, "Pause") }
   tab
 }
 
+// Draws rooms a pace apart from west to east, with the middle of the row in the middle of the view.
+pub fn draw_row(tab: BrowserTab, rooms: Int) {
+  end = F64(rooms - 1) / 2.0
+  use_tool(tab, "Draw", [(-end, 0.0), (end + 0.1, 0.0)])
+  expect figures(tab) == "{rooms} | Step 0 | 0 walkers in {rooms} rooms"
+}
+
+pub fn twelve_rooms() -> BrowserTab {
+  tab = bare_floor(width: 1280)
+  draw_row(tab, 12)
+  tab
+}
+
+// The time on the slider, the step and the census.
 pub fn figures(tab: BrowserTab) -> Text {
   "{tab.value("Time")} | {text(tab, "#steps")} | {text(tab, "#census")}"
 }
 
+// Pours into the west end of the twelve rooms, and takes 20 steps.
 pub fn watch_a_crowd(tab: BrowserTab) {
   use_tool(tab, "Pour", [(-5.5, 0.0)])
   tab.type("Speed", "8")
@@ -107,6 +124,34 @@ pub fn click_floor(tab: BrowserTab) {
   tab.pointer_down()
   tab.pointer_up()
   wait(frame)
+}
+
+const file_name = "given.maze"
+
+// The world takes a frame to get a small save ready, and another to change to it.
+fn give_file(tab: BrowserTab, file: [u8], hand_over: fn()) {
+  tab.add_file(file_name, "application/octet-stream", file)
+  hand_over()
+  wait(2 * frame)
+}
+
+// Chooses the file with Open.
+pub fn open_file(tab: BrowserTab, file: [u8]) {
+  give_file(tab, file, () => tab.type(css("input[type=file]"), file_name))
+}
+
+// Drops the file on the maze, or on a question that's in front of it.
+pub fn drop_file(tab: BrowserTab, file: [u8]) {
+  target = css(if question(tab) == "" { "canvas" } else { "dialog" })
+  give_file(tab, file, () => tab.drop_files(target, [file_name]))
+}
+
+pub fn latest_download(tab: BrowserTab) -> List<u8> {
+  tab.downloads().last()?.body else panic("nothing was saved")
+}
+
+pub fn window_of(width: Int, height: Int) -> BoundingBox {
+  BoundingBox { x: 0.0, y: 0.0, width: F64(width), height: F64(height) }
 }
 
 pub fn is_inside(box: BoundingBox, outer: BoundingBox) -> Bool {

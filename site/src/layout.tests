@@ -1,7 +1,9 @@
 // What lies where on the page.
 import shading { vec2 }
 import test_tabs { BoundingBox, BrowserTab, css, wait }
-import ./browsing { choose, click, frame, is_inside, open_page, text, windows }
+import ./browsing {
+  choose, click, drop_file, frame, is_inside, open_page, text, window_of, windows,
+}
 import ./floor { point_of }
 import ./pen { Tool }
 import ./picture/patches
@@ -55,17 +57,13 @@ test "whatever the window's size, no control lies over the canvas, and the key i
     expect canvas.height > 150.0 and not controls(tab).any(box => box.overlaps(canvas))
 
     key = tab.bounding_box(css(".key"))
-    expect 0.0 <= key.x <= F64(width) - key.width and 0.0 <= key.y <= F64(height) - key.height
+    expect is_inside(key, window_of(width, height))
     expect not (controls(tab) + [canvas]).any(box => box.overlaps(key))
     expect not tab.overflows_horizontally(css(".key"))
     for box in tab.bounding_boxes(css(".saves button")) {
-      expect 0.0 <= box.x <= F64(width) - box.width and 0.0 <= box.y <= F64(height) - box.height
+      expect is_inside(box, window_of(width, height))
     }
   }
-}
-
-fn is_within(box: BoundingBox, width: Int, height: Int) -> Bool {
-  0.0 <= box.x <= F64(width) - box.width and 0.0 <= box.y <= F64(height) - box.height
 }
 
 test "on a phone or a desktop, the Walkers box and its buttons are in sight, and overlap nothing" {
@@ -82,7 +80,8 @@ test "on a phone or a desktop, the Walkers box and its buttons are in sight, and
     boxes = tab.bounding_boxes(css(".pouring input, .pouring button"))
     expect boxes.size == 5 and not tab.overflows_horizontally("Walkers")
     for box in boxes {
-      expect is_within(box, width, height) and not box.overlaps(tab.bounding_box(css("canvas")))
+      expect is_inside(box, window_of(width, height))
+        and not box.overlaps(tab.bounding_box(css("canvas")))
       expect controls(tab).count(other => other.overlaps(box)) == 1
     }
   }
@@ -102,12 +101,7 @@ test "on a phone, messages cover no control, however many there are" {
   expect tab.is_visible("Link copied.")
   expect controls_under(tab, ".toast") == 0
 
-  for k in 0..6 {
-    tab.add_file("{k}.maze", "application/octet-stream", [1, 2, 3])
-    tab.drop_files(css("canvas"), ["{k}.maze"])
-    wait(frame)
-  }
-
+  for _ in 0..6 { drop_file(tab, [1, 2, 3]) }
   for (width, height) in [(390, 844), (320, 568), (844, 390), (667, 375)] {
     tab.resize(width, height)
     (list, canvas) = (tab.bounding_box(css(".toasts")), tab.bounding_box(css("canvas")))
@@ -131,8 +125,12 @@ test "a short window has room for the maze, Play and the time slider, whatever t
   for tool in reverse Tool.all {
     click(tab, tool.label)
     canvas = tab.bounding_box(css("canvas"))
-    expect canvas.width >= 300.0 and canvas.height >= 150.0 and is_within(canvas, width, height)
-    for control in ["Play", "Time"] { expect is_within(tab.bounding_box(control), width, height) }
+    expect canvas.width >= 300.0
+      and canvas.height >= 150.0
+      and is_inside(canvas, window_of(width, height))
+    for control in ["Play", "Time"] {
+      expect is_inside(tab.bounding_box(control), window_of(width, height))
+    }
   }
 
   tab.click("Walkers")
@@ -156,7 +154,9 @@ test "from 640 by 320 up, the maze has room, and the wheel brings every control 
   for (width, height) in windows() {
     tab.resize(width, height)
     (page, canvas) = (tab.bounding_box(css(".app")), tab.bounding_box(css("canvas")))
-    expect canvas.width >= 300.0 and canvas.height >= 150.0 and is_within(page, width, height)
+    expect canvas.width >= 300.0
+      and canvas.height >= 150.0
+      and is_inside(page, window_of(width, height))
     for box in [canvas] + tab.bounding_boxes(css(".transport :is(button, input)")) {
       expect is_inside(box, page)
     }

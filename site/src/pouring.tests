@@ -1,21 +1,18 @@
 // The Walkers box, as a person sees it.
 import test_tabs { BrowserTab, css, wait }
 import ./browsing {
-  brightness, choose, click, color_at, draw, figures, frame, open_page, point_at, text, use_tool,
+  bare_floor, brightness, choose, click, color_at, draw, draw_row, drop_file, figures, frame,
+  latest_download, point_at, text, use_tool,
 }
 
 with test_tabs
 
 const usual_hint = "Click a room to pour a crowd into it."
 
-// The rooms are a pace apart, with the middle one in the middle of the view. Time is stopped.
-fn row() -> BrowserTab {
-  tab = open_page()
-  choose(tab, "Bare floor")
-  click(tab, "Pause")
-  use_tool(tab, "Draw", [(-1.0, 0.0), (1.1, 0.0)])
+fn ready_to_pour() -> BrowserTab {
+  tab = bare_floor()
+  draw_row(tab, 3)
   click(tab, "Pour")
-  expect figures(tab) == "3 | Step 0 | 0 walkers in 3 rooms"
   tab
 }
 
@@ -38,7 +35,7 @@ fn counts_at(tab: BrowserTab, x: F64) -> Text {
 
 test "seven are poured, and a door deals them out" {
   set_time_limit(20m)
-  tab = row()
+  tab = ready_to_pour()
   pour(tab, "7", 0.0)
   expect figures(tab) == "4 | Step 0 | 7 walkers in 3 rooms" and pressed(tab) == ""
 
@@ -52,7 +49,7 @@ test "seven are poured, and a door deals them out" {
 
 test "a pour of one finds its tour, and has its ribbon" {
   set_time_limit(20m)
-  tab = row()
+  tab = ready_to_pour()
   pour(tab, "1", 0.0)
   click(tab, "Play")
   wait(8s)
@@ -66,7 +63,7 @@ test "a pour of one finds its tour, and has its ribbon" {
 
 test "a typed pour adds as many as there's room for" {
   set_time_limit(20m)
-  tab = row()
+  tab = ready_to_pour()
   pour(tab, "150000", -1.0)
   pour(tab, "60000", 1.0)
   expect counts_at(tab, -1.0) == "150,000 walkers coming. Sent so far: | 0 next"
@@ -80,7 +77,7 @@ test "a typed pour adds as many as there's room for" {
 
 test "anything but a whole number from 1 to 200,000 gets a hint, and pours nobody" {
   set_time_limit(20m)
-  tab = row()
+  tab = ready_to_pour()
   for typed in ["", "0", "200001", "-3", "2.5", "1,5", "ten"] {
     pour(tab, typed, 0.0)
     expect text(tab, "#hint") == "Type a whole number from 1 to 200,000." and pressed(tab) == ""
@@ -95,7 +92,7 @@ test "anything but a whole number from 1 to 200,000 gets a hint, and pours nobod
 
 test "typing sets off no shortcut, and the number stays until another maze is opened" {
   set_time_limit(20m)
-  tab = row()
+  tab = ready_to_pour()
   use_tool(tab, "Look", [(0.0, 0.0), (3.0, 0.0)])
   click(tab, "Pour")
   for keys in ["0.pr", "12,345"] {
@@ -132,14 +129,12 @@ test "typing sets off no shortcut, and the number stays until another maze is op
 
 test "opening a save sets the box to 10,000, but one that's refused doesn't" {
   set_time_limit(20m)
-  tab = row()
+  tab = ready_to_pour()
   pour(tab, "7", 0.0)
   click(tab, "Save")
-  file = tab.downloads()[0].body
-  for (name, body, left) in [("cut.maze", file[1..], "7"), ("row.maze", file[..], "10,000")] {
-    tab.add_file(name, "application/octet-stream", body)
-    tab.drop_files(css("canvas"), [name])
-    wait(2 * frame)
+  file = latest_download(tab)
+  for (dropped, left) in [(file[1..], "7"), (file[..], "10,000")] {
+    drop_file(tab, dropped)
     expect tab.value("Maze") == "blank" and text(tab, "#census") == "7 walkers in 3 rooms"
     click(tab, "Pour")
     expect tab.value("Walkers") == left
@@ -148,7 +143,7 @@ test "opening a save sets the box to 10,000, but one that's refused doesn't" {
 
 test "a number that's typed while the GPU has gone is the one that's poured" {
   set_time_limit(20m)
-  tab = row()
+  tab = ready_to_pour()
   tab.lose_gpu(missing_for: 10s)
   wait(3s)
   expect tab.is_visible("This page needs WebGPU.")
@@ -160,7 +155,7 @@ test "a number that's typed while the GPU has gone is the one that's poured" {
 
 test "the box works by keys alone, and by touch" {
   set_time_limit(20m)
-  tab = row()
+  tab = ready_to_pour()
   tab.press_in("Look", "tab")
   expect tab.is_focused("Walkers")
   tab.type("Walkers", "7")
@@ -178,7 +173,7 @@ test "the box works by keys alone, and by touch" {
 
 test "a pour during a slow step comes after it" {
   set_time_limit(20m)
-  tab = row()
+  tab = ready_to_pour()
   tab.type("Speed", "0")
   pour(tab, "100", 0.0)
   for button in ["Play", "Pause", "Step forward"] {
@@ -197,7 +192,7 @@ test "a pour during a slow step comes after it" {
 
 test "a pour comes after five quick presses of Step forward, and one Step back takes it away" {
   set_time_limit(20m)
-  tab = row()
+  tab = ready_to_pour()
   pour(tab, "7", 0.0)
   for _ in 0..5 { tab.click("Step forward") }
   pour(tab, "7", 0.0)

@@ -1,8 +1,8 @@
 // Answering the page's questions, whatever else is going on.
 import test_tabs { BrowserTab, css, wait }
 import ./browsing {
-  choose, click, click_floor, figures, frame, is_inside, open_page, question, text, use_tool,
-  windows,
+  bare_floor, choose, click, click_floor, draw_row, drop_file, figures, frame, is_inside,
+  latest_download, open_page, question, text, windows,
 }
 
 import ./forging { forged }
@@ -11,17 +11,11 @@ with test_tabs
 
 // The rooms have been drawn and not saved, and the slider is at the start.
 fn thirteen_rewound(has_touch_screen: Bool = false) -> BrowserTab {
-  tab = open_page(width: 1280, reduces_motion: true, has_touch_screen: has_touch_screen)
-  choose(tab, "Bare floor")
-  use_tool(tab, "Draw", [(-6.0, 0.0), (6.1, 0.0)])
-  expect figures(tab) == "13 | Step 0 | 0 walkers in 13 rooms"
+  tab = bare_floor(width: 1280, reduces_motion: true, has_touch_screen: has_touch_screen)
+  draw_row(tab, 13)
   tab.type("Time", "0")
   wait(frame)
   tab
-}
-
-fn latest_download(tab: BrowserTab) -> List<u8> {
-  tab.downloads().last()?.body else panic("nothing was saved")
 }
 
 const outage = 1m
@@ -52,9 +46,7 @@ test "with the GPU gone, Keep and Forget are heard, and the drawing can be saved
   close(tab)
 
   working = open_page()
-  working.add_file("row.maze", "application/octet-stream", file)
-  working.drop_files(css("canvas"), ["row.maze"])
-  wait(2 * frame)
+  drop_file(working, file)
   click(working, "Play")
   wait(4s)
   expect text(working, "#census") == "0 walkers in {rooms} rooms"
@@ -70,16 +62,10 @@ fn raise(tab: BrowserTab, cause: Cause) {
   match cause {
     :edit => click(tab, "Forget the rest")
     :new_maze => choose(tab, "Knot garden")
-    :file => drop(tab, forged(:cascade, [], 0).to_file())
+    :file => drop_file(tab, forged(:cascade, [], 0).to_file())
   }
 
   expect question(tab) != ""
-}
-
-fn drop(tab: BrowserTab, file: [u8]) {
-  tab.add_file("dropped.maze", "application/octet-stream", file)
-  tab.drop_files(css(if question(tab) == "" { "canvas" } else { "dialog" }), ["dropped.maze"])
-  wait(2 * frame)
 }
 
 // A browser takes two seconds to find that a GPU which was `just_lost` has `gone`.
@@ -142,7 +128,7 @@ test "in any window, no number of messages covers a question, and a refused save
   cause = each(Cause.edit, Cause.new_maze)
 
   // Later messages mustn't push the refusals out of sight.
-  for _ in 0..12 { drop(tab, [1, 2, 3]) }
+  for _ in 0..12 { drop_file(tab, [1, 2, 3]) }
   for _ in 0..3 { click(tab, "Copy link") }
   raise(tab, cause)
   for (width, height) in windows() + [(320, 568), (360, 640), (390, 844)] {

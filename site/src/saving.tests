@@ -1,8 +1,9 @@
 // Saving, sharing and opening, as a person sees them.
 import test_tabs { BrowserTab, TestColor, css, wait }
 import ./browsing {
-  choose, click, click_floor, color_at, draw, end_of_slider, figures, frame, open_page, point_at,
-  question, text, twelve_rooms, use_tool, watch_a_crowd,
+  choose, click, click_floor, color_at, draw, drop_file, end_of_slider, figures, frame,
+  latest_download, open_file, open_page, point_at, question, text, twelve_rooms, use_tool,
+  watch_a_crowd,
 }
 
 import ./forging { forged, forged_at, link_for }
@@ -68,16 +69,6 @@ test "a maze that's too big for a link isn't copied" {
 const refusal = "That isn't a saved maze, or it's damaged."
 const throw_away = "Throw away what you've drawn?"
 
-fn add_save(tab: BrowserTab, name: Str, file: [u8]) {
-  tab.add_file(name, "application/octet-stream", file)
-}
-
-// The world takes a frame to get a small save ready, and another to change to it.
-fn open_file(tab: BrowserTab, name: Str) {
-  tab.type(css("input[type=file]"), name)
-  wait(2 * frame)
-}
-
 fn follow(tab: BrowserTab, link: Str) {
   tab.visit(link)
   wait(2 * frame)
@@ -88,19 +79,18 @@ test "a file that's saved opens paused in a fresh page, when it's chosen or drop
   tab = twelve_rooms()
   watch_a_crowd(tab)
   click(tab, "Save")
-  add_save(tab, "row.maze", tab.downloads()[0].body)
+  file = latest_download(tab)
   tab.reload()
   wait(2 * frame)
   expect tab.browser_messages().is_empty() and tab.value("Maze") == "rose"
 
-  open_file(tab, "row.maze")
+  open_file(tab, file)
   expect figures(tab) == "33 | Step 20 | 10,000 walkers in 12 rooms" and end_of_slider(tab) == "33"
   expect tab.value("Maze") == "blank" and tab.is_visible("Play")
   click(tab, "Start over")
   expect figures(tab) == "0 | Step 0 | 0 walkers in 0 rooms" and end_of_slider(tab) == "0"
 
-  tab.drop_files(css("canvas"), ["row.maze"])
-  wait(2 * frame)
+  drop_file(tab, file)
   expect figures(tab) == "33 | Step 20 | 10,000 walkers in 12 rooms"
 }
 
@@ -181,21 +171,19 @@ test "a bad save is refused with no question, and a good one asks only about uns
     forged(:cascade, [], 19).to_file(),
     good + List.filled(save.largest_file, u8(0)),
   ]
-  for k, file in bad {
-    add_save(tab, "bad-{k}.maze", file)
-    open_file(tab, "bad-{k}.maze")
+  for file in bad {
+    open_file(tab, file)
     expect latest_toast(tab) == refusal and question(tab) == ""
     expect figures(tab) == twelve and end_of_slider(tab) == "12"
     tab.click("Dismiss")
   }
 
-  add_save(tab, "good.maze", good)
   click(tab, "Copy link")
   click(tab, "Play")
   for way in ["list", "file", "link"] {
     match way {
       "list" => choose(tab, "Penrose")
-      "file" => open_file(tab, "good.maze")
+      "file" => open_file(tab, good)
       else => follow(tab, link_for(forged(:garden, [], 9)))
     }
 
@@ -206,11 +194,11 @@ test "a bad save is refused with no question, and a good one asks only about uns
 
   click(tab, "Save")
   use_tool(tab, "Pour", [(-5.5, 0.0)])
-  open_file(tab, "good.maze")
+  open_file(tab, good)
   expect figures(tab) == "9 | Step 9 | 1 walker in 84 rooms"
 
   use_tool(tab, "Turn door", [(0.4, 0.4)])
-  open_file(tab, "good.maze")
+  open_file(tab, good)
   click(tab, "Throw away")
   expect figures(tab) == "9 | Step 9 | 1 walker in 84 rooms" and end_of_slider(tab) == "9"
 }
@@ -229,8 +217,8 @@ test "a long save shows its progress, and Cancel leaves the maze paused as it wa
   twelve = figures(tab)
   click(tab, "Save")
   click(tab, "Play")
-  add_save(tab, "rose.maze", forged(:rose, [], 5000).to_file())
-  open_file(tab, "rose.maze")
+  long = forged(:rose, [], 5000).to_file()
+  open_file(tab, long)
   wait(frame)
   early = percent_opened(tab)
   click_floor(tab)
@@ -244,7 +232,7 @@ test "a long save shows its progress, and Cancel leaves the maze paused as it wa
 
   // Cancel does the same with no GPU.
   click(tab, "Play")
-  open_file(tab, "rose.maze")
+  open_file(tab, long)
   wait(frame)
   tab.lose_gpu(missing_for: 5s)
   wait(3s)
@@ -253,7 +241,7 @@ test "a long save shows its progress, and Cancel leaves the maze paused as it wa
   expect tab.is_enabled("Play") and not tab.is_visible(css(".opening"))
 
   // A stroke that began while it was opening doesn't go on into the new maze.
-  open_file(tab, "rose.maze")
+  open_file(tab, long)
   point_at(tab, 0.0, 2.0)
   tab.pointer_down()
   follow(tab, link_for(forged(:blank, [], 0)))
