@@ -97,13 +97,16 @@ class Page:
     def census(self):
         return self.run("document.querySelector('#census').innerText")
 
-    def open_bare_floor(self):
-        """Zooms right out, to four pixels a pace."""
+    def choose_bare_floor(self):
         self.wait_for("document.querySelector('#census')?.innerText.includes('1,025')")
         self.run("""const list = document.querySelector('select');
                     list.value = 'blank';
                     list.dispatchEvent(new Event('change', { bubbles: true }))""")
         self.wait_for("document.querySelector('#census').innerText.includes(' 0 rooms')")
+
+    def open_bare_floor(self):
+        """Zooms right out, to four pixels a pace."""
+        self.choose_bare_floor()
         for _ in range(20):
             self.mouse("Wheel", MIDDLE, ROW, deltaX=0, deltaY=500)
         # Chromium drops frames for its first few seconds, whatever the page does.
