@@ -1,8 +1,9 @@
 // Requests wait here for their turn. One drag over a large maze can be seconds of work, so a stroke
 // is made a point at a time, over as many frames as it needs.
 import shading { Vec2 }
+import ./request { Request }
 import ./rules/timeline { effort_of }
-import ./world { Request, World }
+import ./world { World }
 
 // This takes about a twentieth of a second. Moving one walker of a crowd costs 1.
 const effort_per_frame = 5_000_000
@@ -26,7 +27,12 @@ pub fn Inbox.run(edit self, edit world: World, seconds: F64, size: Vec2) {
   var spent = 0
   while spent < effort_per_frame and @next(world) is some(request) {
     if world.waits_for_steps(request) {
-      if request is :touch(_) { @stroke.push_front(request) } else { @requests.push_front(request) }
+      if request is :stroke_point(_) {
+        @stroke.push_front(request)
+      } else {
+        @requests.push_front(request)
+      }
+
       world.hurry_steps()
       spent += effort_of_hurrying
     } else {
@@ -37,18 +43,19 @@ pub fn Inbox.run(edit self, edit world: World, seconds: F64, size: Vec2) {
   if @is_empty() { world.run(seconds, size) }
 }
 
-// A stroke's points are fixed on the floor as soon as it's heard of, so whatever can't change its
-// edits goes ahead of it. Play and Pause could, by calling off the steps that it's waiting for.
+// A stroke's points are fixed on the floor as soon as it's heard of, so that moving the view can go
+// ahead of it.
 fn Inbox.next(edit self, world: World) -> Request? {
   while @requests.first() is some(request) {
-    match request {
-      :drag(motion) if world.tool().makes_strokes => for point in world.points_along(motion) {
-        @stroke.push_back(:touch(point))
+    match request.turn {
+      :ahead => return @requests.pop_front()
+      :ahead_unless_stepping if not world.player.is_stepping() => return @requests.pop_front()
+      :as_stroke if request is :drag(motion) and world.tool().makes_strokes => {
+        for point in world.points_along(motion) { @stroke.push_back(:stroke_point(point)) }
       }
-      :lift => @stroke.push_back(:lift)
-      :play | :pause if not world.player.is_stepping() => return @requests.pop_front()
-      _ if request.is_about_view() => return @requests.pop_front()
-      else => break
+      :end_of_stroke => @stroke.push_back(request)
+      :in_order | :ahead_unless_stepping | :as_stroke => break
+      :after_steps | :after_steps_unless_look | :after_steps_if_stroke => break
     }
 
     @requests.pop_front()

@@ -150,7 +150,7 @@ fn requests_of(attempt: Attempt) -> List<Request> {
   match attempt {
     :tap(tool) => [:pick(tool), :tap(canvas_size / 2), :lift]
     :stroke(tool, to) => [:pick(tool), drag((0.0, 0.0), (F64(to) / 40.0, 2.0)), :lift]
-    :keys(tool) => [:pick(tool), :nudge(vec2(0, 4), true), :lift]
+    :keys(tool) => [:pick(tool), :nudge_tool(vec2(0, 4)), :lift]
     :clear_walkers => [:clear_walkers]
     :scissors => [:forget_future]
   }

@@ -4,10 +4,11 @@ import extra/gestures
 import ./floor { center, place_of }
 import ./inspection { Inspection, inspect }
 import ./opening { Opening }
-import ./pen { Pen, PourSize, Tool, first_pour_size, weave_radius }
+import ./pen { Pen, Tool, first_pour_size, weave_radius }
 import ./picture/guides { Ring }
 import ./picture/style { Style }
 import ./player { Motion, Player }
+import ./request { Request }
 import ./room_name { RoomName }
 import ./rules/counter { count_one }
 import ./rules/room { RoomId }
@@ -29,58 +30,18 @@ const nudge_length: F32 = 0.5
 // A person is asked before this many drawing edits are forgotten at once.
 const edits_worth_asking_about = 10
 
-// - `keep` and `forget` answer the question of whether to forget rewound drawing.
-// - A mouse or the keys `hover`. A finger can't, so it has to `choose` a room.
-// - `touch` is one point of a stroke, on the floor. The inbox splits a drag into these.
-// - `begin_opening` gets a save ready, and only `finish_opening` puts it in the maze's place.
-pub type Request =
-  | open(Scene)
-  | save
-  | copy_link
-  | begin_opening(file: List<u8>)
-  | finish_opening
-  | abandon_opening
-  | play
-  | pause
-  | rewind
-  | step_forward
-  | step_back
-  | jump(Size)
-  | forget_future
-  | keep
-  | forget
-  | shift(Gear)
-  | pan(gestures.Motion)
-  | show_all
-  | restyle(Style)
-  | pick(Tool)
-  | measure(PourSize?)
-  | hover(pixel: Vec2?)
-  | choose(pixel: Vec2)
-  | tap(pixel: Vec2)
-  | drag(gestures.Motion)
-  | touch(point: Vec2)
-  | nudge(way: Vec2, is_drag: Bool)
-  | lift
-  | clear_walkers
-
-// Whether it only changes how the maze is watched.
-pub fn Request.is_about_view(self) -> Bool {
-  self is :hover(_) | :choose(_) | :pan(_) | :restyle(_) | :shift(_)
+// The claims sort requests for themselves, so that a slip in request.stet's table can't change
+// them.
+spec fn is_about_view(request: Request) -> Bool {
+  request is :hover(_) | :choose(_) | :pan(_) | :restyle(_) | :shift(_)
 }
 
-pub fn Request.is_about_saves(self) -> Bool {
-  self is :save | :copy_link | :begin_opening(_) | :finish_opening | :abandon_opening
+spec fn is_about_saves(request: Request) -> Bool {
+  request is :save | :copy_link | :begin_opening(_) | :finish_opening | :abandon_opening
 }
 
-// With no GPU, the page drops these. The rest are saves, the answers to questions, the pause that
-// comes with canceling a save, and what's typed in the Walkers box, in case a GPU comes back.
-pub fn Request.needs_gpu(self) -> Bool {
-  not @is_about_saves() and self is not :keep | :forget | :open(_) | :pause | :measure(_)
-}
-
-spec fn Request.may_edit(self) -> Bool {
-  self is :tap(_) | :drag(_) | :touch(_) | :nudge(_, true) | :clear_walkers
+spec fn may_edit(request: Request) -> Bool {
+  request is :tap(_) | :drag(_) | :stroke_point(_) | :nudge_tool(_) | :clear_walkers
 }
 
 // Something for the page to act on once. `refused` and `ready` are about the save that's opening.
@@ -199,15 +160,9 @@ spec fn World.is_opened_from(self, opening: Opening) -> Bool {
     }
 }
 
-// Whether the request has to wait for `hurry_steps`. That's judged by the tool alone, since what it
-// will do depends on the maze that the steps lead to.
+// Whether the request has to wait for `hurry_steps`. While a save is opening, an edit is dropped.
 pub fn World.waits_for_steps(self, request: Request) -> Bool {
-  @player.is_stepping() and @opening is none and match request {
-    :tap(_) => @pen.tool != :look
-    :drag(_) | :touch(_) | :nudge(_, true) => @pen.tool.makes_strokes
-    :clear_walkers | :forget_future => true
-    else => false
-  }
+  @player.is_stepping() and @opening is none and request.comes_after_steps(@pen.tool)
 }
 
 // Takes a frame's worth of the steps that have been asked for, whatever the speed. The view stays
@@ -228,7 +183,7 @@ pub fn World.obey(edit self, request: Request) {
   spec is_free = old @question is none and old @opening is none
 
   // Only a tool, or opening a maze, changes a door or a walker.
-  claim is_replaced or request.may_edit() or identical(@player.state(), (old @player).state())
+  claim is_replaced or may_edit(request) or identical(@player.state(), (old @player).state())
 
   // Only opening a maze forgets the past, and only an edit or the scissors forgets what was
   // rewound.
@@ -236,7 +191,7 @@ pub fn World.obey(edit self, request: Request) {
     _ if is_replaced => true
     :forget_future | :forget =>
       @player.timeline.has_kept(old @player.timeline, old @player.timeline.time)
-    _ if request.may_edit() => @has_only_added_edits(old self)
+    _ if may_edit(request) => @has_only_added_edits(old self)
     else => identical(@player.timeline, old @player.timeline)
   }
 
@@ -260,7 +215,7 @@ pub fn World.obey(edit self, request: Request) {
   }
 
   // No other control moves the slider, so none gives up a jump or cuts off where it's going.
-  claim is_replaced or request.may_edit() or match request {
+  claim is_replaced or may_edit(request) or match request {
     :jump(time) if is_free => @player.chosen_time() == min(time, @player.timeline.end)
     else => @player.chosen_time() == (old @player).chosen_time()
   }
@@ -279,7 +234,8 @@ pub fn World.obey(edit self, request: Request) {
 
   // A tap makes at most one edit, and dragging a tool that's used by a tap makes none.
   claim if request is :tap(_) { @player.state().edits <= (old @player).state().edits + 1 }
-  claim if request is :drag(_) | :touch(_) | :nudge(_, _) and not (old @pen).tool.makes_strokes {
+  claim if request is :drag(_) | :stroke_point(_) | :nudge(_) | :nudge_tool(_)
+      and not (old @pen).tool.makes_strokes {
     identical(@player, old @player)
   }
 
@@ -302,7 +258,7 @@ pub fn World.obey(edit self, request: Request) {
     :choose(pixel) => @chosen
         == RoomName.at(@player.timeline, place_of(@viewport.point_under(pixel)))
       and not @is_hovering()
-    :tap(_) | :drag(_) | :touch(_) | :nudge(_, true) => true
+    :tap(_) | :drag(_) | :stroke_point(_) | :nudge_tool(_) => true
     else => @chosen == old @chosen
   }
 
@@ -334,7 +290,7 @@ pub fn World.obey(edit self, request: Request) {
 
   // Saving doesn't change the maze or stop the clock. Nor does trying a save, whatever is asked for
   // meanwhile, unless it takes the maze's place.
-  claim if not is_replaced and (request.is_about_saves() or old @opening is not none) {
+  claim if not is_replaced and (is_about_saves(request) or old @opening is not none) {
     identical(@player, old @player) and @scene == old @scene
   }
 
@@ -367,7 +323,7 @@ pub fn World.obey(edit self, request: Request) {
       @opening_zoom = 1
       @viewport.resume_framing()
     }
-    :restyle(chosen) => @style = chosen
+    :restyle(style) => @style = style
     :pick(tool) => @pen = Pen(tool, @pen.pour_size)
     :measure(size) => @pen = Pen(@pen.tool, size)
     :hover(pixel) => @pointer = pixel.map(at => Pointer.mouse(at))
@@ -378,10 +334,11 @@ pub fn World.obey(edit self, request: Request) {
     } else {
       @viewport.follow(motion)
     }
-    :touch(point) => if @pen.tool.makes_strokes { @touch(point) }
-    :nudge(way, is_drag) => {
+    :stroke_point(point) => if @pen.tool.makes_strokes { @touch(point) }
+    :nudge(way) => _ = @viewport.slide(way * nudge_length)
+    :nudge_tool(way) => {
       motion = @viewport.slide(way * nudge_length)
-      if is_drag and @pen.tool.makes_strokes { @stroke(motion) }
+      if @pen.tool.makes_strokes { @stroke(motion) }
     }
     :lift => @pen.lift()
     :clear_walkers => @apply(:clear_walkers)
@@ -394,21 +351,11 @@ fn World.replace_with(edit self, take next: World) {
   self = World { ..next, changes: @changes + 1, notices: @notices }
 }
 
-// The rest of a stroke, or a shortcut, could change what the question is about. While a save is
-// opening, a person can still look round. The pour's size is always heard, or it could come to
-// differ from what's been typed.
 fn World.hears(self, request: Request) -> Bool {
   // Whatever could answer a question, or save the drawing, gets through with no GPU.
-  claim if result and @question is not none { request.is_about_view() or not request.needs_gpu() }
+  claim if result and @question is not none { is_about_view(request) or not request.needs_gpu }
 
-  match request {
-    :keep | :forget | :open(_) | :measure(_) => true
-    _ if request.is_about_view() or request.is_about_saves() => true
-    _ if @question is not none => false
-    :show_all | :nudge(_, false) | :pick(_) | :lift => true
-    :drag(_) if not @pen.tool.makes_strokes => true
-    else => @opening is none
-  }
+  request.is_heard(@pen.tool, is_asking: @question is not none, is_opening: @opening is not none)
 }
 
 fn World.to_save(self) -> Save {

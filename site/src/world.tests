@@ -1,4 +1,5 @@
 // Helpers for the tests that give a world its requests directly. Those are in world/, by subject.
+import ./pen { PourSize }
 import ./rules/state { State }
 
 // A hundred pixels to a pace.

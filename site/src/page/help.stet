@@ -3,7 +3,7 @@ import icons { Icon }
 import widgets/dialog { Dialog }
 import widgets/shortcuts { Command }
 import ../pen { Tool }
-import ../world { Request }
+import ../request { Request }
 import ./keys
 import ./stage { ask }
 import ./transport

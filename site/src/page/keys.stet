@@ -23,7 +23,7 @@ pub fn press(event: KeyEvent, size: Vec2) {
   if event.ctrl or event.alt or event.meta { return }
   if way_of(event.key) is some(way) {
     @is_dragging = event.shift
-    ask(:nudge(way, is_drag: event.shift))
+    ask(if event.shift { :nudge_tool(way) } else { :nudge(way) })
   } else if event.key == "Enter" {
     // A key that's held would pour again and again.
     if not event.repeat { ask(:tap(size / 2)) }

@@ -6,9 +6,9 @@ import uploads { FileButton }
 import widgets/dialog
 import widgets/toasts
 import ../pen { first_pour_size }
+import ../request { Request }
 import ../save
 import ../scenes/scene { Scene }
-import ../world { Request }
 import ./pointer
 import ./stage { ask }
 import ./toolbox

@@ -7,8 +7,9 @@ import shading { Vec2, vec2 }
 import ../inbox { Inbox }
 import ../picture/palette { Coloring }
 import ../picture/picture { Picture, Shot }
+import ../request { Request }
 import ../speed
-import ../world { Notice, Report, Request, World }
+import ../world { Notice, Report, World }
 import ./keys
 import ./opener
 import ./pointer
@@ -21,7 +22,7 @@ var has_gpu: Bool? = none
 var gpus_lost = 0
 
 pub fn ask(request: Request) {
-  if @has_gpu != false or not request.needs_gpu() { @requests.push(request) }
+  if @has_gpu != false or not request.needs_gpu { @requests.push(request) }
 }
 
 // A browser may take its GPU away, as after a long sleep, and then have none for a while.
@@ -90,7 +91,7 @@ task play {
 
     // The clock waits for the GPU, but a question can still be answered and a drawing saved if that
     // never comes back.
-    has_work = @requests.any(request => not request.needs_gpu()) or not inbox.is_empty()
+    has_work = @requests.any(request => not request.needs_gpu) or not inbox.is_empty()
     if @has_gpu != true and not has_work { continue }
 
     for request in replace(edit @requests, []) {

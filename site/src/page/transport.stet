@@ -1,7 +1,7 @@
 // The controls for time.
 import icons { Icon }
+import ../request { Request }
 import ../speed { Gear }
-import ../world { Request }
 import ./stage { ask }
 
 live is_running = stage.report.motion is :playing | :rewinding(_)

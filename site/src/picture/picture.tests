@@ -2,9 +2,10 @@ import random
 import shading { direction, vec2 }
 import extra/gestures { Motion }
 import ../pen { Tool }
+import ../request { Request }
 import ../scenes/scene { Scene }
 import ../speed
-import ../world { Request, World }
+import ../world { World }
 
 const canvas_size = vec2(900, 900)
 
@@ -17,7 +18,7 @@ fn some_requests(edit dice: random.Rng, end: Size) -> List<Request> {
     0..=3 => [:pick(tool), :tap(pixel)]
     4..=6 => [:pick(tool), :drag(motion)]
     7 => [:drag(motion), :lift]
-    8 => [:nudge(vec2(1, 0), true), :show_all]
+    8 => [:nudge_tool(vec2(1, 0)), :show_all]
     9..=11 => [:play, :hover(pixel)]
     12 => [:rewind]
     13 => [:step_back]

@@ -1,10 +1,11 @@
 // Rewinding, and the question that comes before much drawing is forgotten.
 import shading { vec2 }
 import extra/gestures
+import ../request { Request }
 import ../rules/state { State }
 import ../scenes/scene { Scene }
 import ../world {
-  Request, Scribble, World, album_of, canvas_size, forget_unasked, jump, plan, rewind, run_to_step,
+  Scribble, World, album_of, canvas_size, forget_unasked, jump, plan, rewind, run_to_step,
   run_until_paused, scribble_on, scribbled, stroke, watched_drawing,
 }
 

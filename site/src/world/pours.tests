@@ -1,8 +1,9 @@
 // Pours of any size.
 import ../floor { center }
+import ../request { Request }
 import ../world {
-  Request, World, album_of, canvas_size, crowds, jump, paused_row, pixel_over, pour, step_back,
-  step_forward, stroke, tallies, watched_drawing,
+  World, album_of, canvas_size, crowds, jump, paused_row, pixel_over, pour, step_back, step_forward,
+  stroke, tallies, watched_drawing,
 }
 
 test "a door deals out a pour of seven" {

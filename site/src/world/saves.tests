@@ -3,13 +3,14 @@ import shading { vec2 }
 import ../floor { place_of }
 import ../pen { PourSize }
 import ../picture/style { Style }
+import ../request { Request }
 import ../rules/state { room_at }
 import ../save { Save }
 import ../scenes/scene { Scene }
 import ../world {
-  Report, Request, Scribble, World, album_of, blank, canvas_size, crowds, download, is_opening,
-  jump, paused_row, pour, reopened, rewind, run_to_step, run_until_notice, saved, scribble_on,
-  scribbled, step_forward, stroke, tallies, try_file, watched_drawing,
+  Report, Scribble, World, album_of, blank, canvas_size, crowds, download, is_opening, jump,
+  paused_row, pour, reopened, rewind, run_to_step, run_until_notice, saved, scribble_on, scribbled,
+  step_forward, stroke, tallies, try_file, watched_drawing,
 }
 
 const crowds_at_step_20: List<Int> = [1762, 0, 3204, 0, 2403, 0, 1482, 0, 761, 0, 388, 0]
@@ -190,7 +191,7 @@ test "a save that's refused or abandoned costs nothing, whatever is tried while 
   world.obey(:begin_opening(Save { ..saved(edit cascade), end }.to_file()))
   controls: List<Request> = [
     :play, :pause, :rewind, :step_forward, :step_back, :jump(1), :forget_future, :forget,
-    :clear_walkers, :nudge(vec2(0, 4), true), :finish_opening,
+    :clear_walkers, :nudge_tool(vec2(0, 4)), :finish_opening,
   ]
   scribble_on(edit world, attempt)
   world.obey(controls[control % controls.size])
