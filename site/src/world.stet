@@ -20,6 +20,8 @@ import ./scenes/scene { Scene }
 import ./speed { Gear, Gearbox }
 import ./viewport { Viewport }
 
+part world/claims
+
 // A scene that opens close up pulls back over this many steps.
 const opening_steps: F32 = 36
 const stroke_spacing: F32 = 0.1
@@ -29,20 +31,6 @@ const nudge_length: F32 = 0.5
 
 // A person is asked before this many drawing edits are forgotten at once.
 const edits_worth_asking_about = 10
-
-// The claims sort requests for themselves, so that a slip in request.stet's table can't change
-// them.
-spec fn is_about_view(request: Request) -> Bool {
-  request is :hover(_) | :choose(_) | :pan(_) | :restyle(_) | :shift(_)
-}
-
-spec fn is_about_saves(request: Request) -> Bool {
-  request is :save | :copy_link | :begin_opening(_) | :finish_opening | :abandon_opening
-}
-
-spec fn may_edit(request: Request) -> Bool {
-  request is :tap(_) | :drag(_) | :stroke_point(_) | :nudge_tool(_) | :clear_walkers
-}
 
 // Something for the page to act on once. `refused` and `ready` are about the save that's opening.
 pub type Notice = download(name: Text, Save) | copy_link(Save) | refused | ready
@@ -106,60 +94,6 @@ pub fn World.revision(self) -> (Int, Int) { (@changes, @player.state().edits) }
 
 pub fn World.gear(self) -> Gear { @gearbox.gear(@player.state().maze.walkers.size) }
 
-spec fn World.is_hovering(self) -> Bool { @pointer is some(:mouse(_)) }
-
-spec fn World.has_noted_any_drawing(self, was: World) -> Bool {
-  @has_drawing
-    or (not was.has_drawing
-      and identical(@player.state().maze.rooms, was.player.state().maze.rooms))
-}
-
-// Whether the timeline is untouched, or else has gained edits and kept all that came before them.
-// They may only take the place of a future that wasn't worth asking about.
-spec fn World.has_only_added_edits(self, was: World) -> Bool {
-  (now, before) = (@player.timeline, was.player.timeline)
-  identical(now, before)
-    or (now.time > before.time
-      and now.present.edits > before.present.edits
-      and now.has_kept(before, before.time)
-      and before.drawing_edits_ahead() < edits_worth_asking_about
-      and now.drawing_edits_ahead() == 0
-      and @question is none)
-}
-
-// Whether the pen's number of walkers, or as many as there was room for, have joined the others in
-// the room at `point`, and no room has changed. If any have, that's one edit.
-spec fn World.has_poured(self, was: World, point: Vec2) -> Bool {
-  (now, before) = (@player.state().maze, was.player.state().maze)
-  count = was.pen.pour_size else return identical(@player, was.player)
-  is_poured(now.walkers, before.walkers, room_at(before, place_of(point)), count)
-    and identical(now.rooms, before.rooms)
-    and @player.state().edits
-      == was.player.state().edits + Int(now.walkers.size > before.walkers.size)
-}
-
-// Whether a save has this world's starting maze, its colors, and the slider's time and end.
-spec fn World.is_set_like(self, saved: Save) -> Bool {
-  saved.scene == @scene
-    and saved.style == @style
-    and saved.time == @player.chosen_time()
-    and saved.end == @player.timeline.end
-}
-
-spec fn World.is_held_in(self, saved: Save) -> Bool {
-  @is_set_like(saved) and save.hold(saved.batches, @player.timeline.edits)
-}
-
-spec fn World.is_opened_from(self, opening: Opening) -> Bool {
-  @is_set_like(opening.save)
-    and @player.motion == :paused
-    and @player.jumping_to is none
-    and identical(@player.timeline, opening.timeline)
-    and every written: Map<Size, Edit> {
-      if save.hold(opening.save.batches, written) { @player.timeline.edits == written }
-    }
-}
-
 // Whether the request has to wait for `hurry_steps`. While a save is opening, an edit is dropped.
 pub fn World.waits_for_steps(self, request: Request) -> Bool {
   @player.is_stepping() and @opening is none and request.comes_after_steps(@pen.tool)
@@ -178,121 +112,31 @@ pub fn World.hurry_steps(edit self) {
 
 pub fn World.obey(edit self, request: Request) {
   proved require not @waits_for_steps(request)
-  spec is_finished = request is :finish_opening and old @opening is some(next) and next.is_ready
-  spec is_replaced = request is :open(_) or is_finished
-  spec is_free = old @question is none and old @opening is none
 
-  // Only a tool, or opening a maze, changes a door or a walker.
-  claim is_replaced or may_edit(request) or identical(@player.state(), (old @player).state())
-
-  // Only opening a maze forgets the past, and only an edit or the scissors forgets what was
-  // rewound.
-  claim match request {
-    _ if is_replaced => true
-    :forget_future | :forget =>
-      @player.timeline.has_kept(old @player.timeline, old @player.timeline.time)
-    _ if may_edit(request) => @has_only_added_edits(old self)
-    else => identical(@player.timeline, old @player.timeline)
-  }
-
-  // Short of opening a maze, ten drawing edits are never forgotten at once without agreement.
-  spec is_agreed = request is :forget and old @question is not none
-  claim is_replaced
-      or is_agreed
-      or @player.timeline.drawing_edits_lost(old @player.timeline) < 10 by {
+  // The past. These are all spelled out in world/claims.stet, in this order.
+  claim edits_only_by_tool(old self, request, self)
+  claim keeps_the_past(old self, request, self)
+  claim asks_before_forgetting(old self, request, self) by {
     timeline.loses_only_what_was_ahead(@player.timeline, old @player.timeline)
   }
 
-  // Whatever raises the question isn't carried out, and either answer leaves the maze as it is.
-  claim if @question is not none { identical(@player.timeline, old @player.timeline) }
-  claim if request is :keep | :forget { @question is none }
-  claim if is_agreed { @player.timeline.end == old @player.timeline.time }
+  claim heeds_the_answer(old self, request, self)
 
-  // Only another control for time, or opening a maze, does away with a press of a step button.
-  claim if (old @player).is_stepping() and not is_replaced {
-    request is :play | :pause | :rewind | :step_forward | :step_back | :jump(_)
-      or identical(@player, old @player)
-  }
+  // The controls for time.
+  claim keeps_step_presses(old self, request, self)
+  claim keeps_the_slider(old self, request, self)
+  claim rewinds_to_drawing(old self, request, self)
 
-  // No other control moves the slider, so none gives up a jump or cuts off where it's going.
-  claim is_replaced or may_edit(request) or match request {
-    :jump(time) if is_free => @player.chosen_time() == min(time, @player.timeline.end)
-    else => @player.chosen_time() == (old @player).chosen_time()
-  }
+  // The tools, and the chosen room.
+  claim edits_once_a_tap(old self, request, self)
+  claim pours_what_was_typed(old self, request, self)
+  claim keeps_the_chosen_room(old self, request, self)
 
-  // Rewind heads for the end of the latest drawing edit, or from there for the start. Pressing it
-  // on the way changes nothing.
-  claim if request is :rewind and is_free {
-    (past, from) = (@player.timeline, @player.chosen_time())
-    match (old @player.motion, @player.motion) {
-      (:rewinding(_), _) => identical(self, old self)
-      (_, :rewinding(to)) if past.follows_drawing(from) => to == 0
-      (_, :rewinding(to)) => every time in to + 1..=from { not past.follows_drawing(time) }
-      else => false
-    }
-  }
-
-  // A tap makes at most one edit, and dragging a tool that's used by a tap makes none.
-  claim if request is :tap(_) { @player.state().edits <= (old @player).state().edits + 1 }
-  claim if request is :drag(_) | :stroke_point(_) | :nudge(_) | :nudge_tool(_)
-      and not (old @pen).tool.makes_strokes {
-    identical(@player, old @player)
-  }
-
-  // The number to pour is the last that was typed, until another maze is opened.
-  claim match request {
-    _ if is_replaced => @pen.pour_size == 10_000
-    :measure(size) => @pen.pour_size == size
-    else => @pen.pour_size == old @pen.pour_size
-  }
-
-  // A tap with Pour adds just that many, unless it raises the question.
-  claim if request is :tap(pixel) and (old @pen).tool == :pour and is_free and @question is none {
-    @has_poured(old self, (old @viewport).point_under(pixel))
-  }
-
-  // A room stays chosen until the maze is touched again or another is opened, and only a mouse that
-  // comes over the maze takes its counts away.
-  claim match request {
-    _ if is_replaced => @chosen is none
-    :choose(pixel) => @chosen
-        == RoomName.at(@player.timeline, place_of(@viewport.point_under(pixel)))
-      and not @is_hovering()
-    :tap(_) | :drag(_) | :stroke_point(_) | :nudge_tool(_) => true
-    else => @chosen == old @chosen
-  }
-
-  claim not @is_hovering() or (old self).is_hovering() or request is :hover(some(_))
-
-  // Whatever changes a room counts as drawing, which the page asks about before it's thrown away,
-  // until the page has been given it to download.
-  claim if is_replaced or request is :save {
-    not @has_drawing
-  } else {
-    @has_noted_any_drawing(old self)
-  }
-
-  // What's saved is the whole of this maze, and a save that's opened is paused at its time.
-  claim if request is :save {
-    @notices.last() is some(:download(_, saved)) and @is_held_in(saved)
-  }
-
-  claim if request is :copy_link {
-    @notices.last() is some(:copy_link(saved)) and @is_held_in(saved)
-  }
-
-  claim if @opening is some(next) {
-    next.save
-      == (if request is :begin_opening(file) { save.from_file(file) } else { (old @opening)?.save })
-  }
-
-  claim if is_finished and old @opening is some(next) { @is_opened_from(next) }
-
-  // Saving doesn't change the maze or stop the clock. Nor does trying a save, whatever is asked for
-  // meanwhile, unless it takes the maze's place.
-  claim if not is_replaced and (is_about_saves(request) or old @opening is not none) {
-    identical(@player, old @player) and @scene == old @scene
-  }
+  // Saves.
+  claim notes_unsaved_drawing(old self, request, self)
+  claim saves_everything(request, self)
+  claim opens_just_the_file(old self, request, self)
+  claim saves_cost_nothing(old self, request, self)
 
   if not @hears(request) { return }
   match request {
