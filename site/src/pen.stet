@@ -56,7 +56,7 @@ pub fn Pen.lift(edit self) { @last_room = none }
 
 // Call this for points that are close together along a stroke. One that strays off the floor draws
 // along its edge.
-pub fn Pen.touch(edit self, maze: Maze, point: Vec2) -> Edit? {
+pub fn Pen.use_at(edit self, maze: Maze, point: Vec2) -> Edit? {
   claim never panics
   claim if result is some(change) { is_within_reach(change, maze) }
 

@@ -11,7 +11,7 @@ import ./scenes/scene { Scene }
 import ./speed { Gear }
 
 pub table Request         | turn: Turn               | heard: Heard     | needs_gpu: Bool {
-  // Watching. A mouse or the keys `hover`. A finger can't, so it has to `choose` a room.
+  // Watching. A mouse or the keys `hover`. A finger can't, so it has to `choose` (aim.stet).
   hover(pixel: Vec2?)     | :ahead                   | :always          | true
   choose(pixel: Vec2)     | :ahead                   | :always          | true
   pan(Motion)             | :ahead                   | :always          | true

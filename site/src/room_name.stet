@@ -8,10 +8,10 @@ import ./rules/timeline { Timeline }
 // so `erasures` has how many had been erased there before it.
 pub data RoomName { place: Place, erasures: Size }
 
-// The name of the room that a touch at this place would be in.
-pub fn RoomName.at(timeline: Timeline, touched: Place) -> RoomName? {
+// The name of the room that this place is in.
+pub fn RoomName.at(timeline: Timeline, aimed_at: Place) -> RoomName? {
   maze = timeline.present.maze
-  place = maze.rooms[try room_at(maze, touched)].place
+  place = maze.rooms[try room_at(maze, aimed_at)].place
   RoomName { place, erasures: erasures_at(timeline, place) }
 }
 

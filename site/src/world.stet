@@ -1,6 +1,7 @@
 // All that goes on behind the page. It takes a person's requests, and reports what to tell them.
 import shading { Vec2, mix, smoothstep, vec2 }
 import extra/gestures
+import ./aim { Aim }
 import ./floor { center, place_of }
 import ./inspection { Inspection, inspect }
 import ./opening { Opening }
@@ -35,10 +36,6 @@ const edits_worth_asking_about = 10
 // Something for the page to act on once. `refused` and `ready` are about the save that's opening.
 pub type Notice = download(name: Text, Save) | copy_link(Save) | refused | ready
 
-// A mouse stays at its pixel when the view moves, but a finger leaves its mark on the floor.
-type Pointer = mouse(pixel: Vec2) | finger(point: Vec2)
-
-// - The counts on show are those of the `chosen` room, unless a mouse is over the maze.
 // - While a person is being asked whether to forget some drawing edits, `question` has their
 //   number.
 // - `has_drawing` is whether a drawing edit has been made since the maze was opened or saved.
@@ -50,8 +47,7 @@ pub type World {
   pub readonly style: Style,
   gearbox: Gearbox,
   pen: Pen,
-  pointer: Pointer? = none,
-  chosen: RoomName? = none,
+  aim: Aim = Aim(),
   opening_zoom: F32,
   changes: Size = 0,
   has_drawing: Bool = false,
@@ -113,14 +109,13 @@ pub fn World.hurry_steps(edit self) {
 pub fn World.obey(edit self, request: Request) {
   proved require not @waits_for_steps(request)
 
-  // The past. These are all spelled out in world/claims.stet, in this order.
+  // The past. These and the rest are spelled out in world/claims.stet.
   claim edits_only_by_tool(old self, request, self)
   claim keeps_the_past(old self, request, self)
+  claim heeds_the_answer(old self, request, self)
   claim asks_before_forgetting(old self, request, self) by {
     timeline.loses_only_what_was_ahead(@player.timeline, old @player.timeline)
   }
-
-  claim heeds_the_answer(old self, request, self)
 
   // The controls for time.
   claim keeps_step_presses(old self, request, self)
@@ -170,15 +165,15 @@ pub fn World.obey(edit self, request: Request) {
     :restyle(style) => @style = style
     :pick(tool) => @pen = Pen(tool, @pen.pour_size)
     :measure(size) => @pen = Pen(@pen.tool, size)
-    :hover(pixel) => @pointer = pixel.map(at => Pointer.mouse(at))
-    :choose(pixel) => @choose(@viewport.point_under(pixel))
+    :hover(pixel) => @aim.hover(pixel)
+    :choose(pixel) => @aim.choose_by_finger(@player.timeline, @viewport.point_under(pixel))
     :tap(pixel) => @tap(@viewport.point_under(pixel))
     :drag(motion) => if @pen.tool.makes_strokes {
       @stroke(motion)
     } else {
       @viewport.follow(motion)
     }
-    :stroke_point(point) => if @pen.tool.makes_strokes { @touch(point) }
+    :stroke_point(point) => if @pen.tool.makes_strokes { @use_tool(point) }
     :nudge(way) => _ = @viewport.slide(way * nudge_length)
     :nudge_tool(way) => {
       motion = @viewport.slide(way * nudge_length)
@@ -242,47 +237,35 @@ pub fn World.points_along(self, motion: gestures.Motion) -> List<Vec2> {
   points
 }
 
-// A mouse has to leave a room to scroll its counts, so it can choose one too.
 fn World.tap(edit self, point: Vec2) {
   proved require @question is none and @opening is none
   proved require @pen.tool == :look or not @player.is_stepping()
 
-  if @pen.tool != :look {
-    @touch(point)
-  } else if @pointer is not some(:finger(_)) {
-    @chosen = RoomName.at(@player.timeline, place_of(point))
-  }
+  if @pen.tool == :look { @aim.tap_with_look(@player.timeline, point) } else { @use_tool(point) }
 }
 
 fn World.stroke(edit self, motion: gestures.Motion) {
   proved require @question is none and @opening is none and not @player.is_stepping()
   claim never panics except [count_one]
   claim @has_noted_any_drawing(old self) and @has_only_added_edits(old self)
-  claim @is_hovering() == (old self).is_hovering()
+  claim @aim.is_hovering() == (old @aim).is_hovering()
 
   for point in @points_along(motion) {
-    if @question is none { @touch(point) }
+    if @question is none { @use_tool(point) }
   }
 }
 
-fn World.touch(edit self, point: Vec2) {
+fn World.use_tool(edit self, point: Vec2) {
   proved require @question is none and @opening is none and not @player.is_stepping()
   claim never panics except [count_one]
   claim @has_noted_any_drawing(old self) and @has_only_added_edits(old self)
   claim if (old @pen).tool == :pour and @question is none { @has_poured(old self, point) }
-  claim @is_hovering() == (old self).is_hovering()
+  claim @aim.is_hovering() == (old @aim).is_hovering()
 
   if @pen.tool.makes_strokes { @viewport.hold_still() }
   rooms = @player.state().maze.rooms.size
-  if @pen.touch(@player.state().maze, point) is some(change) { @apply(change) }
-
-  // A finger that's drawing gets to its room before the room is made.
-  if @player.state().maze.rooms.size > rooms and @pointer is some(:finger(tip)) { @choose(tip) }
-}
-
-fn World.choose(edit self, point: Vec2) {
-  @pointer = :finger(point)
-  @chosen = RoomName.at(@player.timeline, place_of(point))
+  if @pen.use_at(@player.state().maze, point) is some(change) { @apply(change) }
+  if @player.state().maze.rooms.size > rooms { @aim.notice_new_room(@player.timeline) }
 }
 
 fn World.apply(edit self, change: Edit) {
@@ -320,7 +303,7 @@ pub fn World.run(edit self, seconds: F64, size: Vec2) {
   claim @has_drawing == old @has_drawing
 
   // Neither the clock nor the window changes which room is chosen.
-  claim @chosen == old @chosen and @is_hovering() == (old self).is_hovering()
+  claim @aim.chosen == old @aim.chosen and @aim.is_hovering() == (old @aim).is_hovering()
 
   // The maze stands still while a save is opening, and is just as it was if that's refused.
   claim if old @opening is not none { identical(@player, old @player) }
@@ -353,22 +336,13 @@ fn World.frame(edit self, size: Vec2) {
   @viewport.frame(@player.state().maze, 1 / mix(1 / @opening_zoom, 1, opened))
 }
 
-fn World.inspected_room(self) -> RoomId? {
-  if @pointer is some(:mouse(pixel)) {
-    room_at(@player.state().maze, place_of(@viewport.point_under(pixel)))
-  } else {
-    (try @chosen).find_in(@player.timeline)
-  }
-}
+fn World.room_on_show(self) -> RoomId? { @aim.room_on_show(@player.timeline, @viewport) }
 
 pub fn World.cursor(self) -> Ring? {
-  match (@pen.tool, @pointer) {
-    (:weave, some(:mouse(pixel))) => Ring {
-      center: @viewport.point_under(pixel),
-      radius: weave_radius,
-    }
-    (:weave, some(:finger(point))) => Ring { center: point, radius: weave_radius }
-    else => Ring { center: center(@player.state().maze, try @inspected_room()), radius: 0.4 }
+  if @pen.tool == :weave and @aim.point(@viewport) is some(point) {
+    Ring { center: point, radius: weave_radius }
+  } else {
+    Ring { center: center(@player.state().maze, try @room_on_show()), radius: 0.4 }
   }
 }
 
@@ -397,7 +371,7 @@ pub fn World.report(self) -> Report {
 
   // The tour that's announced is real, and the counts that are shown are the room's own, and fair.
   claim if result.tour_length is some(length) { tour.repeats_after(@player.state().maze, length) }
-  claim if @inspected_room() is some(id) { result.inspection == inspect(@player.state().maze, id) }
+  claim if @room_on_show() is some(id) { result.inspection == inspect(@player.state().maze, id) }
   claim if result.inspection is some(room) {
     every one in room.tallies {
       every other in room.tallies { one.sent <= other.sent + 1 }
@@ -405,8 +379,8 @@ pub fn World.report(self) -> Report {
   }
 
   // With no mouse over the maze, any counts are of a room that's just where the chosen one stood.
-  claim if not @is_hovering() and result.inspection is not none {
-    @inspected_room() is some(id) and @player.state().maze.rooms[id].place == @chosen?.place
+  claim if not @aim.is_hovering() and result.inspection is not none {
+    @room_on_show() is some(id) and @player.state().maze.rooms[id].place == @aim.chosen?.place
   }
 
   state = @player.state()
@@ -424,7 +398,7 @@ pub fn World.report(self) -> Report {
     walkers: state.maze.walkers.size,
     tour_length: state.tour_length(),
     is_trapped: state.is_trapped(),
-    inspection: @inspected_room().map(id => inspect(state.maze, id)),
+    inspection: @room_on_show().map(id => inspect(state.maze, id)),
     has_drawing: @has_drawing,
     question: @question,
     percent_opened: @opening?.percent_to_show(),

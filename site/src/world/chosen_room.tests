@@ -1,6 +1,7 @@
 // Which room has its counts on show.
 import shading { Vec2, vec2 }
 import extra/gestures
+import ../aim { Gesture, finger_requests }
 import ../floor { center }
 import ../inspection { Inspection, inspect }
 import ../pen { Tool }
@@ -43,6 +44,18 @@ test "a mouse chooses a room only with Look, and a finger that's held on one kee
   world.obey(:pan(gestures.Motion { x: 0.0, y: 0.0, dx: 100.0 }))
   world.obey(:tap(canvas_size / 2))
   expect world.report().inspection?.tallies.size == 2
+}
+
+test "if the floor slips under a finger, its tap shows the room that the tool is used on" {
+  (tool, exits) = each((Tool.pour, 1), (Tool.look, 2))
+  var world = paused_row()
+  world.obey(:pick(tool))
+  slip = gestures.Motion { x: 0.0, y: 0.0, dx: 100.0 }
+  for gesture in [Gesture.press, :pan(slip), :tap, :leave] {
+    for request in finger_requests(gesture, canvas_size / 2, tool) { world.obey(request) }
+  }
+
+  expect world.report().inspection?.tallies.size == exits
 }
 
 test "a finger chooses the room that it draws, and not the neighbor of one that it erases" {

@@ -65,19 +65,19 @@ spec fn World.has_only_added_edits(self, was: World) -> Bool {
       and @question is none)
 }
 
-// Short of opening a maze, ten drawing edits are never forgotten at once without agreement.
-spec fn asks_before_forgetting(was: World, request: Request, now: World) -> Bool {
-  replaces_maze(was, request)
-    or agrees_to_forget(was, request)
-    or now.player.timeline.drawing_edits_lost(was.player.timeline) < 10
-}
-
 // Whatever raises the question isn't carried out. Either answer closes it, and Forget drops all
 // that's after the moment in view.
 spec fn heeds_the_answer(was: World, request: Request, now: World) -> Bool {
   (if now.question is not none { identical(now.player.timeline, was.player.timeline) })
     and (if request is :keep | :forget { now.question is none })
     and (if agrees_to_forget(was, request) { now.player.timeline.end == was.player.timeline.time })
+}
+
+// Short of opening a maze, ten drawing edits are never forgotten at once without agreement.
+spec fn asks_before_forgetting(was: World, request: Request, now: World) -> Bool {
+  replaces_maze(was, request)
+    or agrees_to_forget(was, request)
+    or now.player.timeline.drawing_edits_lost(was.player.timeline) < 10
 }
 
 // ## The controls for time
@@ -156,16 +156,16 @@ spec fn World.has_poured(self, was: World, point: Vec2) -> Bool {
 // A room stays chosen until the maze is touched again or another is opened, and only a mouse that
 // comes over the maze takes its counts away.
 spec fn keeps_the_chosen_room(was: World, request: Request, now: World) -> Bool {
-  (not now.is_hovering() or was.is_hovering() or request is :hover(some(_))) and match request {
-    _ if replaces_maze(was, request) => now.chosen is none
-    :choose(pixel) => not now.is_hovering()
-      and now.chosen == RoomName.at(now.player.timeline, place_of(now.viewport.point_under(pixel)))
-    :tap(_) | :drag(_) | :stroke_point(_) | :nudge_tool(_) => true
-    else => now.chosen == was.chosen
-  }
+  (not now.aim.is_hovering() or was.aim.is_hovering() or request is :hover(some(_)))
+    and match request {
+      _ if replaces_maze(was, request) => now.aim.chosen is none
+      :choose(pixel) => not now.aim.is_hovering()
+        and now.aim.chosen
+          == RoomName.at(now.player.timeline, place_of(now.viewport.point_under(pixel)))
+      :tap(_) | :drag(_) | :stroke_point(_) | :nudge_tool(_) => true
+      else => now.aim.chosen == was.aim.chosen
+    }
 }
-
-spec fn World.is_hovering(self) -> Bool { @pointer is some(:mouse(_)) }
 
 // ## Saves
 
