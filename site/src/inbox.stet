@@ -1,15 +1,9 @@
 // Requests wait here for their turn. One drag over a large maze can be seconds of work, so a stroke
 // is made a point at a time, over as many frames as it needs.
 import shading { Vec2 }
+import ./effort
 import ./request { Request }
-import ./rules/timeline { effort_of }
 import ./world { World }
-
-// This takes about a twentieth of a second. Moving one walker of a crowd costs 1.
-const effort_per_frame = 5_000_000
-
-// Roughly the most that the player does at once, which is in a jump.
-const effort_of_hurrying = 1_000_000
 
 // `stroke` has what's left of the strokes that came before all of `requests`.
 pub type Inbox { stroke: Deque<Request> = Deque(), requests: Deque<Request> = Deque() }
@@ -25,7 +19,7 @@ pub fn Inbox.is_empty(self) -> Bool { @stroke.is_empty() and @requests.is_empty(
 // asked for before it.
 pub fn Inbox.run(edit self, edit world: World, seconds: F64, size: Vec2) {
   var spent = 0
-  while spent < effort_per_frame and @next(world) is some(request) {
+  while spent < effort.for_requests and @next(world) is some(request) {
     if world.waits_for_steps(request) {
       if request is :stroke_point(_) {
         @stroke.push_front(request)
@@ -34,7 +28,7 @@ pub fn Inbox.run(edit self, edit world: World, seconds: F64, size: Vec2) {
       }
 
       world.hurry_steps()
-      spent += effort_of_hurrying
+      spent += effort.of_hurrying
     } else {
       spent += obey(edit world, request)
     }
@@ -70,18 +64,5 @@ fn obey(edit world: World, request: Request) -> Int {
 
   (rooms, edits) = (world.player.state().maze.rooms.size, world.player.state().edits)
   world.obey(request)
-  state = world.player.state()
-
-  // A tool looks through all the rooms, and the eraser through the corridors too. An edit looks
-  // through the earlier ones, of which a save can have a million. Erasing a room renumbers every
-  // exit, walker and footprint.
-  searching = 200 + rooms * (if world.tool() == :erase { 8 } else { 3 })
-  editing = if state.edits != edits { effort_of(state, true) + 2 * edits } else { 0 }
-  renumbering = if state.maze.rooms.size < rooms {
-    30 * rooms + 2 * state.maze.walkers.size
-  } else {
-    0
-  }
-
-  searching + editing + renumbering
+  effort.of_request(world.tool(), rooms, edits, world.player.state())
 }

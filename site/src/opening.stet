@@ -1,13 +1,11 @@
 // Brings a save back by playing the whole of it again, a frame's worth at a time. Anyone can write
 // a file, so each event is checked before it's played.
+import ./effort
 import ./pen
 import ./rules/counter { count_one }
 import ./rules/state { Edit, State }
-import ./rules/timeline { Timeline, effort_of }
+import ./rules/timeline { Timeline }
 import ./save { Save, fingerprint_of }
-
-// This takes about a thirtieth of a second. Moving one walker of a crowd costs 1.
-const effort_per_frame = 1_250_000
 
 // Every checkpoint has a copy of every exit, so a file with far more could use up the memory. This
 // is 16 for each room of a full maze, which is all that straight strokes over a weave can make.
@@ -80,20 +78,21 @@ pub fn Opening.run(edit self, seconds: F64) -> Bool {
   @seconds += seconds
   var spent = 0
   while @batches_read < @save.batches.size {
-    if spent >= effort_per_frame { return true }
+    if spent >= effort.for_opening { return true }
     batch = @save.batches[@batches_read]
     if not plan_edits(edit @timeline, batch, @save.end) { return false }
-    spent += 4 * batch.size
+    spent += effort.of_reading(batch)
     @batches_read += 1
   }
 
-  while spent < effort_per_frame and @timeline.end < @save.end {
+  while spent < effort.for_opening and @timeline.end < @save.end {
     spent += (play_event(edit @timeline) else return false)
   }
 
   // The last stretch is a jump back to the saved time.
   if @timeline.end == @save.end {
-    @is_ready = @timeline.time == @save.time or @timeline.go_to(@save.time, effort_per_frame / 2)
+    @is_ready =
+      @timeline.time == @save.time or @timeline.go_to(@save.time, effort.for_jumping_to_saved_time)
   }
 
   true
@@ -127,21 +126,12 @@ fn play_event(edit timeline: Timeline) -> Int? {
     // The clock stops once nobody can move.
     if timeline.present.is_at_rest() { return none }
     timeline.advance()
-
-    // A lone walker's watch may look at every door.
-    return 50 + timeline.present.maze.walkers.size + timeline.present.maze.rooms.size / 10
+    return effort.of_saved_step(timeline.present.maze)
   }
 
   if not pen.is_within_reach(change, timeline.present.maze) { return none }
   timeline.advance()
-  maze = timeline.present.maze
-  exits = maze.rooms.sum(room => room.exits.size)
+  exits = timeline.present.maze.rooms.sum(room => room.exits.size)
   if exits > most_exits { return none }
-
-  // Each place is looked for among all the rooms, and erasing renumbers every exit and walker.
-  effort_of(timeline.present, true) + match change {
-    :weave(places) => 2 * places.size * maze.rooms.size
-    :erase(_) => 8 * exits + 2 * maze.walkers.size
-    else => exits
-  }
+  effort.of_saved_edit(change, timeline.present, exits)
 }

@@ -1,10 +1,8 @@
 // Plays a timeline in either direction, a frame at a time.
+import ./effort
 import ./rules/counter { count_one }
 import ./rules/state { Edit, State }
 import ./rules/timeline { Timeline, effort_of, leads_to }
-
-// This takes a few milliseconds.
-const effort_per_frame = 250_000
 
 // A rewind that has stopped short of a drawing edit is `paused_at_drawing`.
 pub type Motion = paused | paused_at_drawing | playing | rewinding(to: Size) | stepping(to: Size)
@@ -140,11 +138,11 @@ pub fn Player.run(edit self, steps: F64) {
   }
 
   if @jumping_to is some(to) {
-    if @timeline.go_to(to, 4 * effort_per_frame) { @jumping_to = none }
+    if @timeline.go_to(to, effort.for_jumping) { @jumping_to = none }
     return
   }
 
-  affordable = min(steps, F64(effort_per_frame) / F64(effort_of(@state(), false)))
+  affordable = min(steps, F64(effort.for_playing) / F64(effort_of(@state(), false)))
   match @motion {
     :paused | :paused_at_drawing => {}
     :playing => @run_forward(affordable, none)
@@ -186,8 +184,8 @@ fn Player.run_backward(edit self, steps: F64, until: Size) {
 
   (time, progress) = @place_behind(steps, until)
   if time == @timeline.time {
-    if time > until { @timeline.prepare(time - 1, effort_per_frame) }
-  } else if not @timeline.go_to(time, effort_per_frame) {
+    if time > until { @timeline.prepare(time - 1, effort.for_playing) }
+  } else if not @timeline.go_to(time, effort.for_playing) {
     return
   }
 
