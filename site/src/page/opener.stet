@@ -6,7 +6,6 @@ import uploads { FileButton }
 import widgets/dialog
 import widgets/toasts
 import ../pen { first_pour_size }
-import ../request { Request }
 import ../save
 import ../scenes/scene { Scene }
 import ./pointer
@@ -43,7 +42,10 @@ pub action open(choice: Choice) {
   ask(:abandon_opening)
   @next_link = if choice is :link(fragment) { fragment } else { "" }
   match choice {
-    :scene(scene) => await replace_maze(:open(scene))
+    :scene(scene) => if await agree_to_replace() {
+      stage.open_scene(scene)
+      start_afresh()
+    }
     :file(file) if Files.size(file) > save.largest_file => refuse()
     :file(file) => begin(await Files.read_bytes(file))
     :link(fragment) => begin(save.file_in(fragment))
@@ -66,22 +68,28 @@ pub fn refuse() {
 pub action offer_save() {
   restart if running
 
-  await replace_maze(:finish_opening)
+  if await agree_to_replace() {
+    stage.open_ready_save()
+    start_afresh()
+  }
 }
 
-// A rewind can't take this back.
-fn replace_maze(request: Request) {
+// A rewind can't bring back a maze that's replaced. If a person declines, the other is abandoned.
+fn agree_to_replace() -> Bool {
   is_sure = not stage.report.has_drawing
     or await dialog.confirm(
       "Throw away what you've drawn?",
       accept: "Throw away",
       is_destructive: true,
     )
-  if not is_sure { return abandon() }
+  if not is_sure { abandon() }
+  is_sure
+}
 
+// Sets up the rest of the page for a new maze.
+fn start_afresh() {
   // A button or a finger may still be down, and mustn't draw on the new maze.
   pointer.let_go()
-  ask(request)
   toolbox.fill_box(first_pour_size)
   @link = @next_link
   show_link()

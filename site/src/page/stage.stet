@@ -1,15 +1,13 @@
 // Runs the world and draws it. The world is too large for a var, which is copied when it changes.
 // So it lives in a task, which takes requests from the controls and leaves a report for them.
 import browser
-import gpu
-import graphics
 import shading { Vec2, vec2 }
 import ../inbox { Inbox }
-import ../picture/palette { Coloring }
-import ../picture/picture { Picture, Shot }
 import ../request { Request }
-import ../speed
+import ../scenes/scene { Scene }
 import ../world { Notice, Report, World }
+import ./easel { Easel }
+import ./gpu_watch
 import ./keys
 import ./opener
 import ./pointer
@@ -18,93 +16,75 @@ import ./sharing
 pub var report = Report {}
 var requests: List<Request> = []
 var screen: HTMLCanvasElement? = none
-var has_gpu: Bool? = none
-var gpus_lost = 0
 
 pub fn ask(request: Request) {
-  if @has_gpu != false or not request.needs_gpu { @requests.push(request) }
+  if gpu_watch.status != :missing or not request.needs_gpu { @requests.push(request) }
 }
 
-// A browser may take its GPU away, as after a long sleep, and then have none for a while.
-task find_gpu {
-  loop {
-    @has_gpu = await gpu.start()
-    if @has_gpu == true {
-      await gpu.lost()
-      @has_gpu = none
-      @gpus_lost += 1
-    }
-
-    await sleep(2s)
-  }
+pub fn open_scene(scene: Scene) {
+  ask(:open(scene))
+  if wants_less_motion() { ask(:pause) }
 }
 
-// What a picture was made from. It's made again when any of that changes.
-data Source { revision: (Int, Int), coloring: Coloring, gpus_lost: Int }
-
-type Easel { source: Source? = none, picture: Picture? = none, expects_save: Bool = false }
-
-fn Easel.paint(edit self, canvas: HTMLCanvasElement, world: World, seconds: F64) {
-  state = world.player.state()
-  source = current_source(world)
-  if @source != source {
-    is_from_save = replace(edit @expects_save, false)
-    (@source, @picture) = (source, Picture(state, source.coloring, is_from_save: is_from_save))
-  }
-
-  if edit @picture is some(picture) {
-    graphics.resize_to_display(canvas)
-    picture.follow(state, F32(seconds), F32(speed.swing_seconds(world.gear())))
-    picture.draw(canvas, state, Shot {
-      camera: world.viewport.camera(),
-      progress: F32(world.player.progress),
-      emphasis: world.style.emphasis,
-      cursor: world.cursor(),
-    })
-  }
+pub fn open_ready_save() {
+  ask(:finish_opening)
+  easel.expect_save()
 }
 
-fn current_source(world: World) -> Source {
-  Source { revision: world.revision(), coloring: world.style.coloring, gpus_lost: @gpus_lost }
-}
+fn wants_less_motion() -> Bool { Window.matches_media("(prefers-reduced-motion: reduce)") }
 
 fn size_of(canvas: HTMLCanvasElement) -> Vec2 {
   vec2(F32(max(canvas.client_width, 1)), F32(max(canvas.client_height, 1)))
 }
 
-fn hold_for_less_motion(edit inbox: Inbox) {
-  if Window.matches_media("(prefers-reduced-motion: reduce)") { inbox.add(:pause) }
-}
-
 task play {
   run while @screen is some(canvas)
 
-  var last_frame = await Window.next_frame()
-  var world = World(:rose, size_of(canvas)), inbox = Inbox(), easel = Easel {}
-  hold_for_less_motion(edit inbox)
+  var clock = FrameClock { last_frame: await Window.next_frame() }
+  var show = Show(canvas)
   loop {
-    now = await Window.next_frame()
-
-    // A hidden tab gets no frames, so the gap is limited.
-    seconds = min(now - last_frame, 250.0) / 1000.0
-    last_frame = now
-
-    // The clock waits for the GPU, but a question can still be answered and a drawing saved if that
-    // never comes back.
-    has_work = @requests.any(request => not request.needs_gpu) or not inbox.is_empty()
-    if @has_gpu != true and not has_work { continue }
-
-    for request in replace(edit @requests, []) {
-      inbox.add(request)
-      if request is :open(_) { hold_for_less_motion(edit inbox) }
-      if request is :finish_opening { easel.expects_save = true }
+    seconds = clock.tick(await Window.next_frame())
+    if gpu_watch.status == :ready {
+      show.run(canvas, seconds)
+      show.easel.paint(canvas, show.world, seconds)
+      show.tell_controls()
+    } else if show.has_work_without_gpu() {
+      // No time passes, but a question can be answered and a drawing saved if no GPU ever comes.
+      show.run(canvas, 0.0)
+      show.tell_controls()
     }
-
-    inbox.run(edit world, if @has_gpu == true { seconds } else { 0.0 }, size_of(canvas))
-    if @has_gpu == true { easel.paint(canvas, world, seconds) }
-    @report = world.report()
-    for notice in world.take_notices() { pass_on(notice) }
   }
+}
+
+type FrameClock { last_frame: F64 }
+
+// Returns the seconds since the last frame. A hidden tab gets no frames, so the gap is limited.
+fn FrameClock.tick(edit self, now: F64) -> F64 {
+  min(now - replace(edit @last_frame, now), 250.0) / 1000.0
+}
+
+type Show { world: World, inbox: Inbox = Inbox(), easel: Easel = Easel() }
+
+fn Show.new(canvas: HTMLCanvasElement) -> Show {
+  var show = Show { world: World(:rose, size_of(canvas)) }
+
+  // This has to come before whatever has been asked for already, such as opening a link.
+  if wants_less_motion() { show.inbox.add(:pause) }
+  show
+}
+
+fn Show.has_work_without_gpu(self) -> Bool {
+  stage.requests.any(request => not request.needs_gpu) or not @inbox.is_empty()
+}
+
+fn Show.run(edit self, canvas: HTMLCanvasElement, seconds: F64) {
+  for request in replace(edit stage.requests, []) { @inbox.add(request) }
+  @inbox.run(edit @world, seconds, size_of(canvas))
+}
+
+fn Show.tell_controls(edit self) {
+  stage.report = @world.report()
+  for notice in @world.take_notices() { pass_on(notice) }
 }
 
 fn pass_on(notice: Notice) {
@@ -136,5 +116,5 @@ pub view Stage() {
     on.contextmenu.prevent={}
   ></canvas>
   <div class="sight"><p id="keys">{keys.instructions}</p></div>
-  if @has_gpu == false { <p class="notice">"This page needs WebGPU."</p> }
+  if gpu_watch.status == :missing { <p class="notice">"This page needs WebGPU."</p> }
 }
