@@ -3,7 +3,8 @@ import icons { Icon }
 import ../inspection { Inspection }
 import ./stage
 
-// Any more than this may have to be scrolled.
+// Any more than this may have to be scrolled. style.css keeps `--height-for-counts-in-sight` for
+// them.
 const counts_in_sight = 16
 
 live is_long = stage.report.inspection is some(room) and room.tallies.size > counts_in_sight
