@@ -26,16 +26,16 @@ fn pour_in_the_middle(tab: BrowserTab, typed: Str) {
 }
 
 // Each count of the room at this place, after the way that its arrow points.
-fn counts_at(tab: BrowserTab, x: F64, y: F64) -> List<Text> {
+fn ways_and_counts(tab: BrowserTab, x: F64, y: F64) -> List<Text> {
   point_at(tab, x, y)
   wait(frame)
   counts = tab.texts(css(".inspector li"))
-  List
-    .filled_by(counts.size, k => {
-      way = tab.attribute(css(".inspector li:nth-child({k + 1}) .arrow"), "aria-label") else ""
-      "{way} {counts[k]}"
-    })
-    .sorted()
+  named = List.filled_by(counts.size, k => {
+    way = tab.attribute(css(".inspector li:nth-child({k + 1}) .arrow"), "aria-label") else ""
+    "{way} {counts[k]}"
+  })
+
+  named.sorted()
 }
 
 test "turning a door starts its counts again, and one Step back brings them back" {
@@ -45,11 +45,11 @@ test "turning a door starts its counts again, and one Step back brings them back
   click(tab, "Step forward")
   wait(1s)
   dealt: List<Text> = ["east 3", "north 3", "south 2 next", "west 2"]
-  expect counts_at(tab, 0.0, 0.0) == dealt
+  expect ways_and_counts(tab, 0.0, 0.0) == dealt
   use_tool(tab, "Turn door", [(0.0, 0.0)])
-  expect counts_at(tab, 0.0, 0.0) == ["east 0", "north 0", "south 0", "west 0 next"]
+  expect ways_and_counts(tab, 0.0, 0.0) == ["east 0", "north 0", "south 0", "west 0 next"]
   click(tab, "Step back")
-  expect counts_at(tab, 0.0, 0.0) == dealt and text(tab, "#steps") == "Step 1"
+  expect ways_and_counts(tab, 0.0, 0.0) == dealt and text(tab, "#steps") == "Step 1"
 }
 
 test "an erased room's walkers all go to one of the nearest, and the ring that's left has a tour" {

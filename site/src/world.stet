@@ -124,7 +124,8 @@ pub fn World.obey(edit self, request: Request) {
 
   // The tools, and the chosen room.
   claim edits_once_a_tap(old self, request, self)
-  claim pours_what_was_typed(old self, request, self)
+  claim keeps_the_number(old self, request, self)
+  claim pours_the_number(old self, request, self)
   claim keeps_the_chosen_room(old self, request, self)
 
   // Saves.

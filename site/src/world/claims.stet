@@ -124,22 +124,20 @@ spec fn edits_once_a_tap(was: World, request: Request, now: World) -> Bool {
   }
 }
 
-// The number to pour is the last that was typed, until another maze is opened. A tap with Pour adds
-// just that many, unless it raises the question.
-spec fn pours_what_was_typed(was: World, request: Request, now: World) -> Bool {
-  keeps_the_number = match request {
+// The number to pour is the last that was typed, until another maze is opened.
+spec fn keeps_the_number(was: World, request: Request, now: World) -> Bool {
+  match request {
     _ if replaces_maze(was, request) => now.pen.pour_size == 10_000
     :measure(size) => now.pen.pour_size == size
     else => now.pen.pour_size == was.pen.pour_size
   }
+}
 
-  keeps_the_number
-    and if request is :tap(pixel)
-        and was.pen.tool == :pour
-        and was.is_free()
-        and now.question is none {
-          now.has_poured(was, was.viewport.point_under(pixel))
-        }
+// A tap with Pour adds just that many, unless it raises the question.
+spec fn pours_the_number(was: World, request: Request, now: World) -> Bool {
+  if request is :tap(pixel) and was.pen.tool == :pour and was.is_free() and now.question is none {
+    now.has_poured(was, was.viewport.point_under(pixel))
+  }
 }
 
 // Whether the pen's number of walkers, or as many as there was room for, have joined the others in
